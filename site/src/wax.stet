@@ -1,0 +1,119 @@
+// Every speck of wax, whether it's still in a stick or lies on the envelope. Other modules can only
+// change a Pool through these methods, so the rules here hold whatever they ask for.
+import ./colors { Color, color_count }
+import ./sheet { Cell, cell_count }
+
+pub const stick_specks = 48_000_000
+
+// Heat runs from 0, which is the room's, to that of a fresh drop.
+pub const molten_heat = 100_000
+pub const setting_heat = 20_000
+
+pub type Heat = i32 where 0 <= it <= molten_heat
+pub type Count = i32 where 0 <= it
+
+// A number of specks for each color.
+pub type Specks = [Count; color_count]
+
+// The specks that are piled on one cell. They share their heat.
+pub data Column { specks: Specks = [0; color_count], heat: Heat = 0 }
+
+// A request to slide some specks from one cell to another.
+pub data Move { from: Cell, to: Cell, specks: Specks }
+
+pub type Pool { pub readonly columns: List<Column>, pub readonly sticks: Specks }
+  where columns.size == cell_count
+  // No speck is ever made, lost or given another color.
+  claim every color in 0..color_count { @sticks[color] + count_of(@columns, color) == stick_specks }
+
+pub spec fn count_of(columns: [Column], color: Int) -> Int {
+  columns.sum(column => Int(column.specks[color]))
+}
+
+pub fn total(specks: Specks) -> Int { specks.sum(count => Int(count)) }
+
+pub fn Column.depth(self) -> Int { total(@specks) }
+
+pub fn Column.is_hard(self) -> Bool { @heat <= setting_heat }
+
+// Whether this column still has every speck that it had before.
+pub spec fn Column.has_kept(self, before: Column) -> Bool {
+  every color in 0..color_count { @specks[color] >= before.specks[color] }
+}
+
+pub fn Pool.new() -> Pool {
+  Pool { columns: List.filled(cell_count, Column {}), sticks: [stick_specks; color_count] }
+}
+
+// How many specks of this color lie on the envelope.
+pub fn Pool.count(self, color: Color) -> Int {
+  claim result == count_of(@columns, Int(color))
+
+  stick_specks - @sticks[Int(color)]
+}
+
+// Melts specks from a stick onto a cell, for as long as the stick lasts.
+pub fn Pool.melt(edit self, color: Color, cell: Cell, wanted: Count) {
+  spec melted = min(wanted, old @sticks[Int(color)])
+  claim @columns[cell].specks[Int(color)] == old @columns[cell].specks[Int(color)] + melted
+  claim @sticks[Int(color)] == old @sticks[Int(color)] - melted
+  claim every other in 0..cell_count { other == cell or @columns[other] == (old @columns)[other] }
+
+  count = min(wanted, @sticks[Int(color)])
+  var column = @columns[cell]
+  column.heat = blend(column.heat, column.depth(), molten_heat, count)
+  column.specks[Int(color)] += count
+  @columns[cell] = column
+  @sticks[Int(color)] -= count
+}
+
+// Carries out the moves in order, as far as the rules allow.
+pub fn Pool.spread(edit self, moves: [Move]) {
+  claim @sticks == old @sticks
+
+  // Hard wax stays still, unless warmer wax runs onto it and softens it.
+  claim every cell in 0..cell_count {
+    if @columns[cell].is_hard() { @columns[cell].has_kept((old @columns)[cell]) }
+  }
+
+  claim if (old @columns).all(column => column.is_hard()) { identical(self, old self) }
+
+  for move in moves { @slide(move) }
+}
+
+// A hard column gives nothing, and a soft one gives no more than it has. The specks take their heat
+// with them.
+fn Pool.slide(edit self, move: Move) {
+  var from = @columns[move.from], to = @columns[move.to]
+  if from.is_hard() or move.from == move.to { return }
+
+  depth_before = to.depth()
+  for color in 0..color_count {
+    count = min(move.specks[color], from.specks[color])
+    from.specks[color] -= count
+    to.specks[color] += count
+  }
+
+  to.heat = blend(to.heat, depth_before, from.heat, to.depth() - depth_before)
+  @columns[move.from] = from
+  @columns[move.to] = to
+}
+
+// The heat of a pile of specks once some more have joined it.
+fn blend(heat: Heat, count: Size, added_heat: Heat, added_count: Size) -> Heat {
+  claim min(heat, added_heat) <= result <= max(heat, added_heat)
+
+  if added_count == 0 { return heat }
+  Heat(heat + Int(added_heat - heat) * added_count / (count + added_count))
+}
+
+// Warms a column, or cools it if the change is negative. Bare paper holds no heat.
+pub fn Pool.change_heat(edit self, cell: Cell, change: i32) {
+  claim @sticks == old @sticks and @columns[cell].specks == old @columns[cell].specks
+  claim if change <= 0 { @columns[cell].heat <= old @columns[cell].heat }
+  claim every other in 0..cell_count { other == cell or @columns[other] == (old @columns)[other] }
+
+  column = @columns[cell]
+  heat = if column.depth() == 0 { 0 } else { (Int(column.heat) + change).clamp(0, molten_heat) }
+  @columns[cell].heat = Heat(heat)
+}
