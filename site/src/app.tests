@@ -1,0 +1,56 @@
+import shading { Vec2, vec2 }
+import test_tabs { BrowserTab, TestColor, css, open_blank_tab, open_tab, wait }
+
+with test_tabs
+
+// The window is 940 by 580, so a cell is two pixels wide, and the envelope's corner is here.
+const corner = vec2(206, 82.8)
+
+fn open_desk() -> BrowserTab {
+  tab = open_blank_tab()
+  tab.add_gpu()
+  tab.resize(940, 580)
+  tab.set_frame_rate(15)
+  tab.visit("/")
+  tab.set_gpu_drawing(false)
+  tab
+}
+
+// Drawing is slow in a test, so it's only turned on for a look.
+fn look(tab: BrowserTab) {
+  tab.set_gpu_drawing(true)
+  wait(70ms)
+  tab.set_gpu_drawing(false)
+}
+
+// These take places on the desk, in cells.
+fn color_at(tab: BrowserTab, x: F32, y: F32) -> TestColor {
+  tab.color_at(css("canvas"), corner.x + x * 2, corner.y + y * 2)
+}
+
+fn move_to(tab: BrowserTab, x: F32, y: F32) {
+  tab.point_at(css("canvas"), corner.x + x * 2, corner.y + y * 2)
+}
+
+fn brightness(color: TestColor) -> Int { (color.r + color.g + color.b) / 3 }
+
+test "a pale envelope lies on a dark desk, and the light follows the lamp" {
+  tab = open_desk()
+  look(tab)
+  expect brightness(color_at(tab, 132, 40)) > 150 and brightness(color_at(tab, 132, -20)) < 80
+  expect brightness(color_at(tab, -40, 2)) > 240
+  expect brightness(color_at(tab, 20, 92)) > brightness(color_at(tab, 244, 92)) + 20
+
+  move_to(tab, -40, 2)
+  tab.pointer_down()
+  move_to(tab, 300, 0)
+  wait(500ms)
+  look(tab)
+  expect brightness(color_at(tab, 300, 0)) > 240 and brightness(color_at(tab, -40, 2)) < 80
+  expect brightness(color_at(tab, 244, 92)) > brightness(color_at(tab, 20, 92)) + 20
+}
+
+test "a browser without WebGPU is told so" {
+  tab = open_tab("/")
+  expect tab.is_visible("This page needs a browser that has WebGPU.")
+}

@@ -1,0 +1,41 @@
+// Draws the world, from the desk upward.
+import browser
+import gpu
+import graphics { Frame, RenderPass }
+import shading { Quad, black, rgb, transparent }
+import ./desk
+import ./envelope
+import ./light
+import ./oil_lamp
+import ./world { World }
+
+pub fn draw(world: World, canvas: HTMLCanvasElement) {
+  var frame = Frame.new(canvas)
+  pixel_size = world.camera().size.y / F32(frame.height)
+  lit = frame.render_to_texture(frame.width, frame.height, transparent, (edit pass) => {
+    pass.camera = world.camera()
+    draw_desk(edit pass, world, pixel_size)
+  })
+
+  frame.render_to_screen(black, (edit pass) => pass.fill(pixel => {
+    vignette = 1.08 - (pixel.uv - 0.5).length_squared() * 0.7
+    light.develop(pixel.sample(lit, pixel.uv).rgb() * vignette)
+  }))
+}
+
+fn draw_desk(edit pass: RenderPass, world: World, pixel_size: F32) {
+  (lamp, time, paper) = (world.lamp, F32(world.time % 1000.0), rgb(0.72, 0.62, 0.47))
+  pass.fill(pixel => desk.color_at(pixel.position_2d(), lamp))
+  pass.draw_quads(
+    gpu.Buffer.of([envelope.center]),
+    :premultiplied,
+    center => Quad.rectangle(center, envelope.size + 40, 0),
+    (pixel, _) => envelope.color_at(pixel.position_2d(), paper, lamp, 1, pixel_size),
+  )
+  pass.draw_quads(
+    gpu.Buffer.of([lamp.at]),
+    :premultiplied,
+    at => Quad.square(at, oil_lamp.glow_radius),
+    (pixel, _) => oil_lamp.color_at(pixel.position_2d(), lamp, time, pixel_size),
+  )
+}
