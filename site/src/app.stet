@@ -3,9 +3,13 @@ import browser
 import gpu
 import graphics
 import shading { saturate, vec2 }
+import site
 import ./layout { Layout }
 import ./scene
 import ./world { Input, World }
+
+// The wax is most of the work, so it runs as Wasm.
+const config = site.Config { wasm: ["site/src/letter"] }
 
 const step_seconds = 1.0 / 60.0
 

@@ -35,6 +35,7 @@ fn move_to(tab: BrowserTab, x: F32, y: F32) {
 fn brightness(color: TestColor) -> Int { (color.r + color.g + color.b) / 3 }
 
 test "a pale envelope lies on a dark desk, and the light follows the lamp" {
+  set_time_limit(120s)
   tab = open_desk()
   look(tab)
   expect brightness(color_at(tab, 132, 40)) > 150 and brightness(color_at(tab, 132, -20)) < 80
@@ -53,4 +54,19 @@ test "a pale envelope lies on a dark desk, and the light follows the lamp" {
 test "a browser without WebGPU is told so" {
   tab = open_tab("/")
   expect tab.is_visible("This page needs a browser that has WebGPU.")
+}
+
+fn is_red(color: TestColor) -> Bool {
+  color.r > 70 and color.r > 2 * color.g and color.r > 2 * color.b
+}
+
+test "a touch drips wax there, and nowhere else" {
+  set_time_limit(120s)
+  tab = open_desk()
+  move_to(tab, 80, 130)
+  tab.pointer_down()
+  tab.pointer_up()
+  wait(1s)
+  look(tab)
+  expect is_red(color_at(tab, 82, 132)) and not is_red(color_at(tab, 130, 80))
 }

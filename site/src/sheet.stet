@@ -1,5 +1,6 @@
 // The envelope is ruled into square cells, which are numbered in rows from the top left. A cell is
 // also the unit of length for everything on the desk, and is about a third of a millimeter.
+import shading { Vec2, vec2 }
 
 pub const width = 264
 pub const height = 184
@@ -8,3 +9,53 @@ pub const cell_count = width * height
 pub type Cell = Int where 0 <= it < cell_count
 
 pub fn cell_at(x: Int, y: Int) -> Cell { y * width + x }
+
+pub fn center_of(cell: Cell) -> Vec2 { vec2(F32(cell % width), F32(cell / width)) + 0.5 }
+
+// A rectangle of cells, which stops short of `right` and `bottom`.
+pub data Patch { left: Int = 0, top: Int = 0, right: Int = 0, bottom: Int = 0 }
+
+// Wax keeps off the envelope's border, so each cell that can have any has neighbors all around.
+pub const usable = Patch { left: 3, top: 3, right: width - 3, bottom: height - 3 }
+
+pub fn Patch.is_empty(self) -> Bool { @left >= @right or @top >= @bottom }
+
+// The same patch with a margin around it, as far as that's usable.
+pub fn Patch.grown(self, margin: Int) -> Patch {
+  if @is_empty() { return Patch {} }
+  Patch {
+    left: max(@left - margin, usable.left),
+    top: max(@top - margin, usable.top),
+    right: min(@right + margin, usable.right),
+    bottom: min(@bottom + margin, usable.bottom),
+  }
+}
+
+// The smallest patch that has every cell that's wanted.
+pub fn patch_where(is_wanted: fn(Cell) -> Bool) -> Patch {
+  var left = width, top = height, right = 0, bottom = 0
+  for y in 0..height {
+    for x in 0..width {
+      if not is_wanted(cell_at(x, y)) { continue }
+      (left, top, right, bottom) = (min(left, x), min(top, y), max(right, x + 1), y + 1)
+    }
+  }
+
+  if right == 0 { Patch {} } else { Patch { left, top, right, bottom } }
+}
+
+pub fn Patch.each(self, visit: fn(Cell)) {
+  for y in @top..@bottom {
+    for x in @left..@right { visit(cell_at(x, y)) }
+  }
+}
+
+// Visits each usable cell in a circle, with a weight that falls from 1 at the center to 0.
+pub fn each_near(center: Vec2, radius: F32, visit: fn(Cell, F32)) {
+  (x, y) = (center.x.to_int_clamped(-width, 2 * width), center.y.to_int_clamped(-width, 2 * width))
+  Patch { left: x, top: y, right: x + 1, bottom: y + 1 }.grown(radius.to_int_clamped(0, width) + 1)
+    .each(cell => {
+      weight = 1 - (center_of(cell) - center).length_squared() / (radius * radius)
+      if weight > 0 { visit(cell, weight) }
+    })
+}

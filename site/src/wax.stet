@@ -5,6 +5,9 @@ import ./sheet { Cell, cell_count }
 
 pub const stick_specks = 48_000_000
 
+// This many specks make a pile as high as a cell is wide.
+pub const specks_per_unit = 500
+
 // Heat runs from 0, which is the room's, to that of a fresh drop.
 pub const molten_heat = 100_000
 pub const setting_heat = 20_000
@@ -33,6 +36,13 @@ pub spec fn count_of(columns: [Column], color: Int) -> Int {
 pub fn total(specks: Specks) -> Int { specks.sum(count => Int(count)) }
 
 pub fn Column.depth(self) -> Int { total(@specks) }
+
+pub fn Column.height(self) -> F32 { F32(@depth()) / F32(specks_per_unit) }
+
+// This runs from 0 for wax that has set to 1 for a fresh drop.
+pub fn Column.softness(self) -> F32 {
+  F32(max(@heat - setting_heat, 0)) / F32(molten_heat - setting_heat)
+}
 
 pub fn Column.is_hard(self) -> Bool { @heat <= setting_heat }
 

@@ -1,6 +1,7 @@
 // The desk and what's on it, and what the pointer does to them.
 import shading { Camera2d, Vec2 }
 import ./layout { Layout }
+import ./letter { Letter }
 import ./light { Lamp }
 import ./oil_lamp
 
@@ -9,6 +10,7 @@ pub type Input = point(Vec2) | press | release
 
 pub type World {
   pub readonly layout: Layout,
+  pub readonly letter: Letter,
   pub readonly lamp: Lamp,
   pub readonly time: F64 = 0.0,
   pointer: Vec2 = Vec2.zero(),
@@ -16,7 +18,7 @@ pub type World {
 }
 
 pub fn World.new(layout: Layout) -> World {
-  World { layout, lamp: Lamp { at: layout.lamp_home() } }
+  World { layout, letter: letter.blank(), lamp: Lamp { at: layout.lamp_home() } }
 }
 
 pub fn World.resize(edit self, layout: Layout) {
@@ -29,7 +31,10 @@ pub fn World.camera(self) -> Camera2d { @layout.camera() }
 pub fn World.hear(edit self, input: Input) {
   match input {
     :point(uv) => @pointer = @camera().top_left + uv * @camera().size
-    :press => @holds_lamp = (@pointer - @lamp.at).length() < oil_lamp.radius
+    :press => {
+      @holds_lamp = (@pointer - @lamp.at).length() < oil_lamp.radius
+      if not @holds_lamp { @letter.drip(:crimson, @pointer) }
+    }
     :release => @holds_lamp = false
   }
 }
@@ -37,5 +42,6 @@ pub fn World.hear(edit self, input: Input) {
 // Moves the world on by a sixtieth of a second.
 pub fn World.step(edit self) {
   @time += 1.0 / 60.0
+  @letter.step()
   if @holds_lamp { @lamp.at = @lamp.at.mix(@pointer, 0.3) }
 }

@@ -1,0 +1,33 @@
+import shading { vec2 }
+
+const middle = vec2(132, 92)
+
+fn run_for(edit letter: Letter, steps: Int) {
+  for _ in 0..steps { letter.step() }
+}
+
+fn column_at(letter: Letter, x: Int, y: Int) -> wax.Column {
+  letter.pool.columns[sheet.cell_at(x, y)]
+}
+
+test "a drop takes its specks from its own stick, lands where it's aimed, and hardens" {
+  var letter = blank()
+  letter.drip(:indigo, middle)
+  run_for(edit letter, 30)
+  expect (letter.pool.count(:indigo) - drop.drop_specks).abs() < drop.drop_specks / 50
+  expect letter.pool.count(:crimson) == 0
+  expect column_at(letter, 132, 92).softness() > 0.9 and column_at(letter, 132, 60).depth() == 0
+
+  run_for(edit letter, 30 * 60)
+  expect column_at(letter, 132, 92).is_hard()
+}
+
+test "a drop that misses the envelope adds nothing to it" {
+  var letter = blank()
+  for at in [vec2(-20, 90), vec2(300, 90), vec2(100, -1e9), vec2(1e9, 1e9)] {
+    letter.drip(:plum, at)
+  }
+
+  run_for(edit letter, 20)
+  expect letter.pool.count(:plum) == 0
+}

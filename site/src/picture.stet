@@ -1,0 +1,26 @@
+// All that the GPU is told about a letter's wax. It's worked out from the specks alone.
+import ./colors { color_count }
+import ./sheet { Patch }
+import ./wax { Pool }
+
+// Each cell has these numbers: its height, its softness, and the height of each color's share.
+pub const height_slot = 0
+pub const softness_slot = 1
+pub const first_color_slot = 2
+pub const slot_count = first_color_slot + color_count
+
+// The numbers are for the patch's cells, in rows. A flat list is the quickest to copy out of Wasm.
+pub data Picture { patch: Patch, numbers: List<F32> }
+
+pub fn Picture.of(pool: Pool) -> Picture {
+  patch = sheet.patch_where(cell => pool.columns[cell].depth() > 0).grown(2)
+  var numbers = List<F32>()
+  patch.each(cell => {
+    column = pool.columns[cell]
+    numbers.push(column.height())
+    numbers.push(column.softness())
+    for count in column.specks { numbers.push(F32(count) / F32(wax.specks_per_unit)) }
+  })
+
+  Picture { patch, numbers }
+}

@@ -1,0 +1,123 @@
+// How wax looks. Places here are measured from the envelope's top left corner.
+import gpu
+import graphics { Sampler, Texture }
+import shading { Rgba, Vec2, Vec3, direction, rgb, rgba, saturate, smoothstep, transparent, vec2 }
+import ./envelope
+import ./light { Lamp, normal_of }
+import ./picture { Picture, first_color_slot, height_slot, softness_slot }
+import ./pigment
+import ./shapes { coverage }
+import ./sheet { Patch }
+
+// A pool ends in a film too thin to see, so its outline is drawn at this height.
+const outline_height: F32 = 1.3
+
+// `relief` has each cell's height, its slopes across and down, and its softness. The other two have
+// the amounts of each color.
+pub type Surface { relief: Texture, first_colors: Texture, last_colors: Texture }
+
+// A Picture, once its numbers are on the GPU.
+data Cells { patch: Patch, numbers: gpu.Buffer<F32> }
+
+fn Cells.at(self, x: Int, y: Int, slot: Int) -> F32 {
+  Patch { left, top, right, bottom } = @patch
+  if not (left <= x < right and top <= y < bottom) { return 0 }
+  @numbers.items()[((y - top) * (right - left) + x - left) * picture.slot_count + slot]
+}
+
+fn Cells.four(self, x: Int, y: Int, slot: Int) -> Rgba {
+  rgba(@at(x, y, slot), @at(x, y, slot + 1), @at(x, y, slot + 2), @at(x, y, slot + 3))
+}
+
+// Taking in the diagonal neighbors keeps a slanting edge from looking like stairs.
+fn Cells.relief(self, x: Int, y: Int) -> Rgba {
+  var slope = Vec2.zero()
+  for side in -1..=1 {
+    across = @at(x + 1, y + side, height_slot) - @at(x - 1, y + side, height_slot)
+    down = @at(x + side, y + 1, height_slot) - @at(x + side, y - 1, height_slot)
+    slope += vec2(across, down) * (if side == 0 { 0.3 } else { 0.1 })
+  }
+
+  rgba(@at(x, y, height_slot), slope.x, slope.y, @at(x, y, softness_slot))
+}
+
+pub fn Surface.of(picture: Picture) -> Surface {
+  cells = Cells { patch: picture.patch, numbers: gpu.Buffer.of(picture.numbers) }
+  Surface {
+    relief: texture_of((x, y) => cells.relief(x, y)),
+    first_colors: texture_of((x, y) => cells.four(x, y, first_color_slot)),
+    last_colors: texture_of(
+      (x, y) => rgba(
+        cells.at(x, y, first_color_slot + 4),
+        cells.at(x, y, first_color_slot + 5),
+        0,
+        0,
+      )
+    ),
+  }
+}
+
+fn texture_of(texel: pure fn(Int, Int) -> Rgba) -> Texture {
+  graphics.create_texture_by_drawing(
+    sheet.width,
+    sheet.height,
+    transparent,
+    (edit pass) => pass.fill_with_alpha(:replace, pixel => texel(pixel.column(), pixel.row())),
+    sampler: Sampler { repeats: false, mipmaps: false },
+  )
+}
+
+fn Surface.height_at(self, at: Vec2) -> F32 { @relief.sample(at / envelope.size).r }
+
+// Blends four samples, since a highlight would show the corners of the cells in just one.
+fn smooth_sample(texture: Texture, at: Vec2) -> Rgba {
+  var sum = transparent
+  for k in 0..4 {
+    sum += texture.sample((at + direction(F32(k) * 1.571 + 0.785) * 0.42) / envelope.size)
+  }
+
+  sum / 4
+}
+
+// The share of the lamp's light that gets past the wax to this place.
+pub fn Surface.exposure(self, at: Vec2, lamp: Lamp) -> F32 {
+  floor = max(@height_at(at), outline_height)
+  var open: F32 = 1
+  for k in 1..=10 {
+    rise = F32(k * k) * 0.1 + F32(k) * 0.3
+    clearance = floor + rise - @height_at(at - lamp.shadow_offset(at) * rise)
+    open = min(open, smoothstep(-0.5, 0.6, clearance / (rise + 0.6)))
+  }
+
+  open
+}
+
+// This is 1 in the open, and less in a hollow or beside a pool.
+pub fn Surface.openness(self, at: Vec2) -> F32 {
+  var around: F32 = 0
+  for k in 0..8 {
+    around += @height_at(at + direction(F32(k) * 2.4) * (1.2 + F32(k) * 0.45)) / 8
+  }
+
+  1 / (1 + max(around - @height_at(at), 0) * 0.55)
+}
+
+// The alpha says how much of the pixel the wax covers.
+pub fn Surface.color_at(self, at: Vec2, lamp: Lamp, exposure: F32, pixel_size: F32) -> Rgba {
+  relief = smooth_sample(@relief, at)
+  (height, slope, softness) = (relief.r, relief.gb(), relief.a)
+  covered = coverage((outline_height - height) / max(slope.length(), 0.01), pixel_size)
+  if covered == 0 { return transparent }
+
+  var wax =
+    pigment.material_of(smooth_sample(@first_colors, at), smooth_sample(@last_colors, at).rg())
+  wax.color *= @openness(at)
+
+  // Molten wax is wet and mirror-like, and dulls to satin as it sets.
+  wax.gloss = 0.86 + saturate(softness * 1.6) * 0.14
+  lit = lamp.shade(wax, Vec3.of(at, height), normal_of(slope * 0.85), exposure)
+
+  // Light that has wandered through the wax comes out deeper in color, and warms its shadows.
+  inner_glow = wax.color * (wax.color + 0.12) * rgb(1.3, 0.9, 0.6) * (0.22 + softness * 0.6)
+  (lit + inner_glow * (1 - wax.metallic * 0.7)).with_alpha(covered)
+}
