@@ -3,13 +3,14 @@ import shading { Vec2 }
 import ./colors { Color }
 import ./cooling
 import ./drop { Drop }
+import ./flow { Flow }
 import ./picture { Picture }
 import ./sheet
 import ./wax { Pool }
 
-pub unique type Letter { pool: Pool, landing: List<Drop> = [] }
+pub unique type Letter { pool: Pool, flow: Flow, landing: List<Drop> = [] }
 
-export fn blank() -> Letter { Letter { pool: Pool.new() } }
+export fn blank(seed: Int) -> Letter { Letter { pool: Pool.new(), flow: Flow.new(seed) } }
 
 export fn Letter.drip(edit self, color: Color, at: Vec2) { @landing.push(Drop { color, at }) }
 
@@ -18,6 +19,8 @@ export fn Letter.step(edit self) {
   for edit drop in @landing { drop.land(edit @pool) }
   @landing.retain(drop => drop.steps_left > 0)
 
+  soft = sheet.patch_where(cell => not @pool.columns[cell].is_hard())
+  @pool.spread(@flow.plan(@pool, soft))
   warm = sheet.patch_where(cell => @pool.columns[cell].heat > 0)
   cooling.cool_in_air(edit @pool, warm)
 }

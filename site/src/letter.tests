@@ -11,7 +11,7 @@ fn column_at(letter: Letter, x: Int, y: Int) -> wax.Column {
 }
 
 test "a drop takes its specks from its own stick, lands where it's aimed, and hardens" {
-  var letter = blank()
+  var letter = blank(1)
   letter.drip(:indigo, middle)
   run_for(edit letter, 30)
   expect (letter.pool.count(:indigo) - drop.drop_specks).abs() < drop.drop_specks / 50
@@ -23,11 +23,25 @@ test "a drop takes its specks from its own stick, lands where it's aimed, and ha
 }
 
 test "a drop that misses the envelope adds nothing to it" {
-  var letter = blank()
+  var letter = blank(1)
   for at in [vec2(-20, 90), vec2(300, 90), vec2(100, -1e9), vec2(1e9, 1e9)] {
     letter.drip(:plum, at)
   }
 
   run_for(edit letter, 20)
   expect letter.pool.count(:plum) == 0
+}
+
+test "two drops that touch run together, and the pool stops spreading while it's still soft" {
+  var letter = blank(1)
+  letter.drip(:crimson, middle - vec2(9, 0))
+  letter.drip(:gold, middle + vec2(9, 0))
+  run_for(edit letter, 5 * 60)
+  expect column_at(letter, 132, 92).height() > 6
+  expect column_at(letter, 132, 92).softness() > 0.5
+
+  covered = letter.pool.columns.count(column => column.height() > 1)
+  run_for(edit letter, 2 * 60)
+  expect 500 < covered < 1200
+  expect (letter.pool.columns.count(column => column.height() > 1) - covered).abs() < 15
 }

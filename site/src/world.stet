@@ -18,7 +18,7 @@ pub type World {
 }
 
 pub fn World.new(layout: Layout) -> World {
-  World { layout, letter: letter.blank(), lamp: Lamp { at: layout.lamp_home() } }
+  World { layout, letter: letter.blank(1), lamp: Lamp { at: layout.lamp_home() } }
 }
 
 pub fn World.resize(edit self, layout: Layout) {

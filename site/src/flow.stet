@@ -1,0 +1,107 @@
+// Works out where soft wax wants to go. It works in floats on a copy of the heights, and only
+// proposes moves, so no slip here can break the Pool's rules.
+import shading { noise, random, vec2 }
+import ./edges { Edges, zeros }
+import ./marbling
+import ./sheet { Cell, Patch, width }
+import ./wax { Move, Pool, specks_per_unit }
+
+// Pressure travels less than a cell in a round, so each step has several.
+const rounds = 7
+
+// Weight flattens a pool, and tension rounds it. A film that's thinner than `film_height` is drawn
+// back into its pool, which gives the pool an edge.
+const weight: F32 = 0.0045
+const tension: F32 = 0.07
+const film_height: F32 = 3.2
+const film_pull: F32 = 0.1
+
+// `pull` varies from cell to cell, since paper takes wax better in some places than in others.
+// `is_free` is 1 for a cell whose wax can leave, and 0 for one whose wax is hard.
+pub type Flow {
+  pull: List<F32>,
+  height: List<F32> = zeros(),
+  is_free: List<F32> = zeros(),
+  loose: List<F32> = zeros(),
+  pressure: List<F32> = zeros(),
+  across: Edges = Edges.new(1),
+  down: Edges = Edges.new(width),
+}
+
+// Each seed is a different sheet of paper, on which pools take different shapes.
+pub fn Flow.new(seed: Int) -> Flow {
+  origin = vec2(random(seed), random(seed +% 1)) * 500
+  pull = List.filled_by(sheet.cell_count, cell => {
+    film_pull * (0.55 + noise(origin + sheet.center_of(cell) / 19) * 0.9)
+  })
+
+  Flow { pull }
+}
+
+// The moves for one step. All the soft wax has to be in `soft`.
+pub fn Flow.plan(edit self, pool: Pool, soft: Patch) -> List<Move> {
+  patch = soft.grown(2)
+  @read(pool, patch)
+  across = Patch { ..patch, right: patch.right - 1 }
+  down = Patch { ..patch, bottom: patch.bottom - 1 }
+  @across.stiffen(pool, across)
+  @down.stiffen(pool, down)
+  for _ in 0..rounds {
+    @find_pressure(patch)
+    @across.push(@pressure, across)
+    @down.push(@pressure, down)
+    @across.resist(@down, @loose, across)
+    @down.resist(@across, @loose, down)
+    @shift_heights(patch)
+  }
+
+  @across.settle(across)
+  @down.settle(down)
+  var moves = List<Move>()
+  add_moves(edit moves, pool, @across, across)
+  add_moves(edit moves, pool, @down, down)
+  moves
+}
+
+fn Flow.read(edit self, pool: Pool, patch: Patch) {
+  patch.grown(1).each(cell => {
+    column = pool.columns[cell]
+    @height[cell] = column.height()
+    @is_free[cell] = if column.is_hard() { 0 } else { 1 }
+    @loose[cell] = @height[cell] * @is_free[cell]
+  })
+}
+
+fn Flow.find_pressure(edit self, patch: Patch) {
+  patch.each(cell => {
+    height = @height[cell]
+    skin = bulge(@height, cell) * tension + max(1 - height / film_height, 0) * @pull[cell]
+    @pressure[cell] = height * weight + skin
+  })
+}
+
+// How far a cell stands above its eight neighbors.
+inline fn bulge(height: [F32], cell: Cell) -> F32 {
+  (above, below) = (cell - width, cell + width)
+  sides = height[cell - 1] + height[cell + 1] + height[above] + height[below]
+  corners = height[above - 1] + height[above + 1] + height[below - 1] + height[below + 1]
+  (height[cell] * 20 - sides * 4 - corners) * (1.0 / 6.0)
+}
+
+fn Flow.shift_heights(edit self, patch: Patch) {
+  patch.each(cell => {
+    gained =
+      @across.flux[cell - 1] - @across.flux[cell] + @down.flux[cell - width] - @down.flux[cell]
+    @height[cell] += gained
+    @loose[cell] = @height[cell] * @is_free[cell]
+  })
+}
+
+fn add_moves(edit moves: List<Move>, pool: Pool, edges: Edges, patch: Patch) {
+  patch.each(cell => {
+    crossed = edges.crossed[cell] * F32(specks_per_unit)
+    if crossed.abs() < 0.5 { return }
+    (from, to) = if crossed > 0 { (cell, cell + edges.stride) } else { (cell + edges.stride, cell) }
+    moves.push(marbling.choose(pool, from, to, crossed.abs()))
+  })
+}
