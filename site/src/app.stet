@@ -4,9 +4,10 @@ import gpu
 import graphics
 import shading { saturate, vec2 }
 import site
+import ./controls { Tally, Toolbar }
 import ./layout { Layout }
 import ./scene
-import ./world { Input, World }
+import ./world { Input, Status, World }
 
 // The wax is most of the work, so it runs as Wasm.
 const config = site.Config { wasm: ["site/src/letter"] }
@@ -15,6 +16,7 @@ const step_seconds = 1.0 / 60.0
 
 var screen: HTMLCanvasElement? = none
 var has_gpu: Bool? = none
+var status: Status? = none
 
 // Input waits here for the next frame.
 var inbox: List<Input> = []
@@ -62,6 +64,7 @@ task play {
       unspent -= step_seconds
     }
 
+    @status = world.status()
     graphics.resize_to_display(canvas, most_pixels: 2_600_000)
     scene.draw(world, canvas)
   }
@@ -81,6 +84,11 @@ view Page() {
       on.pointerup={@inbox.push(:release)}
       on.pointercancel={@inbox.push(:release)}
     ></canvas>
+    <h1>"Press the Seal"</h1>
+    if @status is some(status) {
+      <Tally status={status}/>
+      <footer><Toolbar status={status} on.input={@inbox.push(value)}/></footer>
+    }
     if @has_gpu == false {
       <p role="alert">"This page needs a browser that has WebGPU."</p>
     }

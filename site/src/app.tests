@@ -3,13 +3,13 @@ import test_tabs { BrowserTab, TestColor, css, open_blank_tab, open_tab, wait }
 
 with test_tabs
 
-// The window is 940 by 580, so a cell is two pixels wide, and the envelope's corner is here.
-const corner = vec2(206, 82.8)
+// The window is 960 by 600, so a cell is two pixels wide, and the envelope's corner is here.
+const corner = vec2(216, 92)
 
 fn open_desk() -> BrowserTab {
   tab = open_blank_tab()
   tab.add_gpu()
-  tab.resize(940, 580)
+  tab.resize(960, 600)
   tab.set_frame_rate(15)
   tab.visit("/")
   tab.set_gpu_drawing(false)
@@ -39,15 +39,15 @@ test "a pale envelope lies on a dark desk, and the light follows the lamp" {
   tab = open_desk()
   look(tab)
   expect brightness(color_at(tab, 132, 40)) > 150 and brightness(color_at(tab, 132, -20)) < 80
-  expect brightness(color_at(tab, -40, 2)) > 240
+  expect brightness(color_at(tab, -44, 20)) > 240
   expect brightness(color_at(tab, 20, 92)) > brightness(color_at(tab, 244, 92)) + 20
 
-  move_to(tab, -40, 2)
+  move_to(tab, -44, 20)
   tab.pointer_down()
   move_to(tab, 300, 0)
   wait(500ms)
   look(tab)
-  expect brightness(color_at(tab, 300, 0)) > 240 and brightness(color_at(tab, -40, 2)) < 80
+  expect brightness(color_at(tab, 300, 0)) > 240 and brightness(color_at(tab, -44, 20)) < 80
   expect brightness(color_at(tab, 244, 92)) > brightness(color_at(tab, 20, 92)) + 20
 }
 
@@ -60,13 +60,38 @@ fn is_red(color: TestColor) -> Bool {
   color.r > 70 and color.r > 2 * color.g and color.r > 2 * color.b
 }
 
-test "a touch drips wax there, and nowhere else" {
+fn is_blue(color: TestColor) -> Bool { color.b > 60 and color.b > color.r + 25 }
+
+fn hold_at(tab: BrowserTab, x: F32, y: F32, time: Duration) {
+  move_to(tab, x, y)
+  tab.pointer_down()
+  wait(time)
+  tab.pointer_up()
+}
+
+fn tally(tab: BrowserTab) -> List<Text> { tab.texts(css(".tally li")) }
+
+test "a stick drips its own color where it's held, and its specks are counted" {
   set_time_limit(120s)
   tab = open_desk()
-  move_to(tab, 80, 130)
-  tab.pointer_down()
-  tab.pointer_up()
+  look(tab)
+  expect is_red(color_at(tab, 335, 12)) and is_blue(color_at(tab, 320, 89))
+  expect tally(tab).is_empty()
+
+  // One stick is chosen by its button, and the other is picked up from the desk.
+  tab.click("Crimson")
+  hold_at(tab, 80, 130, 3s)
+  hold_at(tab, 320, 89, 0s)
+  hold_at(tab, 200, 50, 0s)
+  move_to(tab, 132, -20)
   wait(1s)
   look(tab)
-  expect is_red(color_at(tab, 82, 132)) and not is_red(color_at(tab, 130, 80))
+  expect is_red(color_at(tab, 84, 134)) and is_blue(color_at(tab, 202, 53))
+  expect not is_red(color_at(tab, 130, 80))
+  expect tally(tab).size == 2
+    and tally(tab)[1].starts_with("1,")
+    and tally(tab)[1].ends_with(" indigo specks")
+
+  // The crimson stick is shorter than it was.
+  expect is_red(color_at(tab, 300, 15)) and not is_red(color_at(tab, 345, 11))
 }

@@ -9,6 +9,8 @@ pub const center = size / 2
 
 const gilt = Material { color: rgb(0.85, 0.55, 0.17), gloss: 0.5, metallic: 1 }
 
+pub fn has(at: Vec2) -> Bool { 0 <= at.x <= size.x and 0 <= at.y <= size.y }
+
 // The distance to the edge of the top flap, whose rounded tip lies just past the center.
 fn to_top_flap(at: Vec2) -> F32 {
   (at.y - 116 + sqrt((at.x - center.x).powi(2) + 300) * 0.8) * 0.78

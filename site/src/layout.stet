@@ -1,5 +1,5 @@
 // Where things lie on the desk, and how much of it the window shows.
-import shading { Camera2d, Vec2, vec2 }
+import shading { Camera2d, Vec2, random, vec2 }
 import ./envelope
 
 // `aspect` is the window's width over its height. Things lie beside the envelope in a wide window,
@@ -10,11 +10,21 @@ fn Layout.is_tall(self) -> Bool { @aspect < 0.9 }
 
 // The envelope is a little above the middle, to leave room for the controls.
 pub fn Layout.camera(self) -> Camera2d {
-  needed = if @is_tall() { vec2(280, 540) } else { vec2(470, 290) }
+  needed = if @is_tall() { vec2(280, 540) } else { vec2(470, 300) }
   size = vec2(@aspect, 1) * max(needed.x / @aspect, needed.y)
   Camera2d { top_left: envelope.center - size * vec2(0.5, 0.46), size }
 }
 
 pub fn Layout.lamp_home(self) -> Vec2 {
-  if @is_tall() { vec2(30, -42) } else { vec2(-40, 2) }
+  if @is_tall() { vec2(30, -42) } else { vec2(-44, 20) }
+}
+
+// The tip and the angle of each rod at rest. They lie in a row, but not too neatly.
+pub fn Layout.rod_home(self, place: Int) -> (Vec2, F32) {
+  (shift, turn) = (random(place + 3) * 5, (random(place + 20) - 0.5) * 0.1)
+  if @is_tall() {
+    return (vec2(130 + F32(place) * 15.5, 200 + shift), 1.57 + turn)
+  }
+
+  (vec2(283 + shift, 16 + F32(place) * 19), turn - 0.08)
 }

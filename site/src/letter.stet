@@ -26,3 +26,5 @@ export fn Letter.step(edit self) {
 }
 
 export fn Letter.picture(self) -> Picture { Picture.of(@pool) }
+
+export fn Letter.count(self, color: Color) -> Int { @pool.count(color) }

@@ -21,8 +21,11 @@ pub fn Lamp.toward(self, point: Vec3) -> Vec3 {
   (Vec3.of(@at, lamp_height) - point).normalize_or_zero()
 }
 
-// How far along the desk a shadow falls for each cell of its owner's height.
-pub fn Lamp.shadow_offset(self, at: Vec2) -> Vec2 { (at - @at) / lamp_height }
+// How far along the desk a shadow falls for each cell of its owner's height. Far from
+// the lamp it's kept short, so that it fits in the quad that its owner is drawn in.
+pub fn Lamp.shadow_offset(self, at: Vec2) -> Vec2 {
+  (at - @at) / (lamp_height * 0.7 + (at - @at).length() * 0.5)
+}
 
 // `exposure` is the share of the lamp's light that isn't blocked on its way to the point.
 pub fn Lamp.shade(self, material: Material, point: Vec3, normal: Vec3, exposure: F32 = 1) -> Rgb {

@@ -35,6 +35,12 @@ fn draw_desk(edit pass: RenderPass, world: World, wax: Surface, pixel_size: F32)
     (pixel, _) => sealed_envelope(pixel.position_2d(), paper, wax, lamp, pixel_size),
   )
   pass.draw_quads(
+    gpu.Buffer.of(world.rods()),
+    :premultiplied,
+    rod => rod.quad(),
+    (pixel, rod) => rod.color_at(pixel.position_2d(), lamp, time, pixel_size),
+  )
+  pass.draw_quads(
     gpu.Buffer.of([lamp.at]),
     :premultiplied,
     at => Quad.square(at, oil_lamp.glow_radius),
