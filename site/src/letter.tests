@@ -45,3 +45,22 @@ test "two drops that touch run together, and the pool stops spreading while it's
   expect 500 < covered < 1200
   expect (letter.pool.columns.count(column => column.height() > 1) - covered).abs() < 15
 }
+
+test "a drop in a pool pushes the other color aside, and the border stays sharp" {
+  var letter = blank(1)
+  for color in [Color.crimson, :crimson, :crimson, :crimson, :gold, :gold, :gold, :gold] {
+    letter.drip(color, middle)
+    run_for(edit letter, 20)
+  }
+
+  var gold_percents = List<Int>()
+  for x in 132..170 {
+    column = column_at(letter, x, 92)
+    if column.height() > 2 {
+      gold_percents.push(100 * Int(column.specks[1]) / column.depth())
+    }
+  }
+
+  expect gold_percents[0] > 95 and gold_percents.last() == 0
+  expect gold_percents.count(percent => 10 < percent < 90) <= 7
+}

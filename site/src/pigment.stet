@@ -1,20 +1,35 @@
 // The color of wax that's a mixture of specks.
-import shading { Rgb, Rgba, Vec2, black, srgb }
+import shading { Rgba, Vec2, black, direction, exp, noise, srgb, vec2 }
 import ./colors { Color, color_count }
 import ./light { Material }
 
 pub const materials: List<Material> =
   Color.all.map(color => Material { color: srgb(color.hex), metallic: color.metallic })
 
-// `first` has the amounts of the first four colors, and `last` of the other two.
-pub fn material_of(first: Rgba, last: Vec2) -> Material {
+// `first` has the amounts of the first four colors, and `last` of the other two. `origin` is where
+// the wax came from. Colors that share a cell are drawn as veins, each about as wide as its share.
+pub fn material_of(first: Rgba, last: Vec2, origin: Vec2) -> Material {
   amounts = [first.r, first.g, first.b, first.a, last.x, last.y]
-  var color = black, metallic: F32 = 0, total: F32 = 1e-9
+  depth = first.r + first.g + first.b + first.a + last.x + last.y + 1e-4
+
+  // The pattern shifts as the mixture changes, which makes veins run along the borders of colors.
+  var place = origin * 0.075
   for k in 0..color_count {
-    color += materials[k].color * amounts[k]
-    metallic += materials[k].metallic * amounts[k]
-    total += amounts[k]
+    place += direction(F32(k) * 2.1 + F32(k / 3)) * (amounts[k] / depth * 1.7)
+  }
+
+  var color = black, metallic: F32 = 0, total: F32 = 1e-12
+  for k in 0..color_count {
+    weight = (amounts[k] / depth * exp(veins(place + vec2(17.3, 5.9) * F32(k)) * 6)).powi(3)
+    color += materials[k].color * weight
+    metallic += materials[k].metallic * weight
+    total += weight
   }
 
   Material { color: color / total, metallic: metallic / total }
+}
+
+// This runs from -0.5 to 0.5.
+fn veins(at: Vec2) -> F32 {
+  noise(at) * 0.6 + noise(at.rotate(vec2(2.6, 1.5))) * 0.4 - 0.5
 }

@@ -13,7 +13,7 @@ import ./sheet { Patch }
 const outline_height: F32 = 1.3
 
 // `relief` has each cell's height, its slopes across and down, and its softness. The other two have
-// the amounts of each color.
+// the amounts of each color, and then the way back to where the wax came from.
 pub type Surface { relief: Texture, first_colors: Texture, last_colors: Texture }
 
 // A Picture, once its numbers are on the GPU.
@@ -46,14 +46,7 @@ pub fn Surface.of(picture: Picture) -> Surface {
   Surface {
     relief: texture_of((x, y) => cells.relief(x, y)),
     first_colors: texture_of((x, y) => cells.four(x, y, first_color_slot)),
-    last_colors: texture_of(
-      (x, y) => rgba(
-        cells.at(x, y, first_color_slot + 4),
-        cells.at(x, y, first_color_slot + 5),
-        0,
-        0,
-      )
-    ),
+    last_colors: texture_of((x, y) => cells.four(x, y, first_color_slot + 4)),
   }
 }
 
@@ -109,8 +102,8 @@ pub fn Surface.color_at(self, at: Vec2, lamp: Lamp, exposure: F32, pixel_size: F
   covered = coverage((outline_height - height) / max(slope.length(), 0.01), pixel_size)
   if covered == 0 { return transparent }
 
-  var wax =
-    pigment.material_of(smooth_sample(@first_colors, at), smooth_sample(@last_colors, at).rg())
+  last = smooth_sample(@last_colors, at)
+  var wax = pigment.material_of(smooth_sample(@first_colors, at), last.rg(), at + last.ba())
   wax.color *= @openness(at)
 
   // Molten wax is wet and mirror-like, and dulls to satin as it sets.
