@@ -18,6 +18,11 @@ pub data Patch { left: Int = 0, top: Int = 0, right: Int = 0, bottom: Int = 0 }
 // Wax keeps off the envelope's border, so each cell that can have any has neighbors all around.
 pub const usable = Patch { left: 3, top: 3, right: width - 3, bottom: height - 3 }
 
+pub fn usable_cell(at: Vec2) -> Cell? {
+  (x, y) = (at.x.to_int_clamped(0, width), at.y.to_int_clamped(0, height))
+  if usable.left <= x < usable.right and usable.top <= y < usable.bottom { cell_at(x, y) } else { none }
+}
+
 pub fn Patch.is_empty(self) -> Bool { @left >= @right or @top >= @bottom }
 
 // The same patch with a margin around it, as far as that's usable.

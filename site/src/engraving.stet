@@ -1,0 +1,54 @@
+// The design on a signet's face. Places here are in cells from the face's center, and the design is
+// kept the way round that it will print.
+import math { tau }
+import shading { Vec2, direction, mix, vec2 }
+import ./shapes
+
+pub const radius = 43
+pub const side = 2 * radius
+
+// A graver can't go nearer to the edge than this.
+pub const field_radius: F32 = 38.5
+
+// A groove's depth is the number of specks that it has room for above each cell.
+pub const deepest = 1400
+pub type Groove = i32 where 0 <= it <= deepest
+
+pub type Engraving { pub readonly grooves: List<Groove> } where grooves.size == side * side
+
+pub fn place_of(index: Int) -> Vec2 {
+  vec2(F32(index % side - radius), F32(index / side - radius)) + 0.5
+}
+
+// Every signet has a ring around its field.
+pub fn Engraving.blank() -> Engraving {
+  var engraving = Engraving { grooves: List.filled(side * side, 0) }
+  engraving.cut_curve(72, t => (direction(t * F32(tau)) * (field_radius - 1), 2.1))
+  engraving
+}
+
+// Cuts a round-bottomed groove that reaches `width` to each side of a line. A wider one is deeper.
+pub fn Engraving.cut(edit self, from: Vec2, to: Vec2, width: F32) {
+  (low, high) = (from.min(to) - width, from.max(to) + width)
+  for y in row_at(low.y)..=row_at(high.y) {
+    for x in row_at(low.x)..=row_at(high.x) {
+      at = place_of(y * side + x)
+      inward = 1 - (shapes.to_line(at, from, to) / width).powi(2)
+      if inward <= 0 or at.length() > field_radius + 1.5 { continue }
+      depth = inward * (inward * 0.5 + 0.5) * min(width * 0.14 + 0.35, 1) * F32(deepest)
+      @grooves[y * side + x] =
+        max(@grooves[y * side + x], Groove(i32(depth.to_int_clamped(0, deepest))))
+    }
+  }
+}
+
+fn row_at(place: F32) -> Int { (place + F32(radius)).to_int_clamped(0, side - 1) }
+
+// `curve` gives a place and a width for each number from 0 to 1.
+pub fn Engraving.cut_curve(edit self, pieces: Int, curve: fn(F32) -> (Vec2, F32)) {
+  for k in 0..pieces {
+    ((from, first_width), (to, last_width)) =
+      (curve(F32(k) / F32(pieces)), curve(F32(k + 1) / F32(pieces)))
+    @cut(from, to, mix(first_width, last_width, 0.5))
+  }
+}
