@@ -14,7 +14,7 @@ pub const field_radius: F32 = 38.5
 pub const deepest = 1400
 pub type Groove = i32 where 0 <= it <= deepest
 
-pub type Engraving { pub readonly grooves: List<Groove> } where grooves.size == side * side
+pub data Engraving { grooves: List<Groove> } where grooves.size == side * side
 
 pub fn place_of(index: Int) -> Vec2 {
   vec2(F32(index % side - radius), F32(index / side - radius)) + 0.5

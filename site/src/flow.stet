@@ -7,7 +7,7 @@ import ./sheet { Cell, Patch, width }
 import ./wax { Move, Pool, specks_per_unit }
 
 // Pressure travels less than a cell in a round, so each step has several.
-const rounds = 7
+const rounds = 9
 
 // Weight flattens a pool, and tension rounds it. A film that's thinner than `film_height` is drawn
 // back into its pool, which gives the pool an edge.
@@ -16,11 +16,18 @@ const tension: F32 = 0.07
 const film_height: F32 = 3.2
 const film_pull: F32 = 0.1
 
+// Wax that's higher than a ceiling is squeezed, by this much for each unit that it's too high.
+const squeeze: F32 = 0.3
+const open_sky: F32 = 1e6
+
+pub data Ceiling { cell: Cell, height: F32 }
+
 // `pull` varies from cell to cell, since paper takes wax better in some places than in others.
 // `is_free` is 1 for a cell whose wax can leave, and 0 for one whose wax is hard.
 pub type Flow {
   pull: List<F32>,
   height: List<F32> = zeros(),
+  ceiling: List<F32> = zeros(),
   is_free: List<F32> = zeros(),
   loose: List<F32> = zeros(),
   pressure: List<F32> = zeros(),
@@ -38,10 +45,12 @@ pub fn Flow.new(seed: Int) -> Flow {
   Flow { pull }
 }
 
-// The moves for one step. All the soft wax has to be in `soft`.
-pub fn Flow.plan(edit self, pool: Pool, soft: Patch) -> List<Move> {
-  patch = soft.grown(2)
+// The moves for one step.
+pub fn Flow.plan(edit self, pool: Pool, ceilings: [Ceiling]) -> List<Move> {
+  patch = sheet.patch_where(cell => not pool.columns[cell].is_hard()).grown(2)
   @read(pool, patch)
+  for ceiling in ceilings { @ceiling[ceiling.cell] = ceiling.height }
+
   across = Patch { ..patch, right: patch.right - 1 }
   down = Patch { ..patch, bottom: patch.bottom - 1 }
   @across.stiffen(pool, across)
@@ -67,6 +76,7 @@ fn Flow.read(edit self, pool: Pool, patch: Patch) {
   patch.grown(1).each(cell => {
     column = pool.columns[cell]
     @height[cell] = column.height()
+    @ceiling[cell] = open_sky
     @is_free[cell] = if column.is_hard() { 0 } else { 1 }
     @loose[cell] = @height[cell] * @is_free[cell]
   })
@@ -76,7 +86,11 @@ fn Flow.find_pressure(edit self, patch: Patch) {
   patch.each(cell => {
     height = @height[cell]
     skin = bulge(@height, cell) * tension + max(1 - height / film_height, 0) * @pull[cell]
-    @pressure[cell] = height * weight + skin
+
+    // Wax clings to brass, so it has little skin there to keep it out of a groove.
+    ceiling = @ceiling[cell]
+    bare = min(max((ceiling - height) * 0.25, 0.15), 1)
+    @pressure[cell] = height * weight + skin * bare + max(height - ceiling, 0) * squeeze
   })
 }
 

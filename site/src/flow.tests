@@ -1,4 +1,4 @@
-import ./wax { Count }
+import ./wax { Count, Loss }
 
 // A slab of wax with a mound on it, all at one heat.
 fn mound(height: F32, heat: i32) -> Pool {
@@ -8,13 +8,15 @@ fn mound(height: F32, heat: i32) -> Pool {
     pool.melt(:crimson, cell, Count(i32((weight * weight * height * 500).to_int_clamped())))
   })
 
-  for cell in 0..sheet.cell_count { pool.change_heat(cell, heat - wax.molten_heat) }
+  pool.cool(List.filled_by(sheet.cell_count, cell => Loss { cell, heat: wax.molten_heat - heat }))
   pool
 }
 
+// The slab's own edge is far away, and is left out.
 fn specks_leaving(pool: Pool) -> Int {
   var flow = Flow.new(1)
-  moves = flow.plan(pool, Patch { left: 85, top: 85, right: 115, bottom: 115 })
+  moves =
+    flow.plan(pool, []).filter(move => (sheet.center_of(move.from) - vec2(100, 100)).length() < 15)
   moves.sum(move => wax.total(move.specks))
 }
 

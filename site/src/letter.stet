@@ -1,36 +1,68 @@
 // One letter's wax, and all that can be done to it. The page runs this module as Wasm.
 import shading { Vec2 }
-import ./colors { Color }
+import ./colors { Color, color_count }
 import ./cooling
 import ./drop { Drop }
+import ./engraving { Engraving }
 import ./flow { Flow }
 import ./marbling { Grain }
 import ./picture { Picture }
-import ./sheet
-import ./wax { Pool }
+import ./press { Press }
+import ./sheet { cell_count }
+import ./wax { Pool, count_of }
 
 pub unique type Letter {
   pool: Pool,
   flow: Flow,
   grain: Grain = Grain.new(),
   landing: List<Drop> = [],
+  press: Press? = none,
 }
+  // While the signet is down, no wax stands higher than its grooves allow.
+  claim if @press is some(press) { press.signet.clears(@pool) }
 
 export fn blank(seed: Int) -> Letter { Letter { pool: Pool.new(), flow: Flow.new(seed) } }
 
 export fn Letter.drip(edit self, color: Color, at: Vec2) { @landing.push(Drop { color, at }) }
 
+// Setting the signet down and lifting it leave no mark. Only flowing wax can take a design.
+export fn Letter.set_signet(edit self, face: Engraving, at: Vec2) {
+  claim identical(@pool, old @pool)
+
+  @press = Press.begin(face, at, @pool)
+}
+
+export fn Letter.lift_signet(edit self) {
+  claim identical(@pool, old @pool)
+
+  @press = none
+}
+
 // Moves the wax on by a sixtieth of a second.
 export fn Letter.step(edit self) {
+  // Unless a drop is landing, the envelope keeps just the specks that it had, pressed or not.
+  claim if (old @landing).is_empty() {
+    every color in 0..color_count {
+      count_of(@pool.columns, color) == count_of(old @pool.columns, color)
+    }
+  }
+
+  // Once all the wax is hard, it stays hard and nothing moves, however long it's pressed.
+  claim if (old @landing).is_empty() and (old @pool).is_hard() {
+    @pool.is_hard() and every cell in 0..cell_count {
+      @pool.columns[cell].specks == (old @pool).columns[cell].specks
+    }
+  }
+
   for edit drop in @landing { drop.land(edit @pool) }
   @landing.retain(drop => drop.steps_left > 0)
 
-  soft = sheet.patch_where(cell => not @pool.columns[cell].is_hard())
-  moves = @flow.plan(@pool, soft)
+  if edit @press is some(press) { press.bear_down() }
+  moves = @flow.plan(@pool, @press?.ceilings() else [])
   @grain.follow(@pool, moves)
   @pool.spread(moves)
-  warm = sheet.patch_where(cell => @pool.columns[cell].heat > 0)
-  cooling.cool_in_air(edit @pool, warm)
+  @pool.cool(cooling.losses(@pool, @press?.center))
+  if edit @press is some(press) { press.signet.rest_on(@pool) }
 }
 
 export fn Letter.picture(self) -> Picture { Picture.of(@pool, @grain) }

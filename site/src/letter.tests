@@ -1,4 +1,4 @@
-import shading { vec2 }
+import shading { direction, vec2 }
 
 const middle = vec2(132, 92)
 
@@ -63,4 +63,69 @@ test "a drop in a pool pushes the other color aside, and the border stays sharp"
 
   expect gold_percents[0] > 95 and gold_percents.last() == 0
   expect gold_percents.count(percent => 10 < percent < 90) <= 7
+}
+
+// A pool of twenty drops of two colors, as soon as the last has landed.
+fn poured() -> Letter {
+  var letter = blank(1)
+  for k in 0..20 {
+    letter.drip(if k % 4 == 1 { :gold } else { :crimson }, middle + direction(F32(k) * 2.4) * 9)
+    run_for(edit letter, 14)
+  }
+
+  letter
+}
+
+// A single groove runs to the right from the center.
+fn barred() -> Engraving {
+  var face = Engraving.blank()
+  face.cut(vec2(0, 0.5), vec2(25, 0.5), 3)
+  face
+}
+
+fn bar_height(letter: Letter) -> F32 {
+  column_at(letter, 147, 92).height() - column_at(letter, 147, 99).height()
+}
+
+fn press_for(edit letter: Letter, steps: Int, at: Vec2 = middle) {
+  letter.set_signet(barred(), at)
+  run_for(edit letter, steps)
+  letter.lift_signet()
+}
+
+fn counted(letter: Letter) -> List<Int> {
+  List.filled_by(color_count, color => letter.pool.columns.sum(column => Int(column.specks[color])))
+}
+
+test "pressing drives wax into the grooves and out into a rim, and keeps every speck" {
+  set_time_limit(120s)
+  var letter = poured()
+  run_for(edit letter, 5 * 60)
+  (before, reach) = (counted(letter), letter.picture().patch.right)
+  press_for(edit letter, 4 * 60)
+  run_for(edit letter, 60)
+
+  expect counted(letter) == before
+  expect 1.8 < bar_height(letter) < 2.4
+  expect (column_at(letter, 117, 92).height() - column_at(letter, 117, 99).height()).abs() < 0.2
+  expect column_at(letter, 132 + 47, 92).height() > column_at(letter, 132 + 30, 99).height() + 3
+  expect letter.picture().patch.right > reach + 5
+}
+
+test "pressing hard wax leaves no mark" {
+  set_time_limit(120s)
+  var letter = poured()
+  run_for(edit letter, 30 * 60)
+  before = letter.pool.columns.map(column => column.specks)
+  press_for(edit letter, 3 * 60)
+  expect letter.pool.columns.map(column => column.specks) == before
+}
+
+test "a groove that no wax reaches doesn't show" {
+  set_time_limit(120s)
+  var letter = blank(1)
+  letter.drip(:plum, middle - vec2(20, 0))
+  run_for(edit letter, 60)
+  press_for(edit letter, 4 * 60)
+  expect column_at(letter, 112, 92).height() < 4.5 and column_at(letter, 147, 92).depth() == 0
 }

@@ -24,6 +24,8 @@ pub data Column { specks: Specks = [0; color_count], heat: Heat = 0 }
 // A request to slide some specks from one cell to another.
 pub data Move { from: Cell, to: Cell, specks: Specks }
 
+pub data Loss { cell: Cell, heat: Heat }
+
 pub type Pool { pub readonly columns: List<Column>, pub readonly sticks: Specks }
   where columns.size == cell_count
   // No speck is ever made, lost or given another color.
@@ -49,6 +51,10 @@ pub fn Column.is_hard(self) -> Bool { @heat <= setting_heat }
 // Whether this column still has every speck that it had before.
 pub spec fn Column.has_kept(self, before: Column) -> Bool {
   every color in 0..color_count { @specks[color] >= before.specks[color] }
+}
+
+pub spec fn Pool.is_hard(self) -> Bool {
+  every column in @columns { column.is_hard() }
 }
 
 pub fn Pool.new() -> Pool {
@@ -86,7 +92,14 @@ pub fn Pool.spread(edit self, moves: [Move]) {
     if @columns[cell].is_hard() { @columns[cell].has_kept((old @columns)[cell]) }
   }
 
-  claim if (old @columns).all(column => column.is_hard()) { identical(self, old self) }
+  // A column rises by no more than the specks that are slid onto it.
+  claim every cell in 0..cell_count {
+    @columns[cell].depth()
+      <= (old @columns)[cell].depth()
+        + moves.sum(move => if move.to == cell { total(move.specks) } else { 0 })
+  }
+
+  claim if (old self).is_hard() { identical(self, old self) }
 
   for move in moves { @slide(move) }
 }
@@ -117,13 +130,24 @@ fn blend(heat: Heat, count: Size, added_heat: Heat, added_count: Size) -> Heat {
   Heat(heat + Int(added_heat - heat) * added_count / (count + added_count))
 }
 
-// Warms a column, or cools it if the change is negative. Bare paper holds no heat.
-pub fn Pool.change_heat(edit self, cell: Cell, change: i32) {
+pub fn Pool.cool(edit self, losses: [Loss]) {
+  claim @sticks == old @sticks
+  claim every cell in 0..cell_count {
+    @columns[cell].specks == (old @columns)[cell].specks
+      and @columns[cell].heat <= (old @columns)[cell].heat
+  }
+
+  for loss in losses {
+    @columns[loss.cell].heat = max(@columns[loss.cell].heat - loss.heat, 0)
+  }
+}
+
+// Bare paper holds no heat.
+pub fn Pool.warm(edit self, cell: Cell, gain: Heat) {
   claim @sticks == old @sticks and @columns[cell].specks == old @columns[cell].specks
-  claim if change <= 0 { @columns[cell].heat <= old @columns[cell].heat }
   claim every other in 0..cell_count { other == cell or @columns[other] == (old @columns)[other] }
 
-  column = @columns[cell]
-  heat = if column.depth() == 0 { 0 } else { (Int(column.heat) + change).clamp(0, molten_heat) }
-  @columns[cell].heat = Heat(heat)
+  if @columns[cell].depth() > 0 {
+    @columns[cell].heat = min(@columns[cell].heat + gain, molten_heat)
+  }
 }

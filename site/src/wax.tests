@@ -22,18 +22,18 @@ test "soft wax gives what's asked for, but no more than it has" {
 test "hard wax stays still until it's reheated" {
   var pool = pool_with(100, 0)
   move = Move { from: 10, to: 11, specks: [30, 0, 0, 0, 0, 0] }
-  pool.change_heat(10, setting_heat - molten_heat)
+  pool.cool([Loss { cell: 10, heat: molten_heat - setting_heat }])
   pool.spread([move])
   expect pool.columns[11].depth() == 0
 
-  pool.change_heat(10, 1)
+  pool.warm(10, 1)
   pool.spread([move])
   expect pool.columns[11].depth() == 30
 }
 
 test "specks share their heat with those that they join" {
   var pool = pool_with(300, 0)
-  pool.change_heat(10, -molten_heat)
+  pool.cool([Loss { cell: 10, heat: molten_heat }])
   pool.melt(:gold, 10, 100)
   expect pool.columns[10].heat == 25_000
 }
