@@ -1,4 +1,4 @@
-import shading { Vec2, vec2 }
+import shading { Vec2, direction, vec2 }
 import test_tabs { BrowserTab, TestColor, css, open_blank_tab, open_tab, wait }
 
 with test_tabs
@@ -94,4 +94,41 @@ test "a stick drips its own color where it's held, and its specks are counted" {
 
   // The crimson stick is shorter than it was.
   expect is_red(color_at(tab, 300, 15)) and not is_red(color_at(tab, 345, 11))
+}
+
+// How many times the picture swings between light and dark around a circle.
+fn ripples_around(tab: BrowserTab, center: Vec2, radius: F32) -> Int {
+  levels = List.filled_by(48, k => {
+    at = center + direction(F32(k) * 6.283 / 48) * radius
+    brightness(color_at(tab, at.x, at.y))
+  })
+
+  List.filled_by(48, k => (levels[k] - levels[(k + 1) % 48]).abs()).count(change => change > 12)
+}
+
+test "the signet prints its design, pushes out a rim, and leaves the count of specks as it was" {
+  set_time_limit(240s)
+  tab = open_desk()
+  hold_at(tab, 132, 92, 4500ms)
+  hold_at(tab, -52, 134, 0s)
+  wait(4s)
+  look(tab)
+  before = tally(tab)
+  expect ripples_around(tab, vec2(132, 92), 20) == 0
+    and ripples_around(tab, vec2(-52, 134), 20) > 12
+  expect not is_red(color_at(tab, 132 - 50, 92))
+
+  move_to(tab, 132, 92)
+  tab.pointer_down()
+  wait(4s)
+  look(tab)
+  expect not is_red(color_at(tab, 132 - 30, 92)) and is_red(color_at(tab, 132 + 48, 92))
+  expect ripples_around(tab, vec2(-52, 134), 20) == 0
+
+  tab.pointer_up()
+  move_to(tab, 132, -20)
+  wait(1s)
+  look(tab)
+  expect ripples_around(tab, vec2(132, 92), 20) > 12
+  expect before.size == 1 and tally(tab) == before
 }

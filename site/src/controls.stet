@@ -1,5 +1,7 @@
 // The buttons and words that lie over the desk.
+import icons { Icon }
 import ./colors { Color }
+import ./tools { Tool }
 import ./world { Input, Status }
 
 pub view Toolbar(status: Status, on.input: Input) {
@@ -9,12 +11,21 @@ pub view Toolbar(status: Status, on.input: Input) {
         <button
           class="swatch wax-{color.name}"
           aria-label={color.label}
-          aria-pressed={status.color == color}
+          aria-pressed={status.tool == :stick and status.color == color}
           on.click={on.input(:pick_color(color))}
         ></button>
       }
     </div>
+    <div class="group">
+      <ToolButton tool={:signet} status={status} on.click={on.input(:pick_tool(:signet))}/>
+    </div>
   </div>
+}
+
+view ToolButton(tool: Tool, status: Status, on.click) {
+  <button aria-pressed={status.tool == tool} on.click={on.click()}>
+    <Icon name={icons.stamp}/>{tool.label}
+  </button>
 }
 
 pub view Tally(status: Status) {

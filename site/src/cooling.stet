@@ -13,7 +13,8 @@ pub fn losses(pool: Pool, signet: Vec2?) -> List<Loss> {
   for cell, column in pool.columns {
     if column.heat == 0 { continue }
     distance = signet.map(center => (sheet.center_of(cell) - center).length()) else chill_radius
-    loss = in_air(column) + on_brass(column) * smoothstep(chill_radius, F32(engraving.radius), distance)
+    loss =
+      in_air(column) + on_brass(column) * smoothstep(chill_radius, F32(engraving.radius), distance)
     found.push(Loss { cell, heat: Heat(i32(loss.to_int_clamped(0, wax.molten_heat))) })
   }
 
@@ -21,6 +22,8 @@ pub fn losses(pool: Pool, signet: Vec2?) -> List<Loss> {
 }
 
 // Hot wax cools faster than warm, and thin wax a little faster than thick.
-fn in_air(column: Column) -> F32 { F32(column.heat) * (0.0005 + 0.0008 / (column.height() + 2)) + 22 }
+fn in_air(column: Column) -> F32 {
+  F32(column.heat) * (0.0005 + 0.0008 / (column.height() + 2)) + 22
+}
 
 fn on_brass(column: Column) -> F32 { F32(column.heat) * 0.002 + 75 }

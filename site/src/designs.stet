@@ -11,13 +11,13 @@ const upward = -half_turn / 2
 pub const fine: F32 = 2.2
 
 pub table Design | label: Str {
-  flower  | "Flower"
-  bee     | "Bee"
-  fern    | "Fern"
-  compass | "Compass"
-  moon    | "Moon"
-  heart   | "Heart"
-  blank   | "Blank"
+  flower         | "Flower"
+  bee            | "Bee"
+  fern           | "Fern"
+  compass        | "Compass"
+  moon           | "Moon"
+  heart          | "Heart"
+  blank          | "Blank"
 }
 
 pub fn Design.engraved(self) -> Engraving {
@@ -37,7 +37,10 @@ pub fn Design.engraved(self) -> Engraving {
 
 // A leaf is pointed at both ends.
 fn cut_leaf(edit face: Engraving, from: Vec2, angle: F32, length: F32, width: F32) {
-  face.cut_curve(14, t => (from + direction(angle) * (length * t), 1.2 + sin(t * half_turn) * (width - 1.2)))
+  face.cut_curve(
+    14,
+    t => (from + direction(angle) * (length * t), 1.2 + sin(t * half_turn) * (width - 1.2)),
+  )
 }
 
 fn cut_dot(edit face: Engraving, at: Vec2, width: F32) { face.cut(at, at, width) }
@@ -91,11 +94,17 @@ fn cut_compass(edit face: Engraving) {
 }
 
 fn cut_moon(edit face: Engraving) {
-  face.cut_curve(30, t => (direction(0.75 + t * 3.9) * (28 - sin(t * half_turn) * 6), 1.3 + sin(t * half_turn) * 7))
+  face.cut_curve(
+    30,
+    t => (direction(0.75 + t * 3.9) * (28 - sin(t * half_turn) * 6), 1.3 + sin(t * half_turn) * 7),
+  )
   stars: [(Vec2, F32); 3] = [(vec2(6, -3), 11), (vec2(22, -15), 6), (vec2(24, 7), 5)]
   for (at, size) in stars {
     for k in 0..4 {
-      face.cut_curve(6, t => (at + direction(F32(k) * turn / 4) * (size * t), 1.3 + (1 - t) * size * 0.22))
+      face.cut_curve(
+        6,
+        t => (at + direction(F32(k) * turn / 4) * (size * t), 1.3 + (1 - t) * size * 0.22),
+      )
     }
   }
 }

@@ -28,3 +28,7 @@ pub fn Layout.rod_home(self, place: Int) -> (Vec2, F32) {
 
   (vec2(283 + shift, 16 + F32(place) * 19), turn - 0.08)
 }
+
+pub fn Layout.signet_home(self) -> Vec2 {
+  if @is_tall() { vec2(52, 238) } else { vec2(-52, 134) }
+}

@@ -31,5 +31,8 @@ pub fn Press.bear_down(edit self) {
 }
 
 pub fn Press.ceilings(self) -> List<Ceiling> {
-  @signet.hollows.map(hollow => Ceiling { cell: hollow.cell, height: @aim + height_of(hollow.room) })
+  @signet.hollows.map(hollow => Ceiling {
+    cell: hollow.cell,
+    height: @aim + height_of(hollow.room),
+  })
 }

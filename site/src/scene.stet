@@ -1,12 +1,13 @@
 // Draws the world, from the desk upward.
 import browser
 import gpu
-import graphics { Frame, RenderPass }
+import graphics { Frame, RenderPass, Texture }
 import shading { Quad, Rgb, Rgba, Vec2, black, rgb, transparent }
 import ./desk
 import ./envelope
 import ./light { Lamp }
 import ./oil_lamp
+import ./stamp
 import ./surface { Surface }
 import ./world { World }
 
@@ -14,9 +15,10 @@ pub fn draw(world: World, canvas: HTMLCanvasElement) {
   var frame = Frame.new(canvas)
   pixel_size = world.camera().size.y / F32(frame.height)
   wax = Surface.of(world.letter.picture())
+  face = stamp.face_texture(world.face)
   lit = frame.render_to_texture(frame.width, frame.height, transparent, (edit pass) => {
     pass.camera = world.camera()
-    draw_desk(edit pass, world, wax, pixel_size)
+    draw_desk(edit pass, world, wax, face, pixel_size)
   })
 
   frame.render_to_screen(black, (edit pass) => pass.fill(pixel => {
@@ -25,7 +27,7 @@ pub fn draw(world: World, canvas: HTMLCanvasElement) {
   }))
 }
 
-fn draw_desk(edit pass: RenderPass, world: World, wax: Surface, pixel_size: F32) {
+fn draw_desk(edit pass: RenderPass, world: World, wax: Surface, face: Texture, pixel_size: F32) {
   (lamp, time, paper) = (world.lamp, F32(world.time % 1000.0), rgb(0.72, 0.62, 0.47))
   pass.fill(pixel => desk.color_at(pixel.position_2d(), lamp))
   pass.draw_quads(
@@ -39,6 +41,12 @@ fn draw_desk(edit pass: RenderPass, world: World, wax: Surface, pixel_size: F32)
     :premultiplied,
     rod => rod.quad(),
     (pixel, rod) => rod.color_at(pixel.position_2d(), lamp, time, pixel_size),
+  )
+  pass.draw_quads(
+    gpu.Buffer.of([world.stamp]),
+    :premultiplied,
+    signet => signet.quad(),
+    (pixel, signet) => signet.color_at(pixel.position_2d(), face, lamp, pixel_size),
   )
   pass.draw_quads(
     gpu.Buffer.of([lamp.at]),

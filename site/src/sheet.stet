@@ -20,7 +20,11 @@ pub const usable = Patch { left: 3, top: 3, right: width - 3, bottom: height - 3
 
 pub fn usable_cell(at: Vec2) -> Cell? {
   (x, y) = (at.x.to_int_clamped(0, width), at.y.to_int_clamped(0, height))
-  if usable.left <= x < usable.right and usable.top <= y < usable.bottom { cell_at(x, y) } else { none }
+  if usable.left <= x < usable.right and usable.top <= y < usable.bottom {
+    cell_at(x, y)
+  } else {
+    none
+  }
 }
 
 pub fn Patch.is_empty(self) -> Bool { @left >= @right or @top >= @bottom }

@@ -1,13 +1,14 @@
 // How wax looks. Places here are measured from the envelope's top left corner.
 import gpu
-import graphics { Sampler, Texture }
-import shading { Rgba, Vec2, Vec3, direction, rgb, rgba, saturate, smoothstep, transparent, vec2 }
+import graphics { Texture }
+import shading { Rgba, Vec2, Vec3, direction, rgb, rgba, saturate, smoothstep, transparent }
 import ./envelope
 import ./light { Lamp, normal_of }
 import ./picture { Picture, first_color_slot, height_slot, softness_slot }
 import ./pigment
 import ./shapes { coverage }
 import ./sheet { Patch }
+import ./texels { smooth_sample, texture_of }
 
 // A pool ends in a film too thin to see, so its outline is drawn at this height.
 const outline_height: F32 = 1.3
@@ -29,48 +30,29 @@ fn Cells.four(self, x: Int, y: Int, slot: Int) -> Rgba {
   rgba(@at(x, y, slot), @at(x, y, slot + 1), @at(x, y, slot + 2), @at(x, y, slot + 3))
 }
 
-// Taking in the diagonal neighbors keeps a slanting edge from looking like stairs.
 fn Cells.relief(self, x: Int, y: Int) -> Rgba {
-  var slope = Vec2.zero()
-  for side in -1..=1 {
-    across = @at(x + 1, y + side, height_slot) - @at(x - 1, y + side, height_slot)
-    down = @at(x + side, y + 1, height_slot) - @at(x + side, y - 1, height_slot)
-    slope += vec2(across, down) * (if side == 0 { 0.3 } else { 0.1 })
-  }
-
+  slope = texels.slope_at(x, y, (column, row) => @at(column, row, height_slot))
   rgba(@at(x, y, height_slot), slope.x, slope.y, @at(x, y, softness_slot))
 }
 
 pub fn Surface.of(picture: Picture) -> Surface {
   cells = Cells { patch: picture.patch, numbers: gpu.Buffer.of(picture.numbers) }
   Surface {
-    relief: texture_of((x, y) => cells.relief(x, y)),
-    first_colors: texture_of((x, y) => cells.four(x, y, first_color_slot)),
-    last_colors: texture_of((x, y) => cells.four(x, y, first_color_slot + 4)),
+    relief: texture_of(sheet.width, sheet.height, (x, y) => cells.relief(x, y)),
+    first_colors: texture_of(
+      sheet.width,
+      sheet.height,
+      (x, y) => cells.four(x, y, first_color_slot),
+    ),
+    last_colors: texture_of(
+      sheet.width,
+      sheet.height,
+      (x, y) => cells.four(x, y, first_color_slot + 4),
+    ),
   }
-}
-
-fn texture_of(texel: pure fn(Int, Int) -> Rgba) -> Texture {
-  graphics.create_texture_by_drawing(
-    sheet.width,
-    sheet.height,
-    transparent,
-    (edit pass) => pass.fill_with_alpha(:replace, pixel => texel(pixel.column(), pixel.row())),
-    sampler: Sampler { repeats: false, mipmaps: false },
-  )
 }
 
 fn Surface.height_at(self, at: Vec2) -> F32 { @relief.sample(at / envelope.size).r }
-
-// Blends four samples, since a highlight would show the corners of the cells in just one.
-fn smooth_sample(texture: Texture, at: Vec2) -> Rgba {
-  var sum = transparent
-  for k in 0..4 {
-    sum += texture.sample((at + direction(F32(k) * 1.571 + 0.785) * 0.42) / envelope.size)
-  }
-
-  sum / 4
-}
 
 // The share of the lamp's light that gets past the wax to this place.
 pub fn Surface.exposure(self, at: Vec2, lamp: Lamp) -> F32 {
@@ -97,13 +79,14 @@ pub fn Surface.openness(self, at: Vec2) -> F32 {
 
 // The alpha says how much of the pixel the wax covers.
 pub fn Surface.color_at(self, at: Vec2, lamp: Lamp, exposure: F32, pixel_size: F32) -> Rgba {
-  relief = smooth_sample(@relief, at)
+  relief = smooth_sample(@relief, at, envelope.size)
   (height, slope, softness) = (relief.r, relief.gb(), relief.a)
   covered = coverage((outline_height - height) / max(slope.length(), 0.01), pixel_size)
   if covered == 0 { return transparent }
 
-  last = smooth_sample(@last_colors, at)
-  var wax = pigment.material_of(smooth_sample(@first_colors, at), last.rg(), at + last.ba())
+  last = smooth_sample(@last_colors, at, envelope.size)
+  var wax =
+    pigment.material_of(smooth_sample(@first_colors, at, envelope.size), last.rg(), at + last.ba())
   wax.color *= @openness(at)
 
   // Molten wax is wet and mirror-like, and dulls to satin as it sets.
