@@ -4,7 +4,7 @@ import gpu
 import graphics
 import shading { saturate, vec2 }
 import site
-import ./controls { Tally, Toolbar }
+import ./controls { EngravingBar, Tally, Toolbar }
 import ./layout { Layout }
 import ./scene
 import ./world { Input, Status, World }
@@ -16,6 +16,7 @@ const step_seconds = 1.0 / 60.0
 
 var screen: HTMLCanvasElement? = none
 var has_gpu: Bool? = none
+var camera = (Layout {}).camera()
 var status: Status? = none
 
 // Input waits here for the next frame.
@@ -23,7 +24,7 @@ var inbox: List<Input> = []
 
 fn point(event: PointerEvent) {
   (x, y) = (event.x / max(event.width, 1.0), event.y / max(event.height, 1.0))
-  @inbox.push(:point(vec2(saturate(F32(x)), saturate(F32(y)))))
+  @inbox.push(:point(@camera.top_left + vec2(saturate(F32(x)), saturate(F32(y))) * @camera.size))
 }
 
 fn layout_of(canvas: HTMLCanvasElement) -> Layout {
@@ -64,7 +65,7 @@ task play {
       unspent -= step_seconds
     }
 
-    @status = world.status()
+    (@camera, @status) = (world.camera(), world.status())
     graphics.resize_to_display(canvas, most_pixels: 2_600_000)
     scene.draw(world, canvas)
   }
@@ -87,7 +88,12 @@ view Page() {
     <h1>"Press the Seal"</h1>
     if @status is some(status) {
       <Tally status={status}/>
-      <footer><Toolbar status={status} on.input={@inbox.push(value)}/></footer>
+      <footer>
+        if status.tool == :graver {
+          <EngravingBar status={status} on.input={@inbox.push(value)}/>
+        }
+        <Toolbar status={status} on.input={@inbox.push(value)}/>
+      </footer>
     }
     if @has_gpu == false {
       <p role="alert">"This page needs a browser that has WebGPU."</p>

@@ -13,6 +13,7 @@ fn open_desk() -> BrowserTab {
   tab.set_frame_rate(15)
   tab.visit("/")
   tab.set_gpu_drawing(false)
+  wait(140ms)
   tab
 }
 
@@ -131,4 +132,26 @@ test "the signet prints its design, pushes out a rim, and leaves the count of sp
   look(tab)
   expect ripples_around(tab, vec2(132, 92), 20) > 12
   expect before.size == 1 and tally(tab) == before
+}
+
+test "a stroke of the graver shows on the signet, and so does its mirror image" {
+  set_time_limit(120s)
+  tab = open_desk()
+  tab.click("Engrave")
+  wait(100ms)
+  tab.click("Blank")
+  wait(500ms)
+  look(tab)
+  places = [vec2(172, 92), vec2(92, 92), vec2(132, 92)]
+  before = places.map(at => brightness(color_at(tab, at.x, at.y)))
+
+  move_to(tab, 172, 70)
+  tab.pointer_down()
+  move_to(tab, 172, 114)
+  tab.pointer_up()
+  move_to(tab, 132, -20)
+  wait(500ms)
+  look(tab)
+  after = places.map(at => brightness(color_at(tab, at.x, at.y)))
+  expect after[0] < before[0] - 25 and after[1] < before[1] - 25 and after[2] == before[2]
 }

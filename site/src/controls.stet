@@ -1,11 +1,13 @@
 // The buttons and words that lie over the desk.
 import icons { Icon }
 import ./colors { Color }
-import ./tools { Tool }
+import ./designs { Design }
+import ./engraver { Symmetry }
+import ./hand { Tool }
 import ./world { Input, Status }
 
 pub view Toolbar(status: Status, on.input: Input) {
-  <div class="toolbar" role="toolbar" aria-label="Tools">
+  <div class="toolbar">
     <div class="group" role="group" aria-label="Wax">
       for color in Color.all {
         <button
@@ -16,16 +18,43 @@ pub view Toolbar(status: Status, on.input: Input) {
         ></button>
       }
     </div>
-    <div class="group">
-      <ToolButton tool={:signet} status={status} on.click={on.input(:pick_tool(:signet))}/>
+    <div class="group" role="group" aria-label="Tools">
+      for tool in Tool.all {
+        if tool == :stick { continue }
+        <button aria-pressed={status.tool == tool} on.click={on.input(:pick_tool(tool))}>
+          <ToolIcon tool={tool}/>{tool.label}
+        </button>
+      }
     </div>
   </div>
 }
 
-view ToolButton(tool: Tool, status: Status, on.click) {
-  <button aria-pressed={status.tool == tool} on.click={on.click()}>
-    <Icon name={icons.stamp}/>{tool.label}
-  </button>
+view ToolIcon(tool: Tool) {
+  match tool {
+    :stick => <Icon name={icons.droplet}/>
+    :signet => <Icon name={icons.stamp}/>
+    :graver => <Icon name={icons.pen_tool}/>
+  }
+}
+
+pub view EngravingBar(status: Status, on.input: Input) {
+  <div class="toolbar">
+    <div class="group" role="group" aria-label="Design">
+      for design in Design.all {
+        <button on.click={on.input(:pick_design(design))}>{design.label}</button>
+      }
+    </div>
+    <div class="group" role="group" aria-label="Symmetry">
+      for symmetry in Symmetry.all {
+        <button
+          aria-pressed={status.symmetry == symmetry}
+          on.click={on.input(:pick_symmetry(symmetry))}
+        >
+          {symmetry.label}
+        </button>
+      }
+    </div>
+  </div>
 }
 
 pub view Tally(status: Status) {

@@ -22,6 +22,10 @@ pub fn Rod.end(self) -> Vec2 { @tip + direction(@angle) * @length }
 
 pub fn Rod.is_at(self, at: Vec2) -> Bool { to_line(at, @tip, @end()) < @radius + 4 }
 
+pub fn Rod.without_tip(self, length: F32) -> Rod {
+  Rod { ..self, tip: @tip + direction(@angle) * length, length: @length - length }
+}
+
 // Moves part of the way toward another pose.
 pub fn Rod.approach(edit self, goal: Rod, share: F32) {
   self = Rod {

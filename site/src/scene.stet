@@ -37,16 +37,16 @@ fn draw_desk(edit pass: RenderPass, world: World, wax: Surface, face: Texture, p
     (pixel, _) => sealed_envelope(pixel.position_2d(), paper, wax, lamp, pixel_size),
   )
   pass.draw_quads(
+    gpu.Buffer.of([world.props.stamp]),
+    :premultiplied,
+    signet => signet.quad(),
+    (pixel, signet) => signet.color_at(pixel.position_2d(), face, lamp, pixel_size),
+  )
+  pass.draw_quads(
     gpu.Buffer.of(world.rods()),
     :premultiplied,
     rod => rod.quad(),
     (pixel, rod) => rod.color_at(pixel.position_2d(), lamp, time, pixel_size),
-  )
-  pass.draw_quads(
-    gpu.Buffer.of([world.stamp]),
-    :premultiplied,
-    signet => signet.quad(),
-    (pixel, signet) => signet.color_at(pixel.position_2d(), face, lamp, pixel_size),
   )
   pass.draw_quads(
     gpu.Buffer.of([lamp.at]),

@@ -1,0 +1,91 @@
+// The things that the hand picks up. Each glides between the hand and its place on the desk.
+import shading { rgb }
+import ./colors { Color, color_count }
+import ./engraver
+import ./envelope
+import ./hand { Hand, Tool }
+import ./layout { Layout }
+import ./light { Material }
+import ./rod { Rod }
+import ./stamp { Stamp }
+import ./sticks
+
+const steel = Material { color: rgb(0.62, 0.64, 0.68), gloss: 0.9, metallic: 1 }
+const boxwood = Material { color: rgb(0.42, 0.2, 0.06), gloss: 0.8 }
+
+// The slender tools, in the order that they lie in after the sticks.
+const instruments: [Tool; _] = [:graver]
+const steel_length: F32 = 22
+
+pub type Props { pub readonly stamp: Stamp, sticks: List<Rod>, instruments: List<Rod> }
+
+pub fn Props.new(layout: Layout) -> Props {
+  Props {
+    stamp: stamp_pose(Hand {}, layout),
+    sticks: Color.all.map(color => sticks.at_rest(color, 0, layout)),
+    instruments: List.filled_by(instruments.size, k => instrument_at_rest(k, layout)),
+  }
+}
+
+// `used` has the specks that have been melted from each stick.
+pub fn Props.follow(edit self, hand: Hand, layout: Layout, used: [Int]) {
+  @stamp.approach(stamp_pose(hand, layout), 0.25)
+  for color in Color.all {
+    resting = sticks.at_rest(color, used[Int(color)], layout)
+    is_held = hand.holds(:stick) and hand.color == color
+    pose = if is_held { sticks.held(resting, hand.at, hand.grip == :using_tool) } else { resting }
+    @sticks[Int(color)].approach(pose, 0.22)
+  }
+
+  for k, tool in instruments {
+    resting = instrument_at_rest(k, layout)
+    lift: F32 = if hand.grip == :using_tool { 5 } else { 13 }
+    pose = if hand.holds(tool) {
+      Rod { ..resting, tip: hand.at, angle: 0.6, lift }
+    } else {
+      resting
+    }
+
+    @instruments[k].approach(pose, 0.4)
+  }
+}
+
+fn stamp_pose(hand: Hand, layout: Layout) -> Stamp {
+  if hand.grip is :pressing(at) { return Stamp { at, turn: 1, lift: 3 } }
+  if hand.tool == :graver {
+    return Stamp { at: envelope.center, scale: engraver.magnification, lift: 8 }
+  }
+
+  if hand.holds(:signet) {
+    return Stamp { at: hand.at, scale: 1.06, turn: 1, lift: 16, opacity: 0.1 }
+  }
+
+  Stamp { at: layout.signet_home() }
+}
+
+fn instrument_at_rest(k: Int, layout: Layout) -> Rod {
+  (tip, angle) = layout.rod_home(color_count + k)
+  Rod { tip, angle, length: 68, radius: 3.6, material: boxwood }
+}
+
+pub fn Props.rods(self) -> List<Rod> {
+  var rods = @sticks
+  for rod in @instruments {
+    rods.push(Rod { ..rod, length: steel_length, radius: 0.9, material: steel })
+    rods.push(rod.without_tip(steel_length))
+  }
+
+  rods
+}
+
+// Has the hand take whatever has its place on the desk under it.
+pub fn pick_up(edit hand: Hand, layout: Layout) {
+  if stamp_pose(Hand {}, layout).is_at(hand.at) { hand.tool = :signet }
+  for k, tool in instruments {
+    if instrument_at_rest(k, layout).is_at(hand.at) { hand.tool = tool }
+  }
+
+  for color in Color.all {
+    if sticks.at_rest(color, 0, layout).is_at(hand.at) { (hand.tool, hand.color) = (:stick, color) }
+  }
+}
