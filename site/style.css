@@ -22,6 +22,14 @@ h1 { top: 14px; left: 18px; font: italic 400 24px/1.2 "Iowan Old Style", Palatin
 
 footer { inset: auto 8px 12px; display: grid; justify-items: center; gap: 8px; }
 
+.advice { display: grid; justify-items: center; align-content: start; gap: 2px; text-align: center; }
+.advice p { margin: 0; font-size: 17px; font-style: italic; }
+.advice small { height: 16px; color: #e3b961; font-size: 13px; line-height: 16px; }
+
+.gauge { position: relative; width: 240px; height: 4px; margin: 6px 0; border-radius: 2px; background: linear-gradient(90deg, #ff7a33, #a3412a 45%, #4d5670); }
+.gauge .band { position: absolute; top: -3px; height: 10px; border: 1px solid #e3b961; border-radius: 5px; background: #e3b96155; }
+.gauge .bead { position: absolute; top: -4px; width: 12px; height: 12px; margin-left: -6px; border-radius: 50%; background: #fff4dd; box-shadow: 0 1px 4px #000; }
+
 .toolbar { display: flex; flex-wrap: wrap; justify-content: center; gap: 4px 18px; padding: 6px 14px; border: 1px solid #d9a44133; border-radius: 26px; background: #170d08d9; pointer-events: auto; }
 .toolbar .group { display: flex; flex-wrap: wrap; justify-content: center; align-items: center; gap: 2px; }
 .toolbar button { gap: 6px; padding: 0 10px; border: 0; border-radius: 18px; background: none; box-shadow: none; color: inherit; font: inherit; font-size: 14px; }

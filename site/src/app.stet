@@ -4,6 +4,7 @@ import gpu
 import graphics
 import shading { saturate, vec2 }
 import site
+import ./advice { Advice }
 import ./controls { EngravingBar, Tally, Toolbar }
 import ./layout { Layout }
 import ./scene
@@ -89,6 +90,7 @@ view Page() {
     if @status is some(status) {
       <Tally status={status}/>
       <footer>
+        <Advice tool={status.tool} report={status.report}/>
         if status.tool == :graver {
           <EngravingBar status={status} on.input={@inbox.push(value)}/>
         }

@@ -107,6 +107,8 @@ fn ripples_around(tab: BrowserTab, center: Vec2, radius: F32) -> Int {
   List.filled_by(48, k => (levels[k] - levels[(k + 1) % 48]).abs()).count(change => change > 12)
 }
 
+fn advice(tab: BrowserTab) -> Text { tab.texts(css(".advice p")).join("") }
+
 test "the signet prints its design, pushes out a rim, and leaves the count of specks as it was" {
   set_time_limit(240s)
   tab = open_desk()
@@ -114,6 +116,7 @@ test "the signet prints its design, pushes out a rim, and leaves the count of sp
   hold_at(tab, -52, 134, 0s)
   wait(4s)
   look(tab)
+  expect advice(tab) == "Now! Press on the pool, and hold."
   before = tally(tab)
   expect ripples_around(tab, vec2(132, 92), 20) == 0
     and ripples_around(tab, vec2(-52, 134), 20) > 12
@@ -123,13 +126,15 @@ test "the signet prints its design, pushes out a rim, and leaves the count of sp
   tab.pointer_down()
   wait(4s)
   look(tab)
-  expect not is_red(color_at(tab, 132 - 30, 92)) and is_red(color_at(tab, 132 + 48, 92))
+  expect not is_red(color_at(tab, 132 - 30, 92)) and is_red(color_at(tab, 132 - 50, 92))
   expect ripples_around(tab, vec2(-52, 134), 20) == 0
 
+  expect advice(tab) == "It has set. Lift the signet."
   tab.pointer_up()
   move_to(tab, 132, -20)
   wait(1s)
   look(tab)
+  expect advice(tab).starts_with("A crisp seal.")
   expect ripples_around(tab, vec2(132, 92), 20) > 12
   expect before.size == 1 and tally(tab) == before
 }

@@ -24,8 +24,8 @@ pub fn Edges.new(stride: Int) -> Edges { Edges { stride } }
 pub fn Edges.stiffen(edit self, pool: Pool, patch: Patch) {
   patch.each(cell => {
     stiffness = 1 / (softness_between(pool.columns[cell], pool.columns[cell + @stride]) + 0.15)
-    @grip[cell] = 0.00016 * stiffness.powi(3)
-    @slip[cell] = 1 / (1 + 0.012 * stiffness * stiffness)
+    @grip[cell] = 0.00005 + 0.00007 * stiffness.powi(5)
+    @slip[cell] = 1 / (1.007 + 0.004 * stiffness.powi(4))
     @crossed[cell] = 0
   })
 }

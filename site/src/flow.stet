@@ -23,11 +23,13 @@ const open_sky: F32 = 1e6
 pub data Ceiling { cell: Cell, height: F32 }
 
 // `pull` varies from cell to cell, since paper takes wax better in some places than in others.
-// `is_free` is 1 for a cell whose wax can leave, and 0 for one whose wax is hard.
+// `tautness` is the share of its tension that the wax has. `is_free` is 1 for a cell
+// whose wax can leave, and 0 for one whose wax is hard.
 pub type Flow {
   pull: List<F32>,
   height: List<F32> = zeros(),
   ceiling: List<F32> = zeros(),
+  tautness: List<F32> = List.filled(sheet.cell_count, 1),
   is_free: List<F32> = zeros(),
   loose: List<F32> = zeros(),
   pressure: List<F32> = zeros(),
@@ -49,7 +51,7 @@ pub fn Flow.new(seed: Int) -> Flow {
 pub fn Flow.plan(edit self, pool: Pool, ceilings: [Ceiling]) -> List<Move> {
   patch = sheet.patch_where(cell => not pool.columns[cell].is_hard()).grown(2)
   @read(pool, patch)
-  for ceiling in ceilings { @ceiling[ceiling.cell] = ceiling.height }
+  for ceiling in ceilings { @cover(ceiling) }
 
   across = Patch { ..patch, right: patch.right - 1 }
   down = Patch { ..patch, bottom: patch.bottom - 1 }
@@ -77,20 +79,26 @@ fn Flow.read(edit self, pool: Pool, patch: Patch) {
     column = pool.columns[cell]
     @height[cell] = column.height()
     @ceiling[cell] = open_sky
+    @tautness[cell] = min(@tautness[cell] + column.softness().powi(4) * 0.08, 1)
     @is_free[cell] = if column.is_hard() { 0 } else { 1 }
     @loose[cell] = @height[cell] * @is_free[cell]
   })
+}
+
+// Wax that meets cold brass loses most of its tension, so it can creep into a groove. If it's still
+// hot when the brass has gone, the tension comes back and smooths the design away.
+fn Flow.cover(edit self, ceiling: Ceiling) {
+  gap = ceiling.height - @height[ceiling.cell]
+  @ceiling[ceiling.cell] = ceiling.height
+  @tautness[ceiling.cell] = min(@tautness[ceiling.cell], max(gap * 0.25, 0.12))
 }
 
 fn Flow.find_pressure(edit self, patch: Patch) {
   patch.each(cell => {
     height = @height[cell]
     skin = bulge(@height, cell) * tension + max(1 - height / film_height, 0) * @pull[cell]
-
-    // Wax clings to brass, so it has little skin there to keep it out of a groove.
-    ceiling = @ceiling[cell]
-    bare = min(max((ceiling - height) * 0.25, 0.15), 1)
-    @pressure[cell] = height * weight + skin * bare + max(height - ceiling, 0) * squeeze
+    @pressure[cell] =
+      height * weight + skin * @tautness[cell] + max(height - @ceiling[cell], 0) * squeeze
   })
 }
 

@@ -21,7 +21,7 @@ fn specks_leaving(pool: Pool) -> Int {
 }
 
 test "wax flows only when it's pushed hard enough, and it takes more as the wax cools" {
-  (hot, cool) = (i32(95_000), i32(35_000))
+  (hot, cool) = (i32(95_000), i32(45_000))
   expect specks_leaving(mound(0.02, hot)) == 0
   expect specks_leaving(mound(1, hot)) > 1000
   expect specks_leaving(mound(1, cool)) == 0

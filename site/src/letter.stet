@@ -8,33 +8,47 @@ import ./flow { Flow }
 import ./marbling { Grain }
 import ./picture { Picture }
 import ./press { Press }
+import ./report { Report, Seal }
 import ./sheet { cell_count }
 import ./wax { Pool, count_of }
 
+// `focus` is where the wax was last worked on, and `seal` lasts until it's worked on again.
 pub unique type Letter {
   pool: Pool,
   flow: Flow,
   grain: Grain = Grain.new(),
   landing: List<Drop> = [],
   press: Press? = none,
+  seal: Seal? = none,
+  focus: Vec2 = Vec2.zero(),
 }
   // While the signet is down, no wax stands higher than its grooves allow.
   claim if @press is some(press) { press.signet.clears(@pool) }
 
 export fn blank(seed: Int) -> Letter { Letter { pool: Pool.new(), flow: Flow.new(seed) } }
 
-export fn Letter.drip(edit self, color: Color, at: Vec2) { @landing.push(Drop { color, at }) }
+export fn Letter.drip(edit self, color: Color, at: Vec2) {
+  @landing.push(Drop { color, at })
+  @work_at(at)
+}
+
+fn Letter.work_at(edit self, at: Vec2) {
+  if @press is none { (@focus, @seal) = (at, none) }
+}
 
 // Setting the signet down and lifting it leave no mark. Only flowing wax can take a design.
 export fn Letter.set_signet(edit self, face: Engraving, at: Vec2) {
   claim identical(@pool, old @pool)
 
-  @press = Press.begin(face, at, @pool)
+  @focus = at.map(F32.round)
+  @press = Press.begin(face, @focus, @pool)
+  @seal = Seal.begin(face, @focus, @pool)
 }
 
 export fn Letter.lift_signet(edit self) {
   claim identical(@pool, old @pool)
 
+  if @press is not none and edit @seal is some(seal) { seal.finish(@pool) }
   @press = none
 }
 
@@ -61,10 +75,15 @@ export fn Letter.step(edit self) {
   moves = @flow.plan(@pool, @press?.ceilings() else [])
   @grain.follow(@pool, moves)
   @pool.spread(moves)
-  @pool.cool(cooling.losses(@pool, @press?.center))
+  @pool.cool(cooling.losses(@pool, @press?.chill()))
   if edit @press is some(press) { press.signet.rest_on(@pool) }
 }
 
 export fn Letter.picture(self) -> Picture { Picture.of(@pool, @grain) }
 
 export fn Letter.count(self, color: Color) -> Int { @pool.count(color) }
+
+export fn Letter.report(self) -> Report {
+  if @press is not none { return report.of_press(@pool, @focus) }
+  if @seal is some(seal) { report.of_seal(@pool, seal) } else { report.of_pool(@pool, @focus) }
+}

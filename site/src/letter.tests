@@ -100,7 +100,9 @@ fn counted(letter: Letter) -> List<Int> {
 test "pressing drives wax into the grooves and out into a rim, and keeps every speck" {
   set_time_limit(120s)
   var letter = poured()
+  expect letter.report().stage == :runny
   run_for(edit letter, 5 * 60)
+  expect letter.report().stage == :ready
   (before, reach) = (counted(letter), letter.picture().patch.right)
   press_for(edit letter, 4 * 60)
   run_for(edit letter, 60)
@@ -110,6 +112,7 @@ test "pressing drives wax into the grooves and out into a rim, and keeps every s
   expect (column_at(letter, 117, 92).height() - column_at(letter, 117, 99).height()).abs() < 0.2
   expect column_at(letter, 132 + 47, 92).height() > column_at(letter, 132 + 30, 99).height() + 3
   expect letter.picture().patch.right > reach + 5
+  expect letter.report().stage == :crisp
 }
 
 test "pressing hard wax leaves no mark" {
@@ -128,4 +131,26 @@ test "a groove that no wax reaches doesn't show" {
   run_for(edit letter, 60)
   press_for(edit letter, 4 * 60)
   expect column_at(letter, 112, 92).height() < 4.5 and column_at(letter, 147, 92).depth() == 0
+  expect letter.report().stage == :short
+}
+
+test "lifting too early slumps a design that the wax had taken" {
+  set_time_limit(120s)
+  var letter = poured()
+  run_for(edit letter, 4 * 60)
+  press_for(edit letter, 100)
+  expect bar_height(letter) > 1.8
+
+  run_for(edit letter, 2 * 60)
+  expect bar_height(letter) < 0.9 and letter.report().stage == :slumped
+}
+
+test "pressing too late takes the middle of a design, and leaves gaps around it" {
+  set_time_limit(120s)
+  var letter = poured()
+  run_for(edit letter, 16 * 60)
+  press_for(edit letter, 3 * 60)
+  expect column_at(letter, 136, 92).height() > column_at(letter, 136, 97).height() + 0.3
+  expect column_at(letter, 132, 92 + 37).height() < column_at(letter, 132, 92 + 34).height()
+  expect letter.report().stage == :gapped
 }

@@ -1,5 +1,6 @@
 // A hand that bears down on a signet.
-import shading { Vec2 }
+import shading { Vec2, smoothstep }
+import ./cooling { Chill }
 import ./engraving { Engraving }
 import ./flow { Ceiling }
 import ./signet { Signet }
@@ -7,27 +8,37 @@ import ./wax { Pool, specks_per_unit }
 
 // The hand aims a little below where the signet rests, and that's what squeezes the wax. `strength`
 // is the farthest below, so wax that won't yield to that much stops it.
-const strength: F32 = 0.75
-const speed: F32 = 0.11
+const strength: F32 = 0.8
+const speed: F32 = 0.15
 
 // It stops short of the paper, to leave the seal a floor.
-const lowest: F32 = 3.6
+const lowest: F32 = 3.5
 
-pub data Press { signet: Signet, center: Vec2, aim: F32 }
+pub data Press { signet: Signet, center: Vec2, aim: F32, steps: Int = 0 }
 
-pub fn Press.begin(face: Engraving, near: Vec2, pool: Pool) -> Press {
+// `center` has to be at a corner between cells.
+pub fn Press.begin(face: Engraving, center: Vec2, pool: Pool) -> Press {
   claim result.signet.clears(pool)
 
-  center = near.map(F32.round)
   signet = Signet.placed(face, center, pool)
-  aim = height_of(signet.level)
+  aim = max(height_of(signet.level), lowest)
   Press { signet, center, aim }
 }
 
 fn height_of(specks: Int) -> F32 { F32(specks) / F32(specks_per_unit) }
 
 pub fn Press.bear_down(edit self) {
-  @aim = max(max(@aim - speed, height_of(@signet.level) - strength), lowest)
+  @steps += 1
+
+  // It eases to a stop, or runny wax would rush on outward and drain from the grooves.
+  sunk = @aim - min(speed, (@aim - lowest) * 0.05)
+  @aim = max(sunk, height_of(@signet.level) - strength)
+}
+
+// The brass takes about a second to draw heat from deep in the wax, which is time enough to squeeze
+// it.
+pub fn Press.chill(self) -> Chill {
+  Chill { center: @center, strength: smoothstep(25, 85, F32(@steps)) }
 }
 
 pub fn Press.ceilings(self) -> List<Ceiling> {

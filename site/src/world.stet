@@ -11,6 +11,7 @@ import ./letter { Letter }
 import ./light { Lamp }
 import ./oil_lamp
 import ./props { Props }
+import ./report { Report }
 import ./rod { Rod }
 import ./sticks { Dripper }
 import ./wax
@@ -26,7 +27,7 @@ pub type Input =
   | pick_symmetry(Symmetry)
 
 // What the page shows in words. `counts` has the specks of each color on the envelope.
-pub data Status { tool: Tool, color: Color, symmetry: Symmetry, counts: List<Int> }
+pub data Status { tool: Tool, color: Color, symmetry: Symmetry, counts: List<Int>, report: Report }
 
 pub type World {
   pub readonly layout: Layout,
@@ -59,7 +60,13 @@ pub fn World.camera(self) -> Camera2d { @layout.camera() }
 fn World.counts(self) -> List<Int> { Color.all.map(color => @letter.count(color)) }
 
 pub fn World.status(self) -> Status {
-  Status { tool: @hand.tool, color: @hand.color, symmetry: @symmetry, counts: @counts() }
+  Status {
+    tool: @hand.tool,
+    color: @hand.color,
+    symmetry: @symmetry,
+    counts: @counts(),
+    report: @letter.report(),
+  }
 }
 
 // The rods from the lowest to the highest, which is the order to draw them in.

@@ -1,0 +1,49 @@
+// What the page says about the wax, and the gauge of its warmth.
+import ./hand { Tool }
+import ./report { Report, Stage, ready_from, ready_until }
+
+// The first row that matches wins.
+table advice(tool: Tool, stage: Stage) -> Str {
+  :graver | _         => "Drag on the brass to engrave it, or choose a design."
+  :signet | :bare     => "There's no wax here yet. Choose a color, and drip some."
+  _       | :bare     => "Hold on the envelope to drip wax. Change colors as you go."
+  _       | :scant    => "Keep dripping, until the pool is as wide as the signet."
+  _       | :runny    => "That's enough wax, but it's runny. Wait a moment."
+  :signet | :ready    => "Now! Press on the pool, and hold."
+  _       | :ready    => "The wax is ready. Take up the signet."
+  _       | :stiff    => "It's getting stiff. Press now, or never."
+  _       | :hard     => "The wax has hardened."
+  _       | :chilling => "Hold still while the brass chills the wax."
+  _       | :chilled  => "It has set. Lift the signet."
+  _       | :crisp    => "A crisp seal."
+  _       | :slumped  => "Lifted too early, so the design slumped."
+  _       | :gapped   => "Pressed too late, so the design has gaps."
+  _       | :short    => "The wax didn't reach all of the grooves."
+}
+
+pub view Advice(tool: Tool, report: Report) {
+  <div class="advice">
+    <p role="status">{advice(tool, report.stage)}</p>
+    if tool == :graver { return }
+    if report.likeness is some(percent) {
+      <small>"{percent}% of the design shows"</small>
+    } else {
+      <Gauge softness={report.softness}/>
+    }
+  </div>
+}
+
+// The bead slides from hot on the left to hard on the right, through the band where the wax is
+// ready.
+view Gauge(softness: F32) {
+  <div class="gauge" aria-hidden="true">
+    <span
+      class="band"
+      style.left="{from_left(ready_from)}%"
+      style.width="{from_left(ready_until) - from_left(ready_from)}%"
+    ></span>
+    <span class="bead" style.left="{from_left(softness)}%"></span>
+  </div>
+}
+
+fn from_left(softness: F32) -> F64 { (1 - F64(softness)) * 100 }
