@@ -32,6 +32,8 @@ pub view Toolbar(status: Status, on.input: Input) {
 view ToolIcon(tool: Tool) {
   match tool {
     :stick => <Icon name={icons.droplet}/>
+    :needle => <Icon name={icons.shell}/>
+    :taper => <Icon name={icons.flame}/>
     :signet => <Icon name={icons.stamp}/>
     :graver => <Icon name={icons.pen_tool}/>
   }

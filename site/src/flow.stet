@@ -122,8 +122,6 @@ fn Flow.shift_heights(edit self, patch: Patch) {
 fn add_moves(edit moves: List<Move>, pool: Pool, edges: Edges, patch: Patch) {
   patch.each(cell => {
     crossed = edges.crossed[cell] * F32(specks_per_unit)
-    if crossed.abs() < 0.5 { return }
-    (from, to) = if crossed > 0 { (cell, cell + edges.stride) } else { (cell + edges.stride, cell) }
-    moves.push(marbling.choose(pool, from, to, crossed.abs()))
+    marbling.add_move(edit moves, pool, cell, cell + edges.stride, crossed)
   })
 }

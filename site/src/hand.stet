@@ -5,6 +5,8 @@ import ./envelope
 
 pub table Tool | label: Str {
   stick        | "Drip"
+  needle       | "Swirl"
+  taper        | "Reheat"
   signet       | "Press"
   graver       | "Engrave"
 }

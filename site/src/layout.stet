@@ -26,7 +26,7 @@ pub fn Layout.rod_home(self, place: Int) -> (Vec2, F32) {
     return (vec2(130 + F32(place) * 15.5, 200 + shift), 1.57 + turn)
   }
 
-  (vec2(283 + shift, 16 + F32(place) * 19), turn - 0.08)
+  (vec2(283 + shift, 14 + F32(place) * 19.5), turn - 0.08)
 }
 
 pub fn Layout.signet_home(self) -> Vec2 {

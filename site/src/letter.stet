@@ -10,7 +10,11 @@ import ./picture { Picture }
 import ./press { Press }
 import ./report { Report, Seal }
 import ./sheet { cell_count }
-import ./wax { Pool, count_of }
+import ./stirring
+import ./wax { Heat, Pool, count_of }
+
+const flame_radius: F32 = 36
+const flame_heat: F32 = 1900
 
 // `focus` is where the wax was last worked on, and `seal` lasts until it's worked on again.
 pub unique type Letter {
@@ -34,6 +38,32 @@ export fn Letter.drip(edit self, color: Color, at: Vec2) {
 
 fn Letter.work_at(edit self, at: Vec2) {
   if @press is none { (@focus, @seal) = (at, none) }
+}
+
+// Draws a needle through the wax. A stroke that's very long is cut short.
+export fn Letter.stir(edit self, from: Vec2, to: Vec2) {
+  claim @pool.sticks == old @pool.sticks
+
+  if @press is not none { return }
+  stroke = (to - from).normalize_or_zero() * min((to - from).length(), 8)
+  pieces = (stroke.length() / stirring.longest_stroke).ceil().to_int_clamped(0, 20)
+  for k in 0..pieces {
+    moves = stirring.moves(@pool, from + stroke * (F32(k) / F32(pieces)), stroke / F32(pieces))
+    @grain.follow(@pool, moves)
+    @pool.spread(moves)
+  }
+}
+
+// Holds a flame over the wax for one step.
+export fn Letter.warm(edit self, at: Vec2) {
+  claim @pool.sticks == old @pool.sticks
+
+  if @press is not none { return }
+  sheet.each_near(at, flame_radius, (cell, weight) => {
+    @pool.warm(cell, Heat(i32((weight * weight * flame_heat).to_int_clamped(0, wax.molten_heat))))
+  })
+
+  @work_at(at)
 }
 
 // Setting the signet down and lifting it leave no mark. Only flowing wax can take a design.

@@ -154,3 +154,66 @@ test "pressing too late takes the middle of a design, and leaves gaps around it"
   expect column_at(letter, 132, 92 + 37).height() < column_at(letter, 132, 92 + 34).height()
   expect letter.report().stage == :gapped
 }
+
+test "a needle drags color along with it, and leaves the pool's shape and its specks alone" {
+  var letter = blank(1)
+  for k in 0..8 {
+    letter.drip(
+      if k < 4 { :crimson } else { :gold },
+      middle + vec2(if k < 4 { -12 } else { 12 }, 0),
+    )
+    run_for(edit letter, 14)
+  }
+
+  run_for(edit letter, 60)
+  (before, column) = (counted(letter), column_at(letter, 144, 92))
+  for k in 0..15 {
+    letter.stir(vec2(118 + F32(k) * 2, 92), vec2(120 + F32(k) * 2, 92))
+  }
+
+  stirred = column_at(letter, 144, 92)
+  expect column.specks[0] < column.specks[1] / 10 and stirred.specks[0] > stirred.specks[1]
+  expect (stirred.height() - column.height()).abs() < 0.2 and counted(letter) == before
+}
+
+test "a flame melts the part of a seal that's under it, and the rest stays still" {
+  set_time_limit(120s)
+  var letter = poured()
+  run_for(edit letter, 5 * 60)
+  press_for(edit letter, 5 * 60)
+  far = column_at(letter, 95, 92)
+  expect far.is_hard() and bar_height(letter) > 1.8
+
+  for _ in 0..90 {
+    letter.warm(vec2(150, 92))
+    letter.step()
+  }
+
+  expect bar_height(letter) < 0.5 and column_at(letter, 95, 92).specks == far.specks
+}
+
+// Each action is done near a place that may be on the envelope's edge or past it.
+type Action = drip(Color) | stir(i8, i8) | warm | set_signet | lift_signet
+
+test "any handling keeps the specks, and only the sticks add to them" (
+  actions: [(Action, i8, i8); 6],
+  corner: Bool,
+) {
+  set_time_limit(120s)
+  var letter = blank(1)
+  for (action, x, y) in actions {
+    at = vec2(F32(x), F32(y)) / 8 + (if corner { vec2(264, 184) } else { Vec2.zero() })
+    before = Color.all.map(color => letter.count(color))
+    was_landing = not letter.landing.is_empty()
+    match action {
+      :drip(color) => letter.drip(color, at)
+      :stir(dx, dy) => letter.stir(at, at + vec2(F32(dx), F32(dy)))
+      :warm => letter.warm(at)
+      :set_signet => letter.set_signet(barred(), at)
+      :lift_signet => letter.lift_signet()
+    }
+
+    letter.step()
+    if not was_landing and action is not :drip(_) { expect counted(letter) == before }
+  }
+}

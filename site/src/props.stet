@@ -11,10 +11,13 @@ import ./stamp { Stamp }
 import ./sticks
 
 const steel = Material { color: rgb(0.62, 0.64, 0.68), gloss: 0.9, metallic: 1 }
+const ebony = Material { color: rgb(0.02, 0.016, 0.014), gloss: 0.9 }
+const beeswax = Material { color: rgb(0.75, 0.52, 0.2), gloss: 0.5 }
 const boxwood = Material { color: rgb(0.42, 0.2, 0.06), gloss: 0.8 }
 
 // The slender tools, in the order that they lie in after the sticks.
-const instruments: [Tool; _] = [:graver]
+const instruments: [Tool; _] = [:needle, :taper, :graver]
+const wick_length: F32 = 7
 const steel_length: F32 = 22
 
 pub type Props { pub readonly stamp: Stamp, sticks: List<Rod>, instruments: List<Rod> }
@@ -39,13 +42,7 @@ pub fn Props.follow(edit self, hand: Hand, layout: Layout, used: [Int]) {
 
   for k, tool in instruments {
     resting = instrument_at_rest(k, layout)
-    lift: F32 = if hand.grip == :using_tool { 5 } else { 13 }
-    pose = if hand.holds(tool) {
-      Rod { ..resting, tip: hand.at, angle: 0.6, lift }
-    } else {
-      resting
-    }
-
+    pose = if hand.holds(tool) { instrument_in(hand, resting) } else { resting }
     @instruments[k].approach(pose, 0.4)
   }
 }
@@ -65,14 +62,27 @@ fn stamp_pose(hand: Hand, layout: Layout) -> Stamp {
 
 fn instrument_at_rest(k: Int, layout: Layout) -> Rod {
   (tip, angle) = layout.rod_home(color_count + k)
-  Rod { tip, angle, length: 68, radius: 3.6, material: boxwood }
+  match instruments[k] {
+    :needle => Rod { tip, angle, length: 68, radius: 2.2, material: ebony }
+    :taper => Rod { tip, angle, length: 68, radius: 2.6, material: beeswax }
+    else => Rod { tip, angle, length: 62, radius: 3.8, material: boxwood }
+  }
 }
 
+fn instrument_in(hand: Hand, resting: Rod) -> Rod {
+  is_in_use = hand.grip == :using_tool
+  heat: F32 = if hand.tool != :taper { 0 } else if is_in_use { 1.6 } else { 0.7 }
+  Rod { ..resting, tip: hand.at, angle: 0.6, lift: if is_in_use { 6 } else { 14 }, heat }
+}
+
+// An instrument is drawn as two rods, its point and its handle.
 pub fn Props.rods(self) -> List<Rod> {
   var rods = @sticks
-  for rod in @instruments {
-    rods.push(Rod { ..rod, length: steel_length, radius: 0.9, material: steel })
-    rods.push(rod.without_tip(steel_length))
+  for k, rod in @instruments {
+    is_taper = instruments[k] == :taper
+    (length, material) = if is_taper { (wick_length, ebony) } else { (steel_length, steel) }
+    rods.push(Rod { ..rod, length, radius: 0.8, material })
+    rods.push(Rod { ..rod.without_tip(length), heat: 0 })
   }
 
   rods

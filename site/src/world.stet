@@ -38,6 +38,7 @@ pub type World {
   pub readonly time: F64 = 0.0,
   hand: Hand = Hand {},
   dripper: Dripper = Dripper.new(),
+  needle_at: Vec2 = Vec2.zero(),
   symmetry: Symmetry = :mirrored,
 }
 
@@ -124,6 +125,8 @@ fn World.begin_using_tool(edit self) {
       @drip()
     }
     :signet => @letter.set_signet(@face, @hand.at)
+    :needle => @needle_at = @hand.at
+    :taper => @letter.warm(@hand.at)
     :graver => @point(@hand.at)
   }
 }
@@ -139,10 +142,27 @@ fn World.release(edit self) {
 pub fn World.step(edit self) {
   @time += 1.0 / 60.0
   if @hand.grip == :moving_lamp { @lamp.at = @lamp.at.mix(@hand.at, 0.3) }
-  if @hand.grip == :using_tool and @hand.holds(:stick) { @drip() }
+  if @hand.grip == :using_tool and envelope.has(@hand.at) { @go_on_using_tool() }
   for drop in @dripper.step() { @letter.drip(drop.color, drop.target) }
   @letter.step()
   @props.follow(@hand, @layout, @counts())
+}
+
+fn World.go_on_using_tool(edit self) {
+  match @hand.tool {
+    :stick => @drip()
+    :needle => @stir()
+    :taper => @letter.warm(@hand.at)
+    :signet | :graver => {}
+  }
+}
+
+// The needle trails the hand a little, which smooths its path.
+fn World.stir(edit self) {
+  behind = @hand.at - @needle_at
+  next = @needle_at + behind.normalize_or_zero() * min(behind.length() * 0.4, 7)
+  @letter.stir(@needle_at, next)
+  @needle_at = next
 }
 
 fn World.drip(edit self) {

@@ -1,0 +1,44 @@
+// A needle that's drawn through soft wax. It carries the wax at its point along, and the wax beside
+// it swirls back, so the colors marble while the pool keeps its shape.
+import shading { Vec2, smoothstep }
+import ./marbling
+import ./sheet { Cell, width }
+import ./wax { Move, Pool }
+
+const radius: F32 = 12
+
+// Wax can only move to the next cell, so a longer stroke has to be made in pieces.
+pub const longest_stroke: F32 = 0.45
+
+// What crosses an edge is the difference between the swirls at its two ends. Around any cell those
+// differences cancel, so it gets as many specks as it gives.
+pub fn moves(pool: Pool, at: Vec2, stroke: Vec2) -> List<Move> {
+  var found = List<Move>()
+  sheet.each_near(at, radius + 2, (cell, _) => {
+    corner = swirl(pool, cell + width + 1, at, stroke)
+    marbling.add_move(edit found, pool, cell, cell + 1, corner - swirl(pool, cell + 1, at, stroke))
+    marbling.add_move(
+      edit found,
+      pool,
+      cell,
+      cell + width,
+      swirl(pool, cell + width, at, stroke) - corner,
+    )
+  })
+
+  found
+}
+
+// The stream function at a cell's top left corner. It dies away in wax that's thin or stiff.
+fn swirl(pool: Pool, cell: Cell, at: Vec2, stroke: Vec2) -> F32 {
+  var depth = wax.stick_specks, softness: F32 = 1
+  for touching in [cell, cell - 1, cell - width, cell - width - 1] {
+    depth = min(depth, pool.columns[touching].depth())
+    softness = min(softness, pool.columns[touching].softness())
+  }
+
+  offset = sheet.center_of(cell) - 0.5 - at
+  nearness = max(1 - offset.length_squared() / (radius * radius), 0).powi(3)
+  looseness = smoothstep(0.15, 0.5, softness) * smoothstep(1000, 3500, F32(depth))
+  stroke.cross(offset) * nearness * looseness * F32(depth)
+}

@@ -1,0 +1,66 @@
+import shading { vec2 }
+import ./picture
+
+fn run_for(edit world: World, steps: Int) {
+  for _ in 0..steps { world.step() }
+}
+
+fn hold(edit world: World, at: Vec2, steps: Int) {
+  world.hear(:point(at))
+  world.hear(:press)
+  run_for(edit world, steps)
+  world.hear(:release)
+}
+
+test "each tool can be picked up from its place on the desk" {
+  var world = World.new(Layout {})
+  for (at, tool) in [
+    (vec2(320, 128), Tool.needle),
+    (vec2(320, 148), Tool.taper),
+    (vec2(320, 167), Tool.graver),
+    (vec2(-52, 134), Tool.signet),
+    (vec2(320, 30), Tool.stick),
+  ] {
+    hold(edit world, at, 0)
+    expect world.status().tool == tool
+  }
+
+  expect world.status().color == :gold and world.counts().sum() == 0
+}
+
+test "the taper warms wax that has cooled, and the needle then moves it" {
+  var world = World.new(Layout {})
+  hold(edit world, envelope.center, 30)
+  world.hear(:pick_color(:ivory))
+  hold(edit world, envelope.center, 0)
+  run_for(edit world, 5 * 60)
+  expect world.status().report.softness < 0.75
+
+  world.hear(:pick_tool(:taper))
+  hold(edit world, envelope.center, 40)
+  expect world.status().report.softness > 0.9
+
+  before = world.letter.picture()
+  world.hear(:pick_tool(:needle))
+  world.hear(:point(envelope.center - vec2(14, 0)))
+  world.hear(:press)
+  world.hear(:point(envelope.center + vec2(2, 0)))
+  run_for(edit world, 10)
+  expect ivory_at_center(world.letter.picture()) < ivory_at_center(before) / 2
+}
+
+fn ivory_at_center(wax: picture.Picture) -> F32 {
+  index = (92 - wax.patch.top) * (wax.patch.right - wax.patch.left) + 132 - wax.patch.left
+  wax.numbers[index * picture.slot_count + picture.first_color_slot + Int(Color.ivory)]
+}
+
+test "choosing another tool lifts the signet" {
+  var world = World.new(Layout {})
+  hold(edit world, envelope.center, 30)
+  world.hear(:pick_tool(:signet))
+  world.hear(:press)
+  run_for(edit world, 10)
+  expect world.status().report.stage == :chilling
+  world.hear(:pick_tool(:needle))
+  expect world.status().report.likeness is not none
+}
