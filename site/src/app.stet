@@ -7,7 +7,7 @@ import site
 import ./advice { Advice }
 import ./controls { EngravingBar, Tally, Toolbar }
 import ./layout { Layout }
-import ./scene
+import ./scene { Scene }
 import ./world { Input, Status, World }
 
 // The wax is most of the work, so it runs as Wasm.
@@ -17,6 +17,7 @@ const step_seconds = 1.0 / 60.0
 
 var screen: HTMLCanvasElement? = none
 var has_gpu: Bool? = none
+var is_gpu_new = false
 var camera = (Layout {}).camera()
 var status: Status? = none
 
@@ -37,6 +38,7 @@ task find_gpu {
   loop {
     @has_gpu = await gpu.start()
     if @has_gpu == true {
+      @is_gpu_new = true
       await gpu.lost()
       @has_gpu = none
     }
@@ -49,7 +51,7 @@ task find_gpu {
 task play {
   run while @screen is some(canvas)
 
-  var world = World.new(layout_of(canvas))
+  var world = World.new(layout_of(canvas)), scene: Scene? = none
   var last_frame = await Window.next_frame(), unspent = step_seconds / 4.0
   loop {
     now = await Window.next_frame()
@@ -58,6 +60,7 @@ task play {
     unspent = min(unspent + (now - last_frame) / 1000.0, 4.25 * step_seconds)
     last_frame = now
     for input in replace(edit @inbox, []) { world.hear(input) }
+    if replace(edit @is_gpu_new, false) { scene = none }
     if @has_gpu != true { continue }
 
     world.resize(layout_of(canvas))
@@ -68,7 +71,8 @@ task play {
 
     (@camera, @status) = (world.camera(), world.status())
     graphics.resize_to_display(canvas, most_pixels: 2_600_000)
-    scene.draw(world, canvas)
+    if scene is none { scene = Scene.new() }
+    if edit scene is some(ready) { ready.draw(world, canvas) }
   }
 }
 

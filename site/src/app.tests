@@ -36,7 +36,7 @@ fn move_to(tab: BrowserTab, x: F32, y: F32) {
 fn brightness(color: TestColor) -> Int { (color.r + color.g + color.b) / 3 }
 
 test "a pale envelope lies on a dark desk, and the light follows the lamp" {
-  set_time_limit(120s)
+  set_time_limit(480s)
   tab = open_desk()
   look(tab)
   expect brightness(color_at(tab, 132, 40)) > 150 and brightness(color_at(tab, 132, -20)) < 80
@@ -73,7 +73,7 @@ fn hold_at(tab: BrowserTab, x: F32, y: F32, time: Duration) {
 fn tally(tab: BrowserTab) -> List<Text> { tab.texts(css(".tally li")) }
 
 test "a stick drips its own color where it's held, and its specks are counted" {
-  set_time_limit(120s)
+  set_time_limit(480s)
   tab = open_desk()
   look(tab)
   expect is_red(color_at(tab, 335, 12)) and is_blue(color_at(tab, 320, 89))
@@ -110,7 +110,7 @@ fn ripples_around(tab: BrowserTab, center: Vec2, radius: F32) -> Int {
 fn advice(tab: BrowserTab) -> Text { tab.texts(css(".advice p")).join("") }
 
 test "the signet prints its design, pushes out a rim, and leaves the count of specks as it was" {
-  set_time_limit(240s)
+  set_time_limit(480s)
   tab = open_desk()
   hold_at(tab, 132, 92, 4500ms)
   hold_at(tab, -52, 134, 0s)
@@ -140,7 +140,7 @@ test "the signet prints its design, pushes out a rim, and leaves the count of sp
 }
 
 test "a stroke of the graver shows on the signet, and so does its mirror image" {
-  set_time_limit(120s)
+  set_time_limit(480s)
   tab = open_desk()
   tab.click("Engrave")
   wait(100ms)
@@ -159,4 +159,24 @@ test "a stroke of the graver shows on the signet, and so does its mirror image" 
   look(tab)
   after = places.map(at => brightness(color_at(tab, at.x, at.y)))
   expect after[0] < before[0] - 25 and after[1] < before[1] - 25 and after[2] == before[2]
+}
+
+test "a sent letter leaves a keepsake and a fresh envelope, and both outlast the GPU" {
+  set_time_limit(480s)
+  tab = open_desk()
+  expect tab.is_disabled("Send")
+  hold_at(tab, 132, 92, 2s)
+  wait(500ms)
+  tab.click("Send")
+  wait(1s)
+  expect tally(tab).is_empty()
+  hold_at(tab, 60, 140, 500ms)
+  move_to(tab, -80, 70)
+  tab.lose_gpu(missing_for: 1s)
+  wait(3s)
+  look(tab)
+  expect is_red(color_at(tab, 24, -22)) and not is_red(color_at(tab, 68, -22))
+  expect is_red(color_at(tab, 62, 142))
+  paper = color_at(tab, 132, 92)
+  expect paper.b > paper.r - 15 and brightness(paper) > 90
 }

@@ -26,6 +26,7 @@ pub view Toolbar(status: Status, on.input: Input) {
         </button>
       }
     </div>
+    <button disabled={status.counts.sum() == 0} on.click={on.input(:send)}><Icon name={icons.send}/>"Send"</button>
   </div>
 }
 

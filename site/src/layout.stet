@@ -16,7 +16,7 @@ pub fn Layout.camera(self) -> Camera2d {
 }
 
 pub fn Layout.lamp_home(self) -> Vec2 {
-  if @is_tall() { vec2(30, -42) } else { vec2(-44, 20) }
+  if @is_tall() { vec2(36, -82) } else { vec2(-44, 20) }
 }
 
 // The tip and the angle of each rod at rest. They lie in a row, but not too neatly.

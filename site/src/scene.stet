@@ -1,24 +1,32 @@
 // Draws the world, from the desk upward.
 import browser
 import gpu
-import graphics { Frame, RenderPass, Texture }
-import shading { Quad, Rgb, Rgba, Vec2, black, rgb, transparent }
+import graphics { Frame, RenderPass, Texture, create_writable_texture }
+import shading { Quad, Rgb, Rgba, Vec2, black, mix, transparent }
 import ./desk
+import ./engraving
 import ./envelope
 import ./light { Lamp }
 import ./oil_lamp
+import ./post { Post, Sent }
 import ./stamp
 import ./surface { Surface }
 import ./world { World }
 
-pub fn draw(world: World, canvas: HTMLCanvasElement) {
+// The textures, which last for as long as the GPU does. `kept` is by the letter's number.
+pub type Scene { wax: Surface, face: Texture, kept: Map<Int, Surface> = Map() }
+
+pub fn Scene.new() -> Scene { Scene { wax: Surface.new(), face: create_writable_texture(engraving.side, engraving.side) } }
+
+pub fn Scene.draw(edit self, world: World, canvas: HTMLCanvasElement) {
+  @catch_up(world)
   var frame = Frame.new(canvas)
-  pixel_size = world.camera().size.y / F32(frame.height)
-  wax = Surface.of(world.letter.picture())
-  face = stamp.face_texture(world.face)
+  (lamp, pixel_size) = (world.lamp, world.camera().size.y / F32(frame.height))
   lit = frame.render_to_texture(frame.width, frame.height, transparent, (edit pass) => {
     pass.camera = world.camera()
-    draw_desk(edit pass, world, wax, face, pixel_size)
+    pass.fill(pixel => desk.color_at(pixel.position_2d(), lamp))
+    @draw_letters(edit pass, world.post, lamp, pixel_size)
+    @draw_props(edit pass, world, pixel_size)
   })
 
   frame.render_to_screen(black, (edit pass) => pass.fill(pixel => {
@@ -27,15 +35,59 @@ pub fn draw(world: World, canvas: HTMLCanvasElement) {
   }))
 }
 
-fn draw_desk(edit pass: RenderPass, world: World, wax: Surface, face: Texture, pixel_size: F32) {
-  (lamp, time, paper) = (world.lamp, F32(world.time % 1000.0), rgb(0.72, 0.62, 0.47))
-  pass.fill(pixel => desk.color_at(pixel.position_2d(), lamp))
+fn Scene.catch_up(edit self, world: World) {
+  @wax.show(world.letter.picture())
+  stamp.show_face(@face, world.face)
+  @kept.retain((number, _) => world.post.kept.any(sent => sent.number == number))
+  for sent in world.post.kept {
+    if @kept.has(sent.number) { continue }
+    @kept[sent.number] = Surface.new()
+    @kept[sent.number].show(sent.wax)
+  }
+}
+
+fn Scene.draw_letters(self, edit pass: RenderPass, letters: Post, lamp: Lamp, pixel_size: F32) {
+  for sent in letters.kept {
+    is_leaving = sent.number == letters.number - 1 and letters.progress() < 1
+    wax = @kept[sent.number]
+    draw_keepsake(edit pass, sent, wax, if is_leaving { letters.progress() } else { 1 }, lamp, pixel_size)
+    if is_leaving { draw_envelope(edit pass, sent.number, wax, letters.leaving_offset(), lamp, pixel_size) }
+  }
+
+  draw_envelope(edit pass, letters.number, @wax, letters.arriving_offset(), lamp, pixel_size)
+}
+
+fn draw_envelope(edit pass: RenderPass, number: Int, wax: Surface, offset: Vec2, lamp: Lamp, pixel_size: F32) {
+  (paper, nearby) = (post.paper_of(number), Lamp { at: lamp.at - offset })
   pass.draw_quads(
-    gpu.Buffer.of([envelope.center]),
+    gpu.Buffer.of([envelope.center + offset]),
     :premultiplied,
     center => Quad.rectangle(center, envelope.size + 40, 0),
-    (pixel, _) => sealed_envelope(pixel.position_2d(), paper, wax, lamp, pixel_size),
+    (pixel, _) => sealed_envelope(pixel.position_2d() - offset, paper, wax, nearby, pixel_size),
   )
+}
+
+fn sealed_envelope(at: Vec2, paper: Rgb, wax: Surface, lamp: Lamp, pixel_size: F32) -> Rgba {
+  exposure = wax.exposure(at, lamp)
+  below = envelope.color_at(at, paper * wax.openness(at), lamp, exposure, pixel_size)
+  above = wax.color_at(at, lamp, exposure, pixel_size)
+  below.mix(above.rgb().opaque(), above.a)
+}
+
+// A keepsake is lit as if the real seal lay in its place.
+fn draw_keepsake(edit pass: RenderPass, sent: Sent, wax: Surface, opacity: F32, lamp: Lamp, pixel_size: F32) {
+  (place, (middle, scale)) = (post.keepsake_place(sent.number), sent.framing())
+  nearby = Lamp { at: lamp.at - place + middle }
+  pass.draw_quads(gpu.Buffer.of([place]), :premultiplied, center => Quad.square(center, 28), (pixel, _) => {
+    at = middle + (pixel.position_2d() - place) / scale
+    exposure = wax.exposure(at, nearby)
+    seal = wax.color_at(at, nearby, exposure, pixel_size / scale)
+    (seal.rgb() * seal.a).with_alpha(mix((1 - exposure) * 0.7, 1, seal.a)) * opacity
+  })
+}
+
+fn Scene.draw_props(self, edit pass: RenderPass, world: World, pixel_size: F32) {
+  (lamp, time, face) = (world.lamp, F32(world.time % 1000.0), @face)
   pass.draw_quads(
     gpu.Buffer.of([world.props.stamp]),
     :premultiplied,
@@ -54,11 +106,4 @@ fn draw_desk(edit pass: RenderPass, world: World, wax: Surface, face: Texture, p
     at => Quad.square(at, oil_lamp.glow_radius),
     (pixel, _) => oil_lamp.color_at(pixel.position_2d(), lamp, time, pixel_size),
   )
-}
-
-fn sealed_envelope(at: Vec2, paper: Rgb, wax: Surface, lamp: Lamp, pixel_size: F32) -> Rgba {
-  exposure = wax.exposure(at, lamp)
-  below = envelope.color_at(at, paper * wax.openness(at), lamp, exposure, pixel_size)
-  above = wax.color_at(at, lamp, exposure, pixel_size)
-  below.mix(above.rgb().opaque(), above.a)
 }

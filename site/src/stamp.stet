@@ -35,9 +35,9 @@ pub fn Stamp.is_at(self, at: Vec2) -> Bool { (at - @at).length() < radius * @sca
 pub fn Stamp.quad(self) -> Quad { Quad.square(@at, radius * @scale + 50 + @lift * 2) }
 
 // Each texel has a groove's depth, and the slopes of the brass across and down.
-pub fn face_texture(face: Engraving) -> Texture {
+pub fn show_face(texture: Texture, face: Engraving) {
   depths = gpu.Buffer.of(face.grooves.map(groove => F32(groove) / F32(specks_per_unit)))
-  texels.texture_of(side, side, (x, y) => {
+  texture.fill((x, y) => {
     slope = texels.slope_at(x, y, (column, row) => -depth_at(depths, column, row))
     rgba(depth_at(depths, x, y), slope.x, slope.y, 0)
   })

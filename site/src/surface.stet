@@ -1,6 +1,6 @@
 // How wax looks. Places here are measured from the envelope's top left corner.
 import gpu
-import graphics { Texture }
+import graphics { Texture, create_writable_texture }
 import shading { Rgba, Vec2, Vec3, direction, rgb, rgba, saturate, smoothstep, transparent }
 import ./envelope
 import ./light { Lamp, normal_of }
@@ -8,7 +8,7 @@ import ./picture { Picture, first_color_slot, height_slot, softness_slot }
 import ./pigment
 import ./shapes { coverage }
 import ./sheet { Patch }
-import ./texels { smooth_sample, texture_of }
+import ./texels { smooth_sample }
 
 // A pool ends in a film too thin to see, so its outline is drawn at this height.
 const outline_height: F32 = 1.3
@@ -35,21 +35,19 @@ fn Cells.relief(self, x: Int, y: Int) -> Rgba {
   rgba(@at(x, y, height_slot), slope.x, slope.y, @at(x, y, softness_slot))
 }
 
-pub fn Surface.of(picture: Picture) -> Surface {
-  cells = Cells { patch: picture.patch, numbers: gpu.Buffer.of(picture.numbers) }
+pub fn Surface.new() -> Surface {
   Surface {
-    relief: texture_of(sheet.width, sheet.height, (x, y) => cells.relief(x, y)),
-    first_colors: texture_of(
-      sheet.width,
-      sheet.height,
-      (x, y) => cells.four(x, y, first_color_slot),
-    ),
-    last_colors: texture_of(
-      sheet.width,
-      sheet.height,
-      (x, y) => cells.four(x, y, first_color_slot + 4),
-    ),
+    relief: create_writable_texture(sheet.width, sheet.height),
+    first_colors: create_writable_texture(sheet.width, sheet.height),
+    last_colors: create_writable_texture(sheet.width, sheet.height),
   }
+}
+
+pub fn Surface.show(self, wax: Picture) {
+  cells = Cells { patch: wax.patch, numbers: gpu.Buffer.of(wax.numbers) }
+  @relief.fill((x, y) => cells.relief(x, y))
+  @first_colors.fill((x, y) => cells.four(x, y, first_color_slot))
+  @last_colors.fill((x, y) => cells.four(x, y, first_color_slot + 4))
 }
 
 fn Surface.height_at(self, at: Vec2) -> F32 { @relief.sample(at / envelope.size).r }

@@ -1,16 +1,6 @@
 // Textures that hold numbers, with one texel for each cell.
-import graphics { Extent, Sampler, Texture }
+import graphics { Texture }
 import shading { Rgba, Vec2, direction, transparent, vec2 }
-
-pub fn texture_of(width: Extent, height: Extent, texel: pure fn(Int, Int) -> Rgba) -> Texture {
-  graphics.create_texture_by_drawing(
-    width,
-    height,
-    transparent,
-    (edit pass) => pass.fill_with_alpha(:replace, pixel => texel(pixel.column(), pixel.row())),
-    sampler: Sampler { repeats: false, mipmaps: false },
-  )
-}
 
 // Blends four samples, since a highlight would show the corners of the cells in just one.
 pub fn smooth_sample(texture: Texture, at: Vec2, size: Vec2) -> Rgba {

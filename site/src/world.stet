@@ -10,6 +10,7 @@ import ./layout { Layout }
 import ./letter { Letter }
 import ./light { Lamp }
 import ./oil_lamp
+import ./post { Post }
 import ./props { Props }
 import ./report { Report }
 import ./rod { Rod }
@@ -25,6 +26,7 @@ pub type Input =
   | pick_tool(Tool)
   | pick_design(Design)
   | pick_symmetry(Symmetry)
+  | send
 
 // What the page shows in words. `counts` has the specks of each color on the envelope.
 pub data Status { tool: Tool, color: Color, symmetry: Symmetry, counts: List<Int>, report: Report }
@@ -35,6 +37,7 @@ pub type World {
   pub readonly lamp: Lamp,
   pub readonly props: Props,
   pub readonly face: Engraving = Design.flower.engraved(),
+  pub readonly post: Post = Post.new(),
   pub readonly time: F64 = 0.0,
   hand: Hand = Hand {},
   dripper: Dripper = Dripper.new(),
@@ -45,7 +48,7 @@ pub type World {
 pub fn World.new(layout: Layout) -> World {
   World {
     layout,
-    letter: letter.blank(1),
+    letter: letter.blank(0),
     lamp: Lamp { at: layout.lamp_home() },
     props: Props.new(layout),
   }
@@ -89,12 +92,22 @@ pub fn World.hear(edit self, input: Input) {
     :pick_tool(tool) => @take_up(tool)
     :pick_design(design) => @face = design.engraved()
     :pick_symmetry(symmetry) => @symmetry = symmetry
+    :send => @send()
   }
 }
 
 fn World.take_up(edit self, tool: Tool) {
   @release()
   @hand.tool = tool
+}
+
+// An envelope with no wax on it stays where it is.
+fn World.send(edit self) {
+  if @counts().sum() == 0 { return }
+  @take_up(:stick)
+  @post.send(@letter.picture())
+  @letter = letter.blank(@post.number)
+  @dripper = Dripper.new()
 }
 
 fn World.point(edit self, at: Vec2) {
@@ -145,6 +158,7 @@ pub fn World.step(edit self) {
   if @hand.grip == :using_tool and envelope.has(@hand.at) { @go_on_using_tool() }
   for drop in @dripper.step() { @letter.drip(drop.color, drop.target) }
   @letter.step()
+  @post.step()
   @props.follow(@hand, @layout, @counts())
 }
 

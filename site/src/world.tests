@@ -64,3 +64,17 @@ test "choosing another tool lifts the signet" {
   world.hear(:pick_tool(:needle))
   expect world.status().report.likeness is not none
 }
+
+test "the last six seals are kept, and an envelope with no wax isn't sent" {
+  var world = World.new(Layout {})
+  world.hear(:send)
+  expect world.post.kept.is_empty()
+  for _ in 0..8 {
+    hold(edit world, envelope.center, 12)
+    world.hear(:send)
+  }
+
+  expect world.post.kept.map(sent => sent.number) == [2, 3, 4, 5, 6, 7]
+  run_for(edit world, 30)
+  expect world.counts().sum() == 0
+}

@@ -1,0 +1,47 @@
+// Letters that have been sent. Each slides off the desk, and a small copy of its seal is kept.
+import shading { Rgb, Vec2, smoothstep, srgb, vec2 }
+import ./picture { Picture }
+
+const most_kept = 6
+const sliding_steps = 50
+
+// An envelope is out of sight this far to the side.
+const off_desk: F32 = 720
+
+const papers: [Rgb; _] = [srgb(0xdccdb4), srgb(0x93a7b4), srgb(0xb68f63), srgb(0xd8b3a8), srgb(0x2f3540), srgb(0xa3ad8f)]
+
+// Letters are numbered from 0.
+pub fn paper_of(number: Int) -> Rgb { papers[number % papers.size] }
+
+pub data Sent { number: Int, wax: Picture }
+
+// The middle of a sent letter's wax, and the scale at which that fits in a keepsake's place.
+pub fn Sent.framing(self) -> (Vec2, F32) {
+  patch = @wax.patch
+  (corner, size) = (vec2(F32(patch.left), F32(patch.top)), vec2(F32(patch.right - patch.left), F32(patch.bottom - patch.top)))
+  (corner + size / 2, 43 / max(size.max_abs_component(), 110))
+}
+
+// `kept` ends with the newest letter, and `number` is that of the one on the desk.
+pub type Post { pub readonly kept: List<Sent> = [], pub readonly number: Int = 0, steps_since: Int = sliding_steps }
+
+pub fn Post.new() -> Post { Post {} }
+
+pub fn Post.send(edit self, wax: Picture) {
+  if @kept.size == most_kept { _ = @kept.remove(0) }
+  @kept.push(Sent { number: @number, wax })
+  @number += 1
+  @steps_since = 0
+}
+
+pub fn Post.step(edit self) { @steps_since = min(@steps_since + 1, sliding_steps) }
+
+// This goes from 0 to 1 as one envelope takes the place of another.
+pub fn Post.progress(self) -> F32 { smoothstep(0, F32(sliding_steps), F32(@steps_since)) }
+
+pub fn Post.leaving_offset(self) -> Vec2 { vec2(@progress() * off_desk, 0) }
+
+pub fn Post.arriving_offset(self) -> Vec2 { vec2((@progress() - 1) * off_desk, 0) }
+
+// Keepsakes lie in a row above the envelope, and a new one takes the place of the oldest.
+pub fn keepsake_place(number: Int) -> Vec2 { vec2(22 + F32(number % most_kept) * 44, -24) }
