@@ -5,6 +5,7 @@ import ./report { Report, Stage, ready_from, ready_until }
 // The first row that matches wins.
 table advice(tool: Tool, stage: Stage) -> Str {
   :graver | _                => "Drag on the brass to engrave it, or choose a design."
+  :lamp   | :bare or :hard   => "Drag the lamp around, and watch the light move."
   :needle | :scant or :runny => "Drag through the soft wax to marble it."
   :taper  | :hard            => "Hold the flame over the wax to melt it."
   :signet | :bare            => "There's no wax here yet. Choose a color, and drip some."

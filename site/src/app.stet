@@ -2,7 +2,7 @@
 import browser
 import gpu
 import graphics
-import shading { saturate, vec2 }
+import shading { Camera2d, saturate, vec2 }
 import site
 import ./advice { Advice }
 import ./controls { EngravingBar, Tally, Toolbar }
@@ -18,7 +18,7 @@ const step_seconds = 1.0 / 60.0
 var screen: HTMLCanvasElement? = none
 var has_gpu: Bool? = none
 var is_gpu_new = false
-var camera = (Layout {}).camera()
+var camera = Camera2d { top_left: vec2(0, 0), size: vec2(0, 0) }
 var status: Status? = none
 
 // Input waits here for the next frame.

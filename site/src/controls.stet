@@ -26,7 +26,9 @@ pub view Toolbar(status: Status, on.input: Input) {
         </button>
       }
     </div>
-    <button disabled={status.counts.sum() == 0} on.click={on.input(:send)}><Icon name={icons.send}/>"Send"</button>
+    <button disabled={status.counts.sum() == 0} on.click={on.input(:send)}>
+      <Icon name={icons.send}/>"Send"
+    </button>
   </div>
 }
 
@@ -36,6 +38,7 @@ view ToolIcon(tool: Tool) {
     :needle => <Icon name={icons.shell}/>
     :taper => <Icon name={icons.flame}/>
     :signet => <Icon name={icons.stamp}/>
+    :lamp => <Icon name={icons.lamp}/>
     :graver => <Icon name={icons.pen_tool}/>
   }
 }

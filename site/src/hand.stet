@@ -9,6 +9,7 @@ pub table Tool | label: Str {
   taper        | "Reheat"
   signet       | "Press"
   graver       | "Engrave"
+  lamp         | "Admire"
 }
 
 // A press that picks something up does nothing more, so the grip stays open.

@@ -8,11 +8,16 @@ pub data Layout { aspect: F32 = 1.6 }
 
 fn Layout.is_tall(self) -> Bool { @aspect < 0.9 }
 
-// The envelope is a little above the middle, to leave room for the controls.
-pub fn Layout.camera(self) -> Camera2d {
-  needed = if @is_tall() { vec2(280, 540) } else { vec2(470, 300) }
+// `closeness` is 0 for the whole desk, and 1 for a close look at one place. What's looked at is a
+// little above the middle, to leave room for the controls.
+pub fn Layout.camera_near(self, place: Vec2, closeness: F32) -> Camera2d {
+  whole = if @is_tall() { vec2(280, 540) } else { vec2(470, 300) }
+  needed = whole.mix(vec2(170, 175), closeness)
   size = vec2(@aspect, 1) * max(needed.x / @aspect, needed.y)
-  Camera2d { top_left: envelope.center - size * vec2(0.5, 0.46), size }
+  Camera2d {
+    top_left: envelope.center.mix(place, closeness) - size * vec2(0.5, 0.46 - closeness * 0.03),
+    size,
+  }
 }
 
 pub fn Layout.lamp_home(self) -> Vec2 {

@@ -1,5 +1,5 @@
 // One letter's wax, and all that can be done to it. The page runs this module as Wasm.
-import shading { Vec2 }
+import shading { Vec2, vec2 }
 import ./colors { Color, color_count }
 import ./cooling
 import ./drop { Drop }
@@ -24,7 +24,7 @@ pub unique type Letter {
   landing: List<Drop> = [],
   press: Press? = none,
   seal: Seal? = none,
-  focus: Vec2 = Vec2.zero(),
+  focus: Vec2 = vec2(F32(sheet.width), F32(sheet.height)) / 2,
 }
   // While the signet is down, no wax stands higher than its grooves allow.
   claim if @press is some(press) { press.signet.clears(@pool) }
@@ -108,6 +108,8 @@ export fn Letter.step(edit self) {
   @pool.cool(cooling.losses(@pool, @press?.chill()))
   if edit @press is some(press) { press.signet.rest_on(@pool) }
 }
+
+export fn Letter.focus(self) -> Vec2 { @focus }
 
 export fn Letter.picture(self) -> Picture { Picture.of(@pool, @grain) }
 

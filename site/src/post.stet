@@ -8,7 +8,9 @@ const sliding_steps = 50
 // An envelope is out of sight this far to the side.
 const off_desk: F32 = 720
 
-const papers: [Rgb; _] = [srgb(0xdccdb4), srgb(0x93a7b4), srgb(0xb68f63), srgb(0xd8b3a8), srgb(0x2f3540), srgb(0xa3ad8f)]
+const papers: [Rgb; _] = [
+  srgb(0xdccdb4), srgb(0x93a7b4), srgb(0xb68f63), srgb(0xd8b3a8), srgb(0x2f3540), srgb(0xa3ad8f),
+]
 
 // Letters are numbered from 0.
 pub fn paper_of(number: Int) -> Rgb { papers[number % papers.size] }
@@ -18,12 +20,19 @@ pub data Sent { number: Int, wax: Picture }
 // The middle of a sent letter's wax, and the scale at which that fits in a keepsake's place.
 pub fn Sent.framing(self) -> (Vec2, F32) {
   patch = @wax.patch
-  (corner, size) = (vec2(F32(patch.left), F32(patch.top)), vec2(F32(patch.right - patch.left), F32(patch.bottom - patch.top)))
+  (corner, size) = (
+    vec2(F32(patch.left), F32(patch.top)),
+    vec2(F32(patch.right - patch.left), F32(patch.bottom - patch.top)),
+  )
   (corner + size / 2, 43 / max(size.max_abs_component(), 110))
 }
 
 // `kept` ends with the newest letter, and `number` is that of the one on the desk.
-pub type Post { pub readonly kept: List<Sent> = [], pub readonly number: Int = 0, steps_since: Int = sliding_steps }
+pub type Post {
+  pub readonly kept: List<Sent> = [],
+  pub readonly number: Int = 0,
+  steps_since: Int = sliding_steps,
+}
 
 pub fn Post.new() -> Post { Post {} }
 

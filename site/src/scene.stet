@@ -16,7 +16,9 @@ import ./world { World }
 // The textures, which last for as long as the GPU does. `kept` is by the letter's number.
 pub type Scene { wax: Surface, face: Texture, kept: Map<Int, Surface> = Map() }
 
-pub fn Scene.new() -> Scene { Scene { wax: Surface.new(), face: create_writable_texture(engraving.side, engraving.side) } }
+pub fn Scene.new() -> Scene {
+  Scene { wax: Surface.new(), face: create_writable_texture(engraving.side, engraving.side) }
+}
 
 pub fn Scene.draw(edit self, world: World, canvas: HTMLCanvasElement) {
   @catch_up(world)
@@ -50,14 +52,30 @@ fn Scene.draw_letters(self, edit pass: RenderPass, letters: Post, lamp: Lamp, pi
   for sent in letters.kept {
     is_leaving = sent.number == letters.number - 1 and letters.progress() < 1
     wax = @kept[sent.number]
-    draw_keepsake(edit pass, sent, wax, if is_leaving { letters.progress() } else { 1 }, lamp, pixel_size)
-    if is_leaving { draw_envelope(edit pass, sent.number, wax, letters.leaving_offset(), lamp, pixel_size) }
+    draw_keepsake(
+      edit pass,
+      sent,
+      wax,
+      if is_leaving { letters.progress() } else { 1 },
+      lamp,
+      pixel_size,
+    )
+    if is_leaving {
+      draw_envelope(edit pass, sent.number, wax, letters.leaving_offset(), lamp, pixel_size)
+    }
   }
 
   draw_envelope(edit pass, letters.number, @wax, letters.arriving_offset(), lamp, pixel_size)
 }
 
-fn draw_envelope(edit pass: RenderPass, number: Int, wax: Surface, offset: Vec2, lamp: Lamp, pixel_size: F32) {
+fn draw_envelope(
+  edit pass: RenderPass,
+  number: Int,
+  wax: Surface,
+  offset: Vec2,
+  lamp: Lamp,
+  pixel_size: F32,
+) {
   (paper, nearby) = (post.paper_of(number), Lamp { at: lamp.at - offset })
   pass.draw_quads(
     gpu.Buffer.of([envelope.center + offset]),
@@ -75,15 +93,27 @@ fn sealed_envelope(at: Vec2, paper: Rgb, wax: Surface, lamp: Lamp, pixel_size: F
 }
 
 // A keepsake is lit as if the real seal lay in its place.
-fn draw_keepsake(edit pass: RenderPass, sent: Sent, wax: Surface, opacity: F32, lamp: Lamp, pixel_size: F32) {
+fn draw_keepsake(
+  edit pass: RenderPass,
+  sent: Sent,
+  wax: Surface,
+  opacity: F32,
+  lamp: Lamp,
+  pixel_size: F32,
+) {
   (place, (middle, scale)) = (post.keepsake_place(sent.number), sent.framing())
   nearby = Lamp { at: lamp.at - place + middle }
-  pass.draw_quads(gpu.Buffer.of([place]), :premultiplied, center => Quad.square(center, 28), (pixel, _) => {
-    at = middle + (pixel.position_2d() - place) / scale
-    exposure = wax.exposure(at, nearby)
-    seal = wax.color_at(at, nearby, exposure, pixel_size / scale)
-    (seal.rgb() * seal.a).with_alpha(mix((1 - exposure) * 0.7, 1, seal.a)) * opacity
-  })
+  pass.draw_quads(
+    gpu.Buffer.of([place]),
+    :premultiplied,
+    center => Quad.square(center, 28),
+    (pixel, _) => {
+      at = middle + (pixel.position_2d() - place) / scale
+      exposure = wax.exposure(at, nearby)
+      seal = wax.color_at(at, nearby, exposure, pixel_size / scale)
+      (seal.rgb() * seal.a).with_alpha(mix((1 - exposure) * 0.7, 1, seal.a)) * opacity
+    },
+  )
 }
 
 fn Scene.draw_props(self, edit pass: RenderPass, world: World, pixel_size: F32) {

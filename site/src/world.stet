@@ -1,5 +1,5 @@
 // The desk and what's on it, and what the hand does to them.
-import shading { Camera2d, Vec2 }
+import shading { Camera2d, Vec2, mix }
 import ./colors { Color }
 import ./designs { Design }
 import ./engraver { Symmetry }
@@ -31,6 +31,7 @@ pub type Input =
 // What the page shows in words. `counts` has the specks of each color on the envelope.
 pub data Status { tool: Tool, color: Color, symmetry: Symmetry, counts: List<Int>, report: Report }
 
+// `closeness` goes from 0 to 1 as the view closes in on the place that's `admired`.
 pub type World {
   pub readonly layout: Layout,
   pub readonly letter: Letter,
@@ -42,6 +43,8 @@ pub type World {
   hand: Hand = Hand {},
   dripper: Dripper = Dripper.new(),
   needle_at: Vec2 = Vec2.zero(),
+  admired: Vec2 = envelope.center,
+  closeness: F32 = 0,
   symmetry: Symmetry = :mirrored,
 }
 
@@ -59,7 +62,7 @@ pub fn World.resize(edit self, layout: Layout) {
   @layout = layout
 }
 
-pub fn World.camera(self) -> Camera2d { @layout.camera() }
+pub fn World.camera(self) -> Camera2d { @layout.camera_near(@admired, @closeness) }
 
 fn World.counts(self) -> List<Int> { Color.all.map(color => @letter.count(color)) }
 
@@ -120,7 +123,7 @@ fn World.point(edit self, at: Vec2) {
 
 fn World.press(edit self) {
   @release()
-  if (@hand.at - @lamp.at).length() < oil_lamp.radius {
+  if @hand.tool == :lamp or (@hand.at - @lamp.at).length() < oil_lamp.radius {
     @hand.grip = :moving_lamp
   } else if envelope.has(@hand.at) {
     @begin_using_tool()
@@ -141,6 +144,7 @@ fn World.begin_using_tool(edit self) {
     :needle => @needle_at = @hand.at
     :taper => @letter.warm(@hand.at)
     :graver => @point(@hand.at)
+    :lamp => {}
   }
 }
 
@@ -154,7 +158,8 @@ fn World.release(edit self) {
 // Moves the world on by a sixtieth of a second.
 pub fn World.step(edit self) {
   @time += 1.0 / 60.0
-  if @hand.grip == :moving_lamp { @lamp.at = @lamp.at.mix(@hand.at, 0.3) }
+  @move_view()
+  @move_lamp()
   if @hand.grip == :using_tool and envelope.has(@hand.at) { @go_on_using_tool() }
   for drop in @dripper.step() { @letter.drip(drop.color, drop.target) }
   @letter.step()
@@ -162,12 +167,24 @@ pub fn World.step(edit self) {
   @props.follow(@hand, @layout, @counts())
 }
 
+fn World.move_view(edit self) {
+  @admired = @admired.mix(@letter.focus(), 0.06)
+  @closeness = mix(@closeness, if @hand.tool == :lamp { 1 } else { 0 }, 0.06)
+}
+
+// The lamp never leaves the window, where it would be out of reach.
+fn World.move_lamp(edit self) {
+  if @hand.grip == :moving_lamp { @lamp.at = @lamp.at.mix(@hand.at, 0.3) }
+  Camera2d { top_left, size } = @camera()
+  @lamp.at = @lamp.at.max(top_left + 8).min(top_left + size - 8)
+}
+
 fn World.go_on_using_tool(edit self) {
   match @hand.tool {
     :stick => @drip()
     :needle => @stir()
     :taper => @letter.warm(@hand.at)
-    :signet | :graver => {}
+    :signet | :graver | :lamp => {}
   }
 }
 

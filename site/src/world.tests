@@ -78,3 +78,16 @@ test "the last six seals are kept, and an envelope with no wax isn't sent" {
   run_for(edit world, 30)
   expect world.counts().sum() == 0
 }
+
+test "admiring closes in on the wax, and keeps the lamp in sight" {
+  var world = World.new(Layout {})
+  hold(edit world, vec2(200, 120), 0)
+  world.hear(:pick_tool(:lamp))
+  run_for(edit world, 120)
+  Camera2d { top_left, size } = world.camera()
+  expect size.y < 180 and (top_left.x + size.x / 2 - 200).abs() < 4
+  expect world.lamp.at.x > top_left.x and world.lamp.at.y > top_left.y
+
+  hold(edit world, vec2(250, 90), 30)
+  expect (world.lamp.at - vec2(250, 90)).length() < 1
+}
