@@ -5,8 +5,10 @@ main { color: #f3e6cf; font: 16px/1.35 "Iowan Old Style", Palatino, Georgia, ser
 canvas { position: fixed; inset: 0; width: 100%; height: 100%; max-width: none; touch-action: none; cursor: crosshair; }
 
 /* Words lie on the desk, and let the pointer through to it. */
-h1, .tally, footer, [role="alert"] { position: fixed; margin: 0; pointer-events: none; text-shadow: 0 1px 4px #000c; }
-h1 { top: 14px; left: 18px; font: italic 400 24px/1.2 "Iowan Old Style", Palatino, Georgia, serif; color: inherit; }
+header, .tally, footer, [role="alert"] { position: fixed; margin: 0; pointer-events: none; text-shadow: 0 1px 4px #000c; }
+header { top: 10px; left: 18px; }
+header button { min-height: 0; margin-top: 3px; padding: 3px 10px; border: 1px solid #e3b96177; border-radius: 14px; background: #170d0899; box-shadow: none; color: #e3b961; font: inherit; font-size: 13px; pointer-events: auto; }
+h1 { margin: 0; font: italic 400 24px/1.2 "Iowan Old Style", Palatino, Georgia, serif; color: inherit; }
 [role="alert"] { inset: 40% 1rem auto; text-align: center; }
 
 .wax-crimson { --wax: #b8182a; }

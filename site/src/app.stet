@@ -8,7 +8,8 @@ import ./advice { Advice }
 import ./controls { EngravingBar, Tally, Toolbar }
 import ./layout { Layout }
 import ./scene { Scene }
-import ./world { Input, Status, World }
+import ./session { Session }
+import ./world { Input, Status }
 
 // The wax is most of the work, so it runs as Wasm.
 const config = site.Config { wasm: ["site/src/letter"] }
@@ -20,9 +21,11 @@ var has_gpu: Bool? = none
 var is_gpu_new = false
 var camera = Camera2d { top_left: vec2(0, 0), size: vec2(0, 0) }
 var status: Status? = none
+var is_watching = false
 
 // Input waits here for the next frame.
 var inbox: List<Input> = []
+var wants_to_watch: Bool? = none
 
 fn point(event: PointerEvent) {
   (x, y) = (event.x / max(event.width, 1.0), event.y / max(event.height, 1.0))
@@ -51,7 +54,7 @@ task find_gpu {
 task play {
   run while @screen is some(canvas)
 
-  var world = World.new(layout_of(canvas)), scene: Scene? = none
+  var session = Session.new(layout_of(canvas)), scene: Scene? = none
   var last_frame = await Window.next_frame(), unspent = step_seconds / 4.0
   loop {
     now = await Window.next_frame()
@@ -59,20 +62,22 @@ task play {
     // Steps are all the same length. A hidden tab gets no frames, so the gap is limited.
     unspent = min(unspent + (now - last_frame) / 1000.0, 4.25 * step_seconds)
     last_frame = now
-    for input in replace(edit @inbox, []) { world.hear(input) }
+    for input in replace(edit @inbox, []) { session.hear(input) }
+    if @wants_to_watch.take() is some(is_wanted) { session.watch(is_wanted) }
     if replace(edit @is_gpu_new, false) { scene = none }
     if @has_gpu != true { continue }
 
-    world.resize(layout_of(canvas))
+    session.resize(layout_of(canvas))
     while unspent >= step_seconds {
-      world.step()
+      session.step()
       unspent -= step_seconds
     }
 
-    (@camera, @status) = (world.camera(), world.status())
+    (@camera, @status) = (session.world.camera(), session.world.status())
+    @is_watching = session.is_watching()
     graphics.resize_to_display(canvas, most_pixels: 2_600_000)
     if scene is none { scene = Scene.new() }
-    if edit scene is some(ready) { ready.draw(world, canvas) }
+    if edit scene is some(ready) { ready.draw(session.world, canvas) }
   }
 }
 
@@ -90,7 +95,14 @@ view Page() {
       on.pointerup={@inbox.push(:release)}
       on.pointercancel={@inbox.push(:release)}
     ></canvas>
-    <h1>"Press the Seal"</h1>
+    <header>
+      <h1>"Press the Seal"</h1>
+      if @status is not none {
+        <button on.click={@wants_to_watch = not @is_watching}>
+          if @is_watching { "Take over from the writer" } else { "Watch the writer" }
+        </button>
+      }
+    </header>
     if @status is some(status) {
       <Tally status={status}/>
       <footer>

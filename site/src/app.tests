@@ -6,13 +6,20 @@ with test_tabs
 // The window is 960 by 600, so a cell is two pixels wide, and the envelope's corner is here.
 const corner = vec2(216, 92)
 
-fn open_desk() -> BrowserTab {
+fn open_page() -> BrowserTab {
   tab = open_blank_tab()
   tab.add_gpu()
   tab.resize(960, 600)
   tab.set_frame_rate(15)
   tab.visit("/")
   tab.set_gpu_drawing(false)
+  wait(140ms)
+  tab
+}
+
+fn open_desk() -> BrowserTab {
+  tab = open_page()
+  tab.click("Take over from the writer")
   wait(140ms)
   tab
 }

@@ -66,6 +66,8 @@ pub fn World.camera(self) -> Camera2d { @layout.camera_near(@admired, @closeness
 
 fn World.counts(self) -> List<Int> { Color.all.map(color => @letter.count(color)) }
 
+pub fn World.has_wax(self) -> Bool { @counts().sum() > 0 }
+
 pub fn World.status(self) -> Status {
   Status {
     tool: @hand.tool,
@@ -106,7 +108,7 @@ fn World.take_up(edit self, tool: Tool) {
 
 // An envelope with no wax on it stays where it is.
 fn World.send(edit self) {
-  if @counts().sum() == 0 { return }
+  if not @has_wax() { return }
   @take_up(:stick)
   @post.send(@letter.picture())
   @letter = letter.blank(@post.number)

@@ -1,0 +1,47 @@
+// Decides whose hand is at the desk: the letter writer's, or the visitor's.
+import shading { Vec2, vec2 }
+import ./layout { Layout }
+import ./script
+import ./world { Input, World }
+import ./writer { Writer }
+
+// `pointer` is where the visitor's pointer is, which only matters once they take over.
+pub type Session { pub readonly world: World, writer: Writer? = none, pointer: Vec2 = vec2(-1, -1) }
+
+pub fn Session.new(layout: Layout) -> Session {
+  var session = Session { world: World.new(layout) }
+  session.watch(true)
+  session
+}
+
+pub fn Session.resize(edit self, layout: Layout) { @world.resize(layout) }
+
+pub fn Session.is_watching(self) -> Bool { @writer is not none }
+
+// Hands the desk to the writer, or takes it back.
+pub fn Session.watch(edit self, is_wanted: Bool) {
+  if is_wanted == @is_watching() { return }
+  @world.hear(:pick_tool(:stick))
+  @world.hear(:point(@pointer))
+  @writer = if is_wanted { @next_writer() } else { none }
+}
+
+fn Session.next_writer(self) -> Writer {
+  number = @world.post.number + (if @world.has_wax() { 1 } else { 0 })
+  Writer.new(script.for_letter(number, @world.layout.lamp_home()))
+}
+
+// Moving the pointer doesn't disturb the writer, but anything else takes over.
+pub fn Session.hear(edit self, input: Input) {
+  if input is :point(at) { @pointer = at } else { @watch(false) }
+  if not @is_watching() { @world.hear(input) }
+}
+
+pub fn Session.step(edit self) {
+  if @writer?.is_done() == true { @writer = @next_writer() }
+  if edit @writer is some(writer) {
+    for input in writer.step(@world.letter.report().softness) { @world.hear(input) }
+  }
+
+  @world.step()
+}
