@@ -7,8 +7,9 @@ canvas { position: fixed; inset: 0; width: 100%; height: 100%; max-width: none; 
 /* Words lie on the desk, and let the pointer through to it. */
 header, .tally, footer, [role="alert"] { position: fixed; margin: 0; pointer-events: none; text-shadow: 0 1px 4px #000c; }
 header { top: 10px; left: 18px; }
-header button { min-height: 0; margin-top: 3px; padding: 3px 10px; border: 1px solid #e3b96177; border-radius: 14px; background: #170d0899; box-shadow: none; color: #e3b961; font: inherit; font-size: 13px; pointer-events: auto; }
-h1 { margin: 0; font: italic 400 24px/1.2 "Iowan Old Style", Palatino, Georgia, serif; color: inherit; }
+header button { min-height: 0; margin-top: 3px; padding: 3px 10px; border: 1px solid #e3b96177; border-radius: 14px; background: #170d08d9; box-shadow: none; color: #e3b961; font: inherit; font-size: 13px; pointer-events: auto; }
+main.close h1 { opacity: 0; }
+h1 { margin: 0; transition: opacity 0.5s; font: italic 400 24px/1.2 "Iowan Old Style", Palatino, Georgia, serif; color: inherit; }
 [role="alert"] { inset: 40% 1rem auto; text-align: center; }
 
 .wax-crimson { --wax: #b8182a; }
@@ -18,12 +19,13 @@ h1 { margin: 0; font: italic 400 24px/1.2 "Iowan Old Style", Palatino, Georgia, 
 .wax-indigo { --wax: #2b49a3; }
 .wax-plum { --wax: #832a75; }
 
-.tally { top: 12px; right: 16px; padding: 0; list-style: none; text-align: right; font-size: 12px; line-height: 1.25; font-variant-numeric: tabular-nums; }
+.tally { top: 8px; right: 8px; list-style: none; text-align: right; font-size: 12px; line-height: 1.25; font-variant-numeric: tabular-nums; }
 .tally li { margin: 0; }
 .tally li::after { content: ""; display: inline-block; width: 8px; height: 8px; margin-left: 6px; border-radius: 50%; background: var(--wax); }
 
-footer { inset: auto 8px 12px; display: grid; justify-items: center; gap: 8px; }
+footer { inset: auto 8px 10px; display: grid; justify-items: center; gap: 6px; }
 
+.advice, .tally:not(:empty) { padding: 4px 14px; border-radius: 14px; background: #170d08d0; }
 .advice { display: grid; justify-items: center; align-content: start; gap: 2px; text-align: center; }
 .advice p { margin: 0; font-size: 17px; font-style: italic; }
 .advice small { height: 16px; color: #e3b961; font-size: 13px; line-height: 16px; }

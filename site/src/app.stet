@@ -82,7 +82,7 @@ task play {
 }
 
 view Page() {
-  <main class="dark">
+  <main class="dark" class.close={@status?.tool == :lamp}>
     <canvas
       role="img"
       aria-label="An envelope on a desk, under a lamp"

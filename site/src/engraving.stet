@@ -35,7 +35,7 @@ pub fn Engraving.cut(edit self, from: Vec2, to: Vec2, width: F32) {
       at = place_of(y * side + x)
       inward = 1 - (shapes.to_line(at, from, to) / width).powi(2)
       if inward <= 0 or at.length() > field_radius + 1.5 { continue }
-      depth = inward * (inward * 0.5 + 0.5) * min(width * 0.14 + 0.35, 1) * F32(deepest)
+      depth = inward * (1.25 - inward * 0.25) * min(width * 0.13 + 0.38, 1) * F32(deepest)
       @grooves[y * side + x] =
         max(@grooves[y * side + x], Groove(i32(depth.to_int_clamped(0, deepest))))
     }

@@ -43,7 +43,7 @@ fn slope_at(at: Vec2) -> Vec2 {
   swell = (at - center) / center * -0.06
   top = to_top_flap(at)
   edge = smoothstep(-1.6, -0.4, top) * smoothstep(0.3, -0.2, top)
-  fibers * 0.14 + swell + vec2(clamp((center.x - at.x) / 30, -0.6, 0.6), -0.8) * (edge * 0.6)
+  fibers * 0.08 + swell + vec2(clamp((center.x - at.x) / 30, -0.6, 0.6), -0.8) * (edge * 0.6)
 }
 
 // Little light gets into the crease beside a flap, wherever the lamp is.

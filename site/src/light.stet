@@ -1,16 +1,14 @@
 // The lamp, and how things look in its light. Places are in cells, with z rising from the desk.
 import shading { Rgb, Vec2, Vec3, mix, rgb, saturate, smoothstep, vec3 }
 
-const lamp_height: F32 = 125
-const lamp_color = rgb(2.5, 2.0, 1.45)
+const lamp_height: F32 = 88
+const lamp_color = rgb(2.15, 1.72, 1.25)
 
 // A little daylight comes from a window beyond the top right of the desk.
 const daylight = rgb(0.13, 0.15, 0.2)
-const to_window = vec3(0.5, -0.42, 0.757)
+const to_window = vec3(0.6, -0.52, 0.608)
 
 const eye = vec3(132, 110, 620)
-
-pub const up = vec3(0, 0, 1)
 
 // `gloss` and `metallic` run from 0 to 1.
 pub data Material { color: Rgb, gloss: F32 = 0, metallic: F32 = 0 }
@@ -24,22 +22,22 @@ pub fn Lamp.toward(self, point: Vec3) -> Vec3 {
 // How far along the desk a shadow falls for each cell of its owner's height. Far from
 // the lamp it's kept short, so that it fits in the quad that its owner is drawn in.
 pub fn Lamp.shadow_offset(self, at: Vec2) -> Vec2 {
-  (at - @at) / (lamp_height * 0.7 + (at - @at).length() * 0.5)
+  (at - @at) / (lamp_height * 0.7 + (at - @at).length() * 0.45)
 }
 
 // `exposure` is the share of the lamp's light that isn't blocked on its way to the point.
 pub fn Lamp.shade(self, material: Material, point: Vec3, normal: Vec3, exposure: F32 = 1) -> Rgb {
   (to_lamp, to_eye) = (@toward(point), (eye - point).normalize_or_zero())
-  light = lamp_color * (exposure / (1 + (point.xy() - @at).length_squared() / 75_000))
+  light = lamp_color * (exposure / (1 + (point.xy() - @at).length_squared() / 400_000))
   matte =
     light * saturate(normal.dot(to_lamp) * 0.9 + 0.1) + daylight * (0.6 + normal.dot(to_window))
 
   mirrored = normal * (2 * normal.dot(to_eye)) - to_eye
   reflection = light * highlight(mirrored.dot(to_lamp), material.gloss)
-    + daylight * (smoothstep(0.8, 0.96, mirrored.dot(to_window)) * 5 * material.gloss)
+    + daylight * (smoothstep(0.9, 0.98, mirrored.dot(to_window)) * 3 * material.gloss)
 
   // Metal has a broad sheen in its own color, and anything else reflects a little white.
-  sheen = light * (saturate(mirrored.dot(to_lamp) * 0.5 + 0.5).powi(12) * 1.1)
+  sheen = light * (saturate(mirrored.dot(to_lamp) * 0.5 + 0.5).powi(6) * 0.9)
   plain = material.color * matte + reflection * 0.1
   metal = material.color * (matte * 0.3 + sheen + reflection * 0.3) + reflection * 0.04
   plain.mix(metal, material.metallic)
@@ -49,7 +47,7 @@ pub fn Lamp.shade(self, material: Material, point: Vec3, normal: Vec3, exposure:
 fn highlight(alignment: F32, gloss: F32) -> F32 {
   miss = max(1 - alignment, 0)
   width = mix(0.2, 0.016, gloss)
-  gloss * (0.3 / width / (1 + (miss / width).powi(3)) + 1.2 / (1 + miss * 9).powi(2))
+  gloss * (0.3 / width / (1 + (miss / width).powi(3)) + 0.7 / (1 + miss * 14).powi(2))
 }
 
 // The normal of a surface that rises by `slope` for each cell that it goes right and down.

@@ -14,7 +14,7 @@ pub fn color_at(at: Vec2, lamp: Lamp, time: F32, pixel_size: F32) -> Rgba {
   (distance, outward) = (offset.length(), offset.normalize_or_zero())
   beads = cos(offset.y.atan2(offset.x + 0.001) * 30) * smoothstep(15.5, 17.5, distance)
   slope = outward * (sin(distance * 0.95) * 0.55) + outward.perpendicular() * (beads * 0.4)
-  dish = lamp.shade(brass, Vec3.of(at, 60), normal_of(slope)) * 0.55
+  dish = lamp.shade(brass, Vec3.of(at, 60), normal_of(slope)) * 0.3
   covered = coverage(distance - radius, pixel_size)
   shadow = smoothstep(radius + 9, radius - 2, distance) * 0.55
 
@@ -22,7 +22,7 @@ pub fn color_at(at: Vec2, lamp: Lamp, time: F32, pixel_size: F32) -> Rgba {
   chimney =
     rgb(1.6, 1.0, 0.45) * (exp(-abs(distance - 9.5) * 1.6) + smoothstep(10, 9, distance) * 0.3)
   flame = rgb(14, 7, 2) * exp(-(distance / flicker / 3.4).powi(2))
-  halo =
-    rgb(1, 0.48, 0.15) * (exp(-distance / 13) * smoothstep(glow_radius, 40, distance) * flicker)
+  halo = rgb(1, 0.48, 0.15)
+    * (exp(-distance / 11) * 0.7 * smoothstep(glow_radius, 40, distance) * flicker)
   (dish * covered + chimney + flame + halo).with_alpha(max(covered, shadow))
 }

@@ -1,5 +1,5 @@
 // The color of wax that's a mixture of specks.
-import shading { Rgba, Vec2, black, direction, exp, noise, srgb, vec2 }
+import shading { Rgba, Vec2, black, direction, exp, noise, sqrt, srgb, vec2 }
 import ./colors { Color, color_count }
 import ./light { Material }
 
@@ -13,20 +13,21 @@ pub fn material_of(first: Rgba, last: Vec2, origin: Vec2) -> Material {
   depth = first.r + first.g + first.b + first.a + last.x + last.y + 1e-4
 
   // The pattern shifts as the mixture changes, which makes veins run along the borders of colors.
-  var place = origin * 0.075
+  var place = origin * 0.12
   for k in 0..color_count {
-    place += direction(F32(k) * 2.1 + F32(k / 3)) * (amounts[k] / depth * 1.7)
+    place += direction(F32(k) * 2.1 + F32(k / 3)) * (amounts[k] / depth * 2.2)
   }
 
-  var color = black, metallic: F32 = 0, total: F32 = 1e-12
+  var color = black, metallic: F32 = 0, total: F32 = 1e-9
   for k in 0..color_count {
-    weight = (amounts[k] / depth * exp(veins(place + vec2(17.3, 5.9) * F32(k)) * 6)).powi(3)
-    color += materials[k].color * weight
+    weight = (amounts[k] / depth * exp(veins(place + vec2(17.3, 5.9) * F32(k)) * 6.5)).powi(3)
+    color += materials[k].color.map(sqrt) * weight
     metallic += materials[k].metallic * weight
     total += weight
   }
 
-  Material { color: color / total, metallic: metallic / total }
+  // Blending square roots keeps a pale wax from washing out a dark one.
+  Material { color: color * color / (total * total), metallic: metallic / total }
 }
 
 // This runs from -0.5 to 0.5.

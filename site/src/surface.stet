@@ -1,7 +1,9 @@
 // How wax looks. Places here are measured from the envelope's top left corner.
 import gpu
 import graphics { Texture, create_writable_texture }
-import shading { Rgba, Vec2, Vec3, direction, rgb, rgba, saturate, smoothstep, transparent }
+import shading {
+  Rgba, Vec2, Vec3, direction, noise, rgb, rgba, saturate, smoothstep, transparent, vec2,
+}
 import ./envelope
 import ./light { Lamp, normal_of }
 import ./picture { Picture, first_color_slot, height_slot, softness_slot }
@@ -72,7 +74,7 @@ pub fn Surface.openness(self, at: Vec2) -> F32 {
     around += @height_at(at + direction(F32(k) * 2.4) * (1.2 + F32(k) * 0.45)) / 8
   }
 
-  1 / (1 + max(around - @height_at(at), 0) * 0.55)
+  1 / (1 + max(around - @height_at(at), 0) * 0.8)
 }
 
 // The alpha says how much of the pixel the wax covers.
@@ -83,15 +85,19 @@ pub fn Surface.color_at(self, at: Vec2, lamp: Lamp, exposure: F32, pixel_size: F
   if covered == 0 { return transparent }
 
   last = smooth_sample(@last_colors, at, envelope.size)
-  var wax =
-    pigment.material_of(smooth_sample(@first_colors, at, envelope.size), last.rg(), at + last.ba())
+  origin = at + last.ba()
+  var wax = pigment.material_of(smooth_sample(@first_colors, at, envelope.size), last.rg(), origin)
   wax.color *= @openness(at)
 
   // Molten wax is wet and mirror-like, and dulls to satin as it sets.
   wax.gloss = 0.86 + saturate(softness * 1.6) * 0.14
-  lit = lamp.shade(wax, Vec3.of(at, height), normal_of(slope * 0.85), exposure)
+
+  // Flakes of mica lie every which way, so each glints at its own angle.
+  flakes = vec2(noise(origin * 1.7 + at * 0.9), noise(origin * 1.7 + at * 0.9 + 40)) - 0.5
+  normal = normal_of(slope * 1.1 + flakes * (0.025 + wax.metallic * 0.22))
+  lit = lamp.shade(wax, Vec3.of(at, height), normal, exposure)
 
   // Light that has wandered through the wax comes out deeper in color, and warms its shadows.
-  inner_glow = wax.color * (wax.color + 0.12) * rgb(1.3, 0.9, 0.6) * (0.22 + softness * 0.6)
+  inner_glow = wax.color * (wax.color + 0.12) * rgb(1.3, 0.9, 0.6) * (0.12 + softness * 0.5)
   (lit + inner_glow * (1 - wax.metallic * 0.7)).with_alpha(covered)
 }
