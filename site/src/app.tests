@@ -17,10 +17,11 @@ fn open_page() -> BrowserTab {
   tab
 }
 
+// Takes over from the writer, with a fresh envelope.
 fn open_desk() -> BrowserTab {
   tab = open_page()
-  tab.click("Take over from the writer")
-  wait(140ms)
+  tab.click("Send")
+  wait(1s)
   tab
 }
 
@@ -182,8 +183,44 @@ test "a sent letter leaves a keepsake and a fresh envelope, and both outlast the
   tab.lose_gpu(missing_for: 1s)
   wait(3s)
   look(tab)
-  expect is_red(color_at(tab, 24, -22)) and not is_red(color_at(tab, 68, -22))
+  expect is_red(color_at(tab, 68, -22)) and not is_red(color_at(tab, 112, -22))
   expect is_red(color_at(tab, 62, 142))
   paper = color_at(tab, 132, 92)
-  expect paper.b > paper.r - 15 and brightness(paper) > 90
+  expect not is_red(paper) and paper.r > paper.b + 60  // The third envelope is brown.
+}
+
+test "the page opens on a marbled seal, which the writer admires until someone takes over" {
+  set_time_limit(480s)
+  tab = open_page()
+  look(tab)
+  rim = List.filled_by(24, k => {
+    at = vec2(132, 92) + direction(F32(k) * 6.283 / 24) * 47
+    color_at(tab, at.x, at.y)
+  })
+
+  expect rim.any(color => is_red(color))
+    and rim.any(color => color.g > 90 and color.g > 2 * color.b)
+  expect ripples_around(tab, vec2(132, 92), 20) > 12 and tally(tab).size == 3
+  expect advice(tab) == "A crisp seal."
+
+  wait(2s)
+  expect tab.attribute("Admire", "aria-pressed") == "true"
+  tab.click("Take over from the writer")
+  wait(140ms)
+  expect tab.is_visible("Watch the writer") and tab.attribute("Crimson", "aria-pressed") == "true"
+}
+
+test "the taper lies on the desk until it's picked up, and burns in the hand" {
+  set_time_limit(480s)
+  tab = open_desk()
+  look(tab)
+  (resting, paper) = (brightness(color_at(tab, 320, 147)), brightness(color_at(tab, 200, 94)))
+  expect resting > brightness(color_at(tab, 320, 157)) + 40
+
+  hold_at(tab, 320, 147, 0s)
+  move_to(tab, 200, 100)
+  wait(500ms)
+  look(tab)
+  expect brightness(color_at(tab, 320, 147)) < resting - 40
+  expect brightness(color_at(tab, 200, 94)) > max(paper, 220)
 }

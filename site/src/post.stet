@@ -9,7 +9,7 @@ const sliding_steps = 50
 const off_desk: F32 = 720
 
 const papers: [Rgb; _] = [
-  srgb(0xdccdb4), srgb(0x93a7b4), srgb(0xb68f63), srgb(0xd8b3a8), srgb(0x2f3540), srgb(0xa3ad8f),
+  srgb(0xdccdb4), srgb(0xdcbcb0), srgb(0xb99468), srgb(0x93a7b4), srgb(0x2f3540), srgb(0xa3ad8f),
 ]
 
 // Letters are numbered from 0.

@@ -9,9 +9,9 @@ import ./writer { Writer }
 pub type Session { pub readonly world: World, writer: Writer? = none, pointer: Vec2 = vec2(-1, -1) }
 
 pub fn Session.new(layout: Layout) -> Session {
-  var session = Session { world: World.new(layout) }
-  session.watch(true)
-  session
+  var world = World.new(layout)
+  world.show_sample()
+  Session { world, writer: Writer.new([:pause(70)] + script.admire(layout.lamp_home())) }
 }
 
 pub fn Session.resize(edit self, layout: Layout) { @world.resize(layout) }

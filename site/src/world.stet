@@ -10,6 +10,7 @@ import ./layout { Layout }
 import ./letter { Letter }
 import ./light { Lamp }
 import ./oil_lamp
+import ./opening
 import ./post { Post }
 import ./props { Props }
 import ./report { Report }
@@ -56,6 +57,8 @@ pub fn World.new(layout: Layout) -> World {
     props: Props.new(layout),
   }
 }
+
+pub fn World.show_sample(edit self) { @letter = opening.sealed(@face) }
 
 pub fn World.resize(edit self, layout: Layout) {
   if layout.lamp_home() != @layout.lamp_home() { @lamp.at = layout.lamp_home() }
