@@ -94,19 +94,31 @@ pub fn Pool.spread(edit self, moves: [Move]) {
 
   // A column rises by no more than the specks that are slid onto it.
   claim every cell in 0..cell_count {
-    @columns[cell].depth()
-      <= (old @columns)[cell].depth()
-        + moves.sum(move => if move.to == cell { total(move.specks) } else { 0 })
+    @columns[cell].depth() <= (old @columns)[cell].depth() + arriving(moves, cell)
   }
 
   claim if (old self).is_hard() { identical(self, old self) }
 
-  for move in moves { @slide(move) }
+  for done, move in moves {
+    invariant every cell in 0..cell_count {
+      @columns[cell].depth() <= (old @columns)[cell].depth() + arriving(moves[..done], cell)
+    }
+
+    @slide(move)
+  }
+}
+
+spec fn arriving(moves: [Move], cell: Int) -> Int {
+  moves.sum(move => if move.to == cell { total(move.specks) } else { 0 })
 }
 
 // A hard column gives nothing, and a soft one gives no more than it has. The specks take their heat
 // with them.
 fn Pool.slide(edit self, move: Move) {
+  claim every cell in 0..cell_count {
+    @columns[cell].depth() <= (old @columns)[cell].depth() + (if move.to == cell { total(move.specks) } else { 0 })
+  }
+
   var from = @columns[move.from], to = @columns[move.to]
   if from.is_hard() or move.from == move.to { return }
 
