@@ -42,3 +42,15 @@ footer { inset: auto 8px 10px; display: grid; justify-items: center; gap: 6px; }
 
 .toolbar button.swatch { width: 28px; height: 28px; min-height: 0; margin: 3px; padding: 0; background: radial-gradient(circle at 34% 30%, #fffa, #fff0 28%), radial-gradient(circle at 40% 36%, #0000 45%, #0008), var(--wax); }
 .toolbar button.swatch[aria-pressed="true"] { box-shadow: 0 0 0 2px #170d08, 0 0 0 4px #e3b961; }
+.toolbar button:disabled { opacity: 0.35; }
+
+/* A small window keeps its room for the desk. */
+@media (max-width: 780px), (max-height: 520px) {
+  h1 { font-size: 20px; }
+  .advice p { font-size: 14px; }
+  .tally { font-size: 10px; }
+  .toolbar { gap: 0 8px; padding: 3px 6px; border-radius: 20px; }
+  .toolbar .group { gap: 0; }
+  .toolbar button { padding: 0 7px; font-size: 13px; }
+  .toolbar svg { display: none; }
+}

@@ -4,24 +4,24 @@ import ./report { Report, Stage, ready_from, ready_until }
 
 // The first row that matches wins.
 table advice(tool: Tool, stage: Stage) -> Str {
-  :graver | _                => "Drag on the brass to engrave it, or choose a design."
-  :lamp   | :bare or :hard   => "Drag the lamp around, and watch the light move."
-  :needle | :scant or :runny => "Drag through the soft wax to marble it."
-  :taper  | :hard            => "Hold the flame over the wax to melt it."
-  :signet | :bare            => "There's no wax here yet. Choose a color, and drip some."
-  _       | :bare            => "Hold on the envelope to drip wax. Change colors as you go."
-  _       | :scant           => "Keep dripping, until the pool is as wide as the signet."
-  _       | :runny           => "That's enough wax, but it's runny. Wait a moment."
-  :signet | :ready           => "Now! Press on the pool, and hold."
-  _       | :ready           => "The wax is ready. Take up the signet."
-  _       | :stiff           => "It's getting stiff. Press now, or never."
-  _       | :hard            => "The wax has hardened, but the taper will melt it again."
-  _       | :chilling        => "Hold still while the brass chills the wax."
-  _       | :chilled         => "It has set. Lift the signet."
-  _       | :crisp           => "A crisp seal."
-  _       | :slumped         => "Lifted too early, so the design slumped."
-  _       | :gapped          => "Pressed too late, so the design has gaps."
-  _       | :short           => "The wax didn't reach all of the grooves."
+  :graver | _                         => "Drag on the brass to engrave it."
+  :lamp   | :bare or :hard            => "Drag the lamp around, and watch the light move."
+  :needle | :scant or :runny          => "Drag through the soft wax to marble it."
+  :taper  | :scant or :stiff or :hard => "Hold the flame over the wax to melt it."
+  :signet | :bare                     => "There's no wax here yet. Choose a color, and drip some."
+  _       | :bare                     => "Hold on the envelope to drip wax. Change colors as you go."
+  _       | :scant                    => "Keep dripping, until the pool is as wide as the signet."
+  _       | :runny                    => "That's enough wax, but it's runny. Wait a moment."
+  :signet | :ready                    => "Now! Press on the pool, and hold."
+  _       | :ready                    => "The wax is ready. Take up the signet."
+  _       | :stiff                    => "It's getting stiff. Press now, or never."
+  _       | :hard                     => "The wax has hardened, but the taper will melt it again."
+  _       | :chilling                 => "Hold still while the brass chills the wax."
+  _       | :chilled                  => "It has set. Lift the signet."
+  _       | :crisp                    => "A crisp seal. Admire it, or send it and make another."
+  _       | :slumped                  => "Lifted too early, so the design slumped."
+  _       | :gapped                   => "Pressed too late, so the design has gaps."
+  _       | :short                    => "The wax didn't reach all of the grooves."
 }
 
 pub view Advice(tool: Tool, report: Report) {

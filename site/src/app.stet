@@ -89,7 +89,7 @@ view Page() {
       on.mount={@screen = element}
       on.pointerdown={
         point(event)
-        @inbox.push(:press)
+        if event.button == 0 { @inbox.push(:press) }
       }
       on.pointermove={point(event)}
       on.pointerup={@inbox.push(:release)}

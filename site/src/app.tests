@@ -201,7 +201,7 @@ test "the page opens on a marbled seal, which the writer admires until someone t
   expect rim.any(color => is_red(color))
     and rim.any(color => color.g > 90 and color.g > 2 * color.b)
   expect ripples_around(tab, vec2(132, 92), 20) > 12 and tally(tab).size == 3
-  expect advice(tab) == "A crisp seal."
+  expect advice(tab) == "A crisp seal. Admire it, or send it and make another."
 
   wait(2s)
   expect tab.attribute("Admire", "aria-pressed") == "true"
@@ -223,4 +223,15 @@ test "the taper lies on the desk until it's picked up, and burns in the hand" {
   look(tab)
   expect brightness(color_at(tab, 320, 147)) < resting - 40
   expect brightness(color_at(tab, 200, 94)) > max(paper, 220)
+}
+
+test "the controls fit a phone, and keep clear of the envelope" {
+  set_time_limit(480s)
+  tab = open_desk()
+  tab.resize(390, 800)
+  tab.click("Engrave")
+  wait(140ms)
+  boxes = tab.bounding_boxes(css("footer > *"))
+  expect boxes.size == 3
+    and boxes.all(box => box.x >= 0 and box.x + box.width <= 390 and box.y > 470)
 }

@@ -25,10 +25,10 @@ pub view Toolbar(status: Status, on.input: Input) {
           <ToolIcon tool={tool}/>{tool.label}
         </button>
       }
+      <button disabled={status.counts.sum() == 0} on.click={on.input(:send)}>
+        <Icon name={icons.send}/>"Send"
+      </button>
     </div>
-    <button disabled={status.counts.sum() == 0} on.click={on.input(:send)}>
-      <Icon name={icons.send}/>"Send"
-    </button>
   </div>
 }
 

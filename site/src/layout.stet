@@ -1,5 +1,5 @@
 // Where things lie on the desk, and how much of it the window shows.
-import shading { Camera2d, Vec2, random, vec2 }
+import shading { Camera2d, Vec2, mix, random, vec2 }
 import ./envelope
 
 // `aspect` is the window's width over its height. Things lie beside the envelope in a wide window,
@@ -11,17 +11,15 @@ fn Layout.is_tall(self) -> Bool { @aspect < 0.9 }
 // `closeness` is 0 for the whole desk, and 1 for a close look at one place. What's looked at is a
 // little above the middle, to leave room for the controls.
 pub fn Layout.camera_near(self, place: Vec2, closeness: F32) -> Camera2d {
-  whole = if @is_tall() { vec2(280, 540) } else { vec2(470, 300) }
-  needed = whole.mix(vec2(170, 175), closeness)
+  whole = if @is_tall() { vec2(280, 570) } else { vec2(470, 300) }
+  needed = whole.mix(vec2(170, 180), closeness)
   size = vec2(@aspect, 1) * max(needed.x / @aspect, needed.y)
-  Camera2d {
-    top_left: envelope.center.mix(place, closeness) - size * vec2(0.5, 0.46 - closeness * 0.03),
-    size,
-  }
+  above = mix(if @is_tall() { 0.41 } else { 0.46 }, 0.45, closeness)
+  Camera2d { top_left: envelope.center.mix(place, closeness) - size * vec2(0.5, above), size }
 }
 
 pub fn Layout.lamp_home(self) -> Vec2 {
-  if @is_tall() { vec2(36, -82) } else { vec2(-44, 20) }
+  if @is_tall() { vec2(40, -68) } else { vec2(-44, 20) }
 }
 
 // The tip and the angle of each rod at rest. They lie in a row, but not too neatly.

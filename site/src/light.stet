@@ -39,7 +39,7 @@ pub fn Lamp.shade(self, material: Material, point: Vec3, normal: Vec3, exposure:
   // Metal has a broad sheen in its own color, and anything else reflects a little white.
   sheen = light * (saturate(mirrored.dot(to_lamp) * 0.5 + 0.5).powi(6) * 0.9)
   plain = material.color * matte + reflection * 0.1
-  metal = material.color * (matte * 0.3 + sheen + reflection * 0.3) + reflection * 0.04
+  metal = material.color * (matte * 0.5 + sheen * 0.85 + reflection * 0.3) + reflection * 0.04
   plain.mix(metal, material.metallic)
 }
 

@@ -8,9 +8,10 @@ pub const glow_radius: F32 = 80
 
 const brass = Material { color: rgb(0.5, 0.27, 0.07), gloss: 0.7, metallic: 1 }
 
-// The color is premultiplied, so that the glow can add light without hiding anything.
-pub fn color_at(at: Vec2, lamp: Lamp, time: F32, pixel_size: F32) -> Rgba {
-  offset = at - lamp.at
+// The color is premultiplied, so that the glow can add light without hiding anything. The lamp is
+// drawn at `scale`, so that it needn't fill a close view.
+pub fn color_at(at: Vec2, lamp: Lamp, scale: F32, time: F32, pixel_size: F32) -> Rgba {
+  offset = (at - lamp.at) / scale
   (distance, outward) = (offset.length(), offset.normalize_or_zero())
   beads = cos(offset.y.atan2(offset.x + 0.001) * 30) * smoothstep(15.5, 17.5, distance)
   slope = outward * (sin(distance * 0.95) * 0.55) + outward.perpendicular() * (beads * 0.4)

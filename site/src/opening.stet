@@ -28,7 +28,9 @@ fn drip_ring(edit sample: Letter, colors: [Color], drops: Int, radius: F32) {
   run_for(edit sample, 22)
 }
 
-fn swirl_at(k: Int) -> Vec2 { center + direction(F32(k) * 0.1) * (22 + sin(F32(k) * 0.37) * 9) }
+fn swirl_at(k: Int) -> Vec2 {
+  center + direction(F32(k) * 0.1) * (22 + sin(F32(k) * 0.37) * 9)
+}
 
 fn run_for(edit sample: Letter, steps: Int) {
   for _ in 0..steps { sample.step() }

@@ -117,6 +117,7 @@ fn draw_keepsake(
 }
 
 fn Scene.draw_props(self, edit pass: RenderPass, world: World, pixel_size: F32) {
+  lamp_scale = 1 - world.closeness * 0.48
   (lamp, time, face) = (world.lamp, F32(world.time % 1000.0), @face)
   pass.draw_quads(
     gpu.Buffer.of([world.props.stamp]),
@@ -134,6 +135,6 @@ fn Scene.draw_props(self, edit pass: RenderPass, world: World, pixel_size: F32) 
     gpu.Buffer.of([lamp.at]),
     :premultiplied,
     at => Quad.square(at, oil_lamp.glow_radius),
-    (pixel, _) => oil_lamp.color_at(pixel.position_2d(), lamp, time, pixel_size),
+    (pixel, _) => oil_lamp.color_at(pixel.position_2d(), lamp, lamp_scale, time, pixel_size),
   )
 }

@@ -111,17 +111,10 @@ fn press(timing: Timing) -> List<Act> {
 
 // Carries the lamp once around the seal, and puts it back.
 pub fn admire(lamp_home: Vec2) -> List<Act> {
-  var acts: List<Act> = [
-    :give(:point(lamp_home)),
-    :give(:pick_tool(:lamp)),
-    :give(:press),
-    :reach(lamp_home, 1),
-  ]
-  acts.push(:reach(center + vec2(-105, 0), 50))
+  var acts: List<Act> = [:reach(lamp_home / 2, 1), :give(:pick_tool(:lamp)), :give(:press)]
+  acts.push(:reach(center + vec2(-115, 0), 50))
   for k in 1..=40 {
-    acts.push(
-      :trace(center + vec2(0, -8) + direction(turn / 2 + F32(k) * turn / 40) * vec2(105, 66), 9)
-    )
+    acts.push(:trace(center + direction(turn / 2 + F32(k) * turn / 40) * vec2(115, 72), 9))
   }
 
   acts + [

@@ -13,7 +13,7 @@ import ./wax { specks_per_unit }
 
 pub const radius = F32(engraving.radius)
 
-const brass = Material { color: rgb(0.8, 0.52, 0.17), gloss: 0.72, metallic: 1 }
+const brass = Material { color: rgb(0.7, 0.44, 0.13), gloss: 0.72, metallic: 1 }
 const rosewood = rgb(0.11, 0.018, 0.01)
 
 // `turn` goes from 0 when the face is up to 1 when it's down. A signet that's being aimed is faint,

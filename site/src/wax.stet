@@ -116,7 +116,8 @@ spec fn arriving(moves: [Move], cell: Int) -> Int {
 // with them.
 fn Pool.slide(edit self, move: Move) {
   claim every cell in 0..cell_count {
-    @columns[cell].depth() <= (old @columns)[cell].depth() + (if move.to == cell { total(move.specks) } else { 0 })
+    @columns[cell].depth()
+      <= (old @columns)[cell].depth() + (if move.to == cell { total(move.specks) } else { 0 })
   }
 
   var from = @columns[move.from], to = @columns[move.to]

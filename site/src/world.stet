@@ -45,7 +45,7 @@ pub type World {
   dripper: Dripper = Dripper.new(),
   needle_at: Vec2 = Vec2.zero(),
   admired: Vec2 = envelope.center,
-  closeness: F32 = 0,
+  pub readonly closeness: F32 = 0,
   symmetry: Symmetry = :mirrored,
 }
 
@@ -172,9 +172,12 @@ pub fn World.step(edit self) {
   @props.follow(@hand, @layout, @counts())
 }
 
+// The lamp keeps its place in the window as the view closes in and draws back.
 fn World.move_view(edit self) {
+  lamp_in_window = (@lamp.at - @camera().top_left) / @camera().size
   @admired = @admired.mix(@letter.focus(), 0.06)
   @closeness = mix(@closeness, if @hand.tool == :lamp { 1 } else { 0 }, 0.06)
+  @lamp.at = @camera().top_left + lamp_in_window * @camera().size
 }
 
 // The lamp never leaves the window, where it would be out of reach.

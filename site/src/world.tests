@@ -85,7 +85,7 @@ test "admiring closes in on the wax, and keeps the lamp in sight" {
   world.hear(:pick_tool(:lamp))
   run_for(edit world, 120)
   Camera2d { top_left, size } = world.camera()
-  expect size.y < 180 and (top_left.x + size.x / 2 - 200).abs() < 4
+  expect (size.y - 180).abs() < 1 and (top_left.x + size.x / 2 - 200).abs() < 4
   expect world.lamp.at.x > top_left.x and world.lamp.at.y > top_left.y
 
   hold(edit world, vec2(250, 90), 30)
