@@ -5,7 +5,8 @@ import ./writer { Writer }
 
 // How a letter has come out by the time that the writer stops to admire it.
 fn outcome_of(number: Int) -> Stage {
-  var world = World.new(Layout {}), writer = Writer.new(for_letter(number, world.lamp.at))
+  var world = World.new(Layout {})
+  var writer = Writer.new(for_letter(number, world.lamp.at, world.lamp.at))
   while world.status().tool != :lamp {
     for input in writer.step(world.letter.report().softness) { world.hear(input) }
     world.step()

@@ -11,7 +11,7 @@ pub type Session { pub readonly world: World, writer: Writer? = none, pointer: V
 pub fn Session.new(layout: Layout) -> Session {
   var world = World.new(layout)
   world.show_sample()
-  Session { world, writer: Writer.new([:pause(70)] + script.admire(layout.lamp_home())) }
+  Session { world, writer: Writer.new([:pause(70)] + script.admire()) }
 }
 
 pub fn Session.resize(edit self, layout: Layout) { @world.resize(layout) }
@@ -28,7 +28,7 @@ pub fn Session.watch(edit self, is_wanted: Bool) {
 
 fn Session.next_writer(self) -> Writer {
   number = @world.post.number + (if @world.has_wax() { 1 } else { 0 })
-  Writer.new(script.for_letter(number, @world.layout.lamp_home()))
+  Writer.new(script.for_letter(number, @world.lamp.at, @world.layout.lamp_home()))
 }
 
 // Moving the pointer doesn't disturb the writer, but anything else takes over.

@@ -18,8 +18,13 @@ test "the writer ignores a passing pointer, and stops for a press, which drips w
   expect not session.is_watching() and session.world.status().tool == :stick
   expect session.world.has_wax() and (session.world.letter.focus() - vec2(40, 150)).length() < 4
 
-  // The writer begins by sending the visitor's letter, so that its seal is kept.
+  // The writer moves the lamp out of the way, and sends the visitor's letter, whose seal is kept.
+  session.hear(:point(session.world.lamp.at))
+  session.hear(:press)
+  session.hear(:point(vec2(132, 92)))
+  run_for(edit session, 30)
   session.watch(true)
-  run_for(edit session, 1)
+  run_for(edit session, 90)
+  expect (session.world.lamp.at - session.world.layout.lamp_home()).length() < 1
   expect session.world.post.kept.size == 2 and not session.world.has_wax()
 }

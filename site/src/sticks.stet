@@ -7,7 +7,7 @@ import ./pigment
 import ./rod { Rod }
 import ./wax
 
-const steps_between_drops = 13
+pub const steps_between_drops = 13
 const falling_steps = 9
 
 // A stick is held up above the place that it drips on.
