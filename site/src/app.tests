@@ -125,6 +125,8 @@ test "the signet prints its design, pushes out a rim, and leaves the count of sp
   wait(4s)
   look(tab)
   expect advice(tab) == "Now! Press on the pool, and hold."
+  band = tab.bounding_box(css(".band"))
+  expect tab.bounding_box(css(".bead")).overlaps(band)
   before = tally(tab)
   expect ripples_around(tab, vec2(132, 92), 20) == 0
     and ripples_around(tab, vec2(-52, 134), 20) > 12
@@ -138,6 +140,7 @@ test "the signet prints its design, pushes out a rim, and leaves the count of sp
   expect ripples_around(tab, vec2(-52, 134), 20) == 0
 
   expect advice(tab) == "It has set. Lift the signet."
+  expect tab.bounding_box(css(".bead")).x > band.x + band.width + 40
   tab.pointer_up()
   move_to(tab, 132, -20)
   wait(1s)
@@ -155,18 +158,19 @@ test "a stroke of the graver shows on the signet, and so does its mirror image" 
   tab.click("Blank")
   wait(500ms)
   look(tab)
-  places = [vec2(172, 92), vec2(92, 92), vec2(132, 92)]
+  places = [vec2(172, 70), vec2(92, 70), vec2(132, 70), vec2(172, 114)]
   before = places.map(at => brightness(color_at(tab, at.x, at.y)))
 
-  move_to(tab, 172, 70)
+  move_to(tab, 172, 55)
   tab.pointer_down()
-  move_to(tab, 172, 114)
+  move_to(tab, 172, 85)
   tab.pointer_up()
   move_to(tab, 132, -20)
   wait(500ms)
   look(tab)
   after = places.map(at => brightness(color_at(tab, at.x, at.y)))
-  expect after[0] < before[0] - 25 and after[1] < before[1] - 25 and after[2] == before[2]
+  expect after[0] < before[0] - 25 and after[1] < before[1] - 25
+  expect after[2] == before[2] and after[3] == before[3]
 }
 
 test "a sent letter leaves a keepsake and a fresh envelope, and both outlast the GPU" {

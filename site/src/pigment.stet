@@ -20,7 +20,7 @@ pub fn material_of(first: Rgba, last: Vec2, origin: Vec2) -> Material {
 
   var color = black, metallic: F32 = 0, total: F32 = 1e-9
   for k in 0..color_count {
-    weight = (amounts[k] / depth * exp(veins(place + vec2(17.3, 5.9) * F32(k)) * 6.5)).powi(3)
+    weight = (amounts[k] / depth * exp(veins(place + vec2(17.3, 5.9) * F32(k)) * 8.5)).powi(3)
     color += materials[k].color.map(sqrt) * weight
     metallic += materials[k].metallic * weight
     total += weight

@@ -97,7 +97,7 @@ fn three_drops(color: Color, phase: F32) -> List<Act> {
 }
 
 fn swirl(phase: F32) -> List<Act> {
-  weaving = stroke(70, 2, t => center + direction(phase + t * turn * 2.2) * (19 + sin(t * 52) * 8))
+  weaving = stroke(70, 2, t => center + direction(phase + t * turn * 1.6) * (19 + sin(t * 52) * 8))
   [:pause(15), :give(:pick_tool(:needle))] + weaving
 }
 
