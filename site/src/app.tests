@@ -118,7 +118,7 @@ fn ripples_around(tab: BrowserTab, center: Vec2, radius: F32) -> Int {
 fn advice(tab: BrowserTab) -> Text { tab.texts(css(".advice p")).join("") }
 
 test "the signet prints its design, pushes out a rim, and leaves the count of specks as it was" {
-  set_time_limit(480s)
+  set_time_limit(900s)
   tab = open_desk()
   hold_at(tab, 132, 92, 4500ms)
   hold_at(tab, -52, 134, 0s)

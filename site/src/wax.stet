@@ -104,6 +104,10 @@ pub fn Pool.spread(edit self, moves: [Move]) {
       @columns[cell].depth() <= (old @columns)[cell].depth() + arriving(moves[..done], cell)
     }
 
+    invariant every cell in 0..cell_count {
+      if @columns[cell].is_hard() { @columns[cell].has_kept((old @columns)[cell]) }
+    }
+
     @slide(move)
   }
 }
