@@ -155,6 +155,37 @@ test "pressing too late takes the middle of a design, and leaves gaps around it"
   expect letter.report().stage == :gapped
 }
 
+fn pour_at(edit letter: Letter, drops: Int, at: Vec2) {
+  for _ in 0..drops {
+    letter.drip(:crimson, at)
+    run_for(edit letter, 14)
+  }
+}
+
+test "a pool is judged at its middle, though the last drop fell to one side" {
+  set_time_limit(120s)
+  var letter = blank(1)
+  pour_at(edit letter, 22, middle)
+  for offset in [vec2(30, 0), vec2(0, -45), vec2(-60, 0)] {
+    pour_at(edit letter, 1, middle + offset)
+    expect letter.report().stage == :runny
+  }
+
+  run_for(edit letter, 4 * 60)
+  expect letter.report().stage == :ready
+  press_for(edit letter, 4 * 60)
+  expect letter.report().stage == :crisp
+}
+
+test "a pool that's too small is still scant, wherever the last drop fell" {
+  set_time_limit(120s)
+  var letter = blank(1)
+  pour_at(edit letter, 14, middle)
+  expect letter.report().stage == :scant
+  pour_at(edit letter, 1, middle + vec2(30, 0))
+  expect letter.report().stage == :scant
+}
+
 test "a needle drags color along with it, and leaves the pool's shape and its specks alone" {
   var letter = blank(1)
   for k in 0..8 {

@@ -12,6 +12,9 @@ pub const ready_until: F32 = 0.45
 // A pool with fewer specks than this under the signet won't fill its face.
 const enough_specks = 20_000_000
 
+// Each move toward the middle of a pool goes about half of the way.
+const most_moves = 10
+
 pub type Stage =
   | bare
   | scant
@@ -29,31 +32,48 @@ pub type Stage =
 // `likeness` is the percentage of the design that shows, once the signet has been lifted.
 pub data Report { stage: Stage, softness: F32, likeness: Int? = none }
 
-// The number of specks in the signet's reach, and their mean softness.
-fn sample(pool: Pool, center: Vec2) -> (Int, F32) {
-  var specks = 0, softness: F32 = 0
+// The wax in the signet's reach. `softness` and `middle` are means over its soft specks alone, so
+// that an old seal nearby isn't taken for part of a fresh pool.
+data Sample { specks: Int, soft_specks: Int, softness: F32, middle: Vec2 }
+
+fn sample(pool: Pool, center: Vec2) -> Sample {
+  var specks = 0, soft_specks = 0, softness: F32 = 0, offset = Vec2.zero()
   sheet.each_near(center, F32(engraving.radius), (cell, _) => {
-    specks += pool.columns[cell].depth()
-    softness += pool.columns[cell].softness() * F32(pool.columns[cell].depth())
+    column = pool.columns[cell]
+    specks += column.depth()
+    if column.is_hard() { return }
+    soft_specks += column.depth()
+    softness += column.softness() * F32(column.depth())
+    offset += (sheet.center_of(cell) - center) * F32(column.depth())
   })
 
-  (specks, softness / F32(max(specks, 1)))
+  weight = F32(max(soft_specks, 1))
+  Sample { specks, soft_specks, softness: softness / weight, middle: center + offset / weight }
 }
 
-pub fn of_pool(pool: Pool, center: Vec2) -> Report {
-  (specks, softness) = sample(pool, center)
-  Report { stage: pool_stage(specks, softness), softness }
+// Judges the pool that's at or near a place. That may be the pool's edge, where the last drop fell,
+// so this goes toward the soft wax until it's at the middle, where one would press.
+pub fn of_pool(pool: Pool, near: Vec2) -> Report {
+  var center = near, found = sample(pool, near)
+  for _ in 0..most_moves {
+    if (found.middle - center).length() < 1 { break }
+    center = found.middle
+    found = sample(pool, center)
+  }
+
+  Report { stage: found.stage(), softness: found.softness }
 }
 
-fn pool_stage(specks: Int, softness: F32) -> Stage {
-  if specks == 0 { return :bare }
-  if softness == 0 { return :hard }
-  if softness < ready_until { return :stiff }
-  if specks < enough_specks { :scant } else if softness > ready_from { :runny } else { :ready }
+fn Sample.stage(self) -> Stage {
+  if @specks == 0 { return :bare }
+  if @soft_specks == 0 { return :hard }
+  if @softness < ready_until { return :stiff }
+  if @soft_specks < enough_specks { return :scant }
+  if @softness > ready_from { :runny } else { :ready }
 }
 
 pub fn of_press(pool: Pool, center: Vec2) -> Report {
-  (specks, softness) = sample(pool, center)
+  Sample { specks, softness, .. } = sample(pool, center)
   Report {
     stage: if specks == 0 { :bare } else if softness > 0.08 { :chilling } else { :chilled },
     softness,
@@ -71,7 +91,7 @@ pub data Seal {
 }
 
 pub fn Seal.begin(face: Engraving, center: Vec2, pool: Pool) -> Seal {
-  Seal { face, center, met: of_pool(pool, center).stage }
+  Seal { face, center, met: sample(pool, center).stage() }
 }
 
 pub fn Seal.finish(edit self, pool: Pool) {
@@ -80,7 +100,7 @@ pub fn Seal.finish(edit self, pool: Pool) {
 }
 
 pub fn of_seal(pool: Pool, seal: Seal) -> Report {
-  (specks, softness) = sample(pool, seal.center)
+  Sample { specks, softness, .. } = sample(pool, seal.center)
   if specks == 0 { return Report { stage: :bare, softness } }
   kept = likeness(seal.face, seal.center, pool)
   Report {
