@@ -186,6 +186,27 @@ test "a pool that's too small is still scant, wherever the last drop fell" {
   expect letter.report().stage == :scant
 }
 
+// This saves waiting half a minute.
+fn harden(edit letter: Letter) {
+  letter.pool.cool(List.filled_by(cell_count, cell => wax.Loss { cell, heat: wax.molten_heat }))
+}
+
+test "a hard pool isn't ready until the taper has melted its edge too, and then it seals well" {
+  set_time_limit(120s)
+  var letter = poured()
+  run_for(edit letter, 60)
+  harden(edit letter)
+  for _ in 0..100 { letter.warm(middle) }
+  expect letter.report().stage == :obstructed
+
+  for k in 0..220 { letter.warm(middle + direction(F32(k)) * 30) }
+  expect letter.report().stage == :runny
+  run_for(edit letter, 5 * 60)
+  expect letter.report().stage == :ready
+  press_for(edit letter, 4 * 60)
+  expect letter.report().stage == :crisp
+}
+
 test "a needle drags color along with it, and leaves the pool's shape and its specks alone" {
   var letter = blank(1)
   for k in 0..8 {

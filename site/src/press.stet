@@ -12,7 +12,7 @@ const strength: F32 = 0.8
 const speed: F32 = 0.15
 
 // It stops short of the paper, to leave the seal a floor.
-const lowest: F32 = 3.5
+pub const lowest: F32 = 3.5
 
 pub data Press { signet: Signet, center: Vec2, aim: F32, steps: Int = 0 }
 

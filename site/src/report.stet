@@ -2,6 +2,7 @@
 import shading { Vec2 }
 import ./engraving { Engraving }
 import ./impression { likeness }
+import ./press
 import ./sheet
 import ./wax { Pool }
 
@@ -20,6 +21,7 @@ pub type Stage =
   | scant
   | runny
   | ready
+  | obstructed
   | stiff
   | hard
   | chilling
@@ -33,22 +35,33 @@ pub type Stage =
 pub data Report { stage: Stage, softness: F32, likeness: Int? = none }
 
 // The wax in the signet's reach. `softness` and `middle` are means over its soft specks alone, so
-// that an old seal nearby isn't taken for part of a fresh pool.
-data Sample { specks: Int, soft_specks: Int, softness: F32, middle: Vec2 }
+// that an old seal nearby isn't taken for part of a fresh pool. `hard_height` is that of the
+// highest hard wax.
+data Sample { specks: Int, soft_specks: Int, softness: F32, middle: Vec2, hard_height: F32 }
 
 fn sample(pool: Pool, center: Vec2) -> Sample {
-  var specks = 0, soft_specks = 0, softness: F32 = 0, offset = Vec2.zero()
+  var specks = 0, soft_specks = 0, softness: F32 = 0, offset = Vec2.zero(), hard_height: F32 = 0
   sheet.each_near(center, F32(engraving.radius), (cell, _) => {
     column = pool.columns[cell]
     specks += column.depth()
-    if column.is_hard() { return }
+    if column.is_hard() {
+      hard_height = max(hard_height, column.height())
+      return
+    }
+
     soft_specks += column.depth()
     softness += column.softness() * F32(column.depth())
     offset += (sheet.center_of(cell) - center) * F32(column.depth())
   })
 
   weight = F32(max(soft_specks, 1))
-  Sample { specks, soft_specks, softness: softness / weight, middle: center + offset / weight }
+  Sample {
+    specks,
+    soft_specks,
+    softness: softness / weight,
+    middle: center + offset / weight,
+    hard_height,
+  }
 }
 
 // Judges the pool that's at or near a place. That may be the pool's edge, where the last drop fell,
@@ -68,6 +81,7 @@ fn Sample.stage(self) -> Stage {
   if @specks == 0 { return :bare }
   if @soft_specks == 0 { return :hard }
   if @softness < ready_until { return :stiff }
+  if @hard_height > press.lowest { return :obstructed }
   if @soft_specks < enough_specks { return :scant }
   if @softness > ready_from { :runny } else { :ready }
 }

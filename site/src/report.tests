@@ -32,3 +32,13 @@ test "a fresh pool beside an old seal is judged by itself" {
   add_slab(edit pool, vec2(160, 90), 10, 90_000)
   expect of_pool(pool, vec2(140, 90)) == Report { stage: :scant, softness: 0.875 }
 }
+
+test "a pool isn't ready while hard wax would stop the signet, though a hard film wouldn't" {
+  for (hard_specks, stage) in [(i32(1500), Stage.ready), (4000, :obstructed)] {
+    var pool = Pool.new()
+    add_slab(edit pool, vec2(100, 90), 38, 70_000)
+    pool.melt(:gold, sheet.cell_at(140, 90), hard_specks)
+    pool.cool([Loss { cell: sheet.cell_at(140, 90), heat: wax.molten_heat }])
+    expect of_pool(pool, vec2(100, 90)).stage == stage
+  }
+}
