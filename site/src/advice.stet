@@ -24,6 +24,7 @@ table advice(tool: Tool, stage: Stage) -> Str {
   _       | :slumped                  => "Lifted too early, so the design slumped."
   _       | :gapped                   => "Pressed too late, so the design has gaps."
   _       | :short                    => "The wax didn't reach all of the grooves."
+  _       | :unmarked                 => "The wax was too hard to take a mark. The taper will melt it."
 }
 
 pub view Advice(tool: Tool, report: Report) {

@@ -69,6 +69,7 @@ export fn Letter.warm(edit self, at: Vec2) {
 // Setting the signet down and lifting it leave no mark. Only flowing wax can take a design.
 export fn Letter.set_signet(edit self, face: Engraving, at: Vec2) {
   claim identical(@pool, old @pool)
+  claim @seal is some(seal) and seal.impression.is_unmoved(@pool)
 
   @focus = at.map(F32.round)
   @press = Press.begin(face, @focus, @pool)
@@ -116,6 +117,9 @@ export fn Letter.picture(self) -> Picture { Picture.of(@pool, @grain) }
 export fn Letter.count(self, color: Color) -> Int { @pool.count(color) }
 
 export fn Letter.report(self) -> Report {
+  // A press that has moved no wax gets no credit for its design, whatever shape the wax had before.
+  claim if @seal is some(seal) and seal.impression.is_unmoved(@pool) { result.shows_no_design() }
+
   if @press is not none { return report.of_press(@pool, @focus) }
   if @seal is some(seal) { report.of_seal(@pool, seal) } else { report.of_pool(@pool, @focus) }
 }

@@ -1,4 +1,5 @@
 import shading { direction, vec2 }
+import ./designs { Design }
 
 const middle = vec2(132, 92)
 
@@ -204,6 +205,35 @@ test "a hard pool isn't ready until the taper has melted its edge too, and then 
   run_for(edit letter, 5 * 60)
   expect letter.report().stage == :ready
   press_for(edit letter, 4 * 60)
+  expect letter.report().stage == :crisp
+}
+
+fn seal_with(edit letter: Letter, design: Design, steps: Int) {
+  letter.set_signet(design.engraved(), middle)
+  run_for(edit letter, steps)
+  letter.lift_signet()
+}
+
+test "pressing a hard seal leaves no mark, however much its design is like the signet's" {
+  set_time_limit(120s)
+  var letter = poured()
+  run_for(edit letter, 5 * 60)
+  seal_with(edit letter, :flower, 4 * 60)
+  expect letter.report().stage == :crisp
+  harden(edit letter)
+  for design in [Design.heart, :blank, :flower] {
+    seal_with(edit letter, design, 30)
+    expect letter.report() == Report { stage: :unmarked, softness: 0, likeness: none }
+  }
+}
+
+test "a design that's pressed again before it slumps is judged as a whole" {
+  set_time_limit(120s)
+  var letter = poured()
+  run_for(edit letter, 4 * 60)
+  seal_with(edit letter, :flower, 100)
+  expect (letter.report().likeness else 0) > 80
+  seal_with(edit letter, :flower, 4 * 60)
   expect letter.report().stage == :crisp
 }
 

@@ -1,7 +1,7 @@
 // How the wax is coming along, as someone watching it would judge.
 import shading { Vec2 }
 import ./engraving { Engraving }
-import ./impression { likeness }
+import ./impression { Impression, Percent }
 import ./press
 import ./sheet
 import ./wax { Pool }
@@ -30,9 +30,12 @@ pub type Stage =
   | slumped
   | gapped
   | short
+  | unmarked
 
-// `likeness` is the percentage of the design that shows, once the signet has been lifted.
-pub data Report { stage: Stage, softness: F32, likeness: Int? = none }
+// `likeness` is the percentage of the design that shows, once the signet has left a mark.
+pub data Report { stage: Stage, softness: F32, likeness: Percent? = none }
+
+pub spec fn Report.shows_no_design(self) -> Bool { @stage != :crisp and (@likeness else 0) == 0 }
 
 // The wax in the signet's reach. `softness` and `middle` are means over its soft specks alone, so
 // that an old seal nearby isn't taken for part of a fresh pool. `hard_height` is that of the
@@ -96,37 +99,33 @@ pub fn of_press(pool: Pool, center: Vec2) -> Report {
 
 // A design that has been pressed. `met` is the stage that the wax was at when the signet came down,
 // `left` is its stage when the signet was lifted, and `filled` is its likeness at that moment.
-pub data Seal {
-  face: Engraving,
-  center: Vec2,
-  met: Stage,
-  left: Stage = :chilling,
-  filled: F32 = 0,
-}
+pub data Seal { impression: Impression, met: Stage, left: Stage = :chilling, filled: Percent = 0 }
 
 pub fn Seal.begin(face: Engraving, center: Vec2, pool: Pool) -> Seal {
-  Seal { face, center, met: sample(pool, center).stage() }
+  Seal { impression: Impression.begin(face, center, pool), met: sample(pool, center).stage() }
 }
 
 pub fn Seal.finish(edit self, pool: Pool) {
-  @left = of_press(pool, @center).stage
-  @filled = likeness(@face, @center, pool)
+  @left = of_press(pool, @impression.center).stage
+  @filled = @impression.likeness(pool)
 }
 
 pub fn of_seal(pool: Pool, seal: Seal) -> Report {
-  Sample { specks, softness, .. } = sample(pool, seal.center)
+  claim if seal.impression.is_unmoved(pool) { result.shows_no_design() }
+
+  Sample { specks, softness, .. } = sample(pool, seal.impression.center)
   if specks == 0 { return Report { stage: :bare, softness } }
-  kept = likeness(seal.face, seal.center, pool)
-  Report {
-    stage: seal.verdict(kept),
-    softness,
-    likeness: (kept * 100).round().to_int_clamped(0, 100),
-  }
+  kept = seal.impression.likeness(pool)
+  stage = seal.verdict(kept)
+  Report { stage, softness, likeness: if stage == :unmarked { none } else { kept } }
 }
 
-fn Seal.verdict(self, kept: F32) -> Stage {
-  if kept >= 0.88 { return :crisp }
-  if kept < @filled - 0.08 { return :slumped }
-  if @met is :stiff | :hard { return :gapped }
+fn Seal.verdict(self, kept: Percent) -> Stage {
+  if kept >= 88 { return :crisp }
+  if kept < @filled - 8 { return :slumped }
+  if @met is :stiff | :hard {
+    return if kept == 0 { :unmarked } else { :gapped }
+  }
+
   if @left == :chilling and @met is :runny | :ready { :slumped } else { :short }
 }
