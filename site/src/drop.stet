@@ -1,24 +1,77 @@
 // A drop of wax as it lands. It takes a moment to arrive, so it shoulders the wax that's there
-// aside and keeps its own color.
+// aside and keeps its own color. What it brings is settled when it's made, so nothing that happens
+// while it lands can change that.
 import math { pi }
 import shading { Vec2 }
-import ./colors { Color }
-import ./sheet
-import ./wax { Pool }
+import ./colors { Color, color_count }
+import ./sheet { Cell }
+import ./wax { Count, Pool }
 
 pub const drop_specks = 1_200_000
 
 const landing_steps = 14
+const step_specks = drop_specks / landing_steps
 const radius: F32 = 7.5
 
-// The weights in a circle add up to half its area.
+// The weights in a circle add up to about half its area.
 const specks_at_center = F32(drop_specks) / F32(landing_steps) / (F32(pi) * radius * radius / 2)
 
-pub data Drop { color: Color, at: Vec2, steps_left: Int = landing_steps }
+// The specks that land on one cell in each step.
+data Portion { cell: Cell, specks: Count }
 
-pub fn Drop.land(edit self, edit pool: Pool) {
-  @steps_left -= 1
-  sheet.each_near(@at, radius, (cell, weight) => {
-    pool.melt(@color, cell, i32((weight * specks_at_center).to_int_clamped(0, drop_specks)))
+pub type Drop { color: Color, portions: List<Portion>, steps_left: Size = landing_steps }
+
+spec fn specks_in(portions: [Portion]) -> Int { portions.sum(portion => Int(portion.specks)) }
+
+// The specks of one color that this drop has still to land.
+pub spec fn Drop.in_air(self, color: Int) -> Int {
+  if Int(@color) == color { specks_in(@portions) * @steps_left } else { 0 }
+}
+
+// Those of them that land in the next step.
+pub spec fn Drop.due(self, color: Int) -> Int {
+  if Int(@color) == color and @steps_left > 0 { specks_in(@portions) } else { 0 }
+}
+
+pub spec fn in_air(drops: [Drop], color: Int) -> Int { drops.sum(drop => drop.in_air(color)) }
+
+pub spec fn due(drops: [Drop], color: Int) -> Int { drops.sum(drop => drop.due(color)) }
+
+pub fn Drop.new(color: Color, at: Vec2) -> Drop {
+  claim every other in 0..color_count {
+    0 <= result.in_air(other) <= if other == Int(color) { drop_specks } else { 0 }
+  }
+
+  var portions = List<Portion>(), left = step_specks
+  sheet.each_near(at, radius, (cell, weight) => {
+    invariant left >= 0 and specks_in(portions) + left == step_specks
+
+    specks = min((weight * specks_at_center).to_int_clamped(0, step_specks), left)
+    portions.push(Portion { cell, specks: i32(specks) })
+    left -= specks
   })
+
+  Drop { color, portions }
+}
+
+// Lands one step's worth of each drop, as far as its stick lasts, and forgets those that are down.
+pub fn land(edit drops: List<Drop>, edit pool: Pool) {
+  claim every color in 0..color_count {
+    pool.sticks[color] == max((old pool).sticks[color] - due(old drops, color), 0)
+      and in_air(drops, color) == in_air(old drops, color) - due(old drops, color)
+  }
+
+  for edit drop in drops { drop.land(edit pool) }
+  drops.retain(drop => drop.steps_left > 0)
+}
+
+fn Drop.land(edit self, edit pool: Pool) {
+  claim every color in 0..color_count {
+    pool.sticks[color] == max((old pool).sticks[color] - (old self).due(color), 0)
+      and @in_air(color) == (old self).in_air(color) - (old self).due(color)
+  }
+
+  if @steps_left == 0 { return }
+  @steps_left -= 1
+  for portion in @portions { pool.melt(@color, portion.cell, portion.specks) }
 }

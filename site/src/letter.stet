@@ -2,7 +2,7 @@
 import shading { Vec2, vec2 }
 import ./colors { Color, color_count }
 import ./cooling
-import ./drop { Drop }
+import ./drop { Drop, drop_specks }
 import ./engraving { Engraving }
 import ./flow { Flow }
 import ./marbling { Grain }
@@ -11,7 +11,7 @@ import ./press { Press }
 import ./report { Report, Seal }
 import ./sheet { cell_count }
 import ./stirring
-import ./wax { Heat, Pool, count_of }
+import ./wax { Heat, Pool, count_of, stick_specks }
 
 const flame_radius: F32 = 36
 const flame_heat: F32 = 1900
@@ -28,11 +28,31 @@ pub unique type Letter {
 }
   // While the signet is down, no wax stands higher than its grooves allow.
   claim if @press is some(press) { press.signet.clears(@pool) }
+  // Only dripping changes how many specks the envelope ends up with, and only a step lands them.
+  claim every method except [drip] {
+    every color in 0..color_count { @final_count(color) == (old self).final_count(color) }
+  }
+  claim every method except [step] {
+    every color in 0..color_count { @on_envelope(color) == (old self).on_envelope(color) }
+  }
+
+spec fn Letter.on_envelope(self, color: Int) -> Int { count_of(@pool.columns, color) }
+
+// The specks of one color that the envelope will have once all of the drops are down.
+spec fn Letter.final_count(self, color: Int) -> Int {
+  min(@on_envelope(color) + drop.in_air(@landing, color), stick_specks)
+}
 
 export fn blank(seed: Int) -> Letter { Letter { pool: Pool.new(), flow: Flow.new(seed) } }
 
 export fn Letter.drip(edit self, color: Color, at: Vec2) {
-  @landing.push(Drop { color, at })
+  // It adds no more than one drop's specks, all of its own color.
+  claim every other in 0..color_count {
+    added = @final_count(other) - (old self).final_count(other)
+    0 <= added <= if other == Int(color) { drop_specks } else { 0 }
+  }
+
+  @landing.push(Drop.new(color, at))
   @work_at(at)
 }
 
@@ -42,8 +62,6 @@ fn Letter.work_at(edit self, at: Vec2) {
 
 // Draws a needle through the wax. A stroke that's very long is cut short.
 export fn Letter.stir(edit self, from: Vec2, to: Vec2) {
-  claim @pool.sticks == old @pool.sticks
-
   if @press is not none { return }
   stroke = (to - from).normalize_or_zero() * min((to - from).length(), 8)
   pieces = (stroke.length() / stirring.longest_stroke).ceil().to_int_clamped(0, 20)
@@ -56,8 +74,6 @@ export fn Letter.stir(edit self, from: Vec2, to: Vec2) {
 
 // Holds a flame over the wax for one step.
 export fn Letter.warm(edit self, at: Vec2) {
-  claim @pool.sticks == old @pool.sticks
-
   if @press is not none { return }
   sheet.each_near(at, flame_radius, (cell, weight) => {
     @pool.warm(cell, Heat(i32((weight * weight * flame_heat).to_int_clamped(0, wax.molten_heat))))
@@ -85,11 +101,11 @@ export fn Letter.lift_signet(edit self) {
 
 // Moves the wax on by a sixtieth of a second.
 export fn Letter.step(edit self) {
-  // Unless a drop is landing, the envelope keeps just the specks that it had, pressed or not.
-  claim if (old @landing).is_empty() {
-    every color in 0..color_count {
-      count_of(@pool.columns, color) == count_of(old @pool.columns, color)
-    }
+  // Pressed or not, the envelope gains just the specks that are due from the drops that are
+  // landing.
+  claim every color in 0..color_count {
+    @on_envelope(color)
+      == min((old self).on_envelope(color) + drop.due(old @landing, color), stick_specks)
   }
 
   // Once all the wax is hard, it stays hard and nothing moves, however long it's pressed.
@@ -99,9 +115,7 @@ export fn Letter.step(edit self) {
     }
   }
 
-  for edit drop in @landing { drop.land(edit @pool) }
-  @landing.retain(drop => drop.steps_left > 0)
-
+  drop.land(edit @landing, edit @pool)
   if edit @press is some(press) { press.bear_down() }
   moves = @flow.plan(@pool, @press?.ceilings() else [])
   @grain.follow(@pool, moves)
@@ -114,7 +128,11 @@ export fn Letter.focus(self) -> Vec2 { @focus }
 
 export fn Letter.picture(self) -> Picture { Picture.of(@pool, @grain) }
 
-export fn Letter.count(self, color: Color) -> Int { @pool.count(color) }
+export fn Letter.count(self, color: Color) -> Int {
+  claim result == @on_envelope(Int(color))
+
+  @pool.count(color)
+}
 
 export fn Letter.report(self) -> Report {
   // A press that has moved no wax gets no credit for its design, whatever shape the wax had before.

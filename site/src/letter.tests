@@ -116,6 +116,30 @@ test "pressing drives wax into the grooves and out into a rim, and keeps every s
   expect letter.report().stage == :crisp
 }
 
+test "a drop that lands under the brass brings its own specks, and no more" {
+  var pressed = blank(1), left_alone = blank(1)
+  pressed.drip(:gold, middle)
+  left_alone.drip(:gold, middle)
+  for step in 0..40 {
+    if step == 3 { pressed.set_signet(barred(), middle) }
+    pressed.step()
+    left_alone.step()
+    expect counted(pressed) == counted(left_alone)
+  }
+
+  gold = pressed.count(:gold)
+  expect 1_195_000 < gold <= 1_200_000 and counted(pressed) == [0, gold, 0, 0, 0, 0]
+}
+
+test "the last drop of a stick brings only what's left of it, even under the brass" {
+  var letter = blank(1)
+  letter.pool.melt(:plum, sheet.cell_at(20, 20), stick_specks - 1000)
+  harden(edit letter)
+  letter.drip(:plum, middle)
+  press_for(edit letter, 20)
+  expect counted(letter) == [0, 0, 0, 0, 0, stick_specks]
+}
+
 test "pressing hard wax leaves no mark" {
   set_time_limit(120s)
   var letter = poured()
@@ -282,7 +306,7 @@ test "any handling keeps the specks, and only the sticks add to them" (
   corner: Bool,
 ) {
   set_time_limit(120s)
-  var letter = blank(1)
+  var letter = blank(1), only_dripped = blank(1)
   for (action, x, y) in actions {
     at = vec2(F32(x), F32(y)) / 8 + (if corner { vec2(264, 184) } else { Vec2.zero() })
     before = Color.all.map(color => letter.count(color))
@@ -297,5 +321,10 @@ test "any handling keeps the specks, and only the sticks add to them" (
 
     letter.step()
     if not was_landing and action is not :drip(_) { expect counted(letter) == before }
+
+    // A drop that's still landing adds just what it would have if it had been left alone.
+    if action is :drip(color) { only_dripped.drip(color, at) }
+    only_dripped.step()
+    expect counted(letter) == counted(only_dripped)
   }
 }

@@ -65,6 +65,22 @@ test "choosing another tool lifts the signet" {
   expect world.status().report.likeness is not none
 }
 
+test "drops that were falling when the signet came down are all that land under it" {
+  var pressed = World.new(Layout {}), left_alone = World.new(Layout {})
+  hold(edit pressed, envelope.center, 15)
+  hold(edit left_alone, envelope.center, 15)
+  pressed.hear(:pick_tool(:signet))
+  pressed.hear(:press)
+  for _ in 0..60 {
+    pressed.step()
+    left_alone.step()
+    expect pressed.status().counts == left_alone.status().counts
+  }
+
+  expect pressed.status().report.stage == :chilling
+  expect 2_390_000 < pressed.status().counts[Int(Color.crimson)] <= 2_400_000
+}
+
 test "the last six seals are kept, and an envelope with no wax isn't sent" {
   var world = World.new(Layout {})
   world.hear(:send)
