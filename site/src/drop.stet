@@ -19,7 +19,9 @@ const specks_at_center = F32(drop_specks) / F32(landing_steps) / (F32(pi) * radi
 // The specks that land on one cell in each step.
 data Portion { cell: Cell, specks: Count }
 
-pub type Drop { color: Color, portions: List<Portion>, steps_left: Size = landing_steps }
+type Steps = Int where 1 <= it <= landing_steps
+
+pub type Drop { color: Color, portions: List<Portion>, steps_left: Steps = landing_steps }
 
 spec fn specks_in(portions: [Portion]) -> Int { portions.sum(portion => Int(portion.specks)) }
 
@@ -30,7 +32,15 @@ pub spec fn Drop.in_air(self, color: Int) -> Int {
 
 // Those of them that land in the next step.
 pub spec fn Drop.due(self, color: Int) -> Int {
-  if Int(@color) == color and @steps_left > 0 { specks_in(@portions) } else { 0 }
+  if Int(@color) == color { specks_in(@portions) } else { 0 }
+}
+
+spec fn Drop.lands_on(self, cell: Int) -> Bool {
+  any portion in @portions { portion.cell == cell }
+}
+
+pub spec fn any_lands_on(drops: [Drop], cell: Int) -> Bool {
+  any drop in drops { drop.lands_on(cell) }
 }
 
 pub spec fn in_air(drops: [Drop], color: Int) -> Int { drops.sum(drop => drop.in_air(color)) }
@@ -41,6 +51,8 @@ pub fn Drop.new(color: Color, at: Vec2) -> Drop {
   claim every other in 0..color_count {
     0 <= result.in_air(other) <= if other == Int(color) { drop_specks } else { 0 }
   }
+
+  claim every portion in result.portions { sheet.is_within(portion.cell, at, radius) }
 
   var portions = List<Portion>(), left = step_specks
   sheet.each_near(at, radius, (cell, weight) => {
@@ -61,17 +73,40 @@ pub fn land(edit drops: List<Drop>, edit pool: Pool) {
       and in_air(drops, color) == in_air(old drops, color) - due(old drops, color)
   }
 
-  for edit drop in drops { drop.land(edit pool) }
-  drops.retain(drop => drop.steps_left > 0)
-}
-
-fn Drop.land(edit self, edit pool: Pool) {
-  claim every color in 0..color_count {
-    pool.sticks[color] == max((old pool).sticks[color] - (old self).due(color), 0)
-      and @in_air(color) == (old self).in_air(color) - (old self).due(color)
+  claim every cell, before in (old pool).columns {
+    any_lands_on(old drops, cell) or pool.columns[cell] == before
   }
 
-  if @steps_left == 0 { return }
-  @steps_left -= 1
+  for done, drop in drops {
+    invariant every color in 0..color_count {
+      pool.sticks[color] == max((old pool).sticks[color] - due(drops[..done], color), 0)
+    }
+
+    drop.land(edit pool)
+  }
+
+  drops = one_step_later(drops)
+}
+
+fn one_step_later(drops: [Drop]) -> List<Drop> {
+  claim every color in 0..color_count {
+    in_air(result, color) == in_air(drops, color) - due(drops, color)
+  }
+
+  var later = List<Drop>()
+  for drop in drops {
+    if drop.steps_left > 1 { later.push(Drop { ..drop, steps_left: drop.steps_left - 1 }) }
+  }
+
+  later
+}
+
+fn Drop.land(self, edit pool: Pool) {
+  claim every color in 0..color_count {
+    pool.sticks[color] == max((old pool).sticks[color] - @due(color), 0)
+  }
+
+  claim every cell, before in (old pool).columns { @lands_on(cell) or pool.columns[cell] == before }
+
   for portion in @portions { pool.melt(@color, portion.cell, portion.specks) }
 }

@@ -3,11 +3,13 @@
 import ./sheet { Cell, Patch, cell_count }
 import ./wax { Column, Pool }
 
+type Stride = Int where it == 1 or it == sheet.width
+
 // Each list has a number for the edge between a cell and the one that's `stride` after it. `pushed`
 // is the speed that it would have if nothing resisted. `flux` is the height of wax that crosses it
 // in one round, and `crossed` adds that up over a step.
 pub type Edges {
-  pub readonly stride: Int,
+  pub readonly stride: Stride,
   grip: List<F32> = zeros(),
   slip: List<F32> = zeros(),
   speed: List<F32> = zeros(),
@@ -18,7 +20,7 @@ pub type Edges {
 
 pub fn zeros() -> List<F32> { List.filled(cell_count, 0) }
 
-pub fn Edges.new(stride: Int) -> Edges { Edges { stride } }
+pub fn Edges.new(stride: Stride) -> Edges { Edges { stride } }
 
 // Begins a step, by finding how stiff the wax is at each edge.
 pub fn Edges.stiffen(edit self, pool: Pool, patch: Patch) {

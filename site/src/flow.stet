@@ -49,6 +49,8 @@ pub fn Flow.new(seed: Int) -> Flow {
 
 // The moves for one step.
 pub fn Flow.plan(edit self, pool: Pool, ceilings: [Ceiling]) -> List<Move> {
+  claim pool.are_from_soft(result)
+
   patch = sheet.patch_where(cell => not pool.columns[cell].is_hard()).grown(2)
   @read(pool, patch)
   for ceiling in ceilings { @cover(ceiling) }
@@ -120,7 +122,12 @@ fn Flow.shift_heights(edit self, patch: Patch) {
 }
 
 fn add_moves(edit moves: List<Move>, pool: Pool, edges: Edges, patch: Patch) {
+  proved require pool.are_from_soft(moves)
+  claim pool.are_from_soft(moves)
+
   patch.each(cell => {
+    invariant pool.are_from_soft(moves)
+
     crossed = edges.crossed[cell] * F32(specks_per_unit)
     marbling.add_move(edit moves, pool, cell, cell + edges.stride, crossed)
   })

@@ -9,7 +9,7 @@ import ./marbling { Grain }
 import ./picture { Picture }
 import ./press { Press }
 import ./report { Report, Seal }
-import ./sheet { cell_count }
+import ./sheet { Cell, cell_count }
 import ./stirring
 import ./wax { Heat, Pool, count_of, stick_specks }
 
@@ -35,6 +35,29 @@ pub unique type Letter {
   claim every method except [step] {
     every color in 0..color_count { @on_envelope(color) == (old self).on_envelope(color) }
   }
+  // Hard wax loses no speck, unless a drop is landing on it.
+  claim every method {
+    every cell, before in old @pool.columns {
+      if (old self).is_resting(cell) { @pool.columns[cell].has_kept(before) }
+    }
+  }
+  // Nothing but the taper and the passing of time changes hard wax at all.
+  claim every method except [step, warm] {
+    every cell, before in old @pool.columns {
+      if before.is_hard() { @pool.columns[cell] == before }
+    }
+  }
+
+// Whether a cell is hard or bare, and no drop is landing on it.
+spec fn Letter.is_resting(self, cell: Cell) -> Bool {
+  @pool.columns[cell].is_hard() and not drop.any_lands_on(@landing, cell)
+}
+
+spec fn Letter.are_neighbors_resting(self, cell: Cell) -> Bool {
+  every other in 0..cell_count {
+    if sheet.are_neighbors(other, cell) { @is_resting(other) }
+  }
+}
 
 spec fn Letter.on_envelope(self, color: Int) -> Int { count_of(@pool.columns, color) }
 
@@ -74,6 +97,12 @@ export fn Letter.stir(edit self, from: Vec2, to: Vec2) {
 
 // Holds a flame over the wax for one step.
 export fn Letter.warm(edit self, at: Vec2) {
+  // It moves no speck, and only warms what's under it.
+  claim every cell, before in old @pool.columns {
+    @pool.columns[cell].specks == before.specks
+      and (sheet.is_within(cell, at, flame_radius) or @pool.columns[cell] == before)
+  }
+
   if @press is not none { return }
   sheet.each_near(at, flame_radius, (cell, weight) => {
     @pool.warm(cell, Heat(i32((weight * weight * flame_heat).to_int_clamped(0, wax.molten_heat))))
@@ -106,6 +135,21 @@ export fn Letter.step(edit self) {
   claim every color in 0..color_count {
     @on_envelope(color)
       == min((old self).on_envelope(color) + drop.due(old @landing, color), stick_specks)
+  }
+
+  // Apart from a drop, only wax that runs onto hard wax can soften it.
+  claim every cell, before in old @pool.columns {
+    if (old self).is_resting(cell) {
+      @pool.columns[cell].is_hard() or @pool.columns[cell].depth() > before.depth()
+    }
+  }
+
+  // That has to come from a neighbor that's soft, or has a drop landing on it. So inside a hard
+  // seal nothing changes, whatever is pressed or flows beside it.
+  claim every cell, before in old @pool.columns {
+    if (old self).is_resting(cell) and (old self).are_neighbors_resting(cell) {
+      @pool.columns[cell].specks == before.specks and @pool.columns[cell].is_hard()
+    }
   }
 
   // Once all the wax is hard, it stays hard and nothing moves, however long it's pressed.

@@ -298,6 +298,33 @@ test "a flame melts the part of a seal that's under it, and the rest stays still
   expect bar_height(letter) < 0.5 and column_at(letter, 95, 92).specks == far.specks
 }
 
+test "a hard seal stays as it was while soft wax is poured, swirled and pressed against it" {
+  set_time_limit(120s)
+  var letter = poured()
+  run_for(edit letter, 5 * 60)
+  seal_with(edit letter, :flower, 4 * 60)
+  harden(edit letter)
+  (columns, origins) = (copy letter.pool.columns, copy letter.grain.origins)
+
+  beside = middle + vec2(75, 0)
+  pour_at(edit letter, 12, beside)
+  for k in 0..40 {
+    letter.stir(beside - vec2(F32(k) * 2, 0), beside - vec2(F32(k + 1) * 2, 0))
+    letter.step()
+  }
+
+  soft = column_at(letter, 207, 92)
+  press_for(edit letter, 2 * 60, at: beside + vec2(20, 0))
+  expect column_at(letter, 207, 92).height() < soft.height() - 2
+
+  // The fresh wax has run onto the foot of the rim, but no farther.
+  expect column_at(letter, 132 + 52, 92).depth() > columns[sheet.cell_at(132 + 52, 92)].depth()
+  sheet.each_near(middle, 47, (cell, _) => {
+    expect letter.pool.columns[cell] == columns[cell]
+      and letter.grain.origins[cell] == origins[cell]
+  })
+}
+
 // Each action is done near a place that may be on the envelope's edge or past it.
 type Action = drip(Color) | stir(i8, i8) | warm | set_signet | lift_signet
 

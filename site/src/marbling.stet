@@ -4,16 +4,22 @@ import ./colors { color_count }
 import ./sheet { Cell }
 import ./wax { Move, Pool, Specks }
 
-// Adds a move of about `count` specks from `a` to its neighbor `b`, or back if that's negative.
+// Adds a move of about `count` specks from `a` to its neighbor `b`, or back if that's negative. No
+// move is added from wax that's hard.
 pub fn add_move(edit moves: List<Move>, pool: Pool, a: Cell, b: Cell, count: F32) {
-  if count >= 0.5 { moves.push(choose(pool, a, b, count)) }
-  if count <= -0.5 { moves.push(choose(pool, b, a, -count)) }
+  proved require sheet.are_neighbors(a, b)
+
+  if count >= 0.5 and not pool.columns[a].is_hard() { moves.push(choose(pool, a, b, count)) }
+  if count <= -0.5 and not pool.columns[b].is_hard() { moves.push(choose(pool, b, a, -count)) }
 }
 
 // Chooses about `count` specks to go from one cell to its neighbor. Taking each color in proportion
 // would blur every border, so this takes the mixture that lies nearest to the neighbor, going by
 // how each color's share rises or falls through the cell.
 fn choose(pool: Pool, from: Cell, to: Cell, count: F32) -> Move {
+  proved require sheet.are_neighbors(from, to)
+  claim result.from == from and result.to == to
+
   here = shares_of(pool.columns[from].specks)
   (behind, ahead) =
     (shares_of(pool.columns[2 * from - to].specks), shares_of(pool.columns[to].specks))

@@ -12,6 +12,13 @@ pub fn cell_at(x: Int, y: Int) -> Cell { y * width + x }
 
 pub fn center_of(cell: Cell) -> Vec2 { vec2(F32(cell % width), F32(cell / width)) + 0.5 }
 
+// Whether one cell is beside the other, or just above or below it.
+pub fn are_neighbors(a: Cell, b: Cell) -> Bool { (a - b).abs() == 1 or (a - b).abs() == width }
+
+pub spec fn is_within(cell: Cell, center: Vec2, radius: F32) -> Bool {
+  (center_of(cell) - center).length_squared() < radius * radius
+}
+
 // A rectangle of cells, which stops short of `right` and `bottom`.
 pub data Patch { left: Int = 0, top: Int = 0, right: Int = 0, bottom: Int = 0 }
 
@@ -64,7 +71,7 @@ pub fn each_near(center: Vec2, radius: F32, visit: fn(Cell, F32)) {
   (x, y) = (center.x.to_int_clamped(-width, 2 * width), center.y.to_int_clamped(-width, 2 * width))
   Patch { left: x, top: y, right: x + 1, bottom: y + 1 }.grown(radius.to_int_clamped(0, width) + 1)
     .each(cell => {
-      weight = 1 - (center_of(cell) - center).length_squared() / (radius * radius)
-      if weight > 0 { visit(cell, weight) }
+      squared = (center_of(cell) - center).length_squared()
+      if squared < radius * radius { visit(cell, 1 - squared / (radius * radius)) }
     })
 }

@@ -13,11 +13,15 @@ pub const longest_stroke: F32 = 0.45
 // What crosses an edge is the difference between the swirls at its two ends. Around any cell those
 // differences cancel, so it gets as many specks as it gives.
 pub fn moves(pool: Pool, at: Vec2, stroke: Vec2) -> List<Move> {
+  claim pool.are_from_soft(result) and pool.are_onto_soft(result)
+
   var found = List<Move>()
   sheet.each_near(at, radius + 2, (cell, _) => {
+    invariant pool.are_from_soft(found) and pool.are_onto_soft(found)
+
     corner = swirl(pool, cell + width + 1, at, stroke)
-    marbling.add_move(edit found, pool, cell, cell + 1, corner - swirl(pool, cell + 1, at, stroke))
-    marbling.add_move(
+    add_if_soft(edit found, pool, cell, cell + 1, corner - swirl(pool, cell + 1, at, stroke))
+    add_if_soft(
       edit found,
       pool,
       cell,
@@ -27,6 +31,14 @@ pub fn moves(pool: Pool, at: Vec2, stroke: Vec2) -> List<Move> {
   })
 
   found
+}
+
+// The needle neither takes from hard wax nor smears any over it.
+fn add_if_soft(edit found: List<Move>, pool: Pool, a: Cell, b: Cell, count: F32) {
+  proved require sheet.are_neighbors(a, b)
+
+  if pool.columns[a].is_hard() or pool.columns[b].is_hard() { return }
+  marbling.add_move(edit found, pool, a, b, count)
 }
 
 // The stream function at a cell's top left corner. It dies away in wax that's thin or stiff.

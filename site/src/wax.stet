@@ -21,8 +21,8 @@ pub type Specks = [Count; color_count]
 // The specks that are piled on one cell. They share their heat.
 pub data Column { specks: Specks = [0; color_count], heat: Heat = 0 }
 
-// A request to slide some specks from one cell to another.
-pub data Move { from: Cell, to: Cell, specks: Specks }
+// A request to slide some specks from one cell to the next.
+pub data Move { from: Cell, to: Cell, specks: Specks } where sheet.are_neighbors(from, to)
 
 pub data Loss { cell: Cell, heat: Heat }
 
@@ -53,8 +53,20 @@ pub spec fn Column.has_kept(self, before: Column) -> Bool {
   every color in 0..color_count { @specks[color] >= before.specks[color] }
 }
 
+spec fn Column.is_same_or_added_to(self, before: Column) -> Bool {
+  self == before or (@has_kept(before) and @depth() > before.depth())
+}
+
 pub spec fn Pool.is_hard(self) -> Bool {
   every column in @columns { column.is_hard() }
+}
+
+pub spec fn Pool.are_from_soft(self, moves: [Move]) -> Bool {
+  every move in moves { not @columns[move.from].is_hard() }
+}
+
+pub spec fn Pool.are_onto_soft(self, moves: [Move]) -> Bool {
+  every move in moves { not @columns[move.to].is_hard() }
 }
 
 pub fn Pool.new() -> Pool {
@@ -90,6 +102,16 @@ pub fn Pool.spread(edit self, moves: [Move]) {
   // Hard wax stays still, unless warmer wax runs onto it and softens it.
   claim every cell in 0..cell_count {
     if @columns[cell].is_hard() { @columns[cell].has_kept((old @columns)[cell]) }
+  }
+
+  // Hard wax is untouched unless a move goes onto it.
+  claim every cell, before in old @columns {
+    if before.is_hard() and not moves.any(move => move.to == cell) { @columns[cell] == before }
+  }
+
+  // Wax that no move leaves is untouched too, unless specks are added to it.
+  claim every cell, before in old @columns {
+    if not moves.any(move => move.from == cell) { @columns[cell].is_same_or_added_to(before) }
   }
 
   // A column rises by no more than the specks that are slid onto it.

@@ -37,3 +37,13 @@ test "specks share their heat with those that they join" {
   pool.melt(:gold, 10, 100)
   expect pool.columns[10].heat == 25_000
 }
+
+test "hard wax is softened by enough warm wax running onto it, but not by a little" {
+  for (arriving, is_hard) in [(i32(25), true), (i32(26), false)] {
+    var pool = pool_with(100, 0)
+    pool.cool([Loss { cell: 10, heat: molten_heat }])
+    pool.melt(:gold, 11, 100)
+    pool.spread([Move { from: 11, to: 10, specks: [0, arriving, 0, 0, 0, 0] }])
+    expect pool.columns[10].is_hard() == is_hard
+  }
+}
