@@ -9,7 +9,7 @@ import ./marbling { Grain }
 import ./picture { Picture }
 import ./press { Press }
 import ./report { Report, Seal }
-import ./sheet { Cell, cell_count }
+import ./sheet { Cell, Corner, cell_count }
 import ./stirring
 import ./wax { Heat, Pool, count_of, stick_specks }
 
@@ -26,8 +26,13 @@ pub unique type Letter {
   seal: Seal? = none,
   focus: Vec2 = vec2(F32(sheet.width), F32(sheet.height)) / 2,
 }
-  // While the signet is down, no wax stands higher than its grooves allow.
-  claim if @press is some(press) { press.signet.clears(@pool) }
+  // While the signet is down, it rests on the wax, and none stands higher than its grooves allow.
+  claim if @press is some(press) { press.signet.clears(@pool) and press.signet.touches(@pool) }
+  // It keeps its design and its place until it's lifted.
+  claim every method except [set_signet, lift_signet] {
+    @press?.signet.face == (old @press)?.signet.face
+      and @press?.signet.center == (old @press)?.signet.center
+  }
   // Only dripping changes how many specks the envelope ends up with, and only a step lands them.
   claim every method except [drip] {
     every color in 0..color_count { @final_count(color) == (old self).final_count(color) }
@@ -114,15 +119,17 @@ export fn Letter.warm(edit self, at: Vec2) {
 // Setting the signet down and lifting it leave no mark. Only flowing wax can take a design.
 export fn Letter.set_signet(edit self, face: Engraving, at: Vec2) {
   claim identical(@pool, old @pool)
+  claim @press?.signet.face == face and @press?.signet.center == Corner.nearest(at)
   claim @seal is some(seal) and seal.impression.is_unmoved(@pool)
 
-  @focus = at.map(F32.round)
-  @press = Press.begin(face, @focus, @pool)
+  center = Corner.nearest(at)
+  @focus = center.place()
+  @press = Press.begin(face, center, @pool)
   @seal = Seal.begin(face, @focus, @pool)
 }
 
 export fn Letter.lift_signet(edit self) {
-  claim identical(@pool, old @pool)
+  claim identical(@pool, old @pool) and @press is none
 
   if @press is not none and edit @seal is some(seal) { seal.finish(@pool) }
   @press = none

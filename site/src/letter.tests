@@ -116,6 +116,32 @@ test "pressing drives wax into the grooves and out into a rim, and keeps every s
   expect letter.report().stage == :crisp
 }
 
+// No turn or mirror image of an F is like it.
+fn lopsided() -> Engraving {
+  var face = Engraving.blank()
+  face.cut(vec2(-12, -22), vec2(-12, 22), 3)
+  face.cut(vec2(-12, -22), vec2(16, -22), 3)
+  face.cut(vec2(-12, -2), vec2(6, -2), 3)
+  face
+}
+
+test "wax takes a lopsided design groove for groove, the way round that it was cut" {
+  set_time_limit(120s)
+  var letter = poured()
+  run_for(edit letter, 5 * 60)
+  face = lopsided()
+  letter.set_signet(face, vec2(133.2, 89.9))
+  run_for(edit letter, 4 * 60)
+  letter.lift_signet()
+
+  floor = column_at(letter, 133 + 20, 90 + 15).depth()
+  for index, groove in face.grooves {
+    if engraving.place_of(index).length() > 34 { continue }
+    column = column_at(letter, 133 - 43 + index % 86, 90 - 43 + index / 86)
+    expect (column.depth() - floor - groove).abs() < 100
+  }
+}
+
 test "a drop that lands under the brass brings its own specks, and no more" {
   var pressed = blank(1), left_alone = blank(1)
   pressed.drip(:gold, middle)

@@ -1,8 +1,9 @@
 // A hand that bears down on a signet.
-import shading { Vec2, smoothstep }
+import shading { smoothstep }
 import ./cooling { Chill }
 import ./engraving { Engraving }
 import ./flow { Ceiling }
+import ./sheet { Corner }
 import ./signet { Signet }
 import ./wax { Pool, specks_per_unit }
 
@@ -14,15 +15,15 @@ const speed: F32 = 0.15
 // It stops short of the paper, to leave the seal a floor.
 pub const lowest: F32 = 3.5
 
-pub data Press { signet: Signet, center: Vec2, aim: F32, steps: Int = 0 }
+pub data Press { signet: Signet, aim: F32, steps: Int = 0 }
 
-// `center` has to be at a corner between cells.
-pub fn Press.begin(face: Engraving, center: Vec2, pool: Pool) -> Press {
-  claim result.signet.clears(pool)
+pub fn Press.begin(face: Engraving, center: Corner, pool: Pool) -> Press {
+  claim result.signet.face == face and result.signet.center == center
+  claim result.signet.clears(pool) and result.signet.touches(pool)
 
   signet = Signet.placed(face, center, pool)
   aim = max(height_of(signet.level), lowest)
-  Press { signet, center, aim }
+  Press { signet, aim }
 }
 
 fn height_of(specks: Int) -> F32 { F32(specks) / F32(specks_per_unit) }
@@ -38,7 +39,7 @@ pub fn Press.bear_down(edit self) {
 // The brass takes about a second to draw heat from deep in the wax, which is time enough to squeeze
 // it.
 pub fn Press.chill(self) -> Chill {
-  Chill { center: @center, strength: smoothstep(25, 85, F32(@steps)) }
+  Chill { center: @signet.center.place(), strength: smoothstep(25, 85, F32(@steps)) }
 }
 
 pub fn Press.ceilings(self) -> List<Ceiling> {

@@ -12,6 +12,18 @@ pub fn cell_at(x: Int, y: Int) -> Cell { y * width + x }
 
 pub fn center_of(cell: Cell) -> Vec2 { vec2(F32(cell % width), F32(cell / width)) + 0.5 }
 
+// A place where four cells meet, which may be off the envelope.
+pub data Corner { x: Int, y: Int }
+
+pub fn Corner.nearest(at: Vec2) -> Corner {
+  Corner {
+    x: at.x.round().to_int_clamped(-width, 2 * width),
+    y: at.y.round().to_int_clamped(-height, 2 * height),
+  }
+}
+
+pub fn Corner.place(self) -> Vec2 { vec2(F32(@x), F32(@y)) }
+
 // Whether one cell is beside the other, or just above or below it.
 pub fn are_neighbors(a: Cell, b: Cell) -> Bool { (a - b).abs() == 1 or (a - b).abs() == width }
 
@@ -27,12 +39,10 @@ pub const usable = Patch { left: 3, top: 3, right: width - 3, bottom: height - 3
 
 pub fn usable_cell(at: Vec2) -> Cell? {
   (x, y) = (at.x.to_int_clamped(0, width), at.y.to_int_clamped(0, height))
-  if usable.left <= x < usable.right and usable.top <= y < usable.bottom {
-    cell_at(x, y)
-  } else {
-    none
-  }
+  if usable.has(x, y) { cell_at(x, y) } else { none }
 }
+
+pub fn Patch.has(self, x: Int, y: Int) -> Bool { @left <= x < @right and @top <= y < @bottom }
 
 pub fn Patch.is_empty(self) -> Bool { @left >= @right or @top >= @bottom }
 
