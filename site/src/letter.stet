@@ -177,7 +177,11 @@ export fn Letter.step(edit self) {
 
 export fn Letter.focus(self) -> Vec2 { @focus }
 
-export fn Letter.picture(self) -> Picture { Picture.of(@pool, @grain) }
+export fn Letter.picture(self) -> Picture {
+  claim result.shows(@pool)
+
+  Picture.of(@pool, @grain)
+}
 
 export fn Letter.count(self, color: Color) -> Int {
   claim result == @on_envelope(Int(color))

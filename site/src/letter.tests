@@ -380,4 +380,9 @@ test "any handling keeps the specks, and only the sticks add to them" (
     only_dripped.step()
     expect counted(letter) == counted(only_dripped)
   }
+
+  // Wax keeps off the envelope's border, where the picture wouldn't show it.
+  var specks_inside = 0
+  sheet.usable.each(cell => specks_inside += letter.pool.columns[cell].depth())
+  expect specks_inside == counted(letter).sum()
 }

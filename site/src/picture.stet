@@ -3,7 +3,7 @@
 import ./colors { color_count }
 import ./marbling { Grain }
 import ./sheet { Patch }
-import ./wax { Pool }
+import ./wax { Column, Pool }
 
 // Each cell has these numbers: its height, its softness, the height of each color's share, and how
 // far away across and down its wax came from.
@@ -15,10 +15,40 @@ pub const slot_count = first_color_slot + color_count + 2
 // The numbers are for the patch's cells, in rows. A flat list is the quickest to copy out of Wasm.
 pub data Picture { patch: Patch, numbers: List<F32> }
 
+// Each cell is drawn at the height of its own specks, in their colors, and one that's left out is
+// bare. Nothing is said of the envelope's border, which wax keeps off.
+pub spec fn Picture.shows(self, pool: Pool) -> Bool {
+  every cell, column in pool.columns {
+    (x, y) = (cell % sheet.width, cell / sheet.width)
+    if @patch.has(x, y) {
+      shows_column(@numbers, @patch.index_of(x, y), column)
+    } else {
+      column.depth() == 0 or not sheet.usable.has(x, y)
+    }
+  }
+}
+
+spec fn shows_column(numbers: [F32], index: Int, column: Column) -> Bool {
+  start = index * slot_count
+  0 <= start <= numbers.size - slot_count
+    and identical(numbers[start + height_slot], units(column.depth()))
+    and every color in 0..color_count {
+      identical(numbers[start + first_color_slot + color], units(column.specks[color]))
+    }
+}
+
+spec fn units(specks: Int) -> F32 { F32(specks) / F32(wax.specks_per_unit) }
+
 pub fn Picture.of(pool: Pool, grain: Grain) -> Picture {
+  claim result.shows(pool)
+
   patch = sheet.patch_where(cell => pool.columns[cell].depth() > 0).grown(2)
   var numbers = List<F32>()
-  patch.each(cell => {
+  for index in 0..patch.area() {
+    invariant numbers.size == index * slot_count
+    invariant every done in 0..index { shows_column(numbers, done, pool.columns[patch.cell(done)]) }
+
+    cell = patch.cell(index)
     column = pool.columns[cell]
     numbers.push(column.height())
     numbers.push(column.softness())
@@ -26,7 +56,16 @@ pub fn Picture.of(pool: Pool, grain: Grain) -> Picture {
     travel = grain.origins[cell] - sheet.center_of(cell)
     numbers.push(travel.x)
     numbers.push(travel.y)
-  })
+  }
+
+  prove every cell in 0..sheet.cell_count {
+    (x, y) = (cell % sheet.width, cell / sheet.width)
+    if patch.has(x, y) {
+      shows_column(numbers, patch.index_of(x, y), pool.columns[cell])
+    }
+  } by {
+    sheet.finds_cell(patch, cell % sheet.width, cell / sheet.width)
+  }
 
   Picture { patch, numbers }
 }

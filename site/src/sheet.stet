@@ -46,6 +46,26 @@ pub fn Patch.has(self, x: Int, y: Int) -> Bool { @left <= x < @right and @top <=
 
 pub fn Patch.is_empty(self) -> Bool { @left >= @right or @top >= @bottom }
 
+pub fn Patch.area(self) -> Int {
+  if @is_empty() { 0 } else { (@right - @left) * (@bottom - @top) }
+}
+
+// A patch's cells are counted in rows.
+pub fn Patch.cell(self, index: Int) -> Cell {
+  cell_at(@left + index % (@right - @left), @top + index / (@right - @left))
+}
+
+pub spec fn Patch.index_of(self, x: Int, y: Int) -> Int {
+  (y - @top) * (@right - @left) + x - @left
+}
+
+pub proof fn finds_cell(patch: Patch, x: Int, y: Int) {
+  require patch.has(x, y) and 0 <= x < width and 0 <= y < height
+  require patch.left >= 0 and patch.top >= 0 and patch.right <= width and patch.bottom <= height
+  claim 0 <= patch.index_of(x, y) < patch.area()
+  claim patch.cell(patch.index_of(x, y)) == y * width + x
+}
+
 // The same patch with a margin around it, as far as that's usable.
 pub fn Patch.grown(self, margin: Int) -> Patch {
   if @is_empty() { return Patch {} }
@@ -59,9 +79,27 @@ pub fn Patch.grown(self, margin: Int) -> Patch {
 
 // The smallest patch that has every cell that's wanted.
 pub fn patch_where(is_wanted: fn(Cell) -> Bool) -> Patch {
+  claim every cell in 0..cell_count {
+    if is_wanted(cell) { result.has(cell % width, cell / width) }
+  }
+
   var left = width, top = height, right = 0, bottom = 0
   for y in 0..height {
+    invariant bottom <= y
+    invariant every cell in 0..y * width {
+      if is_wanted(cell) {
+        left <= cell % width < right and top <= cell / width < bottom
+      }
+    }
+
     for x in 0..width {
+      invariant bottom <= y + 1
+      invariant every cell in 0..y * width + x {
+        if is_wanted(cell) {
+          left <= cell % width < right and top <= cell / width < bottom
+        }
+      }
+
       if not is_wanted(cell_at(x, y)) { continue }
       (left, top, right, bottom) = (min(left, x), min(top, y), max(right, x + 1), y + 1)
     }
