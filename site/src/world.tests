@@ -107,3 +107,46 @@ test "admiring closes in on the wax, and keeps the lamp in sight" {
   hold(edit world, vec2(250, 90), 30)
   expect (world.lamp.at - vec2(250, 90)).length() < 1
 }
+
+// A touch is at one of nine places on and around the wax.
+type Handling = touch(Third, Third) | drag(Third, Third) | release | pick(Tool) | cut(Design)
+type Third = before | middle | after
+
+fn place_at(x: Third, y: Third) -> Vec2 {
+  envelope.center + vec2(F32(Int(x) - 1), F32(Int(y) - 1)) * 9
+}
+
+test "no tool but a stick changes the counts, and the signet is only down while it's held" (
+  handlings: [Handling; 8],
+) {
+  set_time_limit(120s)
+  var world = World.new(Layout {})
+  world.letter.drip(:forest, envelope.center)
+  run_for(edit world, 14)
+  world.hear(:pick_tool(:signet))
+  counts = world.status().counts
+  var is_pressed = false
+  for handling in handlings {
+    match handling {
+      :touch(x, y) => {
+        world.hear(:point(place_at(x, y)))
+        world.hear(:press)
+        is_pressed = world.status().tool == :signet
+      }
+      :drag(x, y) => world.hear(:point(place_at(x, y)))
+      :release => {
+        world.hear(:release)
+        is_pressed = false
+      }
+      :pick(tool) => {
+        world.hear(:pick_tool(if tool == :stick { :signet } else { tool }))
+        is_pressed = false
+      }
+      :cut(design) => world.hear(:pick_design(design))
+    }
+
+    world.step()
+    expect world.status().counts == counts and world.dripper.falling.is_empty()
+    expect (world.status().report.stage is :chilling | :chilled) == is_pressed
+  }
+}
