@@ -100,6 +100,7 @@ test "a stick drips its own color where it's held, and its specks are counted" {
   expect tally(tab).size == 2
     and tally(tab)[1].starts_with("1,")
     and tally(tab)[1].ends_with(" indigo specks")
+  expect 1_195_000 < (tally(tab)[1].cut(' ').0.replace(",", "").to_int() else 0) <= 1_200_000
 
   // The crimson stick is shorter than it was.
   expect is_red(color_at(tab, 300, 15)) and not is_red(color_at(tab, 345, 11))
@@ -147,7 +148,116 @@ test "the signet prints its design, pushes out a rim, and leaves the count of sp
   look(tab)
   expect advice(tab).starts_with("A crisp seal.")
   expect ripples_around(tab, vec2(132, 92), 20) > 12
+  expect ripples_around(tab, vec2(132, 92), 29.5) > 12
   expect before.size == 1 and tally(tab) == before
+}
+
+// Presses in the middle of the envelope, and then puts the signet back to look at the seal.
+fn press_and_look(tab: BrowserTab, time: Duration) {
+  hold_at(tab, 132, 92, time)
+  move_to(tab, 132, -20)
+  wait(2s)
+  look(tab)
+}
+
+fn pour_and_take_signet(tab: BrowserTab) {
+  tab.click("Crimson")
+  hold_at(tab, 132, 92, 4500ms)
+  tab.click("Press")
+}
+
+fn share_shown(tab: BrowserTab) -> List<Text> { tab.texts(css(".advice small")) }
+
+test "a seal that has slumped is drawn smooth" {
+  set_time_limit(900s)
+  tab = open_desk()
+  pour_and_take_signet(tab)
+  wait(3s)
+  press_and_look(tab, 1700ms)
+  expect advice(tab) == "Lifted too early, so the design slumped."
+  expect share_shown(tab) == ["0% of the design shows"]
+  expect is_red(color_at(tab, 132, 92)) and is_red(color_at(tab, 132, 92 + 30))
+  for radius in [F32(12), 20, 29.5] { expect ripples_around(tab, vec2(132, 92), radius) == 0 }
+}
+
+test "a seal with gaps is drawn with the middle of its design, and without the dots around it" {
+  set_time_limit(900s)
+  tab = open_desk()
+  pour_and_take_signet(tab)
+  wait(20s)
+  press_and_look(tab, 2s)
+  expect advice(tab) == "Pressed too late, so the design has gaps."
+  expect ripples_around(tab, vec2(132, 92), 12) > 12
+  expect ripples_around(tab, vec2(132, 92), 29.5) == 0 and is_red(color_at(tab, 132, 92 + 30))
+}
+
+// The colors on a spiral that runs from the middle of a seal out over its rim.
+fn colors_across_seal(tab: BrowserTab) -> List<TestColor> {
+  List.filled_by(100, k => {
+    at = vec2(132, 92) + direction(F32(k) * 2.4) * (F32(k).sqrt() * 5)
+    color_at(tab, at.x, at.y)
+  })
+}
+
+test "a hard seal is drawn just as it was, once another design has been pressed on it" {
+  set_time_limit(900s)
+  tab = open_page()
+  tab.click("Engrave")
+  wait(100ms)
+  tab.click("Heart")
+  tab.click("Press")
+  wait(5s)
+  look(tab)
+  (colors, counts) = (colors_across_seal(tab), tally(tab))
+  expect ripples_around(tab, vec2(132, 92), 20) > 12
+
+  press_and_look(tab, 2s)
+  expect colors_across_seal(tab) == colors and tally(tab) == counts
+  expect advice(tab) == "The wax was too hard to take a mark. The taper will melt it."
+  expect share_shown(tab).is_empty()
+}
+
+// How much the brightness varies within two cells of a place on a seal, which is measured from the
+// middle of the envelope. A ridge has a light side and a dark side, and smooth wax has neither.
+fn contrast_at(tab: BrowserTab, place: Vec2) -> Int {
+  levels = List.filled_by(8, k => {
+    at = vec2(132, 92) + place + direction(F32(k) * 6.283 / 8) * 2
+    brightness(color_at(tab, at.x, at.y))
+  })
+
+  (levels.max() else 0) - (levels.min() else 0)
+}
+
+test "an R is drawn in the wax the way round that it was engraved" {
+  set_time_limit(900s)
+  tab = open_desk()
+  tab.click("Engrave")
+  wait(100ms)
+  tab.click("Blank")
+  tab.click("Freehand")
+
+  // The signet is held up at about twice its size. This goes up the stem, round the bowl, and down
+  // the leg.
+  move_to(tab, 107, 137)
+  tab.pointer_down()
+  for at in [vec2(107, 47), vec2(157, 47), vec2(157, 88), vec2(107, 88), vec2(157, 137)] {
+    move_to(tab, at.x, at.y)
+  }
+
+  tab.pointer_up()
+  pour_and_take_signet(tab)
+  wait(4s)
+  press_and_look(tab, 4s)
+
+  // The stem, the top, the bowl and the leg stand out. Where a mirror or a turn would put the stem
+  // or the top, the wax is flat.
+  for place in [vec2(-12, 10), vec2(0, -22), vec2(12, -13), vec2(7, 17)] {
+    expect contrast_at(tab, place) > 15
+  }
+
+  for place in [vec2(12, 9), vec2(-2, 22), vec2(22, 0), vec2(-22, 0)] {
+    expect contrast_at(tab, place) < 5
+  }
 }
 
 test "a stroke of the graver shows on the signet, and so does its mirror image" {
