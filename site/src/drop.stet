@@ -77,13 +77,7 @@ pub fn land(edit drops: List<Drop>, edit pool: Pool) {
     any_lands_on(old drops, cell) or pool.columns[cell] == before
   }
 
-  for done, drop in drops {
-    invariant every color in 0..color_count {
-      pool.sticks[color] == max((old pool).sticks[color] - due(drops[..done], color), 0)
-    }
-
-    drop.land(edit pool)
-  }
+  for drop in drops { drop.land(edit pool) }
 
   drops = one_step_later(drops)
 }

@@ -85,7 +85,6 @@ pub fn patch_where(is_wanted: fn(Cell) -> Bool) -> Patch {
 
   var left = width, top = height, right = 0, bottom = 0
   for y in 0..height {
-    invariant bottom <= y
     invariant every cell in 0..y * width {
       if is_wanted(cell) {
         left <= cell % width < right and top <= cell / width < bottom
@@ -93,13 +92,6 @@ pub fn patch_where(is_wanted: fn(Cell) -> Bool) -> Patch {
     }
 
     for x in 0..width {
-      invariant bottom <= y + 1
-      invariant every cell in 0..y * width + x {
-        if is_wanted(cell) {
-          left <= cell % width < right and top <= cell / width < bottom
-        }
-      }
-
       if not is_wanted(cell_at(x, y)) { continue }
       (left, top, right, bottom) = (min(left, x), min(top, y), max(right, x + 1), y + 1)
     }

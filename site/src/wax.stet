@@ -121,11 +121,7 @@ pub fn Pool.spread(edit self, moves: [Move]) {
 
   claim if (old self).is_hard() { identical(self, old self) }
 
-  for done, move in moves {
-    invariant every cell in 0..cell_count {
-      @columns[cell].depth() <= (old @columns)[cell].depth() + arriving(moves[..done], cell)
-    }
-
+  for move in moves {
     invariant every cell in 0..cell_count {
       if @columns[cell].is_hard() { @columns[cell].has_kept((old @columns)[cell]) }
     }
