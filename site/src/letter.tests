@@ -1,5 +1,6 @@
 import shading { direction, vec2 }
 import ./designs { Design }
+import ./report { ready_from, ready_until }
 
 const middle = vec2(132, 92)
 
@@ -252,6 +253,22 @@ test "a hard pool isn't ready until the taper has melted its edge too, and then 
 
   for k in 0..220 { letter.warm(middle + direction(F32(k)) * 30) }
   expect letter.report().stage == :runny
+  run_for(edit letter, 5 * 60)
+  expect letter.report().stage == :ready
+  press_for(edit letter, 4 * 60)
+  expect letter.report().stage == :crisp
+}
+
+test "a pool that was left to stiffen and then topped up isn't ready until it's reheated" {
+  set_time_limit(240s)
+  var letter = blank(1)
+  pour_at(edit letter, 11, middle - vec2(16, 0))
+  run_for(edit letter, 14 * 60)
+  pour_at(edit letter, 11, middle + vec2(16, 0))
+  expect ready_until < letter.report().softness < ready_from
+  expect letter.report().stage == :obstructed
+
+  for k in 0..220 { letter.warm(middle + direction(F32(k)) * 30) }
   run_for(edit letter, 5 * 60)
   expect letter.report().stage == :ready
   press_for(edit letter, 4 * 60)
