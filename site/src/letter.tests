@@ -275,6 +275,49 @@ test "a pool that was left to stiffen and then topped up isn't ready until it's 
   expect letter.report().stage == :crisp
 }
 
+// The part of a pool that's older than the rest.
+type Part = half | core | outer_ring | spot
+
+fn Part.has(self, offset: Vec2) -> Bool {
+  match self {
+    :half => offset.x < 0
+    :core => offset.length() < 18
+    :outer_ring => offset.length() > 26
+    :spot => (offset - vec2(0, 22)).length() < 9
+  }
+}
+
+test "whenever a pool is called ready, it takes a crisp seal, however unevenly it has cooled" {
+  set_time_limit(240s)
+  part = each(Part.half, :core, :outer_ring, :spot)
+  var fresh = blank(1)
+  for k in 0..20 {
+    fresh.drip(:crimson, middle + direction(F32(k) * 2.4) * (F32(k).sqrt() * 6))
+  }
+
+  run_for(edit fresh, 90)
+
+  var pressed = 0
+  for (heat, older_heat) in [
+    (i32(78_000), i32(54_000)), (78_000, 44_000), (78_000, 36_000), (78_000, 24_000),
+    (62_000, 46_000), (62_000, 34_000),
+  ] {
+    var letter = blank(1)
+    letter.pool = fresh.pool
+    letter.pool.cool(List.filled_by(cell_count, cell => {
+      wanted = if part.has(sheet.center_of(cell) - middle) { older_heat } else { heat }
+      wax.Loss { cell, heat: max(fresh.pool.columns[cell].heat - wanted, 0) }
+    }))
+
+    if letter.report().stage != :ready { continue }
+    pressed += 1
+    seal_with(edit letter, :flower, 4 * 60)
+    expect letter.report().stage == :crisp
+  }
+
+  expect pressed > 0
+}
+
 fn seal_with(edit letter: Letter, design: Design, steps: Int) {
   letter.set_signet(design.engraved(), middle)
   run_for(edit letter, steps)
