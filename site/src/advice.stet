@@ -8,14 +8,14 @@ table advice(tool: Tool, stage: Stage) -> Str {
   :lamp   | :bare or :hard            => "Drag the lamp around, and watch the light move."
   :needle | :scant or :runny          => "Drag through the soft wax to marble it."
   :taper  | :scant or :stiff or :hard => "Hold the flame over the wax to melt it."
-  :taper  | :obstructed               => "Move the flame around, to melt the wax that's still hard."
+  :taper  | :obstructed               => "Move the flame around, to melt the wax that's still stiff."
   :signet | :bare                     => "There's no wax here yet. Choose a color, and drip some."
   _       | :bare                     => "Hold on the envelope to drip wax. Change colors as you go."
   _       | :scant                    => "Keep dripping, until the pool is as wide as the signet."
   _       | :runny                    => "That's enough wax, but it's runny. Wait a moment."
   :signet | :ready                    => "Now! Press on the pool, and hold."
   _       | :ready                    => "The wax is ready. Take up the signet."
-  _       | :obstructed               => "Hard wax would stop the signet, but the taper will melt it."
+  _       | :obstructed               => "Stiff wax may stop the signet, but the taper will melt it."
   _       | :stiff                    => "It's getting stiff. Press now, or never."
   _       | :hard                     => "The wax has hardened, but the taper will melt it again."
   _       | :chilling                 => "Hold still while the brass chills the wax."

@@ -10,6 +10,14 @@ import ./wax { Pool }
 pub const ready_from: F32 = 0.75
 pub const ready_until: F32 = 0.45
 
+// A signet sinks no faster than the stiffest wax under its design gives way. That spoils the seal
+// if it's below this softness, and below this share of the mean, so that the rest runs out first.
+const stubborn_softness: F32 = 0.36
+const stubborn_share: F32 = 0.6
+
+// Farther than this from the signet's center, stiff wax is pushed aside into the rim.
+const stubborn_reach: F32 = 35
+
 // A pool with fewer specks than this under the signet won't fill its face.
 const enough_specks = 20_000_000
 
@@ -39,14 +47,27 @@ pub spec fn Report.shows_no_design(self) -> Bool { @stage != :crisp and (@likene
 
 // The wax in the signet's reach. `softness` and `middle` are means over its soft specks alone, so
 // that an old seal nearby isn't taken for part of a fresh pool. `hard_height` is that of the
-// highest hard wax.
-data Sample { specks: Int, soft_specks: Int, softness: F32, middle: Vec2, hard_height: F32 }
+// highest hard wax, and `stiffest` is the least softness of any that the design would meet.
+data Sample {
+  specks: Int,
+  soft_specks: Int,
+  softness: F32,
+  middle: Vec2,
+  hard_height: F32,
+  stiffest: F32,
+}
 
 fn sample(pool: Pool, center: Vec2) -> Sample {
   var specks = 0, soft_specks = 0, softness: F32 = 0, offset = Vec2.zero(), hard_height: F32 = 0
+  var stiffest: F32 = 1
   sheet.each_near(center, F32(engraving.radius), (cell, _) => {
     column = pool.columns[cell]
     specks += column.depth()
+    from_center = sheet.center_of(cell) - center
+    if from_center.length() < stubborn_reach and column.height() > press.lowest {
+      stiffest = min(stiffest, column.softness())
+    }
+
     if column.is_hard() {
       hard_height = max(hard_height, column.height())
       return
@@ -54,7 +75,7 @@ fn sample(pool: Pool, center: Vec2) -> Sample {
 
     soft_specks += column.depth()
     softness += column.softness() * F32(column.depth())
-    offset += (sheet.center_of(cell) - center) * F32(column.depth())
+    offset += from_center * F32(column.depth())
   })
 
   weight = F32(max(soft_specks, 1))
@@ -64,6 +85,7 @@ fn sample(pool: Pool, center: Vec2) -> Sample {
     softness: softness / weight,
     middle: center + offset / weight,
     hard_height,
+    stiffest,
   }
 }
 
@@ -85,6 +107,7 @@ fn Sample.stage(self) -> Stage {
   if @soft_specks == 0 { return :hard }
   if @softness < ready_until { return :stiff }
   if @hard_height > press.lowest { return :obstructed }
+  if @stiffest < min(stubborn_softness, @softness * stubborn_share) { return :obstructed }
   if @soft_specks < enough_specks { return :scant }
   if @softness > ready_from { :runny } else { :ready }
 }
