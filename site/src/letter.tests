@@ -275,6 +275,24 @@ test "a pool that was left to stiffen and then topped up isn't ready until it's 
   expect letter.report().stage == :crisp
 }
 
+fn press_until_set(edit letter: Letter, at: Vec2) {
+  letter.set_signet(Design.flower.engraved(), at)
+  while letter.report().stage == :chilling { letter.step() }
+  letter.lift_signet()
+}
+
+test "a seal isn't said to have set while the wax that was dripped last could still slump" {
+  set_time_limit(240s)
+  var letter = blank(1)
+  pour_at(edit letter, 14, middle - vec2(40, 0))
+  run_for(edit letter, 8 * 60)
+  pour_at(edit letter, 5, middle)
+  expect letter.report().stage == :ready
+  press_until_set(edit letter, middle - vec2(30, 0))
+  run_for(edit letter, 5 * 60)
+  expect letter.report().stage == :crisp
+}
+
 // The part of a pool that's older than the rest.
 type Part = half | core | outer_ring | spot
 
