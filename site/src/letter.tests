@@ -293,7 +293,7 @@ test "a seal isn't said to have set while the wax that was dripped last could st
   expect letter.report().stage == :crisp
 }
 
-// The part of a pool that's older than the rest.
+// A part of a pool that was poured earlier or later than the rest.
 type Part = half | core | outer_ring | spot
 
 fn Part.has(self, offset: Vec2) -> Bool {
@@ -305,28 +305,40 @@ fn Part.has(self, offset: Vec2) -> Bool {
   }
 }
 
-test "whenever a pool is called ready, it takes a crisp seal, however unevenly it has cooled" {
-  set_time_limit(240s)
-  part = each(Part.half, :core, :outer_ring, :spot)
-  var fresh = blank(1)
+fn molten_pool() -> Pool {
+  var letter = blank(1)
   for k in 0..20 {
-    fresh.drip(:crimson, middle + direction(F32(k) * 2.4) * (F32(k).sqrt() * 6))
+    letter.drip(:crimson, middle + direction(F32(k) * 2.4) * (F32(k).sqrt() * 6))
   }
 
-  run_for(edit fresh, 90)
+  run_for(edit letter, 90)
+  letter.pool
+}
 
+fn cooled_unevenly(pool: Pool, heat: i32, part: Part, part_heat: i32) -> Letter {
+  var letter = blank(1)
+  letter.pool = pool
+  letter.pool.cool(List.filled_by(cell_count, cell => {
+    wanted = if part.has(sheet.center_of(cell) - middle) { part_heat } else { heat }
+    wax.Loss { cell, heat: max(pool.columns[cell].heat - wanted, 0) }
+  }))
+
+  letter
+}
+
+test "whenever a pool is called ready, it takes a crisp seal, however unevenly it has cooled" {
+  set_time_limit(240s)
+  (pool, part) = (molten_pool(), each(Part.half, :core, :outer_ring, :spot))
   var pressed = 0
-  for (heat, older_heat) in [
-    (i32(78_000), i32(54_000)), (78_000, 44_000), (78_000, 36_000), (78_000, 24_000),
-    (62_000, 46_000), (62_000, 34_000),
+  for (heat, part_heat) in [
+    (i32(78_000), i32(54_000)),
+    (78_000, 44_000),
+    (78_000, 36_000),
+    (78_000, 24_000),
+    (62_000, 46_000),
+    (62_000, 34_000),
   ] {
-    var letter = blank(1)
-    letter.pool = fresh.pool
-    letter.pool.cool(List.filled_by(cell_count, cell => {
-      wanted = if part.has(sheet.center_of(cell) - middle) { older_heat } else { heat }
-      wax.Loss { cell, heat: max(fresh.pool.columns[cell].heat - wanted, 0) }
-    }))
-
+    var letter = cooled_unevenly(pool, heat, part, part_heat)
     if letter.report().stage != :ready { continue }
     pressed += 1
     seal_with(edit letter, :flower, 4 * 60)
@@ -334,6 +346,18 @@ test "whenever a pool is called ready, it takes a crisp seal, however unevenly i
   }
 
   expect pressed > 0
+}
+
+test "once a seal is said to have set, it keeps its design, however unevenly it has cooled" {
+  set_time_limit(240s)
+  (pool, part) = (molten_pool(), each(Part.half, :core, :outer_ring, :spot))
+  for heat in [i32(50_000), 62_000] {
+    var letter = cooled_unevenly(pool, heat, part, 90_000)
+    press_until_set(edit letter, middle)
+    lifted = letter.report().likeness else 0
+    run_for(edit letter, 3 * 60)
+    expect lifted > 0 and (letter.report().likeness else 0) >= lifted - 1
+  }
 }
 
 fn seal_with(edit letter: Letter, design: Design, steps: Int) {
