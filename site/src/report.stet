@@ -18,6 +18,10 @@ const stubborn_share: F32 = 0.6
 // Farther than this from the signet's center, stiff wax is pushed aside into the rim.
 const stubborn_reach: F32 = 35
 
+// A seal has set once its mean softness is this low, and no part of it is soft enough to slump.
+const set_softness: F32 = 0.08
+const slumping_softness: F32 = 0.15
+
 // A pool with fewer specks than this under the signet won't fill its face.
 const enough_specks = 20_000_000
 
@@ -55,11 +59,12 @@ data Sample {
   middle: Vec2,
   hard_height: F32,
   stiffest: F32,
+  softest: F32,
 }
 
 fn sample(pool: Pool, center: Vec2) -> Sample {
   var specks = 0, soft_specks = 0, softness: F32 = 0, offset = Vec2.zero(), hard_height: F32 = 0
-  var stiffest: F32 = 1
+  var stiffest: F32 = 1, softest: F32 = 0
   sheet.each_near(center, F32(engraving.radius), (cell, _) => {
     column = pool.columns[cell]
     specks += column.depth()
@@ -73,6 +78,7 @@ fn sample(pool: Pool, center: Vec2) -> Sample {
       return
     }
 
+    if column.depth() > 0 { softest = max(softest, column.softness()) }
     soft_specks += column.depth()
     softness += column.softness() * F32(column.depth())
     offset += from_center * F32(column.depth())
@@ -86,6 +92,7 @@ fn sample(pool: Pool, center: Vec2) -> Sample {
     middle: center + offset / weight,
     hard_height,
     stiffest,
+    softest,
   }
 }
 
@@ -113,9 +120,10 @@ fn Sample.stage(self) -> Stage {
 }
 
 pub fn of_press(pool: Pool, center: Vec2) -> Report {
-  Sample { specks, softness, .. } = sample(pool, center)
+  Sample { specks, softness, softest, .. } = sample(pool, center)
+  has_set = softness <= set_softness and softest <= slumping_softness
   Report {
-    stage: if specks == 0 { :bare } else if softness > 0.08 { :chilling } else { :chilled },
+    stage: if specks == 0 { :bare } else if has_set { :chilled } else { :chilling },
     softness,
   }
 }
