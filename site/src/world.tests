@@ -108,6 +108,20 @@ test "admiring closes in on the wax, and keeps the lamp in sight" {
   expect (world.lamp.at - vec2(250, 90)).length() < 1
 }
 
+test "a touch of the taper on bare paper leaves the advice and the close view with the wax" {
+  var world = World.new(Layout {})
+  hold(edit world, vec2(200, 120), 30)
+  run_for(edit world, 30)
+  world.hear(:pick_tool(:taper))
+  hold(edit world, vec2(30, 30), 0)
+  expect world.status().report.stage == :scant
+
+  world.hear(:pick_tool(:lamp))
+  run_for(edit world, 120)
+  Camera2d { top_left, size } = world.camera()
+  expect (top_left.x + size.x / 2 - 200).abs() < 4
+}
+
 // A touch is at one of nine places on and around the wax.
 type Handling = touch(Third, Third) | drag(Third, Third) | release | pick(Tool) | cut(Design)
 type Third = before | middle | after
