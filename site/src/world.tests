@@ -122,6 +122,28 @@ test "a touch of the taper on bare paper leaves the advice and the close view wi
   expect (top_left.x + size.x / 2 - 200).abs() < 4
 }
 
+fn with_wax(is_sealed: Bool) -> World {
+  var world = World.new(Layout {})
+  hold(edit world, vec2(170, 120), 0)
+  run_for(edit world, 25)
+  world.hear(:pick_tool(:signet))
+  if is_sealed { hold(edit world, vec2(170, 120), 5) }
+  world
+}
+
+test "no tool that's used clear of the wax changes what's said of it, or where it's admired" {
+  set_time_limit(120s)
+  (tool, is_sealed) = (each(Tool.needle, :taper, :signet, :graver, :lamp), each(false, true))
+  var touched = with_wax(is_sealed), left_alone = with_wax(is_sealed)
+  touched.hear(:pick_tool(tool))
+  for at in [vec2(0, 0), vec2(60, 150), vec2(264, 10)] {
+    hold(edit touched, at, 3)
+    run_for(edit left_alone, 3)
+    expect touched.status().report == left_alone.status().report
+    expect touched.letter.focus() == left_alone.letter.focus()
+  }
+}
+
 // A touch is at one of nine places on and around the wax.
 type Handling = touch(Third, Third) | drag(Third, Third) | release | pick(Tool) | cut(Design)
 type Third = before | middle | after
