@@ -16,13 +16,15 @@ import ./wax { Heat, Pool, count_of, stick_specks }
 const flame_radius: F32 = 36
 const flame_heat: F32 = 1900
 
-// `focus` is where the wax was last worked on, and `seal` lasts until it's worked on again.
+// `focus` is where the wax was last worked on, and `seal` lasts until it's worked on again. `begun`
+// is the seal that's being pressed, which only takes its place if there's wax under the signet.
 pub unique type Letter {
   pool: Pool,
   flow: Flow,
   grain: Grain = Grain.new(),
   landing: List<Drop> = [],
   press: Press? = none,
+  begun: Seal? = none,
   seal: Seal? = none,
   focus: Vec2 = vec2(F32(sheet.width), F32(sheet.height)) / 2,
 }
@@ -84,9 +86,7 @@ export fn Letter.drip(edit self, color: Color, at: Vec2) {
   @work_at(at)
 }
 
-fn Letter.work_at(edit self, at: Vec2) {
-  if @press is none { (@focus, @seal) = (at, none) }
-}
+fn Letter.work_at(edit self, at: Vec2) { (@focus, @seal) = (at, none) }
 
 // Draws a needle through the wax. A stroke that's very long is cut short.
 export fn Letter.stir(edit self, from: Vec2, to: Vec2) {
@@ -113,26 +113,29 @@ export fn Letter.warm(edit self, at: Vec2) {
     @pool.warm(cell, Heat(i32((weight * weight * flame_heat).to_int_clamped(0, wax.molten_heat))))
   })
 
-  @work_at(at)
+  if @pool.has_wax_near(at, flame_radius) { @work_at(at) }
 }
 
 // Setting the signet down and lifting it leave no mark. Only flowing wax can take a design.
 export fn Letter.set_signet(edit self, face: Engraving, at: Vec2) {
   claim identical(@pool, old @pool)
   claim @press?.signet.face == face and @press?.signet.center == Corner.nearest(at)
-  claim @seal is some(seal) and seal.impression.is_unmoved(@pool)
+  claim @begun is some(seal) and seal.impression.is_unmoved(@pool)
 
   center = Corner.nearest(at)
-  @focus = center.place()
   @press = Press.begin(face, center, @pool)
-  @seal = Seal.begin(face, @focus, @pool)
+  @begun = Seal.begin(face, center.place(), @pool)
 }
 
 export fn Letter.lift_signet(edit self) {
   claim identical(@pool, old @pool) and @press is none
 
-  if @press is not none and edit @seal is some(seal) { seal.finish(@pool) }
   @press = none
+  var seal = @begun.take() else return
+  if not @pool.has_wax_near(seal.impression.center, F32(engraving.radius)) { return }
+  seal.finish(@pool)
+  @focus = seal.impression.center
+  @seal = seal
 }
 
 // Moves the wax on by a sixtieth of a second.
@@ -193,6 +196,6 @@ export fn Letter.report(self) -> Report {
   // A press that has moved no wax gets no credit for its design, whatever shape the wax had before.
   claim if @seal is some(seal) and seal.impression.is_unmoved(@pool) { result.shows_no_design() }
 
-  if @press is not none { return report.of_press(@pool, @focus) }
+  if @press is some(press) { return report.of_press(@pool, press.signet.center.place()) }
   if @seal is some(seal) { report.of_seal(@pool, seal) } else { report.of_pool(@pool, @focus) }
 }

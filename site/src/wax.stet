@@ -1,5 +1,6 @@
 // Every speck of wax, whether it's still in a stick or lies on the envelope. Other modules can only
 // change a Pool through these methods, so the rules here hold whatever they ask for.
+import shading { Vec2 }
 import ./colors { Color, color_count }
 import ./sheet { Cell, cell_count }
 
@@ -78,6 +79,15 @@ pub fn Pool.count(self, color: Color) -> Int {
   claim result == count_of(@columns, Int(color))
 
   stick_specks - @sticks[Int(color)]
+}
+
+pub fn Pool.has_wax_near(self, center: Vec2, radius: F32) -> Bool {
+  var is_found = false
+  sheet.each_near(center, radius, (cell, _) => {
+    if @columns[cell].depth() > 0 { is_found = true }
+  })
+
+  is_found
 }
 
 // Melts specks from a stick onto a cell, for as long as the stick lasts.
