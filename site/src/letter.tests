@@ -229,6 +229,14 @@ test "a pool is judged at its middle, though the last drop fell to one side" {
   expect letter.report().stage == :crisp
 }
 
+test "a stray drop that falls well clear of a full pool doesn't hide its moment" {
+  set_time_limit(120s)
+  var letter = poured()
+  run_for(edit letter, 3 * 60)
+  pour_at(edit letter, 1, middle + vec2(100, 0))
+  expect letter.report().stage == :ready
+}
+
 test "a pool that's too small is still scant, wherever the last drop fell" {
   set_time_limit(120s)
   var letter = blank(1)
