@@ -26,6 +26,30 @@ test "a pool's stage goes by its size and its heat, from wherever on it one look
   }
 }
 
+test "a full pool is what's judged, wherever stray drops fall after it" (strays: [(u8, u8); 3]) {
+  center = vec2(90, 90)
+  var pool = Pool.new(), last = center
+  add_slab(edit pool, center, 40, 70_000)
+  for (x, y) in strays {
+    at = vec2(F32(x) + 4, F32(y) * 0.68 + 5)
+    if (at - center).length() < 53 { continue }
+    sheet.each_near(at, 9, (cell, _) => pool.melt(:gold, cell, 5000))
+    last = at
+  }
+
+  Report { stage, softness, .. } = of_pool(pool, last)
+  expect stage == :ready and (softness - 0.625).abs() < 0.001
+}
+
+test "a second pool is judged by itself once it's full, or once the first has stiffened" {
+  for (first_heat, radius, stage) in [(i32(70_000), F32(40), Stage.runny), (40_000, 20, :scant)] {
+    var pool = Pool.new()
+    add_slab(edit pool, vec2(60, 90), 40, first_heat)
+    add_slab(edit pool, vec2(200, 90), radius, 90_000)
+    expect of_pool(pool, vec2(200, 90)).stage == stage
+  }
+}
+
 test "a fresh pool beside an old seal is judged by itself" {
   var pool = Pool.new()
   add_slab(edit pool, vec2(60, 90), 50, 0)
