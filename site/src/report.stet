@@ -96,9 +96,21 @@ fn sample(pool: Pool, center: Vec2) -> Sample {
   }
 }
 
-// Judges the pool that's at or near a place. That may be the pool's edge, where the last drop fell,
-// so this goes toward the soft wax until it's at the middle, where one would press.
+// Judges the pool that's at or near a place. If there's too little there to press, it may be a
+// stray drop, so a full pool that's waiting elsewhere comes first.
 pub fn of_pool(pool: Pool, near: Vec2) -> Report {
+  var found = sample_middle(pool, near)
+  if found.soft_specks < enough_specks and soft_wax_beyond(pool, found.middle) is some(elsewhere) {
+    other = sample_middle(pool, elsewhere)
+    if other.stage() is :runny | :ready { found = other }
+  }
+
+  Report { stage: found.stage(), softness: found.softness }
+}
+
+// `near` may be the pool's edge, where the last drop fell, so this goes toward the soft wax until
+// it's at the middle, where one would press.
+fn sample_middle(pool: Pool, near: Vec2) -> Sample {
   var center = near, found = sample(pool, near)
   for _ in 0..most_moves {
     if (found.middle - center).length() < 1 { break }
@@ -106,7 +118,21 @@ pub fn of_pool(pool: Pool, near: Vec2) -> Report {
     found = sample(pool, center)
   }
 
-  Report { stage: found.stage(), softness: found.softness }
+  found
+}
+
+// The middle of the soft wax that a signet at this place wouldn't reach, if there's any.
+fn soft_wax_beyond(pool: Pool, center: Vec2) -> Vec2? {
+  var sum = Vec2.zero(), weight: F32 = 0
+  for cell, column in pool.columns {
+    if column.is_hard() { continue }
+    at = sheet.center_of(cell)
+    if (at - center).length() < F32(engraving.radius) { continue }
+    sum += at * column.height()
+    weight += column.height()
+  }
+
+  if weight > 0 { sum / weight } else { none }
 }
 
 fn Sample.stage(self) -> Stage {
