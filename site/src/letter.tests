@@ -387,6 +387,29 @@ test "pressing a hard seal leaves no mark, however much its design is like the s
   }
 }
 
+test "a crisp seal that's pressed again as it hardens is still called crisp" {
+  set_time_limit(120s)
+  var letter = poured()
+  run_for(edit letter, 5 * 60)
+  seal_with(edit letter, :flower, 170)
+  run_for(edit letter, 30)
+  expect letter.report().stage == :crisp
+  seal_with(edit letter, :flower, 3 * 60)
+  expect letter.report().stage == :crisp and (letter.report().likeness else 0) > 90
+}
+
+test "a press that squashes an earlier design isn't said to have left no mark" {
+  set_time_limit(120s)
+  var letter = poured()
+  run_for(edit letter, 5 * 60)
+  seal_with(edit letter, :flower, 170)
+  run_for(edit letter, 30)
+  petal = column_at(letter, 152, 92).height()
+  seal_with(edit letter, :blank, 3 * 60)
+  expect column_at(letter, 152, 92).height() < petal - 1
+  expect letter.report().stage == :gapped
+}
+
 test "a design that's pressed again before it slumps is judged as a whole" {
   set_time_limit(120s)
   var letter = poured()
