@@ -1,5 +1,6 @@
 import shading { direction, vec2 }
 import ./designs { Design }
+import ./impression { Impression }
 import ./report { ready_from, ready_until }
 
 const middle = vec2(132, 92)
@@ -418,6 +419,53 @@ test "a design that's pressed again before it slumps is judged as a whole" {
   expect (letter.report().likeness else 0) > 80
   seal_with(edit letter, :flower, 4 * 60)
   expect letter.report().stage == :crisp
+}
+
+// The most that the wax has risen or sunk anywhere under a signet's design.
+fn dent(before: Pool, after: Pool, at: Vec2) -> Int {
+  var most = 0
+  sheet.each_near(at, 40, (cell, _) => {
+    most = max(most, (after.columns[cell].depth() - before.columns[cell].depth()).abs())
+  })
+
+  most
+}
+
+test "what's said of a second press is what someone who looked at the wax would say" {
+  set_time_limit(240s)
+  (design, shift, hold, is_reheated) = each(
+    (Design.flower, 0, 170, false),
+    (Design.flower, 1, 170, false),
+    (Design.flower, 4, 185, false),
+    (Design.flower, 0, 280, true),
+    (Design.heart, 0, 170, false),
+    (Design.heart, 0, 215, false),
+    (Design.blank, 0, 170, false),
+  )
+
+  var letter = cooled_unevenly(molten_pool(), 70_000, :spot, 70_000)
+  seal_with(edit letter, :flower, hold)
+  if is_reheated {
+    for _ in 0..30 { letter.warm(middle + vec2(30, 0)) }
+  }
+
+  run_for(edit letter, 30)
+  (before, at) = (copy letter.pool, middle + vec2(F32(shift), 0))
+  letter.set_signet(design.engraved(), at)
+  run_for(edit letter, 2 * 60)
+  letter.lift_signet()
+
+  Report { stage, likeness, .. } = letter.report()
+  moved = dent(before, letter.pool, at)
+  if moved > 250 { expect stage != :unmarked }
+  if moved < 50 { expect stage is :unmarked | :crisp }
+
+  // All of a Flower that's there counts, whichever press made it, and none of it counts as another
+  // design.
+  there = Impression.begin(design.engraved(), at, Pool.new()).likeness(letter.pool)
+  if likeness is some(share) {
+    expect if design == :flower { share == there } else { share < there }
+  }
 }
 
 test "a needle drags color along with it, and leaves the pool's shape and its specks alone" {
