@@ -6,26 +6,61 @@ import ./wax { Pool }
 
 pub type Percent = Int where 0 <= it <= 100
 
-// A design that's been set down, and the depth that each cell's wax had at that moment.
-pub type Impression { face: Engraving, pub readonly center: Vec2, depths: List<Int> }
-  where depths.size == cell_count
+// A design that's been set down. `depths` has the depth that each cell's wax had at that moment,
+// and `first_depths` has it from before the first of the presses in a row that had this design.
+pub type Impression {
+  face: Engraving,
+  pub readonly center: Vec2,
+  depths: List<Int>,
+  first_depths: List<Int>,
+} where depths.size == cell_count and first_depths.size == cell_count
 
+// Whether the wax under the face is as it was, whatever has flowed elsewhere.
 pub spec fn Impression.is_unmoved(self, pool: Pool) -> Bool {
-  every cell in 0..cell_count { pool.columns[cell].depth() == @depths[cell] }
+  every index in 0..side * side {
+    if @cell_under(index) is some(cell) { pool.columns[cell].depth() == @depths[cell] }
+  }
 }
 
-pub fn Impression.begin(face: Engraving, center: Vec2, pool: Pool) -> Impression {
+// `earlier` is the last one that was pressed on this pool.
+pub fn Impression.begin(
+  face: Engraving,
+  center: Vec2,
+  pool: Pool,
+  earlier: read Impression? = none,
+) -> Impression {
   claim result.is_unmoved(pool)
 
-  Impression { face, center, depths: pool.columns.map(column => column.depth()) }
+  depths = pool.columns.map(column => column.depth())
+  first_depths = if earlier is some(last) and last.face == face {
+    last.first_depths
+  } else {
+    depths
+  }
+
+  Impression { face, center, depths, first_depths }
+}
+
+// The most specks that any cell under the face has gained or lost since it was set down.
+pub fn Impression.dent(self, pool: Pool) -> Int {
+  claim (result == 0) == @is_unmoved(pool)
+
+  var most = 0
+  for index in 0..side * side {
+    cell = @cell_under(index) else continue
+    most = max(most, (pool.columns[cell].depth() - @depths[cell]).abs())
+  }
+
+  most
 }
 
 // This is 100 if the wax rises and falls just as the grooves do, and 0 if it's smooth. It compares
 // slopes, since heights would also count the dome of the pool. A slope only counts if wax has moved
-// there, or else an old seal's ridges would pass for this design's.
+// there since this design came, or else an old seal's ridges would pass for this design's.
 pub fn Impression.likeness(self, pool: Pool) -> Percent {
   claim if @is_unmoved(pool) { result == 0 }
 
+  if @dent(pool) == 0 { return 0 }
   var matched = 0, wanted = 1
   for index in 0..side * (side - 1) {
     for next in [index + 1, index + side] {
@@ -44,9 +79,11 @@ fn Impression.rise_taken(self, index: Int, next: Int, pool: Pool) -> Int {
   from = @cell_under(index) else return 0
   to = @cell_under(next) else return 0
   (low, high) = (pool.columns[from].depth(), pool.columns[to].depth())
-  if low == @depths[from] and high == @depths[to] { 0 } else { high - low }
+  if low == @first_depths[from] and high == @first_depths[to] { 0 } else { high - low }
 }
 
 fn Impression.cell_under(self, index: Int) -> Cell? {
-  sheet.usable_cell(@center + engraving.place_of(index))
+  place = engraving.place_of(index)
+  if place.length() > F32(engraving.radius) { return none }
+  sheet.usable_cell(@center + place)
 }

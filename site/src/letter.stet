@@ -16,8 +16,9 @@ import ./wax { Heat, Pool, count_of, stick_specks }
 const flame_radius: F32 = 36
 const flame_heat: F32 = 1900
 
-// `focus` is where the wax was last worked on, and `seal` lasts until it's worked on again. `begun`
-// is the seal that's being pressed, which only takes its place if there's wax under the signet.
+// `focus` is where the wax was last worked on. `seal` is the last one that was pressed, and is
+// what's judged until the wax `is_reworked`. `begun` is the one that's being pressed, which only
+// takes its place if there's wax under the signet.
 pub unique type Letter {
   pool: Pool,
   flow: Flow,
@@ -26,6 +27,7 @@ pub unique type Letter {
   press: Press? = none,
   begun: Seal? = none,
   seal: Seal? = none,
+  is_reworked: Bool = false,
   focus: Vec2 = vec2(F32(sheet.width), F32(sheet.height)) / 2,
 }
   // While the signet is down, it rests on the wax, and none stands higher than its grooves allow.
@@ -86,7 +88,7 @@ export fn Letter.drip(edit self, color: Color, at: Vec2) {
   @work_at(at)
 }
 
-fn Letter.work_at(edit self, at: Vec2) { (@focus, @seal) = (at, none) }
+fn Letter.work_at(edit self, at: Vec2) { (@focus, @is_reworked) = (at, true) }
 
 // Draws a needle through the wax. A stroke that's very long is cut short.
 export fn Letter.stir(edit self, from: Vec2, to: Vec2) {
@@ -124,7 +126,7 @@ export fn Letter.set_signet(edit self, face: Engraving, at: Vec2) {
 
   center = Corner.nearest(at)
   @press = Press.begin(face, center, @pool)
-  @begun = Seal.begin(face, center.place(), @pool)
+  @begun = Seal.begin(face, center.place(), @pool, @seal)
 }
 
 export fn Letter.lift_signet(edit self) {
@@ -134,7 +136,7 @@ export fn Letter.lift_signet(edit self) {
   var seal = @begun.take() else return
   if not @pool.has_wax_near(seal.impression.center, F32(engraving.radius)) { return }
   seal.finish(@pool)
-  @focus = seal.impression.center
+  (@focus, @is_reworked) = (seal.impression.center, false)
   @seal = seal
 }
 
@@ -193,9 +195,11 @@ export fn Letter.count(self, color: Color) -> Int {
 }
 
 export fn Letter.report(self) -> Report {
-  // A press that has moved no wax gets no credit for its design, whatever shape the wax had before.
+  // A press that has moved no wax under its face gets no credit for its design, whatever shape the
+  // wax had before.
   claim if @seal is some(seal) and seal.impression.is_unmoved(@pool) { result.shows_no_design() }
 
   if @press is some(press) { return report.of_press(@pool, press.signet.center.place()) }
-  if @seal is some(seal) { report.of_seal(@pool, seal) } else { report.of_pool(@pool, @focus) }
+  if @seal is some(seal) and not @is_reworked { return report.of_seal(@pool, seal) }
+  report.of_pool(@pool, @focus)
 }

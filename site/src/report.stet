@@ -25,6 +25,9 @@ const slumping_softness: F32 = 0.15
 // A pool with fewer specks than this under the signet won't fill its face.
 const enough_specks = 20_000_000
 
+// A dent that's shallower than this many specks can't be seen.
+const faintest_dent = 100
+
 // Each move toward the middle of a pool goes about half of the way.
 const most_moves = 10
 
@@ -155,16 +158,27 @@ pub fn of_press(pool: Pool, center: Vec2) -> Report {
 }
 
 // A design that has been pressed. `met` is the stage that the wax was at when the signet came down,
-// `left` is its stage when the signet was lifted, and `filled` is its likeness at that moment.
-pub data Seal { impression: Impression, met: Stage, left: Stage = :chilling, filled: Percent = 0 }
+// `left` is its stage when the signet was lifted, and `filled` and `is_dented` are as of that
+// moment.
+pub data Seal {
+  impression: Impression,
+  met: Stage,
+  left: Stage = :chilling,
+  filled: Percent = 0,
+  is_dented: Bool = false,
+}
 
-pub fn Seal.begin(face: Engraving, center: Vec2, pool: Pool) -> Seal {
-  Seal { impression: Impression.begin(face, center, pool), met: sample(pool, center).stage() }
+pub fn Seal.begin(face: Engraving, center: Vec2, pool: Pool, earlier: read Seal?) -> Seal {
+  Seal {
+    impression: Impression.begin(face, center, pool, earlier: earlier?.impression),
+    met: sample(pool, center).stage(),
+  }
 }
 
 pub fn Seal.finish(edit self, pool: Pool) {
   @left = of_press(pool, @impression.center).stage
   @filled = @impression.likeness(pool)
+  @is_dented = @impression.dent(pool) >= faintest_dent
 }
 
 pub fn of_seal(pool: Pool, seal: Seal) -> Report {
@@ -181,7 +195,7 @@ fn Seal.verdict(self, kept: Percent) -> Stage {
   if kept >= 88 { return :crisp }
   if kept < @filled - 8 { return :slumped }
   if @met is :stiff | :hard {
-    return if kept == 0 { :unmarked } else { :gapped }
+    return if @is_dented { :gapped } else { :unmarked }
   }
 
   if @left == :chilling and @met is :runny | :ready { :slumped } else { :short }
