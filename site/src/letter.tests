@@ -369,6 +369,13 @@ test "once a seal is said to have set, it keeps its design, however unevenly it 
   }
 }
 
+test "a click on wax that's only just stiffening is lifted too early, and not pressed too late" {
+  var letter = cooled_unevenly(molten_pool(), 54_000, :spot, 54_000)
+  expect letter.report().stage == :stiff
+  seal_with(edit letter, :flower, 5)
+  expect letter.report().stage == :slumped
+}
+
 fn seal_with(edit letter: Letter, design: Design, steps: Int) {
   letter.set_signet(design.engraved(), middle)
   run_for(edit letter, steps)
