@@ -376,6 +376,18 @@ test "a click on wax that's only just stiffening is lifted too early, and not pr
   expect letter.report().stage == :slumped
 }
 
+test "a press is never called late if holding it for longer would have made a crisp seal" {
+  set_time_limit(240s)
+  (pool, heat) = (molten_pool(), each(i32(55_000), 49_000, 45_000, 36_000))
+  var held = cooled_unevenly(pool, heat, :spot, heat)
+  press_until_set(edit held, middle)
+  for steps in [0, 10, 40] {
+    var brief = cooled_unevenly(pool, heat, :spot, heat)
+    seal_with(edit brief, :flower, steps)
+    expect (brief.report().stage is :gapped | :unmarked) == (held.report().stage != :crisp)
+  }
+}
+
 fn seal_with(edit letter: Letter, design: Design, steps: Int) {
   letter.set_signet(design.engraved(), middle)
   run_for(edit letter, steps)
