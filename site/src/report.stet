@@ -10,6 +10,9 @@ import ./wax { Pool }
 pub const ready_from: F32 = 0.75
 pub const ready_until: F32 = 0.45
 
+// Stiffer wax still takes the design down to about this softness, if the signet is held.
+const too_late: F32 = 0.3
+
 // A signet sinks no faster than the stiffest wax under its design gives way. That spoils the seal
 // if it's below this softness, and below this share of the mean, so that the rest runs out first.
 const stubborn_softness: F32 = 0.36
@@ -157,21 +160,23 @@ pub fn of_press(pool: Pool, center: Vec2) -> Report {
   }
 }
 
-// A design that has been pressed. `met` is the stage that the wax was at when the signet came down,
-// `left` is its stage when the signet was lifted, and `filled` and `is_dented` are as of that
-// moment.
+// A design that has been pressed. `met` and `met_softness` are how the wax was when the signet came
+// down. `left` is its stage when the signet was lifted, and the rest are as of that moment.
 pub data Seal {
   impression: Impression,
   met: Stage,
+  met_softness: F32,
   left: Stage = :chilling,
   filled: Percent = 0,
   is_dented: Bool = false,
 }
 
 pub fn Seal.begin(face: Engraving, center: Vec2, pool: Pool, earlier: read Seal?) -> Seal {
+  found = sample(pool, center)
   Seal {
     impression: Impression.begin(face, center, pool, earlier: earlier?.impression),
-    met: sample(pool, center).stage(),
+    met: found.stage(),
+    met_softness: found.softness,
   }
 }
 
@@ -194,9 +199,8 @@ pub fn of_seal(pool: Pool, seal: Seal) -> Report {
 fn Seal.verdict(self, kept: Percent) -> Stage {
   if kept >= 88 { return :crisp }
   if kept < @filled - 8 { return :slumped }
-  if @met is :stiff | :hard {
-    return if @is_dented { :gapped } else { :unmarked }
-  }
-
-  if @left == :chilling and @met is :runny | :ready { :slumped } else { :short }
+  was_in_time = @met is :runny | :ready or (@met == :stiff and @met_softness > too_late)
+  if was_in_time and @left == :chilling { return :slumped }
+  if @met is not :stiff | :hard { return :short }
+  if @is_dented { :gapped } else { :unmarked }
 }
