@@ -324,6 +324,26 @@ test "the page opens on a marbled seal, which the writer admires until someone t
   expect tab.is_visible("Watch the writer") and tab.attribute("Crimson", "aria-pressed") == "true"
 }
 
+// The GPU is slow to come, so nothing is drawn for two seconds.
+fn open_loading_page() -> BrowserTab {
+  tab = open_blank_tab()
+  tab.add_gpu()
+  tab.resize(960, 600)
+  tab.set_frame_rate(15)
+  tab.lose_gpu(missing_for: 1s)
+  tab.visit("/")
+  tab.set_gpu_drawing(false)
+  tab
+}
+
+test "a click while the page is loading drips no wax on the opening letter" {
+  set_time_limit(480s)
+  tab = open_loading_page()
+  hold_at(tab, 340, -10, 0s)
+  wait(3s)
+  expect advice(tab) == "A crisp seal. Admire it, or send it and make another."
+}
+
 test "the taper lies on the desk until it's picked up, and burns in the hand" {
   set_time_limit(480s)
   tab = open_desk()
