@@ -344,6 +344,28 @@ test "a click while the page is loading drips no wax on the opening letter" {
   expect advice(tab) == "A crisp seal. Admire it, or send it and make another."
 }
 
+test "nothing that's done before the desk shows has any effect on it" {
+  set_time_limit(480s)
+  left_alone = open_loading_page()
+  wait(3s)
+  expected = left_alone.screen()
+  left_alone.close()
+
+  tab = open_loading_page()
+  for at in [vec2(132, 92), vec2(-44, 20), vec2(-52, 134), vec2(320, 89)] {
+    hold_at(tab, at.x, at.y, 0s)
+    tab.finger_down(css("canvas"), corner.x + at.x * 2, corner.y + at.y * 2)
+    tab.finger_up()
+  }
+
+  // This one is still held when the desk appears.
+  tab.pointer_down()
+  move_to(tab, 100, 60)
+  wait(3s)
+  tab.pointer_up()
+  expect tab.screen() == expected and tab.is_visible("Take over from the writer")
+}
+
 test "the taper lies on the desk until it's picked up, and burns in the hand" {
   set_time_limit(480s)
   tab = open_desk()
