@@ -19,17 +19,33 @@ const step_seconds = 1.0 / 60.0
 var screen: HTMLCanvasElement? = none
 var has_gpu: Bool? = none
 var is_gpu_new = false
-var camera = Camera2d { top_left: vec2(0, 0), size: vec2(0, 0) }
 var status: Status? = none
 var is_watching = false
+
+// Until the desk has been drawn there's no camera, and so nothing to point at.
+var camera: Camera2d? = none
 
 // Input waits here for the next frame.
 var inbox: List<Input> = []
 var wants_to_watch: Bool? = none
 
 fn point(event: PointerEvent) {
+  Camera2d { top_left, size } = @camera else return
   (x, y) = (event.x / max(event.width, 1.0), event.y / max(event.height, 1.0))
-  @inbox.push(:point(@camera.top_left + vec2(saturate(F32(x)), saturate(F32(y))) * @camera.size))
+  @inbox.push(:point(top_left + vec2(saturate(F32(x)), saturate(F32(y))) * size))
+}
+
+var is_held = false
+
+fn press(event: PointerEvent) {
+  point(event)
+  if @camera is none or event.button != 0 { return }
+  @is_held = true
+  @inbox.push(:press)
+}
+
+fn release() {
+  if replace(edit @is_held, false) { @inbox.push(:release) }
 }
 
 fn layout_of(canvas: HTMLCanvasElement) -> Layout {
@@ -87,13 +103,10 @@ view Page() {
       role="img"
       aria-label="An envelope on a desk, under a lamp"
       on.mount={@screen = element}
-      on.pointerdown={
-        point(event)
-        if event.button == 0 { @inbox.push(:press) }
-      }
+      on.pointerdown={press(event)}
       on.pointermove={point(event)}
-      on.pointerup={@inbox.push(:release)}
-      on.pointercancel={@inbox.push(:release)}
+      on.pointerup={release()}
+      on.pointercancel={release()}
     ></canvas>
     <header>
       <h1>"Press the Seal"</h1>
