@@ -324,6 +324,24 @@ test "the page opens on a marbled seal, which the writer admires until someone t
   expect tab.is_visible("Watch the writer") and tab.attribute("Crimson", "aria-pressed") == "true"
 }
 
+test "a second finger doesn't lift the signet that the first is holding down" {
+  set_time_limit(480s)
+  tab = open_desk()
+  hold_at(tab, 132, 92, 500ms)
+  tab.click("Press")
+  wait(500ms)
+  tab.finger_down(css("canvas"), 480.0, 276.0)
+  wait(200ms)
+  tab.finger_down(css("canvas"), 20.0, 300.0, finger: 2)
+  tab.finger_up(finger: 2)
+  wait(200ms)
+  expect advice(tab) == "Hold still while the brass chills the wax."
+
+  tab.finger_up()
+  wait(200ms)
+  expect share_shown(tab).size == 1
+}
+
 // The GPU is slow to come, so nothing is drawn for two seconds.
 fn open_loading_page() -> BrowserTab {
   tab = open_blank_tab()
