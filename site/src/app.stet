@@ -2,11 +2,12 @@
 import browser
 import gpu
 import graphics
-import shading { Camera2d, saturate, vec2 }
+import shading { Camera2d, Vec2, saturate, vec2 }
 import site
 import ./advice { Advice }
 import ./controls { EngravingBar, Tally, Toolbar }
 import ./layout { Layout }
+import ./pointers { Gesture, Pointers }
 import ./scene { Scene }
 import ./session { Session }
 import ./world { Input, Status }
@@ -29,23 +30,14 @@ var camera: Camera2d? = none
 var inbox: List<Input> = []
 var wants_to_watch: Bool? = none
 
-fn point(event: PointerEvent) {
-  Camera2d { top_left, size } = @camera else return
+var pointers = Pointers.new()
+
+fn hear(event: PointerEvent, gesture: Gesture) { @inbox.append(@pointers.hear(event.id, gesture)) }
+
+fn place_of(event: PointerEvent) -> Vec2? {
+  Camera2d { top_left, size } = try @camera
   (x, y) = (event.x / max(event.width, 1.0), event.y / max(event.height, 1.0))
-  @inbox.push(:point(top_left + vec2(saturate(F32(x)), saturate(F32(y))) * size))
-}
-
-var is_held = false
-
-fn press(event: PointerEvent) {
-  point(event)
-  if @camera is none or event.button != 0 { return }
-  @is_held = true
-  @inbox.push(:press)
-}
-
-fn release() {
-  if replace(edit @is_held, false) { @inbox.push(:release) }
+  top_left + vec2(saturate(F32(x)), saturate(F32(y))) * size
 }
 
 fn layout_of(canvas: HTMLCanvasElement) -> Layout {
@@ -103,10 +95,12 @@ view Page() {
       role="img"
       aria-label="An envelope on a desk, under a lamp"
       on.mount={@screen = element}
-      on.pointerdown={press(event)}
-      on.pointermove={point(event)}
-      on.pointerup={release()}
-      on.pointercancel={release()}
+      on.pointerdown={
+        if event.button == 0 and place_of(event) is some(at) { hear(event, :press_at(at)) }
+      }
+      on.pointermove={if place_of(event) is some(at) { hear(event, :move_to(at)) }}
+      on.pointerup={hear(event, :release)}
+      on.pointercancel={hear(event, :release)}
     ></canvas>
     <header>
       <h1>"Press the Seal"</h1>
