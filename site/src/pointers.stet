@@ -24,6 +24,7 @@ pub fn Pointers.hear(edit self, id: Int, gesture: Gesture) -> List<Input> {
   claim if old @holder == id and gesture is :move_to(_) { result is [:point(_)] and @holder == id }
   claim if old @holder == id and gesture is :release { result is [:release] and @holder is none }
 
+  if @holder is some(holder) and holder != id { return [] }
   match gesture {
     :move_to(at) => [:point(at)]
     :press_at(at) => {
