@@ -342,6 +342,33 @@ test "a second finger doesn't lift the signet that the first is holding down" {
   expect share_shown(tab).size == 1
 }
 
+fn press_keys(tab: BrowserTab, key: Str, times: Int) {
+  for _ in 0..times { tab.press(key) }
+}
+
+fn hold_space(tab: BrowserTab, time: Duration) {
+  tab.key_down("space")
+  wait(time / 2)
+  tab.key_repeat("space")
+  wait(time / 2)
+  tab.key_up("space")
+}
+
+test "a seal can be poured and pressed with the keyboard alone" {
+  set_time_limit(900s)
+  tab = open_desk()
+  tab.press("left")
+  hold_space(tab, 4500ms)
+  expect tally(tab).size == 1
+
+  tab.press_in("Press", "enter")
+  tab.press("right")
+  wait(4s)
+  hold_space(tab, 4s)
+  wait(200ms)
+  expect advice(tab).starts_with("A crisp seal.")
+}
+
 // The GPU is slow to come, so nothing is drawn for two seconds.
 fn open_loading_page() -> BrowserTab {
   tab = open_blank_tab()
