@@ -342,10 +342,6 @@ test "a second finger doesn't lift the signet that the first is holding down" {
   expect share_shown(tab).size == 1
 }
 
-fn press_keys(tab: BrowserTab, key: Str, times: Int) {
-  for _ in 0..times { tab.press(key) }
-}
-
 fn hold_space(tab: BrowserTab, time: Duration) {
   tab.key_down("space")
   wait(time / 2)
@@ -367,6 +363,57 @@ test "a seal can be poured and pressed with the keyboard alone" {
   hold_space(tab, 4s)
   wait(200ms)
   expect advice(tab).starts_with("A crisp seal.")
+}
+
+// Moves the hand by steps of four cells.
+fn walk(tab: BrowserTab, is_keyed: Bool, from: Vec2, right: Int, down: Int) {
+  var at = from
+  for (key, count, step) in [
+    (if right < 0 { "left" } else { "right" }, right.abs(), vec2(F32(right.clamp(-1, 1)), 0)),
+    (if down < 0 { "up" } else { "down" }, down.abs(), vec2(0, F32(down.clamp(-1, 1)))),
+  ] {
+    for _ in 0..count {
+      at += step * 4
+      if is_keyed { tab.press(key) } else { move_to(tab, at.x, at.y) }
+    }
+  }
+}
+
+// Holds the hand down while it moves, and for a moment after.
+fn stroke(tab: BrowserTab, is_keyed: Bool, from: Vec2, right: Int, down: Int) {
+  if is_keyed { tab.key_down("space") } else { tab.pointer_down() }
+  walk(tab, is_keyed, from, right, down)
+  wait(400ms)
+  if is_keyed { tab.key_up("space") } else { tab.pointer_up() }
+  wait(400ms)
+}
+
+// Uses each tool in turn, and then drags the lamp. Returns what the page says after each, and the
+// brightness across the wax, the signet and the lamp at the end.
+fn use_everything(is_keyed: Bool) -> (List<Text>, List<Int>) {
+  tab = open_desk()
+  var screens = List<Text>()
+  for label in ["Crimson", "Ivory", "Swirl", "Reheat", "Press", "Engrave"] {
+    if is_keyed { tab.press_in(label, "enter") } else { tab.click(label) }
+    walk(tab, is_keyed, vec2(132, 92), -2, 0)
+    stroke(tab, is_keyed, vec2(124, 92), 2, 0)
+    screens.push(tab.screen())
+  }
+
+  if is_keyed { tab.press_in("Swirl", "enter") } else { tab.click("Swirl") }
+  walk(tab, is_keyed, vec2(132, 92), -44, -18)
+  stroke(tab, is_keyed, vec2(-44, 20), 0, 8)
+  look(tab)
+  places = [vec2(126, 90), vec2(132, 96), vec2(140, 92), vec2(-55, 134), vec2(-44, 52)]
+  levels = places.map(at => brightness(color_at(tab, at.x, at.y)))
+  tab.close()
+  (screens, levels)
+}
+
+test "the keyboard does what the mouse does, with every tool and with the lamp" {
+  set_time_limit(900s)
+  (screens, levels) = use_everything(false)
+  expect use_everything(true) == (screens, levels) and levels[4] > 240
 }
 
 // The GPU is slow to come, so nothing is drawn for two seconds.
