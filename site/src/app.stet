@@ -5,9 +5,11 @@ import graphics
 import shading { Camera2d, Vec2, saturate, vec2 }
 import site
 import ./advice { Advice }
+import ./arrows { Crosshair }
 import ./controls { EngravingBar, Tally, Toolbar }
+import ./envelope
 import ./layout { Layout }
-import ./pointers { Gesture, Pointers }
+import ./pointers { Gesture, Pointer, Pointers }
 import ./scene { Scene }
 import ./session { Session }
 import ./world { Input, Status }
@@ -32,12 +34,46 @@ var wants_to_watch: Bool? = none
 
 var pointers = Pointers.new()
 
-fn hear(event: PointerEvent, gesture: Gesture) { @inbox.append(@pointers.hear(event.id, gesture)) }
+// Where the arrow keys have brought the hand, and whether they're in use.
+var keyed_at = envelope.center
+var is_keying = false
+
+fn hear(pointer: Pointer, gesture: Gesture) { @inbox.append(@pointers.hear(pointer, gesture)) }
 
 fn place_of(event: PointerEvent) -> Vec2? {
   Camera2d { top_left, size } = try @camera
   (x, y) = (event.x / max(event.width, 1.0), event.y / max(event.height, 1.0))
   top_left + vec2(saturate(F32(x)), saturate(F32(y))) * size
+}
+
+fn press(event: PointerEvent) {
+  at = place_of(event) else return
+  @is_keying = false
+  if event.button == 0 { hear(:device(event.id), :press_at(at)) }
+}
+
+// An arrow key works anywhere, and brings the focus to the desk, where Space presses.
+fn move_by_key(event: KeyEvent) {
+  seen = @camera else return
+  if event.ctrl or event.alt or event.meta { return }
+  step = arrows.step_of(event.key, event.shift) else return
+  event.prevent_default()
+  Window.focus("desk")
+  @is_keying = true
+  @keyed_at = arrows.kept_in(seen, arrows.kept_in(seen, @keyed_at) + step)
+  hear(:keys, :move_to(@keyed_at))
+}
+
+fn press_by_key(event: KeyEvent) {
+  seen = @camera else return
+  if event.key != " " or event.repeat { return }
+  @is_keying = true
+  hear(:keys, :press_at(arrows.kept_in(seen, @keyed_at)))
+}
+
+fn leave_desk() {
+  @is_keying = false
+  hear(:keys, :release)
 }
 
 fn layout_of(canvas: HTMLCanvasElement) -> Layout {
@@ -90,18 +126,28 @@ task play {
 }
 
 view Page() {
-  <main class="dark" class.close={@status?.tool == :lamp}>
+  <main
+    class="dark"
+    class.close={@status?.tool == :lamp}
+    class.keying={@is_keying}
+    on.keydown={move_by_key(event)}
+  >
     <canvas
-      role="img"
+      id="desk"
+      role="application"
+      tabindex="0"
       aria-label="An envelope on a desk, under a lamp"
+      aria-describedby="keys"
       on.mount={@screen = element}
-      on.pointerdown={
-        if event.button == 0 and place_of(event) is some(at) { hear(event, :press_at(at)) }
-      }
-      on.pointermove={if place_of(event) is some(at) { hear(event, :move_to(at)) }}
-      on.pointerup={hear(event, :release)}
-      on.pointercancel={hear(event, :release)}
+      on.pointerdown={press(event)}
+      on.pointermove={if place_of(event) is some(at) { hear(:device(event.id), :move_to(at)) }}
+      on.pointerup={hear(:device(event.id), :release)}
+      on.pointercancel={hear(:device(event.id), :release)}
+      on.keydown={press_by_key(event)}
+      on.keyup={if event.key == " " { hear(:keys, :release) }}
+      on.blur={leave_desk()}
     ></canvas>
+    if @camera is some(camera) { <Crosshair camera={camera} at={@keyed_at}/> }
     <header>
       <h1>"Press the Seal"</h1>
       if @status is not none {
@@ -109,6 +155,7 @@ view Page() {
           if @is_watching { "Take over from the writer" } else { "Watch the writer" }
         </button>
       }
+      <p id="keys">"Arrow keys move your hand, finely with Shift. Hold Space to press."</p>
     </header>
     if @status is some(status) {
       <Tally status={status}/>

@@ -365,6 +365,21 @@ test "a seal can be poured and pressed with the keyboard alone" {
   expect advice(tab).starts_with("A crisp seal.")
 }
 
+test "the keys' hand shows while they're in use, and lets go when the focus leaves the desk" {
+  set_time_limit(480s)
+  tab = open_desk()
+  expect not tab.is_visible(css(".crosshair"))
+  tab.press("shift+right")
+  box = tab.bounding_box(css(".crosshair"))
+  expect (box.x + box.width / 2 - 482).abs() < 0.5 and (box.y + box.height / 2 - 276).abs() < 0.5
+
+  tab.key_down("space")
+  tab.focus("Gold")
+  wait(1s)
+  expect not tab.is_visible(css(".crosshair"))
+  expect tally(tab).size == 1 and tally(tab)[0].starts_with("1,19")
+}
+
 // Moves the hand by steps of four cells.
 fn walk(tab: BrowserTab, is_keyed: Bool, from: Vec2, right: Int, down: Int) {
   var at = from
@@ -397,7 +412,7 @@ fn use_everything(is_keyed: Bool) -> (List<Text>, List<Int>) {
     if is_keyed { tab.press_in(label, "enter") } else { tab.click(label) }
     walk(tab, is_keyed, vec2(132, 92), -2, 0)
     stroke(tab, is_keyed, vec2(124, 92), 2, 0)
-    screens.push(tab.screen())
+    screens.push(tab.texts(css(".tally li, .advice")).join(" "))
   }
 
   if is_keyed { tab.press_in("Swirl", "enter") } else { tab.click("Swirl") }
