@@ -281,6 +281,14 @@ test "a stroke of the graver shows on the signet, and so does its mirror image" 
   after = places.map(at => brightness(color_at(tab, at.x, at.y)))
   expect after[0] < before[0] - 25 and after[1] < before[1] - 25
   expect after[2] == before[2] and after[3] == before[3]
+
+  // A slip onto a ready-made design can be taken back.
+  tab.click("Bee")
+  wait(100ms)
+  tab.click("Undo")
+  wait(100ms)
+  look(tab)
+  expect places.map(at => brightness(color_at(tab, at.x, at.y))) == after
 }
 
 test "a sent letter leaves a keepsake and a fresh envelope, and both outlast the GPU" {

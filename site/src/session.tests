@@ -28,3 +28,22 @@ test "the writer ignores a passing pointer, and stops for a press, which drips w
   expect (session.world.lamp.at - session.world.layout.lamp_home()).length() < 1
   expect session.world.post.kept.size == 2 and not session.world.has_wax()
 }
+
+// This saves making the opening letter.
+fn at_empty_desk() -> Session { Session { world: World.new(Layout {}) } }
+
+fn engrave(edit session: Session, from: Vec2, to: Vec2) {
+  session.hear(:pick_tool(:graver))
+  for input in [Input.point(from), :press, :point(to), :release] { session.hear(input) }
+}
+
+test "the visitor's engraving is still theirs after they've watched the writer" {
+  var session = at_empty_desk()
+  engrave(edit session, vec2(100, 60), vec2(170, 130))
+  own = copy session.world.face
+  session.watch(true)
+  run_for(edit session, 200)
+  expect session.world.face != own
+  session.watch(false)
+  expect session.world.face == own
+}
