@@ -1,3 +1,6 @@
+import ./designs { Design }
+import ./engraving { Engraving }
+
 fn run_for(edit session: Session, steps: Int) {
   for _ in 0..steps { session.step() }
 }
@@ -46,4 +49,56 @@ test "the visitor's engraving is still theirs after they've watched the writer" 
   expect session.world.face != own
   session.watch(false)
   expect session.world.face == own
+}
+
+// A stroke that's `unfinished` is still being cut when the next thing is done.
+type Work = stroke(i8) | unfinished(i8) | pick(Design) | undo | redo | watch
+
+test "every design that the visitor has had can be brought back, whatever came after" (
+  works: [Work; 6],
+) {
+  set_time_limit(240s)
+  var session = at_empty_desk()
+  var designs: List<Engraving> = [session.world.face], current = 0
+  for work in [Work.stroke(0)] + works[..] {
+    match work {
+      // Each begins off the brass, where it cuts nothing.
+      :stroke(y) => engrave(edit session, vec2(10, 92), vec2(140, 92 + F32(y)))
+      :unfinished(y) => {
+        for input in [Input.pick_tool(:graver), :point(vec2(250, 92)), :press] {
+          session.hear(input)
+        }
+
+        session.hear(:point(vec2(120, 92 + F32(y))))
+      }
+      :pick(design) => session.hear(:pick_design(design))
+      :undo => {
+        session.hear(:undo)
+        current = max(current - 1, 0)
+      }
+      :redo => {
+        session.hear(:redo)
+        current = min(current + 1, designs.size - 1)
+      }
+      :watch => {
+        session.watch(true)
+        session.writer = Writer.new([:give(:pick_design(:moon)), :pause(9)])
+        session.step()
+        session.watch(false)
+      }
+    }
+
+    if work is :stroke(_) | :unfinished(_) | :pick(_) and session.world.face != designs[current] {
+      current += 1
+      designs.truncate(current)
+      designs.push(session.world.face)
+    }
+
+    expect session.world.face == designs[current]
+  }
+
+  for earlier in reverse 0..current {
+    session.hear(:undo)
+    expect session.world.face == designs[earlier]
+  }
 }

@@ -27,6 +27,8 @@ pub type Input =
   | pick_tool(Tool)
   | pick_design(Design)
   | pick_symmetry(Symmetry)
+  | undo
+  | redo
   | send
 
 // What the page shows in words. `counts` has the specks of each color on the envelope.
@@ -100,6 +102,7 @@ pub fn World.hear(edit self, input: Input) {
     :pick_tool(tool) => @take_up(tool)
     :pick_design(design) => @face = design.engraved()
     :pick_symmetry(symmetry) => @symmetry = symmetry
+    :undo | :redo => {}
     :send => @send()
   }
 }
