@@ -60,6 +60,10 @@ pub view EngravingBar(status: Status, on.input: Input) {
         </button>
       }
     </div>
+    <div class="group" role="group" aria-label="History">
+      <button disabled={not status.can_undo} on.click={on.input(:undo)}>"Undo"</button>
+      <button disabled={not status.can_redo} on.click={on.input(:redo)}>"Redo"</button>
+    </div>
   </div>
 }
 

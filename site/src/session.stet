@@ -1,12 +1,19 @@
 // Decides whose hand is at the desk: the letter writer's, or the visitor's.
 import shading { Vec2, vec2 }
+import ./bench { Bench }
 import ./layout { Layout }
 import ./script
 import ./world { Input, World }
 import ./writer { Writer }
 
-// `pointer` is where the visitor's pointer is, which only matters once they take over.
-pub type Session { pub readonly world: World, writer: Writer? = none, pointer: Vec2 = vec2(-1, -1) }
+// `pointer` is where the visitor's pointer is, which only matters once they take over. If
+// they've changed the signet, theirs is `put_aside` while the writer works.
+pub type Session {
+  pub readonly world: World,
+  writer: Writer? = none,
+  pointer: Vec2 = vec2(-1, -1),
+  put_aside: Bench? = none,
+}
 
 pub fn Session.new(layout: Layout) -> Session {
   var world = World.new(layout)
@@ -23,7 +30,13 @@ pub fn Session.watch(edit self, is_wanted: Bool) {
   if is_wanted == @is_watching() { return }
   @world.hear(:pick_tool(:stick))
   @world.hear(:point(@pointer))
-  @writer = if is_wanted { @next_writer() } else { none }
+  if is_wanted {
+    if @world.bench.can_undo() or @world.bench.can_redo() { @put_aside = @world.bench }
+    @writer = @next_writer()
+  } else {
+    if @put_aside.take() is some(own) { @world.bench = own } else { @world.bench.forget_history() }
+    @writer = none
+  }
 }
 
 fn Session.next_writer(self) -> Writer {

@@ -43,12 +43,12 @@ fn engrave(edit session: Session, from: Vec2, to: Vec2) {
 test "the visitor's engraving is still theirs after they've watched the writer" {
   var session = at_empty_desk()
   engrave(edit session, vec2(100, 60), vec2(170, 130))
-  own = copy session.world.face
+  own = copy session.world.bench.face
   session.watch(true)
   run_for(edit session, 200)
-  expect session.world.face != own
+  expect session.world.bench.face != own
   session.watch(false)
-  expect session.world.face == own
+  expect session.world.bench.face == own
 }
 
 // A stroke that's `unfinished` is still being cut when the next thing is done.
@@ -59,7 +59,7 @@ test "every design that the visitor has had can be brought back, whatever came a
 ) {
   set_time_limit(240s)
   var session = at_empty_desk()
-  var designs: List<Engraving> = [session.world.face], current = 0
+  var designs: List<Engraving> = [session.world.bench.face], current = 0
   for work in [Work.stroke(0)] + works[..] {
     match work {
       // Each begins off the brass, where it cuts nothing.
@@ -88,17 +88,27 @@ test "every design that the visitor has had can be brought back, whatever came a
       }
     }
 
-    if work is :stroke(_) | :unfinished(_) | :pick(_) and session.world.face != designs[current] {
+    if work is :stroke(_) | :unfinished(_) | :pick(_)
+        and session.world.bench.face != designs[current] {
       current += 1
       designs.truncate(current)
-      designs.push(session.world.face)
+      designs.push(session.world.bench.face)
     }
 
-    expect session.world.face == designs[current]
+    expect session.world.bench.face == designs[current]
   }
 
   for earlier in reverse 0..current {
     session.hear(:undo)
-    expect session.world.face == designs[earlier]
+    expect session.world.bench.face == designs[earlier]
   }
+}
+
+test "a visitor who hasn't changed the signet keeps the writer's, and can't undo the writer's work" {
+  var session = at_empty_desk()
+  session.watch(true)
+  session.writer = Writer.new([:give(:pick_design(:moon)), :pause(9)])
+  session.step()
+  session.hear(:undo)
+  expect not session.is_watching() and session.world.bench.face == Design.moon.engraved()
 }

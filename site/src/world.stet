@@ -1,9 +1,9 @@
 // The desk and what's on it, and what the hand does to them.
 import shading { Camera2d, Vec2, mix }
+import ./bench { Bench }
 import ./colors { Color }
 import ./designs { Design }
 import ./engraver { Symmetry }
-import ./engraving { Engraving }
 import ./envelope
 import ./hand { Hand, Tool }
 import ./layout { Layout }
@@ -32,7 +32,15 @@ pub type Input =
   | send
 
 // What the page shows in words. `counts` has the specks of each color on the envelope.
-pub data Status { tool: Tool, color: Color, symmetry: Symmetry, counts: List<Int>, report: Report }
+pub data Status {
+  tool: Tool,
+  color: Color,
+  symmetry: Symmetry,
+  can_undo: Bool,
+  can_redo: Bool,
+  counts: List<Int>,
+  report: Report,
+}
 
 // `closeness` goes from 0 to 1 as the view closes in on the place that's `admired`.
 pub type World {
@@ -40,7 +48,7 @@ pub type World {
   pub readonly letter: Letter,
   pub readonly lamp: Lamp,
   pub readonly props: Props,
-  pub readonly face: Engraving = Design.flower.engraved(),
+  pub bench: Bench = Bench.new(),
   pub readonly post: Post = Post.new(),
   pub readonly time: F64 = 0.0,
   hand: Hand = Hand {},
@@ -48,7 +56,6 @@ pub type World {
   needle_at: Vec2 = Vec2.zero(),
   admired: Vec2 = envelope.center,
   pub readonly closeness: F32 = 0,
-  symmetry: Symmetry = :mirrored,
 }
 
 pub fn World.new(layout: Layout) -> World {
@@ -60,7 +67,7 @@ pub fn World.new(layout: Layout) -> World {
   }
 }
 
-pub fn World.show_sample(edit self) { @letter = opening.sealed(@face) }
+pub fn World.show_sample(edit self) { @letter = opening.sealed(@bench.face) }
 
 pub fn World.resize(edit self, layout: Layout) {
   if layout.lamp_home() != @layout.lamp_home() { @lamp.at = layout.lamp_home() }
@@ -77,7 +84,9 @@ pub fn World.status(self) -> Status {
   Status {
     tool: @hand.tool,
     color: @hand.color,
-    symmetry: @symmetry,
+    symmetry: @bench.symmetry,
+    can_undo: @bench.can_undo(),
+    can_redo: @bench.can_redo(),
     counts: @counts(),
     report: @letter.report(),
   }
@@ -100,9 +109,10 @@ pub fn World.hear(edit self, input: Input) {
       @hand.color = color
     }
     :pick_tool(tool) => @take_up(tool)
-    :pick_design(design) => @face = design.engraved()
-    :pick_symmetry(symmetry) => @symmetry = symmetry
-    :undo | :redo => {}
+    :pick_design(design) => @bench.pick(design)
+    :pick_symmetry(symmetry) => @bench.symmetry = symmetry
+    :undo => @bench.undo()
+    :redo => @bench.redo()
     :send => @send()
   }
 }
@@ -122,10 +132,7 @@ fn World.send(edit self) {
 }
 
 fn World.point(edit self, at: Vec2) {
-  if @hand.tool == :graver and @hand.grip == :using_tool {
-    engraver.cut(edit @face, @hand.at, at, @symmetry)
-  }
-
+  if @hand.tool == :graver and @hand.grip == :using_tool { @bench.cut(@hand.at, at) }
   @hand.at = at
 }
 
@@ -148,7 +155,7 @@ fn World.begin_using_tool(edit self) {
       @dripper.shake()
       @drip()
     }
-    :signet => @letter.set_signet(@face, @hand.at)
+    :signet => @letter.set_signet(@bench.face, @hand.at)
     :needle => @needle_at = @hand.at
     :taper => @letter.warm(@hand.at)
     :graver => @point(@hand.at)
@@ -158,6 +165,7 @@ fn World.begin_using_tool(edit self) {
 
 fn World.release(edit self) {
   if @hand.grip is :pressing(_) { @letter.lift_signet() }
+  @bench.end_stroke()
   @hand.grip = :open
 }
 
