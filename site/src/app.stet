@@ -155,11 +155,11 @@ view Page() {
           if @is_watching { "Take over from the writer" } else { "Watch the writer" }
         </button>
       }
-      <p id="keys">"Arrow keys move your hand, finely with Shift. Hold Space to press."</p>
     </header>
     if @status is some(status) {
       <Tally status={status}/>
       <footer>
+        <p id="keys">"Arrow keys move your hand, finely with Shift. Hold Space to press."</p>
         <Advice tool={status.tool} report={status.report}/>
         if status.tool == :graver {
           <EngravingBar status={status} on.input={@inbox.push(value)}/>
