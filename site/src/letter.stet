@@ -37,6 +37,10 @@ pub unique type Letter {
     @press?.signet.face == (old @press)?.signet.face
       and @press?.signet.center == (old @press)?.signet.center
   }
+  // A press is always judged against the wax as it was when the signet came down.
+  claim every method except [set_signet, lift_signet] {
+    identical(@begun, old @begun) and identical(@seal, old @seal)
+  }
   // Only dripping changes how many specks the envelope ends up with, and only a step lands them.
   claim every method except [drip] {
     every color in 0..color_count { @final_count(color) == (old self).final_count(color) }
@@ -123,6 +127,7 @@ export fn Letter.set_signet(edit self, face: Engraving, at: Vec2) {
   claim identical(@pool, old @pool)
   claim @press?.signet.face == face and @press?.signet.center == Corner.nearest(at)
   claim @begun is some(seal) and seal.impression.is_unmoved(@pool)
+  claim identical(@seal, old @seal)
 
   center = Corner.nearest(at)
   @press = Press.begin(face, center, @pool)
@@ -131,6 +136,7 @@ export fn Letter.set_signet(edit self, face: Engraving, at: Vec2) {
 
 export fn Letter.lift_signet(edit self) {
   claim identical(@pool, old @pool) and @press is none
+  claim identical(@seal, old @seal) or identical(@seal?.impression, (old @begun)?.impression)
 
   @press = none
   var seal = @begun.take() else return

@@ -21,7 +21,7 @@ pub fn Pointers.hear(edit self, pointer: Pointer, gesture: Gesture) -> List<Inpu
   }
 
   // A press is heard whenever the hand is free, and it lasts until that pointer lets go.
-  claim if old @holder is none and gesture is :press_at(_) {
+  claim if (old @holder else pointer) == pointer and gesture is :press_at(_) {
     result.last() is some(:press) and @holder == pointer
   }
 
@@ -32,6 +32,9 @@ pub fn Pointers.hear(edit self, pointer: Pointer, gesture: Gesture) -> List<Inpu
   claim if old @holder == pointer and gesture is :release {
     result is [:release] and @holder is none
   }
+
+  // Only a press takes hold, so a pointer that's just passing can't lock the others out.
+  claim if old @holder is none and gesture is not :press_at(_) { @holder is none }
 
   if @holder is some(holder) and holder != pointer { return [] }
   match gesture {

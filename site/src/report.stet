@@ -57,7 +57,8 @@ pub spec fn Report.shows_no_design(self) -> Bool { @stage != :crisp and (@likene
 
 // The wax in the signet's reach. `softness` and `middle` are means over its soft specks alone, so
 // that an old seal nearby isn't taken for part of a fresh pool. `hard_height` is that of the
-// highest hard wax, and `stiffest` is the least softness of any that the design would meet.
+// highest hard wax. `stiffest` is the least softness of any that the design would meet, and
+// `softest` is the greatest of all.
 data Sample {
   specks: Int,
   soft_specks: Int,
