@@ -3,6 +3,9 @@
 import ./sheet { Cell, Patch, cell_count }
 import ./wax { Column, Pool }
 
+// A fresh skin adds this much drag, which spreads a slump over about a second.
+const skin_drag: F32 = 10
+
 type Stride = Int where it == 1 or it == sheet.width
 
 // Each list has a number for the edge between a cell and the one that's `stride` after it. `pushed`
@@ -22,12 +25,15 @@ pub fn zeros() -> List<F32> { List.filled(cell_count, 0) }
 
 pub fn Edges.new(stride: Stride) -> Edges { Edges { stride } }
 
-// Begins a step, by finding how stiff the wax is at each edge.
-pub fn Edges.stiffen(edit self, pool: Pool, patch: Patch) {
+// Begins a step, by finding how stiff the wax is at each edge. A skin slows the wax, but its grip
+// doesn't grow meanwhile, so it goes as far in the end.
+pub fn Edges.stiffen(edit self, pool: Pool, skins: [F32], patch: Patch) {
   patch.each(cell => {
     stiffness = 1 / (softness_between(pool.columns[cell], pool.columns[cell + @stride]) + 0.15)
-    @grip[cell] = 0.00005 + 0.00007 * stiffness.powi(5)
-    @slip[cell] = 1 / (1.007 + 0.004 * stiffness.powi(4))
+    skin = max(skins[cell], skins[cell + @stride])
+    grip = 0.00005 + 0.00007 * stiffness.powi(5)
+    @grip[cell] = if skin > 0 { min(@grip[cell], grip) } else { grip }
+    @slip[cell] = 1 / (1.007 + 0.004 * stiffness.powi(4) + skin_drag * skin * skin)
     @crossed[cell] = 0
   })
 }

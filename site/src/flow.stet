@@ -20,16 +20,21 @@ const film_pull: F32 = 0.1
 const squeeze: F32 = 0.3
 const open_sky: F32 = 1e6
 
+// The brass leaves a chilled skin on the wax, which is gone after this many steps.
+const skin_steps: F32 = 80
+
 pub data Ceiling { cell: Cell, height: F32 }
 
 // `pull` varies from cell to cell, since paper takes wax better in some places than in others.
 // `tautness` is the share of its tension that the wax has. `is_free` is 1 for a cell
-// whose wax can leave, and 0 for one whose wax is hard.
+// whose wax can leave, and 0 for one whose wax is hard. `skin` falls from 1 to 0 once the brass has
+// left a cell.
 pub type Flow {
   pull: List<F32>,
   height: List<F32> = zeros(),
   ceiling: List<F32> = zeros(),
   tautness: List<F32> = List.filled(sheet.cell_count, 1),
+  skin: List<F32> = zeros(),
   is_free: List<F32> = zeros(),
   loose: List<F32> = zeros(),
   pressure: List<F32> = zeros(),
@@ -57,8 +62,8 @@ pub fn Flow.plan(edit self, pool: Pool, ceilings: [Ceiling]) -> List<Move> {
 
   across = Patch { ..patch, right: patch.right - 1 }
   down = Patch { ..patch, bottom: patch.bottom - 1 }
-  @across.stiffen(pool, across)
-  @down.stiffen(pool, down)
+  @across.stiffen(pool, @skin, across)
+  @down.stiffen(pool, @skin, down)
   for _ in 0..rounds {
     @find_pressure(patch)
     @across.push(@pressure, across)
@@ -70,6 +75,7 @@ pub fn Flow.plan(edit self, pool: Pool, ceilings: [Ceiling]) -> List<Move> {
 
   @across.settle(across)
   @down.settle(down)
+  @age_skin(pool, ceilings)
   var moves = List<Move>()
   add_moves(edit moves, pool, @across, across)
   add_moves(edit moves, pool, @down, down)
@@ -93,14 +99,23 @@ fn Flow.cover(edit self, ceiling: Ceiling) {
   gap = ceiling.height - @height[ceiling.cell]
   @ceiling[ceiling.cell] = ceiling.height
   @tautness[ceiling.cell] = min(@tautness[ceiling.cell], max(gap * 0.25, 0.12))
+  @skin[ceiling.cell] = 0
+}
+
+// Wax that's under the brass will have a fresh skin in the next step, unless it's covered again.
+fn Flow.age_skin(edit self, pool: Pool, ceilings: [Ceiling]) {
+  for edit skin in @skin { skin = max(skin - 1 / skin_steps, 0) }
+  for ceiling in ceilings {
+    if not pool.columns[ceiling.cell].is_hard() { @skin[ceiling.cell] = 1 }
+  }
 }
 
 fn Flow.find_pressure(edit self, patch: Patch) {
   patch.each(cell => {
     height = @height[cell]
-    skin = bulge(@height, cell) * tension + max(1 - height / film_height, 0) * @pull[cell]
+    surface = bulge(@height, cell) * tension + max(1 - height / film_height, 0) * @pull[cell]
     @pressure[cell] =
-      height * weight + skin * @tautness[cell] + max(height - @ceiling[cell], 0) * squeeze
+      height * weight + surface * @tautness[cell] + max(height - @ceiling[cell], 0) * squeeze
   })
 }
 

@@ -369,6 +369,27 @@ test "once a seal is said to have set, it keeps its design, however unevenly it 
   }
 }
 
+fn share_of(letter: Letter) -> Int { letter.report().likeness else panic("there's no seal") }
+
+// Each `last_share` is what was left when a slump was over in a few steps.
+test "a design sags gradually, and ends up as spoiled as if it had slumped at once" {
+  set_time_limit(240s)
+  (hold, last_share) = each((30, 4), (100, 10), (120, 30), (135, 58), (150, 82))
+  var letter = cooled_unevenly(molten_pool(), 70_000, :spot, 70_000)
+  seal_with(edit letter, :flower, hold)
+  var shares = List<Int>()
+  for _ in 0..=8 {
+    shares.push(share_of(letter))
+    run_for(edit letter, 15)
+  }
+
+  // At most three fifths of the loss comes in any quarter of a second, and it's over in six.
+  lost = shares[0] - shares[8]
+  for k in 0..8 { expect shares[k] - shares[k + 1] <= lost * 3 / 5 }
+  expect shares[0] > 90 and (shares[6] - shares[8]).abs() <= 1
+  expect (shares[8] - last_share).abs() <= 5
+}
+
 test "a click on wax that's only just stiffening is lifted too early, and not pressed too late" {
   var letter = cooled_unevenly(molten_pool(), 54_000, :spot, 54_000)
   expect letter.report().stage == :stiff
