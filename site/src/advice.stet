@@ -20,7 +20,9 @@ table advice(tool: Tool, stage: Stage) -> Str {
   _       | :hard                     => "The wax has hardened, but the taper will melt it again."
   _       | :chilling                 => "Hold still while the brass chills the wax."
   _       | :chilled                  => "It has set. Lift the signet."
+  _       | :settling                 => "The wax is settling."
   _       | :crisp                    => "A crisp seal. Admire it, or send it and make another."
+  _       | :blurred                  => "Soft wax has blurred the design."
   _       | :slumped                  => "Lifted too early, so the design slumped."
   _       | :gapped                   => "Pressed too late, so the design has gaps."
   _       | :short                    => "The wax didn't reach all of the grooves."

@@ -1,7 +1,7 @@
 import shading { direction, vec2 }
 import ./designs { Design }
 import ./impression { Impression }
-import ./report { ready_from, ready_until }
+import ./report { Stage, ready_from, ready_until }
 
 const middle = vec2(132, 92)
 
@@ -390,6 +390,46 @@ test "a design sags gradually, and ends up as spoiled as if it had slumped at on
   expect (shares[8] - last_share).abs() <= 5
 }
 
+test "a seal isn't called crisp until it has stopped sagging, and then it stays crisp" {
+  set_time_limit(240s)
+  (hold, expected) = each(
+    (140, [Stage.settling, :slumped]),
+    (152, [Stage.settling, :slumped]),
+    (160, [Stage.settling, :crisp]),
+    (168, [Stage.settling, :crisp]),
+  )
+
+  var letter = cooled_unevenly(molten_pool(), 70_000, :spot, 70_000)
+  seal_with(edit letter, :flower, hold)
+  var stages = List<Stage>(), share_when_judged = 0
+  for _ in 0..3 * 60 {
+    stage = letter.report().stage
+    if stages.last() != stage {
+      stages.push(stage)
+      share_when_judged = share_of(letter)
+    }
+
+    letter.step()
+  }
+
+  expect stages == expected[..]
+  if expected[1] == :crisp { expect share_of(letter) == share_when_judged }
+}
+
+test "a crisp seal that warm wax runs over isn't said to have been lifted too early" {
+  set_time_limit(120s)
+  var letter = cooled_unevenly(molten_pool(), 70_000, :spot, 70_000)
+  press_until_set(edit letter, middle)
+  expect letter.report().stage == :crisp
+  sheet.each_near(middle + vec2(44, 0), 12, (cell, _) => letter.pool.melt(:gold, cell, 30_000))
+  for _ in 0..2 * 60 {
+    letter.step()
+    expect letter.report().stage is :crisp | :blurred
+  }
+
+  expect letter.report().stage == :blurred
+}
+
 test "a click on wax that's only just stiffening is lifted too early, and not pressed too late" {
   var letter = cooled_unevenly(molten_pool(), 54_000, :spot, 54_000)
   expect letter.report().stage == :stiff
@@ -428,13 +468,13 @@ test "pressing a hard seal leaves no mark, however much its design is like the s
   }
 }
 
-test "a crisp seal that's pressed again as it hardens is still called crisp" {
+test "a good seal that's pressed again as it hardens is called crisp" {
   set_time_limit(120s)
   var letter = poured()
   run_for(edit letter, 5 * 60)
   seal_with(edit letter, :flower, 170)
   run_for(edit letter, 30)
-  expect letter.report().stage == :crisp
+  expect letter.report().stage == :settling and share_of(letter) > 90
   seal_with(edit letter, :flower, 3 * 60)
   expect letter.report().stage == :crisp and (letter.report().likeness else 0) > 90
 }

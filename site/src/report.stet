@@ -25,6 +25,9 @@ const stubborn_reach: F32 = 35
 const set_softness: F32 = 0.08
 const slumping_softness: F32 = 0.15
 
+// A seal is crisp if this much of its design shows.
+const crisp_share = 88
+
 // A pool with fewer specks than this under the signet won't fill its face.
 const enough_specks = 20_000_000
 
@@ -44,7 +47,9 @@ pub type Stage =
   | hard
   | chilling
   | chilled
+  | settling
   | crisp
+  | blurred
   | slumped
   | gapped
   | short
@@ -187,19 +192,34 @@ pub fn Seal.finish(edit self, pool: Pool) {
   @is_dented = @impression.dent(pool) >= faintest_dent
 }
 
-pub fn of_seal(pool: Pool, seal: Seal) -> Report {
+// The share of the design that shows, or none while any of its wax is soft enough to slump.
+pub fn Seal.share_if_settled(self, pool: Pool) -> Percent? {
+  if sample(pool, @impression.center).softest > slumping_softness { return none }
+  @impression.likeness(pool)
+}
+
+// `settled` is the share that showed when the seal settled, if it has.
+pub fn was_crisp(settled: Percent?) -> Bool { settled is some(share) and share >= crisp_share }
+
+pub fn of_seal(pool: Pool, seal: Seal, settled: Percent?) -> Report {
   claim if seal.impression.is_unmoved(pool) { result.shows_no_design() }
 
   Sample { specks, softness, .. } = sample(pool, seal.impression.center)
   if specks == 0 { return Report { stage: :bare, softness } }
   kept = seal.impression.likeness(pool)
-  stage = seal.verdict(kept)
+  stage = seal.verdict(kept, settled)
   Report { stage, softness, likeness: if stage == :unmarked { none } else { kept } }
 }
 
-fn Seal.verdict(self, kept: Percent) -> Stage {
-  if kept >= 88 { return :crisp }
+fn Seal.verdict(self, kept: Percent, settled: Percent?) -> Stage {
+  // What spoils a seal after it has settled is other wax, and not the lifting.
+  if was_crisp(settled) {
+    return if kept >= crisp_share { :crisp } else { :blurred }
+  }
+
+  if settled is none and kept >= crisp_share { return :settling }
   if kept < @filled - 8 { return :slumped }
+  if settled is none and @filled >= crisp_share { return :settling }
   was_in_time = @met is :runny | :ready or (@met == :stiff and @met_softness > too_late)
   if was_in_time and @left == :chilling { return :slumped }
   if @met is not :stiff | :hard { return :short }

@@ -65,6 +65,46 @@ test "choosing another tool lifts the signet" {
   expect world.status().report.likeness is not none
 }
 
+// Drips twenty drops on one spot, waits five seconds, and sets the Flower down on them.
+fn pressing_a_pool() -> World {
+  var world = World.new(Layout {})
+  hold(edit world, envelope.center, 19 * sticks.steps_between_drops + 1)
+  run_for(edit world, 5 * 60)
+  world.hear(:pick_tool(:signet))
+  world.hear(:press)
+  world
+}
+
+test "a design that's lifted after a second is seen before it slumps, and is never called crisp" {
+  set_time_limit(240s)
+  var world = pressing_a_pool()
+  counts = world.counts()
+  expect 23_900_000 < counts.sum() <= 24_000_000
+  run_for(edit world, 60)
+  world.hear(:release)
+  for step in 0..=5 * 60 {
+    Report { stage, likeness, .. } = world.status().report
+    expect stage is :settling | :slumped and world.counts() == counts
+    if step == 15 { expect likeness is some(share) and share >= 50 }
+    if step == 5 * 60 {
+      expect stage == :slumped and likeness is some(share) and share < 25
+    }
+
+    world.step()
+  }
+}
+
+test "a seal that's held until it has set is crisp at once, and for a minute after" {
+  set_time_limit(240s)
+  var world = pressing_a_pool()
+  while world.status().report.stage != :chilled { world.step() }
+  world.hear(:release)
+  for _ in 0..=4 * 60 {
+    expect world.status().report.stage == :crisp
+    run_for(edit world, 15)
+  }
+}
+
 test "drops that were falling when the signet came down are all that land under it" {
   var pressed = World.new(Layout {}), left_alone = World.new(Layout {})
   hold(edit pressed, envelope.center, 15)
