@@ -12,6 +12,8 @@ pub table Tool | label: Str {
   lamp         | "Admire"
 }
 
+pub type Person = visitor | writer
+
 // A press that picks something up does nothing more, so the grip stays open.
 pub type Grip = open | using_tool | pressing(Vec2) | moving_lamp
 

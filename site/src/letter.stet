@@ -14,7 +14,7 @@ import ./sheet { Cell, Corner, cell_count }
 import ./stirring
 import ./wax { Heat, Pool, count_of, stick_specks }
 
-const flame_radius: F32 = 36
+pub const flame_radius: F32 = 36
 const flame_heat: F32 = 1900
 
 // `focus` is where the wax was last worked on. `seal` is the last one that was pressed, and is
@@ -192,6 +192,8 @@ export fn Letter.step(edit self) {
 }
 
 export fn Letter.focus(self) -> Vec2 { @focus }
+
+export fn Letter.has_wax_near(self, at: Vec2, reach: F32) -> Bool { @pool.has_wax_near(at, reach) }
 
 export fn Letter.picture(self) -> Picture {
   claim result.shows(@pool)

@@ -1,5 +1,6 @@
 // Letters that have been sent. Each slides off the desk, and a small copy of its seal is kept.
 import shading { Rgb, Vec2, smoothstep, srgb, vec2 }
+import ./hand { Person }
 import ./picture { Picture }
 
 const most_kept = 6
@@ -27,23 +28,40 @@ pub fn Sent.framing(self) -> (Vec2, F32) {
   (corner + size / 2, 43 / max(size.max_abs_component(), 110))
 }
 
-// `kept` ends with the newest letter, and `number` is that of the one on the desk.
+// `place` counts from the left of the row.
+pub data Keepsake { letter: Sent, owner: Person, place: Int }
+
+// `kept` ends with the newest keepsake, and `number` is that of the letter on the desk. `leaving`
+// is the letter that's sliding off it.
 pub type Post {
-  pub readonly kept: List<Sent> = [],
+  pub readonly kept: List<Keepsake> = [],
+  pub readonly leaving: Sent? = none,
   pub readonly number: Int = 0,
   steps_since: Int = sliding_steps,
 }
 
 pub fn Post.new() -> Post { Post {} }
 
-pub fn Post.send(edit self, wax: Picture) {
-  if @kept.size == most_kept { _ = @kept.remove(0) }
-  @kept.push(Sent { number: @number, wax })
+pub fn Post.send(edit self, wax: Picture, owner: Person) {
+  letter = Sent { number: @number, wax }
+  if @make_room(owner) is some(place) { @kept.push(Keepsake { letter, owner, place }) }
+  @leaving = letter
   @number += 1
   @steps_since = 0
 }
 
-pub fn Post.step(edit self) { @steps_since = min(@steps_since + 1, sliding_steps) }
+// The place for a new keepsake, or none if it's the writer's and the visitor's fill the row.
+fn Post.make_room(edit self, owner: Person) -> Int? {
+  if @kept.size < most_kept { return @kept.size }
+  writers_oldest = @kept.find_where(keepsake => keepsake.owner == :writer)
+  if writers_oldest is none and owner == :writer { return none }
+  @kept.remove(writers_oldest else 0).place
+}
+
+pub fn Post.step(edit self) {
+  @steps_since = min(@steps_since + 1, sliding_steps)
+  if @steps_since == sliding_steps { @leaving = none }
+}
 
 // This goes from 0 to 1 as one envelope takes the place of another.
 pub fn Post.progress(self) -> F32 { smoothstep(0, F32(sliding_steps), F32(@steps_since)) }
@@ -52,5 +70,5 @@ pub fn Post.leaving_offset(self) -> Vec2 { vec2(@progress() * off_desk, 0) }
 
 pub fn Post.arriving_offset(self) -> Vec2 { vec2((@progress() - 1) * off_desk, 0) }
 
-// Keepsakes lie in a row above the envelope, and a new one takes the place of the oldest.
-pub fn keepsake_place(number: Int) -> Vec2 { vec2(22 + F32(number % most_kept) * 44, -24) }
+// Keepsakes lie in a row above the envelope.
+pub fn Keepsake.center(self) -> Vec2 { vec2(22 + F32(@place) * 44, -24) }

@@ -8,7 +8,7 @@ import ./engraving
 import ./envelope
 import ./light { Lamp }
 import ./oil_lamp
-import ./post { Post, Sent }
+import ./post { Keepsake, Post, Sent }
 import ./stamp
 import ./surface { Surface }
 import ./world { World }
@@ -40,29 +40,30 @@ pub fn Scene.draw(edit self, world: World, canvas: HTMLCanvasElement) {
 fn Scene.catch_up(edit self, world: World) {
   @wax.show(world.letter.picture())
   stamp.show_face(@face, world.bench.face)
-  @kept.retain((number, _) => world.post.kept.any(sent => sent.number == number))
-  for sent in world.post.kept {
-    if @kept.has(sent.number) { continue }
-    @kept[sent.number] = Surface.new()
-    @kept[sent.number].show(sent.wax)
-  }
+  @kept.retain((number, _) => {
+    world.post.leaving?.number == number
+      or world.post.kept.any(keepsake => keepsake.letter.number == number)
+  })
+
+  for keepsake in world.post.kept { @keep(keepsake.letter) }
+  if world.post.leaving is some(sent) { @keep(sent) }
+}
+
+fn Scene.keep(edit self, sent: Sent) {
+  if @kept.has(sent.number) { return }
+  @kept[sent.number] = Surface.new()
+  @kept[sent.number].show(sent.wax)
 }
 
 fn Scene.draw_letters(self, edit pass: RenderPass, letters: Post, lamp: Lamp, pixel_size: F32) {
-  for sent in letters.kept {
-    is_leaving = sent.number == letters.number - 1 and letters.progress() < 1
-    wax = @kept[sent.number]
-    draw_keepsake(
-      edit pass,
-      sent,
-      wax,
-      if is_leaving { letters.progress() } else { 1 },
-      lamp,
-      pixel_size,
-    )
-    if is_leaving {
-      draw_envelope(edit pass, sent.number, wax, letters.leaving_offset(), lamp, pixel_size)
-    }
+  for keepsake in letters.kept {
+    number = keepsake.letter.number
+    opacity = if letters.leaving?.number == number { letters.progress() } else { 1 }
+    draw_keepsake(edit pass, keepsake, @kept[number], opacity, lamp, pixel_size)
+  }
+
+  if letters.leaving?.number is some(number) {
+    draw_envelope(edit pass, number, @kept[number], letters.leaving_offset(), lamp, pixel_size)
   }
 
   draw_envelope(edit pass, letters.number, @wax, letters.arriving_offset(), lamp, pixel_size)
@@ -95,13 +96,13 @@ fn sealed_envelope(at: Vec2, paper: Rgb, wax: Surface, lamp: Lamp, pixel_size: F
 // A keepsake is lit as if the real seal lay in its place.
 fn draw_keepsake(
   edit pass: RenderPass,
-  sent: Sent,
+  keepsake: Keepsake,
   wax: Surface,
   opacity: F32,
   lamp: Lamp,
   pixel_size: F32,
 ) {
-  (place, (middle, scale)) = (post.keepsake_place(sent.number), sent.framing())
+  (place, (middle, scale)) = (keepsake.center(), keepsake.letter.framing())
   nearby = Lamp { at: lamp.at - place + middle }
   pass.draw_quads(
     gpu.Buffer.of([place]),

@@ -18,6 +18,7 @@ pub type Session {
 pub fn Session.new(layout: Layout) -> Session {
   var world = World.new(layout)
   world.show_sample()
+  world.hand_to(:writer)
   Session { world, writer: Writer.new([:pause(70)] + script.admire()) }
 }
 
@@ -28,7 +29,7 @@ pub fn Session.is_watching(self) -> Bool { @writer is not none }
 // Hands the desk to the writer, or takes it back.
 pub fn Session.watch(edit self, is_wanted: Bool) {
   if is_wanted == @is_watching() { return }
-  @world.hear(:pick_tool(:stick))
+  @world.hand_to(if is_wanted { :writer } else { :visitor })
   @world.hear(:point(@pointer))
   if is_wanted {
     if @world.bench.can_undo() or @world.bench.can_redo() { @put_aside = @world.bench }

@@ -5,7 +5,7 @@ import ./marbling
 import ./sheet { Cell, width }
 import ./wax { Move, Pool }
 
-const radius: F32 = 12
+pub const radius: F32 = 12
 
 // Wax can only move to the next cell, so a longer stroke has to be made in pieces.
 pub const longest_stroke: F32 = 0.45

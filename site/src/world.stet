@@ -4,8 +4,9 @@ import ./bench { Bench }
 import ./colors { Color }
 import ./designs { Design }
 import ./engraver { Symmetry }
+import ./engraving
 import ./envelope
-import ./hand { Hand, Tool }
+import ./hand { Hand, Person, Tool }
 import ./layout { Layout }
 import ./letter { Letter }
 import ./light { Lamp }
@@ -16,6 +17,7 @@ import ./props { Props }
 import ./report { Report }
 import ./rod { Rod }
 import ./sticks { Dripper }
+import ./stirring
 import ./wax
 
 // What can be done at the desk. A place is in cells from the envelope's top left corner.
@@ -42,7 +44,8 @@ pub data Status {
   report: Report,
 }
 
-// `closeness` goes from 0 to 1 as the view closes in on the place that's `admired`.
+// `closeness` goes from 0 to 1 as the view closes in on the place that's `admired`. `worker` is
+// whose hand is at the desk, and `owner` is whose letter is on it.
 pub type World {
   pub readonly layout: Layout,
   pub readonly letter: Letter,
@@ -51,6 +54,8 @@ pub type World {
   pub bench: Bench = Bench.new(),
   pub readonly post: Post = Post.new(),
   pub readonly time: F64 = 0.0,
+  pub readonly worker: Person = :visitor,
+  pub readonly owner: Person = :writer,
   hand: Hand = Hand {},
   dripper: Dripper = Dripper.new(),
   needle_at: Vec2 = Vec2.zero(),
@@ -117,6 +122,12 @@ pub fn World.hear(edit self, input: Input) {
   }
 }
 
+// Whoever was at the desk lets go before the other's hand comes.
+pub fn World.hand_to(edit self, worker: Person) {
+  @take_up(:stick)
+  @worker = worker
+}
+
 fn World.take_up(edit self, tool: Tool) {
   @release()
   @hand.tool = tool
@@ -126,8 +137,9 @@ fn World.take_up(edit self, tool: Tool) {
 fn World.send(edit self) {
   if not @has_wax() { return }
   @take_up(:stick)
-  @post.send(@letter.picture())
+  @post.send(@letter.picture(), @owner)
   @letter = letter.blank(@post.number)
+  @owner = :writer
   @dripper = Dripper.new()
 }
 
@@ -161,6 +173,21 @@ fn World.begin_using_tool(edit self) {
     :graver => @point(@hand.at)
     :lamp => {}
   }
+
+  @notice_touch()
+}
+
+// The needle, the taper and the signet only make a letter the visitor's if they reach its wax.
+fn World.notice_touch(edit self) {
+  if @worker == :writer or @owner == :visitor { return }
+  (at, reach) = match @hand.grip {
+    :pressing(center) => (center, F32(engraving.radius))
+    :using_tool if @hand.holds(:needle) => (@needle_at, stirring.radius)
+    :using_tool if @hand.holds(:taper) => (@hand.at, letter.flame_radius)
+    else => return
+  }
+
+  if @letter.has_wax_near(at, reach) { @owner = :visitor }
 }
 
 fn World.release(edit self) {
@@ -179,6 +206,7 @@ pub fn World.step(edit self) {
   if @hand.grip == :using_tool and envelope.has(@hand.at) { @go_on_using_tool() }
   for drop in @dripper.step() { @letter.drip(drop.color, drop.target) }
   @letter.step()
+  @notice_touch()
   @post.step()
   @props.follow(@hand, @layout, @counts())
 }
@@ -216,5 +244,7 @@ fn World.stir(edit self) {
 }
 
 fn World.drip(edit self) {
-  if @letter.count(@hand.color) < wax.stick_specks { @dripper.drip(@hand.color, @hand.at) }
+  if @letter.count(@hand.color) >= wax.stick_specks { return }
+  @dripper.drip(@hand.color, @hand.at)
+  if @worker == :visitor { @owner = :visitor }
 }

@@ -130,9 +130,47 @@ test "the last six seals are kept, and an envelope with no wax isn't sent" {
     world.hear(:send)
   }
 
-  expect world.post.kept.map(sent => sent.number) == [2, 3, 4, 5, 6, 7]
+  expect world.post.kept.map(keepsake => keepsake.letter.number) == [2, 3, 4, 5, 6, 7]
   run_for(edit world, 30)
   expect world.counts().sum() == 0
+}
+
+// The writer has left one drop in the middle of the envelope.
+fn with_writers_drop() -> World {
+  var world = World.new(Layout {})
+  world.hand_to(:writer)
+  hold(edit world, envelope.center, 0)
+  run_for(edit world, 25)
+  world
+}
+
+test "a letter is the visitor's once they've dripped on it, or used a tool on its wax" {
+  set_time_limit(120s)
+  (worker, tool, is_on_wax) = (each(Person.all), each(Tool.all), each(false, true))
+  var world = with_writers_drop()
+  world.hand_to(worker)
+  world.hear(:pick_tool(tool))
+  hold(edit world, if is_on_wax { envelope.center } else { vec2(60, 150) }, 0)
+
+  // It makes no difference who sends it.
+  world.hand_to(:visitor)
+  world.hear(:send)
+  is_worked = tool == :stick or (is_on_wax and tool is :needle | :taper | :signet)
+  expect (world.post.kept[0].owner == :visitor) == (worker == :visitor and is_worked)
+  expect world.owner == :writer
+}
+
+test "a needle or a taper that's dragged onto the wax makes the letter the visitor's" {
+  var world = with_writers_drop()
+  world.hand_to(:visitor)
+  world.hear(:pick_tool(each(Tool.needle, :taper)))
+  world.hear(:point(vec2(60, 92)))
+  world.hear(:press)
+  run_for(edit world, 2)
+  expect world.owner == :writer
+  world.hear(:point(envelope.center))
+  run_for(edit world, 12)
+  expect world.owner == :visitor
 }
 
 test "admiring closes in on the wax, and keeps the lamp in sight" {
