@@ -32,22 +32,36 @@ pub fn Sent.framing(self) -> (Vec2, F32) {
 pub data Keepsake { letter: Sent, owner: Person, place: Int }
 
 // `kept` ends with the newest keepsake, and `number` is that of the letter on the desk. `leaving`
-// is the letter that's sliding off it.
+// is the letter that's sliding off it. No two letters have the same number.
 pub type Post {
   pub readonly kept: List<Keepsake> = [],
   pub readonly leaving: Sent? = none,
   pub readonly number: Int = 0,
+  pub readonly next_number: Int = 1,
   steps_since: Int = sliding_steps,
 }
 
 pub fn Post.new() -> Post { Post {} }
 
 pub fn Post.send(edit self, wax: Picture, owner: Person) {
-  letter = Sent { number: @number, wax }
-  if @make_room(owner) is some(place) { @kept.push(Keepsake { letter, owner, place }) }
-  @leaving = letter
-  @number += 1
+  if @make_room(owner) is some(place) {
+    @kept.push(Keepsake { letter: Sent { number: @number, wax }, owner, place })
+  }
+
+  @slide_off(wax)
+}
+
+// A fresh envelope slides in as the one on the desk leaves.
+pub fn Post.slide_off(edit self, wax: Picture) {
+  @leaving = Sent { number: @number, wax }
+  @number = @next_number
+  @next_number += 1
   @steps_since = 0
+}
+
+// A letter that comes back is there at once, since the next press may be aimed at it.
+pub fn Post.bring_back(edit self, number: Int) {
+  (@number, @leaving, @steps_since) = (number, none, sliding_steps)
 }
 
 // The place for a new keepsake, or none if it's the writer's and the visitor's fill the row.

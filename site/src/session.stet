@@ -3,16 +3,17 @@ import shading { Vec2, vec2 }
 import ./bench { Bench }
 import ./layout { Layout }
 import ./script
-import ./world { Input, World }
+import ./world { Aside, Input, World }
 import ./writer { Writer }
 
-// `pointer` is where the visitor's pointer is, which only matters once they take over. If
-// they've changed the signet, theirs is `put_aside` while the writer works.
+// `pointer` is where the visitor's pointer is, which only matters once they take over. A letter or
+// a signet of their own waits here while the writer works, out of the world's reach.
 pub type Session {
   pub readonly world: World,
   writer: Writer? = none,
   pointer: Vec2 = vec2(-1, -1),
-  put_aside: Bench? = none,
+  letter_aside: Aside? = none,
+  bench_aside: Bench? = none,
 }
 
 pub fn Session.new(layout: Layout) -> Session {
@@ -32,23 +33,35 @@ pub fn Session.watch(edit self, is_wanted: Bool) {
   @world.hand_to(if is_wanted { :writer } else { :visitor })
   @world.hear(:point(@pointer))
   if is_wanted {
-    if @world.bench.can_undo() or @world.bench.can_redo() { @put_aside = @world.bench }
+    if @world.bench.can_undo() or @world.bench.can_redo() { @bench_aside = @world.bench }
+    @letter_aside = @world.put_aside()
     @writer = @next_writer()
   } else {
-    if @put_aside.take() is some(own) { @world.bench = own } else { @world.bench.forget_history() }
+    if @letter_aside.take() is some(aside) { @world.bring_back(aside) }
+    if @bench_aside.take() is some(own) {
+      @world.bench = own
+    } else {
+      @world.bench.forget_history()
+    }
+
     @writer = none
   }
 }
 
 fn Session.next_writer(self) -> Writer {
-  number = @world.post.number + (if @world.has_wax() { 1 } else { 0 })
+  number = if @world.has_wax() { @world.post.next_number } else { @world.post.number }
   Writer.new(script.for_letter(number, @world.lamp.at, @world.layout.lamp_home()))
 }
 
 // Moving the pointer doesn't disturb the writer, but anything else takes over.
 pub fn Session.hear(edit self, input: Input) {
+  was_aside = @letter_aside is not none
   if input is :point(at) { @pointer = at } else { @watch(false) }
-  if not @is_watching() { @world.hear(input) }
+  if @is_watching() { return }
+
+  // What takes over wasn't meant for a letter that the visitor couldn't see.
+  if was_aside and (input is :send or (input is :press and @world.is_at_letter())) { return }
+  @world.hear(input)
 }
 
 pub fn Session.step(edit self) {

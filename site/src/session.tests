@@ -1,5 +1,7 @@
 import ./designs { Design }
 import ./engraving { Engraving }
+import ./envelope { center }
+import ./sticks
 
 fn run_for(edit session: Session, steps: Int) {
   for _ in 0..steps { session.step() }
@@ -21,7 +23,7 @@ test "the writer ignores a passing pointer, and stops for a press, which drips w
   expect not session.is_watching() and session.world.status().tool == :stick
   expect session.world.has_wax() and (session.world.letter.focus() - vec2(40, 150)).length() < 4
 
-  // The writer moves the lamp out of the way, and sends the visitor's letter, whose seal is kept.
+  // The writer moves the lamp out of the way, and has a fresh envelope. The visitor's isn't sent.
   session.hear(:point(session.world.lamp.at))
   session.hear(:press)
   session.hear(:point(vec2(132, 92)))
@@ -29,7 +31,7 @@ test "the writer ignores a passing pointer, and stops for a press, which drips w
   session.watch(true)
   run_for(edit session, 90)
   expect (session.world.lamp.at - session.world.layout.lamp_home()).length() < 1
-  expect session.world.post.kept.size == 2 and not session.world.has_wax()
+  expect session.world.post.kept.size == 1 and not session.world.has_wax()
 }
 
 // This saves making the opening letter.
@@ -111,4 +113,128 @@ test "a visitor who hasn't changed the signet keeps the writer's, and can't undo
   session.step()
   session.hear(:undo)
   expect not session.is_watching() and session.world.bench.face == Design.moon.engraved()
+}
+
+fn hold(edit session: Session, at: Vec2, steps: Int) {
+  session.hear(:point(at))
+  session.hear(:press)
+  run_for(edit session, steps)
+  session.hear(:release)
+}
+
+// The writer has one drop of gold on an envelope when this ends, and another in the air.
+fn watch_a_hasty_writer(edit session: Session, letters_sent: Int) {
+  session.watch(true)
+  for k in 0..=letters_sent {
+    var acts: List<writer.Act> = [:give(:pick_color(:gold)), :reach(center, 1), :give(:press)]
+    acts.push(:pause(14))
+    if k < letters_sent { acts.push(:give(:send)) }
+    session.writer = Writer.new(acts)
+    while session.writer?.is_done() == false { session.step() }
+  }
+}
+
+fn expect_same_letter(world: World, other: World) {
+  expect world.post.number == other.post.number and world.owner == other.owner
+  expect world.status() == other.status() and world.letter.picture() == other.letter.picture()
+}
+
+test "a ready pool is still ready after the writer has sealed two letters, and seals crisply" {
+  set_time_limit(900s)
+  var session = at_empty_desk()
+  session.hear(:pick_color(:indigo))
+  hold(edit session, center, 19 * sticks.steps_between_drops + 1)
+  while session.world.status().report.stage != :ready { session.step() }
+  (status, wax) = (session.world.status(), session.world.letter.picture())
+
+  session.watch(true)
+  expect not session.world.has_wax()
+  while session.world.post.kept.size < 2 { session.step() }
+  session.watch(false)
+  after = session.world.status()
+  expect after.counts == status.counts and after.report == status.report and after.color == :indigo
+  expect session.world.letter.picture() == wax
+  expect session.world.post.number == 0 and session.world.post.progress() == 1
+  expect session.world.post.kept.map(keepsake => keepsake.letter.number) == [1, 2]
+
+  session.hear(:pick_tool(:signet))
+  hold(edit session, center, 4 * 60)
+  expect session.world.status().report.stage == :crisp
+}
+
+test "a letter that was put aside goes on as if the writer had never come, falling drops and all" {
+  set_time_limit(120s)
+  (steps, letters_sent) = (each(0, 5, 15, 30), each(0, 2))
+  var watched = at_empty_desk(), unwatched = at_empty_desk()
+  hold(edit watched, vec2(80, 120), steps)
+  hold(edit unwatched, vec2(80, 120), steps)
+  for _ in 0..2 {
+    watch_a_hasty_writer(edit watched, letters_sent)
+    watched.watch(false)
+    run_for(edit watched, 12)
+    run_for(edit unwatched, 12)
+    expect_same_letter(watched.world, unwatched.world)
+  }
+
+  expect watched.world.has_wax() and watched.world.post.kept.size == 2 * letters_sent
+}
+
+test "the press or the Send that takes over does nothing to the returned seal" {
+  set_time_limit(240s)
+  var session = at_empty_desk()
+  hold(edit session, center, 19 * sticks.steps_between_drops + 1)
+  run_for(edit session, 5 * 60)
+  session.hear(:pick_tool(:signet))
+  hold(edit session, center, 4 * 60)
+  before = session.world.status()
+  for is_by_send in [false, true] {
+    watch_a_hasty_writer(edit session, 0)
+    if is_by_send { session.hear(:send) } else { hold(edit session, center, 60) }
+    run_for(edit session, 30)
+    after = session.world.status()
+    expect not session.is_watching() and session.world.post.kept.is_empty()
+    expect after.counts == before.counts
+    expect after.report.stage == :crisp and after.report.likeness == before.report.likeness
+  }
+
+  hold(edit session, center, 12)
+  expect session.world.status().counts.sum() > before.counts.sum()
+  session.hear(:send)
+  expect session.world.post.kept.map(keepsake => keepsake.owner) == [:visitor]
+}
+
+test "the press that takes over can still pick up a tool, or the lamp" {
+  var session = at_empty_desk()
+  hold(edit session, center, 0)
+  session.watch(true)
+  hold(edit session, session.world.layout.signet_home(), 0)
+  expect session.world.status().tool == :signet
+
+  // The second time, the lamp is over the envelope.
+  for to in [vec2(60, 60), vec2(200, 60)] {
+    session.watch(true)
+    for input in [Input.point(session.world.lamp.at), :press, :point(to)] { session.hear(input) }
+    run_for(edit session, 30)
+    expect (session.world.lamp.at - to).length() < 1
+  }
+}
+
+test "with nothing put aside, the visitor takes over the writer's letter, which is still the writer's" {
+  var session = at_empty_desk()
+  watch_a_hasty_writer(edit session, 0)
+  session.hear(:send)
+  expect session.world.post.kept.map(keepsake => keepsake.owner) == [:writer]
+}
+
+test "the visitor's keepsakes are all there after the writer has sent seven letters" {
+  set_time_limit(120s)
+  (own, expected) = each((2, [0, 1, 5, 6, 7, 8]), (6, [0, 1, 2, 3, 4, 5]))
+  var session = at_empty_desk()
+  for _ in 0..own {
+    hold(edit session, center, 12)
+    session.hear(:send)
+  }
+
+  watch_a_hasty_writer(edit session, 7)
+  expect session.world.post.kept.map(keepsake => keepsake.letter.number) == expected[..]
 }

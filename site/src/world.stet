@@ -63,6 +63,9 @@ pub type World {
   pub readonly closeness: F32 = 0,
 }
 
+// The visitor's letter, while it's off the desk. `color` is that of the stick that they last chose.
+pub type Aside { letter: Letter, number: Int, dripper: Dripper, color: Color }
+
 pub fn World.new(layout: Layout) -> World {
   World {
     layout,
@@ -138,9 +141,32 @@ fn World.send(edit self) {
   if not @has_wax() { return }
   @take_up(:stick)
   @post.send(@letter.picture(), @owner)
-  @letter = letter.blank(@post.number)
+  _ = @clear_desk()
+}
+
+// Lays out a fresh envelope and fresh sticks, and returns what was there.
+fn World.clear_desk(edit self) -> (Letter, Dripper) {
   @owner = :writer
-  @dripper = Dripper.new()
+  (replace(edit @letter, letter.blank(@post.number)), replace(edit @dripper, Dripper.new()))
+}
+
+// Takes the letter off the desk, if it's the visitor's.
+pub fn World.put_aside(edit self) -> Aside? {
+  if @owner == :writer { return none }
+  number = @post.number
+  @post.slide_off(@letter.picture())
+  (own, dripper) = @clear_desk()
+  Aside { letter: own, number, dripper, color: @hand.color }
+}
+
+// The letter that's on the desk is discarded.
+pub fn World.bring_back(edit self, take aside: Aside) {
+  Aside { letter: own, number, dripper, color } = take aside
+  @post.bring_back(number)
+  @letter = own
+  @dripper = dripper
+  @hand.color = color
+  @owner = :visitor
 }
 
 fn World.point(edit self, at: Vec2) {
@@ -148,11 +174,18 @@ fn World.point(edit self, at: Vec2) {
   @hand.at = at
 }
 
+fn World.is_at_lamp(self) -> Bool {
+  @hand.tool == :lamp or (@hand.at - @lamp.at).length() < oil_lamp.radius
+}
+
+// Whether a press would use the tool that's in the hand.
+pub fn World.is_at_letter(self) -> Bool { envelope.has(@hand.at) and not @is_at_lamp() }
+
 fn World.press(edit self) {
   @release()
-  if @hand.tool == :lamp or (@hand.at - @lamp.at).length() < oil_lamp.radius {
+  if @is_at_lamp() {
     @hand.grip = :moving_lamp
-  } else if envelope.has(@hand.at) {
+  } else if @is_at_letter() {
     @begin_using_tool()
   } else {
     props.pick_up(edit @hand, @layout)
