@@ -17,7 +17,8 @@ h1 { margin: 0; transition: opacity 0.5s; font: italic 400 24px/1.2 "Iowan Old S
 .keying :is(.crosshair, #keys), canvas:focus-visible ~ .crosshair, canvas:focus-visible ~ footer #keys { display: block; }
 canvas:focus-visible { outline: none; }
 .crosshair { position: fixed; width: 14px; height: 14px; margin: -7px; border: 2px solid #fff4dd; border-radius: 50%; box-shadow: 0 0 0 2px #170d08; pointer-events: none; }
-#keys { margin: 0; padding: 2px 10px; text-align: center; border-radius: 14px; background: #170d08d0; font-size: 13px; }
+
+#keys, #unkept { margin: 0; padding: 2px 10px; text-align: center; border-radius: 14px; background: #170d08d0; font-size: 13px; }
 
 .wax-crimson { --wax: #b8182a; }
 .wax-gold { --wax: #dba63f; }

@@ -4,9 +4,11 @@ import gpu
 import graphics
 import shading { Camera2d, Vec2, saturate, vec2 }
 import site
+import storage
 import ./advice { Advice }
 import ./arrows { Crosshair }
 import ./controls { EngravingBar, Tally, Toolbar }
+import ./engraving { Engraving }
 import ./envelope
 import ./layout { Layout }
 import ./pointers { Gesture, Pointer, Pointers }
@@ -31,6 +33,16 @@ var camera: Camera2d? = none
 // Input waits here for the next frame.
 var inbox: List<Input> = []
 var wants_to_watch: Bool? = none
+
+// The visitor's design, as the browser has it. It's new at first, and when another tab changes it.
+live kept = storage.slot<Engraving?>(
+  "signet",
+  none,
+  shows_notice: false,
+  on.outside_change: @is_kept_new = true,
+)
+
+var is_kept_new = true
 
 var pointers = Pointers.new()
 
@@ -106,8 +118,10 @@ task play {
     // Steps are all the same length. A hidden tab gets no frames, so the gap is limited.
     unspent = min(unspent + (now - last_frame) / 1000.0, 4.25 * step_seconds)
     last_frame = now
+    if replace(edit @is_kept_new, false) { session.offer_design(@kept.value) }
     for input in replace(edit @inbox, []) { session.hear(input) }
     if @wants_to_watch.take() is some(is_wanted) { session.watch(is_wanted) }
+    if session.take_design_to_keep() is some(face) { @kept.set(face) }
     if replace(edit @is_gpu_new, false) { scene = none }
     if @has_gpu != true { continue }
 
@@ -162,6 +176,11 @@ view Page() {
         <p id="keys">"Arrow keys move your hand, finely with Shift. Hold Space to press."</p>
         <Advice tool={status.tool} report={status.report}/>
         if status.tool == :graver {
+          if @kept.has_failed and not @is_watching {
+            <p id="unkept" role="status">
+              "This design won't be kept after a reload, since the browser couldn't save it."
+            </p>
+          }
           <EngravingBar status={status} on.input={@inbox.push(value)}/>
         }
         <Toolbar status={status} on.input={@inbox.push(value)}/>

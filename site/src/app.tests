@@ -228,9 +228,7 @@ fn contrast_at(tab: BrowserTab, place: Vec2) -> Int {
   (levels.max() else 0) - (levels.min() else 0)
 }
 
-test "an R is drawn in the wax the way round that it was engraved" {
-  set_time_limit(900s)
-  tab = open_desk()
+fn engrave_an_r(tab: BrowserTab) {
   tab.click("Engrave")
   wait(100ms)
   tab.click("Blank")
@@ -245,6 +243,12 @@ test "an R is drawn in the wax the way round that it was engraved" {
   }
 
   tab.pointer_up()
+}
+
+test "an R is drawn in the wax the way round that it was engraved" {
+  set_time_limit(900s)
+  tab = open_desk()
+  engrave_an_r(tab)
   pour_and_take_signet(tab)
   wait(4s)
   press_and_look(tab, 4s)
@@ -505,4 +509,124 @@ test "the controls fit a phone, and keep clear of the envelope" {
   boxes = tab.bounding_boxes(css("footer > *"))
   expect boxes.size == 3
     and boxes.all(box => box.x >= 0 and box.x + box.width <= 390 and box.y > 470)
+}
+
+fn kept_design(tab: BrowserTab) -> Text? {
+  wait(140ms)
+  tab.stored(:local, "signet")
+}
+
+fn reload(tab: BrowserTab) {
+  tab.reload()
+  tab.set_gpu_drawing(false)
+  wait(140ms)
+  expect tab.is_visible("Take over from the writer")
+}
+
+fn choose(tab: BrowserTab, label: Str) {
+  tab.click(label)
+  wait(140ms)
+}
+
+// The grooves of the signet that's being engraved, which a change and its undoing write out.
+fn design_on_brass(tab: BrowserTab) -> Text? {
+  choose(tab, "Compass")
+  tab.click("Undo")
+  kept_design(tab)
+}
+
+test "an R outlasts a reload, even one while the writer's design is on the brass" {
+  set_time_limit(900s)
+  tab = open_page()
+  expect kept_design(tab) is none
+  engrave_an_r(tab)
+  own = kept_design(tab)
+  expect own is not none
+
+  reload(tab)
+  choose(tab, "Engrave")
+  expect tab.is_disabled("Undo")
+  wait(500ms)
+  look(tab)
+
+  // The stem is dark, and the brass where its mirror image would be isn't.
+  expect brightness(color_at(tab, 107, 112)) < brightness(color_at(tab, 157, 112)) - 25
+
+  // By now the writer has chosen the Bee.
+  choose(tab, "Watch the writer")
+  wait(3s)
+  expect tab.attribute("Engrave", "aria-pressed") == "true" and not tab.is_disabled("Undo")
+  reload(tab)
+  choose(tab, "Engrave")
+  expect kept_design(tab) == own and design_on_brass(tab) == own
+}
+
+test "a stroke that was undone isn't kept, and nonsense that's kept gives the Flower" {
+  set_time_limit(900s)
+  tab = open_page()
+  choose(tab, "Engrave")
+  flower = design_on_brass(tab)
+  engrave_an_r(tab)
+  own = kept_design(tab)
+  hold_at(tab, 90, 92, 0s)
+  expect kept_design(tab) != own and own != flower
+  choose(tab, "Undo")
+  reload(tab)
+  first_screen = tab.screen()
+  choose(tab, "Engrave")
+  expect design_on_brass(tab) == own
+
+  too_deep = (own else "").replace("[0,", "[1401,")
+  for nonsense in ["nonsense", `{"grooves":[1,2,3]}`, too_deep[..]] {
+    tab.store(:local, "signet", nonsense)
+    reload(tab)
+    expect tab.screen() == first_screen
+    choose(tab, "Engrave")
+    expect kept_design(tab) == nonsense and design_on_brass(tab) == flower
+  }
+}
+
+test "a design that can't be kept is still cut and pressed, and the page says that it won't be kept" {
+  set_time_limit(900s)
+  warning = "This design won't be kept after a reload, since the browser couldn't save it."
+  tab = open_desk()
+  tab.set_storage_full(true)
+  choose(tab, "Engrave")
+  expect not tab.is_visible(warning)
+  hold_at(tab, 110, 83, 0s)
+  expect kept_design(tab) is none and tab.is_visible(warning) and not tab.is_disabled("Undo")
+
+  tab.click("Crimson")
+  hold_at(tab, 132, 92, 500ms)
+  tab.click("Press")
+  hold_at(tab, 132, 92, 500ms)
+  wait(140ms)
+  expect share_shown(tab).size == 1 and not tab.is_visible(warning)
+
+  choose(tab, "Engrave")
+  expect tab.is_visible(warning)
+  tab.set_storage_full(false)
+  tab.click("Bee")
+  expect kept_design(tab) is not none and not tab.is_visible(warning)
+}
+
+test "the last change in either of two tabs is kept, and opening or watching changes nothing" {
+  set_time_limit(900s)
+  first = open_page()
+  choose(first, "Engrave")
+  first.click("Heart")
+  heart = kept_design(first)
+  second = open_page()
+  expect kept_design(second) == heart
+
+  // The second tab is handed what's kept when the visitor takes over, and not when it opened.
+  first.click("Fern")
+  fern = kept_design(first)
+  choose(second, "Engrave")
+  expect design_on_brass(second) == fern and fern != heart
+
+  choose(second, "Heart")
+  choose(first, "Watch the writer")
+  choose(first, "Engrave")
+  expect kept_design(first) == heart and design_on_brass(first) == fern
 }

@@ -7,16 +7,26 @@ import ./engraver { Symmetry }
 import ./engraving { Engraving }
 
 // `before_stroke` is the face as it was when the graver came down, so that a stroke is one step.
+// `is_changed` is set as each step is finished.
 pub type Bench {
   pub readonly face: Engraving,
   pub symmetry: Symmetry = :mirrored,
   history: History<Engraving> = History<Engraving>.new(),
   before_stroke: Engraving? = none,
+  is_changed: Bool = false,
 }
 
-pub fn Bench.new() -> Bench { Bench { face: Design.flower.engraved() } }
+pub fn Bench.new() -> Bench { Bench.of(Design.flower.engraved()) }
 
-pub fn Bench.forget_history(edit self) { @history.clear() }
+pub fn Bench.of(face: Engraving) -> Bench { Bench { face } }
+
+pub fn Bench.forget_history(edit self) {
+  @history.clear()
+  @is_changed = false
+}
+
+// Whether a step has been finished since this was last asked.
+pub fn Bench.take_change(edit self) -> Bool { replace(edit @is_changed, false) }
 
 pub fn Bench.can_undo(self) -> Bool { @history.can_undo() }
 
@@ -29,20 +39,25 @@ pub fn Bench.cut(edit self, from: Vec2, to: Vec2) {
 }
 
 pub fn Bench.end_stroke(edit self) {
-  if @before_stroke.take() is some(before) and before != @face { @history.record(before) }
+  if @before_stroke.take() is some(before) and before != @face {
+    @history.record(before)
+    @is_changed = true
+  }
 }
 
+// Choosing the design that's already there counts too, since someone else may have put it there.
 pub fn Bench.pick(edit self, design: Design) {
   @end_stroke()
   @history.change(edit @face, (edit face) => face = design.engraved())
+  @is_changed = true
 }
 
 pub fn Bench.undo(edit self) {
   @end_stroke()
-  @history.undo(edit @face)
+  if @history.undo(edit @face) { @is_changed = true }
 }
 
 pub fn Bench.redo(edit self) {
   @end_stroke()
-  @history.redo(edit @face)
+  if @history.redo(edit @face) { @is_changed = true }
 }

@@ -1,5 +1,6 @@
 // The design on a signet's face. Places here are in cells from the face's center, and the design is
 // kept the way round that it will print.
+import json { Json }
 import math { tau }
 import shading { Vec2, direction, mix, vec2 }
 import ./shapes
@@ -15,6 +16,7 @@ pub const deepest = 1400
 pub type Groove = i32 where 0 <= it <= deepest
 
 pub data Engraving { grooves: List<Groove> } where grooves.size == side * side
+Engraving is Json
 
 pub fn place_of(index: Int) -> Vec2 {
   vec2(F32(index % side - radius), F32(index / side - radius)) + 0.5

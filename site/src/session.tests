@@ -238,3 +238,94 @@ test "the visitor's keepsakes are all there after the writer has sent seven lett
   watch_a_hasty_writer(edit session, 7)
   expect session.world.post.kept.map(keepsake => keepsake.letter.number) == expected[..]
 }
+
+fn watch_the_moon_chosen(edit session: Session) {
+  session.watch(true)
+  session.writer = Writer.new([:give(:pick_design(:moon)), :pause(9)])
+  session.step()
+}
+
+test "a kept design is handed over after each watching, with nothing to undo, and isn't kept anew" {
+  var session = at_empty_desk()
+  watch_the_moon_chosen(edit session)
+  session.offer_design(Design.fern.engraved())
+  for _ in 0..2 {
+    watch_the_moon_chosen(edit session)
+    expect session.world.bench.face == Design.moon.engraved()
+    session.hear(:undo)
+    expect session.world.bench.face == Design.fern.engraved() and not session.world.bench.can_undo()
+    expect session.take_design_to_keep() is none
+  }
+}
+
+test "the writer's design is only kept once the visitor has changed it, or chosen it too" {
+  var session = at_empty_desk()
+  watch_the_moon_chosen(edit session)
+
+  // This stroke misses the brass.
+  engrave(edit session, vec2(5, 5), vec2(15, 5))
+  expect session.take_design_to_keep() is none
+  if each(false, true) {
+    session.hear(:pick_design(:moon))
+  } else {
+    engrave(edit session, vec2(100, 60), vec2(170, 130))
+    expect session.take_design_to_keep() == session.world.bench.face
+    session.hear(:undo)
+  }
+
+  expect session.take_design_to_keep() == Design.moon.engraved()
+}
+
+test "a stroke that's cut short by a change of hands is kept only if it was the visitor's" {
+  var session = at_empty_desk()
+  begun = [Input.pick_tool(:graver), :point(vec2(100, 60)), :press, :point(vec2(170, 130))]
+  for input in begun { session.hear(input) }
+  expect session.take_design_to_keep() is none
+  own = copy session.world.bench.face
+  session.watch(true)
+  expect session.take_design_to_keep() == own
+
+  var other = at_empty_desk()
+  other.watch(true)
+  other.writer = Writer.new(begun.map(input => writer.Act.give(input)))
+  other.step()
+  other.hear(:pick_tool(:graver))
+  expect other.world.bench.face == own and other.take_design_to_keep() is none
+}
+
+// `own` is the design that the visitor should have in this tab, if they have one.
+type Tab { session: Session, own: Design? = none }
+type Visit = choose(Design) | watch | take_over | reload
+
+test "with two tabs, the last change is what's kept, and watching changes neither's signet" (
+  visits: [(Bool, Visit); 10],
+) {
+  set_time_limit(240s)
+  var tabs = List.filled_by(2, _ => Tab { session: at_empty_desk() })
+  var kept: Engraving? = none, last_chosen: Design? = none
+  for (is_second, visit) in visits {
+    edit tab = tabs[if is_second { 1 } else { 0 }]
+    tab.session.offer_design(kept)
+    match visit {
+      :choose(design) => {
+        tab.session.hear(:pick_design(design))
+        (tab.own, last_chosen) = (design, design)
+      }
+      :watch => watch_the_moon_chosen(edit tab.session)
+      :take_over => {
+        if tab.own is none and tab.session.is_watching() { tab.own = last_chosen }
+        tab.session.hear(:pick_tool(:graver))
+      }
+      :reload => {
+        tab = Tab { session: at_empty_desk() }
+        tab.session.watch(true)
+      }
+    }
+
+    if tab.session.take_design_to_keep() is some(face) { kept = face }
+    expect kept == last_chosen?.engraved()
+    if tab.own is some(own) and not tab.session.is_watching() {
+      expect tab.session.world.bench.face == own.engraved()
+    }
+  }
+}
