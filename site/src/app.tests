@@ -168,14 +168,23 @@ fn pour_and_take_signet(tab: BrowserTab) {
 
 fn share_shown(tab: BrowserTab) -> List<Text> { tab.texts(css(".advice small")) }
 
-test "a seal that has slumped is drawn smooth" {
+test "a seal that's lifted too early is drawn with its design at first, and then smooth" {
   set_time_limit(900s)
   tab = open_desk()
   pour_and_take_signet(tab)
   wait(3s)
-  press_and_look(tab, 1700ms)
+  hold_at(tab, 132, 92, 1700ms)
+  move_to(tab, 132, -20)
+  wait(70ms)
+  expect advice(tab) == "The wax is settling."
+  wait(140ms)
+  look(tab)
+  expect ripples_around(tab, vec2(132, 92), 20) > 12
+
+  wait(2s)
+  look(tab)
   expect advice(tab) == "Lifted too early, so the design slumped."
-  expect share_shown(tab) == ["0% of the design shows"]
+  expect share_shown(tab) == ["1% of the design shows"]
   expect is_red(color_at(tab, 132, 92)) and is_red(color_at(tab, 132, 92 + 30))
   for radius in [F32(12), 20, 29.5] { expect ripples_around(tab, vec2(132, 92), radius) == 0 }
 }
@@ -629,4 +638,32 @@ test "the last change in either of two tabs is kept, and opening or watching cha
   choose(first, "Watch the writer")
   choose(first, "Engrave")
   expect kept_design(first) == heart and design_on_brass(first) == fern
+}
+
+test "the visitor's letter leaves no keepsake while it's aside, and a click only brings it back" {
+  set_time_limit(900s)
+  tab = open_desk()
+  tab.click("Indigo")
+  hold_at(tab, 60, 140, 1s)
+  wait(500ms)
+  (counts, words) = (tally(tab), advice(tab))
+  choose(tab, "Watch the writer")
+  look(tab)
+  wait(800ms)
+  look(tab)
+  writers_paper = color_at(tab, 132, 40)
+  expect tally(tab).is_empty() and not is_blue(color_at(tab, 62, 142))
+  expect is_red(color_at(tab, 24, -22)) and not is_blue(color_at(tab, 68, -22))
+
+  hold_at(tab, 200, 140, 1s)
+  wait(500ms)
+  look(tab)
+  expect tally(tab) == counts and advice(tab) == words and is_blue(color_at(tab, 62, 142))
+  expect color_at(tab, 132, 40).b > writers_paper.b + 30  // Theirs is pink, and the writer's brown.
+
+  // Once it's sent, it lies beside the opening letter's keepsake.
+  tab.click("Send")
+  wait(1s)
+  look(tab)
+  expect is_blue(color_at(tab, 68, -22))
 }

@@ -20,7 +20,7 @@ const flame_heat: F32 = 1900
 // `focus` is where the wax was last worked on. `seal` is the last one that was pressed, and is
 // what's judged until the wax `is_reworked`. `begun` is the one that's being pressed, which only
 // takes its place if there's wax under the signet. `settled` is the share of the seal's design
-// that showed once it could no longer slump.
+// that showed once it could no longer slump, and `seal_age` counts the steps since it was lifted.
 pub unique type Letter {
   pool: Pool,
   flow: Flow,
@@ -30,6 +30,7 @@ pub unique type Letter {
   begun: Seal? = none,
   seal: Seal? = none,
   settled: Percent? = none,
+  seal_age: Int = 0,
   is_reworked: Bool = false,
   focus: Vec2 = vec2(F32(sheet.width), F32(sheet.height)) / 2,
 }
@@ -146,7 +147,7 @@ export fn Letter.lift_signet(edit self) {
   if not @pool.has_wax_near(seal.impression.center, F32(engraving.radius)) { return }
   seal.finish(@pool)
   (@focus, @is_reworked) = (seal.impression.center, false)
-  @settled = seal.share_if_settled(@pool)
+  (@settled, @seal_age) = (seal.share_if_settled(@pool), 0)
   @seal = seal
 }
 
@@ -188,6 +189,7 @@ export fn Letter.step(edit self) {
   @pool.spread(moves)
   @pool.cool(cooling.losses(@pool, @press?.chill()))
   if edit @press is some(press) { press.signet.rest_on(@pool) }
+  @seal_age += 1
   if @settled is none and @seal is some(seal) { @settled = seal.share_if_settled(@pool) }
 }
 
@@ -213,6 +215,9 @@ export fn Letter.report(self) -> Report {
   claim if @seal is some(seal) and seal.impression.is_unmoved(@pool) { result.shows_no_design() }
 
   if @press is some(press) { return report.of_press(@pool, press.signet.center.place()) }
-  if @seal is some(seal) and not @is_reworked { return report.of_seal(@pool, seal, @settled) }
+  if @seal is some(seal) and not @is_reworked {
+    return report.of_seal(@pool, seal, @settled, @seal_age)
+  }
+
   report.of_pool(@pool, @focus)
 }

@@ -28,6 +28,9 @@ const slumping_softness: F32 = 0.15
 // A seal is crisp if this much of its design shows.
 const crisp_share = 88
 
+// A design that was whole at the lift is given this long to sag before it's called slumped.
+const sagging_steps = 60
+
 // A pool with fewer specks than this under the signet won't fill its face.
 const enough_specks = 20_000_000
 
@@ -201,25 +204,26 @@ pub fn Seal.share_if_settled(self, pool: Pool) -> Percent? {
 // `settled` is the share that showed when the seal settled, if it has.
 pub fn was_crisp(settled: Percent?) -> Bool { settled is some(share) and share >= crisp_share }
 
-pub fn of_seal(pool: Pool, seal: Seal, settled: Percent?) -> Report {
+// `age` is the number of steps since the signet was lifted.
+pub fn of_seal(pool: Pool, seal: Seal, settled: Percent?, age: Int) -> Report {
   claim if seal.impression.is_unmoved(pool) { result.shows_no_design() }
 
   Sample { specks, softness, .. } = sample(pool, seal.impression.center)
   if specks == 0 { return Report { stage: :bare, softness } }
   kept = seal.impression.likeness(pool)
-  stage = seal.verdict(kept, settled)
+  stage = seal.verdict(kept, settled, age)
   Report { stage, softness, likeness: if stage == :unmarked { none } else { kept } }
 }
 
-fn Seal.verdict(self, kept: Percent, settled: Percent?) -> Stage {
+fn Seal.verdict(self, kept: Percent, settled: Percent?, age: Int) -> Stage {
   // What spoils a seal after it has settled is other wax, and not the lifting.
   if was_crisp(settled) {
     return if kept >= crisp_share { :crisp } else { :blurred }
   }
 
-  if settled is none and kept >= crisp_share { return :settling }
+  is_good = kept >= crisp_share or (@filled >= crisp_share and age < sagging_steps)
+  if is_good and settled is none { return :settling }
   if kept < @filled - 8 { return :slumped }
-  if settled is none and @filled >= crisp_share { return :settling }
   was_in_time = @met is :runny | :ready or (@met == :stiff and @met_softness > too_late)
   if was_in_time and @left == :chilling { return :slumped }
   if @met is not :stiff | :hard { return :short }

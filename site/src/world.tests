@@ -85,7 +85,10 @@ test "a design that's lifted after a second is seen before it slumps, and is nev
   for step in 0..=5 * 60 {
     Report { stage, likeness, .. } = world.status().report
     expect stage is :settling | :slumped and world.counts() == counts
-    if step == 15 { expect likeness is some(share) and share >= 50 }
+    if step == 15 {
+      expect stage == :settling and likeness is some(share) and share >= 50
+    }
+
     if step == 5 * 60 {
       expect stage == :slumped and likeness is some(share) and share < 25
     }
