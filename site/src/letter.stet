@@ -45,6 +45,10 @@ pub unique type Letter {
   claim every method except [set_signet, lift_signet] {
     identical(@begun, old @begun) and identical(@seal, old @seal)
   }
+  // A seal that has settled stays so until the signet is next lifted.
+  claim every method except [lift_signet] {
+    if old @settled is not none { @settled == old @settled }
+  }
   // Only dripping changes how many specks the envelope ends up with, and only a step lands them.
   claim every method except [drip] {
     every color in 0..color_count { @final_count(color) == (old self).final_count(color) }
@@ -213,6 +217,9 @@ export fn Letter.report(self) -> Report {
   // A press that has moved no wax under its face gets no credit for its design, whatever shape the
   // wax had before.
   claim if @seal is some(seal) and seal.impression.is_unmoved(@pool) { result.shows_no_design() }
+
+  // Only a seal that has settled crisp is called so, and that's never called slumped.
+  claim if report.was_crisp(@settled) { result.stage != :slumped } else { result.stage != :crisp }
 
   if @press is some(press) { return report.of_press(@pool, press.signet.center.place()) }
   if @seal is some(seal) and not @is_reworked {

@@ -40,10 +40,18 @@ pub type Post {
   pub readonly next_number: Int = 1,
   steps_since: Int = sliding_steps,
 }
+  claim @kept.size <= most_kept
+
+// The visitor's keepsakes, from the oldest.
+pub spec fn Post.visitors(self) -> [Keepsake] {
+  @kept.filter(keepsake => keepsake.owner == :visitor)
+}
 
 pub fn Post.new() -> Post { Post {} }
 
 pub fn Post.send(edit self, wax: Picture, owner: Person) {
+  claim if owner == :writer { identical(@visitors(), (old self).visitors()) }
+
   if @make_room(owner) is some(place) {
     @kept.push(Keepsake { letter: Sent { number: @number, wax }, owner, place })
   }

@@ -207,6 +207,7 @@ pub fn was_crisp(settled: Percent?) -> Bool { settled is some(share) and share >
 // `age` is the number of steps since the signet was lifted.
 pub fn of_seal(pool: Pool, seal: Seal, settled: Percent?, age: Int) -> Report {
   claim if seal.impression.is_unmoved(pool) { result.shows_no_design() }
+  claim if was_crisp(settled) { result.stage != :slumped } else { result.stage != :crisp }
 
   Sample { specks, softness, .. } = sample(pool, seal.impression.center)
   if specks == 0 { return Report { stage: :bare, softness } }

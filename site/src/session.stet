@@ -19,6 +19,23 @@ pub type Session {
   has_own_design: Bool = false,
   design_to_keep: Engraving? = none,
 }
+  // The writer never works on the visitor's letter, or on the only copy of their design.
+  claim if @writer is not none {
+    @world.worker == :writer
+      and @world.owner == :writer
+      and (@bench_aside is not none or not @has_own_design)
+  }
+  claim if @writer is none { @letter_aside is none }
+  // However long they watch, and whatever another tab keeps meanwhile, what's theirs is untouched.
+  claim every pub method {
+    if old @writer is not none and @writer is not none {
+      identical(@letter_aside, old @letter_aside)
+        and identical(@world.post.visitors(), (old @world).post.visitors())
+        and @has_own_design == old @has_own_design
+        and (identical(@bench_aside, old @bench_aside) or not @has_own_design)
+        and (@design_to_keep is none or @design_to_keep == old @design_to_keep)
+    }
+  }
 
 pub fn Session.new(layout: Layout) -> Session {
   var world = World.new(layout)
@@ -33,6 +50,23 @@ pub fn Session.is_watching(self) -> Bool { @writer is not none }
 
 // Hands the desk to the writer, or takes it back.
 pub fn Session.watch(edit self, is_wanted: Bool) {
+  claim @is_watching() == is_wanted and identical(@world.post.kept, (old @world).post.kept)
+
+  // What's the visitor's is put aside as it was, unless they first have to lift the signet from it.
+  claim if is_wanted and old @world.owner == :visitor {
+    @letter_aside is some(aside) and ((old @world).has_on_desk(aside) or (old @world).is_pressing())
+  }
+
+  claim if is_wanted and old @writer is none and old @has_own_design {
+    @bench_aside?.face == (old @world).bench.face
+  }
+
+  // It's handed back as it was put aside.
+  claim if not is_wanted and old @letter_aside is some(aside) { @world.has_on_desk(aside) }
+  claim if not is_wanted and old @writer is not none and old @bench_aside is some(own) {
+    identical(@world.bench, own)
+  }
+
   if is_wanted == @is_watching() { return }
   @world.hand_to(if is_wanted { :writer } else { :visitor })
   @world.hear(:point(@pointer))
@@ -40,7 +74,7 @@ pub fn Session.watch(edit self, is_wanted: Bool) {
     @notice_design()
     if @has_own_design { @bench_aside = @world.bench }
     @letter_aside = @world.put_aside()
-    @writer = @next_writer()
+    @writer = next_writer(@world)
   } else {
     if @letter_aside.take() is some(aside) { @world.bring_back(aside) }
     if @bench_aside.take() is some(own) {
@@ -54,13 +88,17 @@ pub fn Session.watch(edit self, is_wanted: Bool) {
   }
 }
 
-fn Session.next_writer(self) -> Writer {
-  number = if @world.has_wax() { @world.post.next_number } else { @world.post.number }
-  Writer.new(script.for_letter(number, @world.lamp.at, @world.layout.lamp_home()))
+fn next_writer(world: World) -> Writer {
+  number = if world.has_wax() { world.post.next_number } else { world.post.number }
+  Writer.new(script.for_letter(number, world.lamp.at, world.layout.lamp_home()))
 }
 
 // Moving the pointer doesn't disturb the writer, but anything else takes over.
 pub fn Session.hear(edit self, input: Input) {
+  claim if input is :press | :send and old @letter_aside is some(aside) {
+    @world.has_on_desk(aside)
+  }
+
   was_aside = @letter_aside is not none
   if input is :point(at) { @pointer = at } else { @watch(false) }
   if @is_watching() { return }
@@ -72,6 +110,8 @@ pub fn Session.hear(edit self, input: Input) {
 }
 
 fn Session.notice_design(edit self) {
+  proved require @writer is none
+
   if not @world.bench.take_change() { return }
   @has_own_design = true
   @design_to_keep = @world.bench.face
@@ -87,7 +127,7 @@ pub fn Session.offer_design(edit self, kept: Engraving?) {
 }
 
 pub fn Session.step(edit self) {
-  if @writer?.is_done() == true { @writer = @next_writer() }
+  if @writer?.is_done() == true { @writer = next_writer(@world) }
   if edit @writer is some(writer) {
     for input in writer.step(@world.letter.report().softness) { @world.hear(input) }
   }

@@ -62,9 +62,25 @@ pub type World {
   admired: Vec2 = envelope.center,
   pub readonly closeness: F32 = 0,
 }
+  // Nothing that the writer does makes a letter the visitor's, or touches the visitor's keepsakes.
+  claim every method except [hand_to, bring_back] {
+    @worker == old @worker
+      and if @worker == :writer and old @owner == :writer {
+        @owner == :writer and identical(@post.visitors(), (old @post).visitors())
+      }
+  }
 
 // The visitor's letter, while it's off the desk. `color` is that of the stick that they last chose.
 pub type Aside { letter: Letter, number: Int, dripper: Dripper, color: Color }
+
+pub spec fn World.is_pressing(self) -> Bool { @hand.grip is :pressing(_) }
+
+pub spec fn World.has_on_desk(self, aside: Aside) -> Bool {
+  @owner == :visitor
+    and @post.number == aside.number
+    and identical(@letter, aside.letter)
+    and identical(@dripper, aside.dripper)
+}
 
 pub fn World.new(layout: Layout) -> World {
   World {
@@ -152,6 +168,9 @@ fn World.clear_desk(edit self) -> (Letter, Dripper) {
 
 // Takes the letter off the desk, if it's the visitor's.
 pub fn World.put_aside(edit self) -> Aside? {
+  claim @owner == :writer
+  claim if old @owner == :visitor { result is some(aside) and (old self).has_on_desk(aside) }
+
   if @owner == :writer { return none }
   number = @post.number
   @post.slide_off(@letter.picture())
@@ -161,6 +180,8 @@ pub fn World.put_aside(edit self) -> Aside? {
 
 // The letter that's on the desk is discarded.
 pub fn World.bring_back(edit self, take aside: Aside) {
+  claim @has_on_desk(aside)
+
   Aside { letter: own, number, dripper, color } = take aside
   @post.bring_back(number)
   @letter = own
