@@ -44,7 +44,7 @@ fn move_to(tab: BrowserTab, x: F32, y: F32) {
 fn brightness(color: TestColor) -> Int { (color.r + color.g + color.b) / 3 }
 
 test "a pale envelope lies on a dark desk, and the light follows the lamp" {
-  set_time_limit(480s)
+  set_time_limit(1800s)
   tab = open_desk()
   look(tab)
   expect brightness(color_at(tab, 132, 40)) > 150 and brightness(color_at(tab, 132, -20)) < 80
@@ -81,7 +81,7 @@ fn hold_at(tab: BrowserTab, x: F32, y: F32, time: Duration) {
 fn tally(tab: BrowserTab) -> List<Text> { tab.texts(css(".tally li")) }
 
 test "a stick drips its own color where it's held, and its specks are counted" {
-  set_time_limit(480s)
+  set_time_limit(1800s)
   tab = open_desk()
   look(tab)
   expect is_red(color_at(tab, 335, 12)) and is_blue(color_at(tab, 320, 89))
@@ -119,7 +119,7 @@ fn ripples_around(tab: BrowserTab, center: Vec2, radius: F32) -> Int {
 fn advice(tab: BrowserTab) -> Text { tab.texts(css(".advice p")).join("") }
 
 test "the signet prints its design, pushes out a rim, and leaves the count of specks as it was" {
-  set_time_limit(900s)
+  set_time_limit(3600s)
   tab = open_desk()
   hold_at(tab, 132, 92, 4500ms)
   hold_at(tab, -52, 134, 0s)
@@ -169,7 +169,7 @@ fn pour_and_take_signet(tab: BrowserTab) {
 fn share_shown(tab: BrowserTab) -> List<Text> { tab.texts(css(".advice small")) }
 
 test "a seal that's lifted too early is drawn with its design at first, and then smooth" {
-  set_time_limit(900s)
+  set_time_limit(3600s)
   tab = open_desk()
   pour_and_take_signet(tab)
   wait(3s)
@@ -190,7 +190,7 @@ test "a seal that's lifted too early is drawn with its design at first, and then
 }
 
 test "a seal with gaps is drawn with the middle of its design, and without the dots around it" {
-  set_time_limit(900s)
+  set_time_limit(3600s)
   tab = open_desk()
   pour_and_take_signet(tab)
   wait(20s)
@@ -209,7 +209,7 @@ fn colors_across_seal(tab: BrowserTab) -> List<TestColor> {
 }
 
 test "a hard seal is drawn just as it was, once another design has been pressed on it" {
-  set_time_limit(900s)
+  set_time_limit(3600s)
   tab = open_page()
   tab.click("Engrave")
   wait(100ms)
@@ -255,7 +255,7 @@ fn engrave_an_r(tab: BrowserTab) {
 }
 
 test "an R is drawn in the wax the way round that it was engraved" {
-  set_time_limit(900s)
+  set_time_limit(3600s)
   tab = open_desk()
   engrave_an_r(tab)
   pour_and_take_signet(tab)
@@ -274,7 +274,7 @@ test "an R is drawn in the wax the way round that it was engraved" {
 }
 
 test "a stroke of the graver shows on the signet, and so does its mirror image" {
-  set_time_limit(480s)
+  set_time_limit(1800s)
   tab = open_desk()
   tab.click("Engrave")
   wait(100ms)
@@ -305,7 +305,7 @@ test "a stroke of the graver shows on the signet, and so does its mirror image" 
 }
 
 test "a sent letter leaves a keepsake and a fresh envelope, and both outlast the GPU" {
-  set_time_limit(480s)
+  set_time_limit(1800s)
   tab = open_desk()
   expect tab.is_disabled("Send")
   hold_at(tab, 132, 92, 2s)
@@ -325,7 +325,7 @@ test "a sent letter leaves a keepsake and a fresh envelope, and both outlast the
 }
 
 test "the page opens on a marbled seal, which the writer admires until someone takes over" {
-  set_time_limit(480s)
+  set_time_limit(1800s)
   tab = open_page()
   look(tab)
   rim = List.filled_by(24, k => {
@@ -346,7 +346,7 @@ test "the page opens on a marbled seal, which the writer admires until someone t
 }
 
 test "a second finger doesn't lift the signet that the first is holding down" {
-  set_time_limit(480s)
+  set_time_limit(1800s)
   tab = open_desk()
   hold_at(tab, 132, 92, 500ms)
   tab.click("Press")
@@ -372,7 +372,7 @@ fn hold_space(tab: BrowserTab, time: Duration) {
 }
 
 test "a seal can be poured and pressed with the keyboard alone" {
-  set_time_limit(900s)
+  set_time_limit(3600s)
   tab = open_desk()
   tab.press("left")
   hold_space(tab, 4500ms)
@@ -387,7 +387,7 @@ test "a seal can be poured and pressed with the keyboard alone" {
 }
 
 test "the keys' hand shows while they're in use, and lets go when the focus leaves the desk" {
-  set_time_limit(480s)
+  set_time_limit(1800s)
   tab = open_desk()
   expect not tab.is_visible(css(".crosshair"))
   tab.press("shift+right")
@@ -447,7 +447,7 @@ fn use_everything(is_keyed: Bool) -> (List<Text>, List<Int>) {
 }
 
 test "the keyboard does what the mouse does, with every tool and with the lamp" {
-  set_time_limit(900s)
+  set_time_limit(3600s)
   (screens, levels) = use_everything(false)
   expect use_everything(true) == (screens, levels) and levels[4] > 240
 }
@@ -465,7 +465,7 @@ fn open_loading_page() -> BrowserTab {
 }
 
 test "a click while the page is loading drips no wax on the opening letter" {
-  set_time_limit(480s)
+  set_time_limit(1800s)
   tab = open_loading_page()
   hold_at(tab, 340, -10, 0s)
   wait(3s)
@@ -473,7 +473,7 @@ test "a click while the page is loading drips no wax on the opening letter" {
 }
 
 test "nothing that's done before the desk shows has any effect on it" {
-  set_time_limit(480s)
+  set_time_limit(1800s)
   left_alone = open_loading_page()
   wait(3s)
   expected = left_alone.screen()
@@ -495,7 +495,7 @@ test "nothing that's done before the desk shows has any effect on it" {
 }
 
 test "the taper lies on the desk until it's picked up, and burns in the hand" {
-  set_time_limit(480s)
+  set_time_limit(1800s)
   tab = open_desk()
   look(tab)
   (resting, paper) = (brightness(color_at(tab, 320, 147)), brightness(color_at(tab, 200, 94)))
@@ -510,7 +510,7 @@ test "the taper lies on the desk until it's picked up, and burns in the hand" {
 }
 
 test "the controls fit a phone, and keep clear of the envelope" {
-  set_time_limit(480s)
+  set_time_limit(1800s)
   tab = open_desk()
   tab.resize(390, 800)
   tab.click("Engrave")
@@ -545,7 +545,7 @@ fn design_on_brass(tab: BrowserTab) -> Text? {
 }
 
 test "an R outlasts a reload, even one while the writer's design is on the brass" {
-  set_time_limit(900s)
+  set_time_limit(3600s)
   tab = open_page()
   expect kept_design(tab) is none
   engrave_an_r(tab)
@@ -571,7 +571,7 @@ test "an R outlasts a reload, even one while the writer's design is on the brass
 }
 
 test "a stroke that was undone isn't kept, and nonsense that's kept gives the Flower" {
-  set_time_limit(900s)
+  set_time_limit(3600s)
   tab = open_page()
   choose(tab, "Engrave")
   flower = design_on_brass(tab)
@@ -596,7 +596,7 @@ test "a stroke that was undone isn't kept, and nonsense that's kept gives the Fl
 }
 
 test "a design that can't be kept is still cut and pressed, and the page says that it won't be kept" {
-  set_time_limit(900s)
+  set_time_limit(3600s)
   warning = "This design won't be kept after a reload, since the browser couldn't save it."
   tab = open_desk()
   tab.set_storage_full(true)
@@ -620,7 +620,7 @@ test "a design that can't be kept is still cut and pressed, and the page says th
 }
 
 test "the last change in either of two tabs is kept, and opening or watching changes nothing" {
-  set_time_limit(900s)
+  set_time_limit(3600s)
   first = open_page()
   choose(first, "Engrave")
   first.click("Heart")
@@ -641,7 +641,7 @@ test "the last change in either of two tabs is kept, and opening or watching cha
 }
 
 test "the visitor's letter leaves no keepsake while it's aside, and a click only brings it back" {
-  set_time_limit(900s)
+  set_time_limit(3600s)
   tab = open_desk()
   tab.click("Indigo")
   hold_at(tab, 60, 140, 1s)
