@@ -18,7 +18,8 @@ h1 { margin: 0; transition: opacity 0.5s; font: italic 400 24px/1.2 "Iowan Old S
 canvas:focus-visible { outline: none; }
 .crosshair { position: fixed; width: 14px; height: 14px; margin: -7px; border: 2px solid #fff4dd; border-radius: 50%; box-shadow: 0 0 0 2px #170d08; pointer-events: none; }
 
-#keys, #unkept { margin: 0; padding: 2px 10px; text-align: center; border-radius: 14px; background: #170d08d0; font-size: 13px; }
+.notes { display: grid; justify-items: center; gap: 4px; }
+.notes p { margin: 0; padding: 2px 10px; text-align: center; border-radius: 14px; background: #170d08d0; font-size: 13px; }
 
 .wax-crimson { --wax: #b8182a; }
 .wax-gold { --wax: #dba63f; }
@@ -51,6 +52,21 @@ footer { inset: auto 8px 10px; display: grid; justify-items: center; gap: 6px; }
 .toolbar button.swatch { width: 28px; height: 28px; min-height: 0; margin: 3px; padding: 0; background: radial-gradient(circle at 34% 30%, #fffa, #fff0 28%), radial-gradient(circle at 40% 36%, #0000 45%, #0008), var(--wax); }
 .toolbar button.swatch[aria-pressed="true"] { box-shadow: 0 0 0 2px #170d08, 0 0 0 4px #e3b961; }
 .toolbar button:disabled { opacity: 0.35; }
+
+/* The engraving controls lie under the brass in a tall window, and the notes above it. */
+.toolbar.bench { justify-content: space-between; gap: 3px 6px; box-sizing: border-box; width: min(100%, 400px); padding: 6px; border-radius: 20px; }
+.toolbar.bench .group { flex: auto; gap: 0; }
+.toolbar.bench button { flex: auto; min-width: 40px; min-height: 40px; padding: 0 4px; border-radius: 14px; font-size: 13px; }
+.bench .choice { border-radius: 14px; background: #f3e6cf12; }
+.engraving .notes { position: fixed; top: 96px; right: 8px; width: 270px; }
+
+/* In a wide one, as layout.stet reckons it, they lie to each side. `--beside` is the room that the brass leaves there. */
+@media (min-aspect-ratio: 9/10) {
+  main { --beside: calc(50vw - min(18.8vw, 29.4vh) - 16px); }
+  .toolbar.bench { position: fixed; left: 8px; bottom: 66px; width: min(var(--beside), 288px); max-height: calc(100vh - 140px); overflow-y: auto; }
+  .bench .designs button { min-width: 25%; }
+  .engraving .notes { top: auto; bottom: 66px; width: min(var(--beside), 288px); }
+}
 
 /* A small window keeps its room for the desk. */
 @media (max-width: 780px), (max-height: 520px) {

@@ -143,6 +143,7 @@ view Page() {
   <main
     class="dark"
     class.close={@status?.tool == :lamp}
+    class.engraving={@status?.tool == :graver}
     class.keying={@is_keying}
     on.keydown={move_by_key(event)}
   >
@@ -173,14 +174,16 @@ view Page() {
     if @status is some(status) {
       <Tally status={status}/>
       <footer>
-        <p id="keys">"Arrow keys move your hand, finely with Shift. Hold Space to press."</p>
-        <Advice tool={status.tool} report={status.report}/>
-        if status.tool == :graver {
-          if @kept.has_failed and not @is_watching {
+        <div class="notes">
+          <p id="keys">"Arrow keys move your hand, finely with Shift. Hold Space to press."</p>
+          if status.tool == :graver and @kept.has_failed and not @is_watching {
             <p id="unkept" role="status">
               "This design won't be kept after a reload, since the browser couldn't save it."
             </p>
           }
+        </div>
+        <Advice tool={status.tool} report={status.report}/>
+        if status.tool == :graver {
           <EngravingBar status={status} on.input={@inbox.push(value)}/>
         }
         <Toolbar status={status} on.input={@inbox.push(value)}/>

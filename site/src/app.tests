@@ -1,5 +1,5 @@
 import shading { Vec2, direction, vec2 }
-import test_tabs { BrowserTab, TestColor, css, open_blank_tab, open_tab, wait }
+import test_tabs { BoundingBox, BrowserTab, TestColor, css, open_blank_tab, open_tab, wait }
 
 with test_tabs
 
@@ -509,15 +509,41 @@ test "the taper lies on the desk until it's picked up, and burns in the hand" {
   expect brightness(color_at(tab, 200, 94)) > max(paper, 220)
 }
 
-test "the controls fit a phone, and keep clear of the envelope" {
+// How far a box keeps from a point.
+fn distance_to(box: BoundingBox, x: F64, y: F64) -> F64 {
+  across = max(max(box.x - x, x - box.x - box.width), 0.0)
+  down = max(max(box.y - y, y - box.y - box.height), 0.0)
+  (across * across + down * down).sqrt()
+}
+
+test "nothing covers the brass or another control, even while all of the notes show" {
   set_time_limit(1800s)
-  tab = open_desk()
-  tab.resize(390, 800)
-  tab.click("Engrave")
-  wait(140ms)
-  boxes = tab.bounding_boxes(css("footer > *"))
-  expect boxes.size == 3
-    and boxes.all(box => box.x >= 0 and box.x + box.width <= 390 and box.y > 470)
+  tab = open_page()
+  tab.set_storage_full(true)
+  choose(tab, "Engrave")
+  choose(tab, "Bee")
+  tab.press("left")
+
+  // The brass has this center and radius, in pixels.
+  for (width, height, x, y, radius) in [
+    (960, 600, 480.0, 276.0, 176.3),
+    (390, 800, 195.0, 328.0, 122.8),
+  ] {
+    tab.resize(width, height)
+    wait(140ms)
+    boxes = tab.bounding_boxes(css("header, .tally, .notes p, .advice, .toolbar"))
+    expect boxes.size == 7
+    for k, box in boxes {
+      expect distance_to(box, x, y) > radius + 4
+        and not boxes[..k].any(other => other.overlaps(box))
+      expect 0 <= box.x <= F64(width) - box.width and 0 <= box.y <= F64(height) - box.height
+    }
+
+    expect tab.bounding_boxes(css(".bench button")).all(box => min(box.width, box.height) >= 40)
+  }
+
+  // On a phone, the controls keep clear of the envelope too.
+  expect tab.bounding_boxes(css(".advice, .toolbar")).all(box => box.y > 470)
 }
 
 fn kept_design(tab: BrowserTab) -> Text? {

@@ -44,13 +44,13 @@ view ToolIcon(tool: Tool) {
 }
 
 pub view EngravingBar(status: Status, on.input: Input) {
-  <div class="toolbar">
-    <div class="group" role="group" aria-label="Design">
+  <div class="toolbar bench">
+    <div class="group designs" role="group" aria-label="Design">
       for design in Design.all {
         <button on.click={on.input(:pick_design(design))}>{design.label}</button>
       }
     </div>
-    <div class="group" role="group" aria-label="Symmetry">
+    <div class="group choice" role="group" aria-label="Symmetry">
       for symmetry in Symmetry.all {
         <button
           aria-pressed={status.symmetry == symmetry}
