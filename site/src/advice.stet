@@ -1,4 +1,5 @@
 // What the page says about the wax, and the gauge of its warmth.
+import ./engraver { Tip }
 import ./hand { Tool }
 import ./report { Report, Stage, ready_from, ready_until }
 
@@ -29,9 +30,17 @@ table advice(tool: Tool, stage: Stage) -> Str {
   _       | :unmarked                 => "The wax was too hard to take a mark. The taper will melt it."
 }
 
-pub view Advice(tool: Tool, report: Report) {
+pub view Advice(tool: Tool, tip: Tip, report: Report) {
+  is_burnishing = tool == :graver and tip == :burnisher
+
   <div class="advice">
-    <p role="status">{advice(tool, report.stage)}</p>
+    <p role="status">
+      if is_burnishing {
+        "Drag on the brass to rub out its grooves."
+      } else {
+        {advice(tool, report.stage)}
+      }
+    </p>
     if tool == :graver { return }
     if report.likeness is some(percent) {
       <small>"{percent}% of the design shows"</small>

@@ -182,7 +182,7 @@ view Page() {
             </p>
           }
         </div>
-        <Advice tool={status.tool} report={status.report}/>
+        <Advice tool={status.tool} tip={status.cutter.tip} report={status.report}/>
         if status.tool == :graver {
           <EngravingBar status={status} on.input={@inbox.push(value)}/>
         }

@@ -304,6 +304,28 @@ test "a stroke of the graver shows on the signet, and so does its mirror image" 
   expect places.map(at => brightness(color_at(tab, at.x, at.y))) == after
 }
 
+test "the burnisher rubs out what the graver cut, and its stroke is kept" {
+  set_time_limit(1800s)
+  tab = open_page()
+  choose(tab, "Engrave")
+  tab.click("Blank")
+  blank = kept_design(tab)
+  tab.click("Broad")
+  hold_at(tab, 100, 80, 0s)
+  dots = kept_design(tab)
+
+  // A Fine burnisher only takes the middle out of a Broad dot.
+  tab.click("Burnisher")
+  tab.click("Fine")
+  hold_at(tab, 100, 80, 0s)
+  expect kept_design(tab) != dots and kept_design(tab) != blank
+  expect tab.texts(css(".choice [aria-pressed=true]")) == ["Burnisher", "Fine", "Mirror"]
+  expect advice(tab) == "Drag on the brass to rub out its grooves."
+  tab.click("Broad")
+  hold_at(tab, 100, 80, 0s)
+  expect kept_design(tab) == blank and dots != blank
+}
+
 test "a sent letter leaves a keepsake and a fresh envelope, and both outlast the GPU" {
   set_time_limit(1800s)
   tab = open_desk()

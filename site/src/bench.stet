@@ -3,14 +3,14 @@
 import shading { Vec2 }
 import extra/undo { History }
 import ./designs { Design }
-import ./engraver { Symmetry }
+import ./engraver { Cutter }
 import ./engraving { Engraving }
 
 // `before_stroke` is the face as it was when the graver came down, so that a stroke is one step.
 // `is_changed` is set as each step is finished.
 pub type Bench {
   pub readonly face: Engraving,
-  pub symmetry: Symmetry = :mirrored,
+  pub cutter: Cutter = Cutter {},
   history: History<Engraving> = History<Engraving>.new(),
   before_stroke: Engraving? = none,
   is_changed: Bool = false,
@@ -32,10 +32,10 @@ pub fn Bench.can_undo(self) -> Bool { @history.can_undo() }
 
 pub fn Bench.can_redo(self) -> Bool { @history.can_redo() }
 
-// Cuts a piece of a stroke between two places on the desk.
+// Cuts or burnishes a piece of a stroke between two places on the desk.
 pub fn Bench.cut(edit self, from: Vec2, to: Vec2) {
   if @before_stroke is none { @before_stroke = @face }
-  engraver.cut(edit @face, from, to, @symmetry)
+  @cutter.stroke(edit @face, from, to)
 }
 
 pub fn Bench.end_stroke(edit self) {

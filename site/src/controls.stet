@@ -2,7 +2,7 @@
 import icons { Icon }
 import ./colors { Color }
 import ./designs { Design }
-import ./engraver { Symmetry }
+import ./engraver { Symmetry, Tip, Width }
 import ./hand { Tool }
 import ./world { Input, Status }
 
@@ -50,10 +50,24 @@ pub view EngravingBar(status: Status, on.input: Input) {
         <button on.click={on.input(:pick_design(design))}>{design.label}</button>
       }
     </div>
+    <div class="group choice" role="group" aria-label="Tip">
+      for tip in Tip.all {
+        <button aria-pressed={status.cutter.tip == tip} on.click={on.input(:pick_tip(tip))}>
+          {tip.label}
+        </button>
+      }
+    </div>
+    <div class="group choice" role="group" aria-label="Width">
+      for width in Width.all {
+        <button aria-pressed={status.cutter.width == width} on.click={on.input(:pick_width(width))}>
+          {width.label}
+        </button>
+      }
+    </div>
     <div class="group choice" role="group" aria-label="Symmetry">
       for symmetry in Symmetry.all {
         <button
-          aria-pressed={status.symmetry == symmetry}
+          aria-pressed={status.cutter.symmetry == symmetry}
           on.click={on.input(:pick_symmetry(symmetry))}
         >
           {symmetry.label}

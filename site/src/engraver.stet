@@ -14,15 +14,37 @@ pub table Symmetry | label: Str | turns: Int | mirrors: Bool {
   rosette          | "Rosette"  | 6          | true
 }
 
-// Cuts a stroke between two places on the desk.
-pub fn cut(edit face: Engraving, from: Vec2, to: Vec2, symmetry: Symmetry) {
+pub table Tip | label: Str {
+  graver      | "Graver"
+  burnisher   | "Burnisher"
+}
+
+// `reach` is how far a stroke goes to each side of its line, in cells.
+pub table Width | label: Str | reach: F32 {
+  fine          | "Fine"     | designs.fine / 2
+  medium        | "Medium"   | designs.fine
+  broad         | "Broad"    | designs.fine * 2
+}
+
+// What a stroke is made with.
+pub data Cutter { tip: Tip = :graver, width: Width = :medium, symmetry: Symmetry = :mirrored }
+
+// Makes a stroke between two places on the desk.
+pub fn Cutter.stroke(self, edit face: Engraving, from: Vec2, to: Vec2) {
   (start, end) = ((from - envelope.center) / magnification, (to - envelope.center) / magnification)
   mirror = vec2(-1, 1)
-  for k in 0..symmetry.turns {
-    turn = direction(F32(k) * F32(tau) / F32(symmetry.turns))
-    face.cut(start.rotate(turn), end.rotate(turn), designs.fine)
-    if symmetry.mirrors {
-      face.cut((start * mirror).rotate(turn), (end * mirror).rotate(turn), designs.fine)
+  for k in 0..@symmetry.turns {
+    turn = direction(F32(k) * F32(tau) / F32(@symmetry.turns))
+    @touch(edit face, start.rotate(turn), end.rotate(turn))
+    if @symmetry.mirrors {
+      @touch(edit face, (start * mirror).rotate(turn), (end * mirror).rotate(turn))
     }
+  }
+}
+
+fn Cutter.touch(self, edit face: Engraving, from: Vec2, to: Vec2) {
+  match @tip {
+    :graver => face.cut(from, to, @width.reach)
+    :burnisher => face.burnish(from, to, @width.reach)
   }
 }

@@ -22,24 +22,41 @@ pub fn place_of(index: Int) -> Vec2 {
   vec2(F32(index % side - radius), F32(index / side - radius)) + 0.5
 }
 
-// Every signet has a ring around its field.
-pub fn Engraving.blank() -> Engraving {
+const ring = cut_ring()
+
+fn cut_ring() -> Engraving {
   var engraving = Engraving { grooves: List.filled(side * side, 0) }
   engraving.cut_curve(72, t => (direction(t * F32(tau)) * (field_radius - 1), 2.1))
   engraving
 }
 
+// Every signet has a ring around its field.
+pub fn Engraving.blank() -> Engraving { ring }
+
 // Cuts a round-bottomed groove that reaches `width` to each side of a line. A wider one is deeper.
 pub fn Engraving.cut(edit self, from: Vec2, to: Vec2, width: F32) {
+  each_under(from, to, width, (index, inward) => {
+    depth = inward * (1.25 - inward * 0.25) * min(width * 0.13 + 0.38, 1) * F32(deepest)
+    @grooves[index] = max(@grooves[index], Groove(i32(depth.to_int_clamped(0, deepest))))
+  })
+}
+
+// Rubs out all that the same cut would reach, apart from the ring.
+pub fn Engraving.burnish(edit self, from: Vec2, to: Vec2, width: F32) {
+  each_under(from, to, width, (index, _) => {
+    @grooves[index] = min(@grooves[index], ring.grooves[index])
+  })
+}
+
+// Visits the places that a tool passes over, with a number that rises from 0 at its edge to 1.
+fn each_under(from: Vec2, to: Vec2, width: F32, visit: fn(Int, F32)) {
   (low, high) = (from.min(to) - width, from.max(to) + width)
   for y in row_at(low.y)..=row_at(high.y) {
     for x in row_at(low.x)..=row_at(high.x) {
       at = place_of(y * side + x)
       inward = 1 - (shapes.to_line(at, from, to) / width).powi(2)
       if inward <= 0 or at.length() > field_radius + 1.5 { continue }
-      depth = inward * (1.25 - inward * 0.25) * min(width * 0.13 + 0.38, 1) * F32(deepest)
-      @grooves[y * side + x] =
-        max(@grooves[y * side + x], Groove(i32(depth.to_int_clamped(0, deepest))))
+      visit(y * side + x, inward)
     }
   }
 }

@@ -3,7 +3,7 @@ import shading { Camera2d, Vec2, mix }
 import ./bench { Bench }
 import ./colors { Color }
 import ./designs { Design }
-import ./engraver { Symmetry }
+import ./engraver { Cutter, Symmetry, Tip, Width }
 import ./engraving
 import ./envelope
 import ./hand { Hand, Person, Tool }
@@ -29,6 +29,8 @@ pub type Input =
   | pick_tool(Tool)
   | pick_design(Design)
   | pick_symmetry(Symmetry)
+  | pick_tip(Tip)
+  | pick_width(Width)
   | undo
   | redo
   | send
@@ -37,7 +39,7 @@ pub type Input =
 pub data Status {
   tool: Tool,
   color: Color,
-  symmetry: Symmetry,
+  cutter: Cutter,
   can_undo: Bool,
   can_redo: Bool,
   counts: List<Int>,
@@ -108,7 +110,7 @@ pub fn World.status(self) -> Status {
   Status {
     tool: @hand.tool,
     color: @hand.color,
-    symmetry: @bench.symmetry,
+    cutter: @bench.cutter,
     can_undo: @bench.can_undo(),
     can_redo: @bench.can_redo(),
     counts: @counts(),
@@ -134,7 +136,9 @@ pub fn World.hear(edit self, input: Input) {
     }
     :pick_tool(tool) => @take_up(tool)
     :pick_design(design) => @bench.pick(design)
-    :pick_symmetry(symmetry) => @bench.symmetry = symmetry
+    :pick_symmetry(symmetry) => @bench.cutter.symmetry = symmetry
+    :pick_tip(tip) => @bench.cutter.tip = tip
+    :pick_width(width) => @bench.cutter.width = width
     :undo => @bench.undo()
     :redo => @bench.redo()
     :send => @send()

@@ -1,4 +1,5 @@
 import shading { vec2 }
+import ./engraving { Engraving }
 import ./picture
 
 fn run_for(edit world: World, steps: Int) {
@@ -49,9 +50,13 @@ test "the taper warms wax that has cooled, and the needle then moves it" {
   expect ivory_at_center(world.letter.picture()) < ivory_at_center(before) / 2
 }
 
+fn number_at(wax: picture.Picture, x: Int, y: Int, slot: Int) -> F32 {
+  index = (y - wax.patch.top) * (wax.patch.right - wax.patch.left) + x - wax.patch.left
+  wax.numbers[index * picture.slot_count + slot]
+}
+
 fn ivory_at_center(wax: picture.Picture) -> F32 {
-  index = (92 - wax.patch.top) * (wax.patch.right - wax.patch.left) + 132 - wax.patch.left
-  wax.numbers[index * picture.slot_count + picture.first_color_slot + Int(Color.ivory)]
+  number_at(wax, 132, 92, picture.first_color_slot + Int(Color.ivory))
 }
 
 test "choosing another tool lifts the signet" {
@@ -65,9 +70,9 @@ test "choosing another tool lifts the signet" {
   expect world.status().report.likeness is not none
 }
 
-// Drips twenty drops on one spot, waits five seconds, and sets the Flower down on them.
-fn pressing_a_pool() -> World {
-  var world = World.new(Layout {})
+// Drips twenty drops on one spot, waits five seconds, and sets the signet down on them.
+fn pressing_a_pool(take world: World = World.new(Layout {})) -> World {
+  world.hear(:pick_tool(:stick))
   hold(edit world, envelope.center, 19 * sticks.steps_between_drops + 1)
   run_for(edit world, 5 * 60)
   world.hear(:pick_tool(:signet))
@@ -266,4 +271,85 @@ test "no tool but a stick changes the counts, and the signet is only down while 
     expect world.status().counts == counts and world.dripper.falling.is_empty()
     expect (world.status().report.stage is :chilling | :chilled) == is_pressed
   }
+}
+
+// ## Engraving
+
+fn at_bench(inputs: [Input]) -> World {
+  var world = World.new(Layout {})
+  world.hear(:pick_tool(:graver))
+  for input in inputs { world.hear(input) }
+  world
+}
+
+// Makes one stroke through these places on the face.
+fn draw(edit world: World, places: [Vec2]) {
+  for k, place in places {
+    world.hear(:point(envelope.center + place * engraver.magnification))
+    if k == 0 { world.hear(:press) }
+  }
+
+  world.hear(:release)
+}
+
+// Pours a pool, and holds the signet on it until it has set.
+fn sealed(take before: World) -> World {
+  var world = pressing_a_pool(world: before)
+  while world.status().report.stage != :chilled { world.step() }
+  world.hear(:release)
+  world
+}
+
+// How far the wax under a place on the face stands above the flat of the seal, in cells.
+fn relief_at(wax: picture.Picture, x: Int, y: Int) -> F32 {
+  number_at(wax, 132 + x, 92 + y, picture.height_slot)
+    - number_at(wax, 132, 92 + 33, picture.height_slot)
+}
+
+test "each graver cuts wider than the last, and all three lines show in a crisp seal" {
+  set_time_limit(240s)
+  var world = at_bench([:pick_design(:blank), :pick_symmetry(:free)])
+  var widths = List<Int>()
+  for (width, x) in [(Width.fine, -16), (Width.medium, 0), (Width.broad, 16)] {
+    world.hear(:pick_width(width))
+    draw(edit world, [vec2(F32(x), -20), vec2(F32(x), 20)])
+    middle = engraving.radius * engraving.side + engraving.radius + x
+    grooves = world.bench.face.grooves[middle - 7..middle + 7]
+    widths.push(grooves.count(groove => groove > 0))
+
+    // These are the depths that the only graver cut, before there were three.
+    if width == :medium { expect grooves[5..9] == [556, 895, 895, 556] }
+  }
+
+  expect widths == [2, 4, 8]
+  seal = sealed(world)
+  expect seal.status().report.stage == :crisp
+  wax = seal.letter.picture()
+  for x in [-16, 0, 16] {
+    expect relief_at(wax, x, 0) > 0.7 and relief_at(wax, x + 8, 0).abs() < 0.2
+  }
+}
+
+test "one pass of the burnisher rubs out a line and its mirror image, and Undo brings both back" {
+  var world = at_bench([:pick_design(:blank)])
+  draw(edit world, [vec2(-15, -15), vec2(-18, 15)])
+  lines = copy world.bench.face
+  world.hear(:pick_tip(:burnisher))
+  world.hear(:pick_width(:broad))
+  draw(edit world, [vec2(-14, -16), vec2(-17, 0), vec2(-19, 14)])
+  expect world.bench.face == Engraving.blank() and lines != Engraving.blank()
+  world.hear(:undo)
+  expect world.bench.face == lines
+}
+
+test "burnishing the whole face leaves a Blank, and doing so again is no step" {
+  var world = at_bench([:pick_tip(:burnisher), :pick_width(:broad)])
+  zigzag = List.filled_by(45, k => vec2(if k % 2 == 0 { -43 } else { 43 }, F32(k * 2 - 44)))
+  for _ in 0..2 {
+    draw(edit world, zigzag)
+    expect world.bench.face == Engraving.blank()
+  }
+
+  world.hear(:undo)
+  expect world.bench.face == Design.flower.engraved() and not world.status().can_undo
 }
