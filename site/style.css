@@ -5,12 +5,12 @@ main { color: #f3e6cf; font: 16px/1.35 "Iowan Old Style", Palatino, Georgia, ser
 canvas { position: fixed; inset: 0; width: 100%; height: 100%; max-width: none; touch-action: none; cursor: crosshair; }
 
 /* Words lie on the desk, and let the pointer through to it. */
-header, .tally, footer, [role="alert"] { position: fixed; margin: 0; pointer-events: none; text-shadow: 0 1px 4px #000c; }
+header, .tally, footer, #no-gpu { position: fixed; margin: 0; pointer-events: none; text-shadow: 0 1px 4px #000c; }
 header { top: 10px; left: 18px; }
 header button { min-height: 0; margin-top: 3px; padding: 3px 10px; border: 1px solid #e3b96177; border-radius: 14px; background: #170d08d9; box-shadow: none; color: #e3b961; font: inherit; font-size: 13px; pointer-events: auto; }
 main.close h1 { opacity: 0; }
 h1 { margin: 0; transition: opacity 0.5s; font: italic 400 24px/1.2 "Iowan Old Style", Palatino, Georgia, serif; color: inherit; }
-[role="alert"] { inset: 40% 1rem auto; text-align: center; }
+#no-gpu { inset: 40% 1rem auto; text-align: center; }
 
 /* These show only while the desk is worked by the keyboard. */
 .crosshair, #keys { display: none; }
@@ -58,6 +58,10 @@ footer { inset: auto 8px 10px; display: grid; justify-items: center; gap: 6px; }
 .toolbar.bench .group { flex: auto; gap: 0; }
 .toolbar.bench button { flex: auto; min-width: 40px; min-height: 40px; padding: 0 4px; border-radius: 14px; font-size: 13px; }
 .bench .choice { border-radius: 14px; background: #f3e6cf12; }
+.bench input { flex: auto; width: 64px; min-width: 0; height: 40px; padding: 0 8px; border: 1px solid #e3b96177; border-radius: 14px; background: #0006; color: inherit; font: inherit; text-align: center; user-select: text; }
+.bench input[aria-invalid="true"] { border-color: #ff9d80; }
+.toolbar.bench form button { flex: none; color: #e3b961; }
+#refusal { width: 100%; margin: 0; color: #ff9d80; font-size: 13px; text-align: center; }
 .engraving .notes { position: fixed; top: 96px; right: 8px; width: 270px; }
 
 /* In a wide one, as layout.stet reckons it, they lie to each side. `--beside` is the room that the brass leaves there. */

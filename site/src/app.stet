@@ -64,10 +64,11 @@ fn press(event: PointerEvent) {
   if event.button == 0 { hear(:device(event.id), :press_at(at)) }
 }
 
-// An arrow key works anywhere, and brings the focus to the desk, where Space presses.
+// An arrow key works anywhere but in a field, and brings the focus to the desk, where Space
+// presses.
 fn move_by_key(event: KeyEvent) {
   seen = @camera else return
-  if event.ctrl or event.alt or event.meta { return }
+  if event.in_text_field or event.ctrl or event.alt or event.meta { return }
   step = arrows.step_of(event.key, event.shift) else return
   event.prevent_default()
   Window.focus("desk")
@@ -190,7 +191,7 @@ view Page() {
       </footer>
     }
     if @has_gpu == false {
-      <p role="alert">"This page needs a browser that has WebGPU."</p>
+      <p id="no-gpu" role="alert">"This page needs a browser that has WebGPU."</p>
     }
   </main>
 }

@@ -1,5 +1,7 @@
+import json
 import shading { Vec2, direction, vec2 }
 import test_tabs { BoundingBox, BrowserTab, TestColor, css, open_blank_tab, open_tab, wait }
+import ./initials { Initials }
 
 with test_tabs
 
@@ -544,7 +546,10 @@ test "nothing covers the brass or another control, even while all of the notes s
   tab.set_storage_full(true)
   choose(tab, "Engrave")
   choose(tab, "Bee")
+  choose(tab, "Cut")
   tab.press("left")
+
+  expect tab.is_visible(css("#refusal"))
 
   // The brass has this center and radius, in pixels.
   for (width, height, x, y, radius) in [
@@ -561,7 +566,8 @@ test "nothing covers the brass or another control, even while all of the notes s
       expect 0 <= box.x <= F64(width) - box.width and 0 <= box.y <= F64(height) - box.height
     }
 
-    expect tab.bounding_boxes(css(".bench button")).all(box => min(box.width, box.height) >= 40)
+    expect tab.bounding_boxes(css(".bench button, .bench input"))
+      .all(box => min(box.width, box.height) >= 40)
   }
 
   // On a phone, the controls keep clear of the envelope too.
@@ -714,4 +720,60 @@ test "the visitor's letter leaves no keepsake while it's aside, and a click only
   wait(1s)
   look(tab)
   expect is_blue(color_at(tab, 68, -22))
+}
+
+fn cut_initials(tab: BrowserTab, typed: Str) {
+  tab.type("Initials", typed)
+  tab.press_in("Initials", "enter")
+  wait(140ms)
+}
+
+fn initials_as_kept(typed: Str) -> Text { json.encode(Initials.read(typed).engraved()) }
+
+test "initials are cut by Enter or by Cut, and are kept, and one Undo takes them back" {
+  set_time_limit(1800s)
+  tab = open_page()
+  choose(tab, "Engrave")
+  flower = design_on_brass(tab)
+  tab.click("Rosette")
+  cut_initials(tab, "j r")
+  expect kept_design(tab) == initials_as_kept("JR")
+  tab.click("Undo")
+  expect kept_design(tab) == flower
+  tab.type("Initials", "A&B")
+  tab.click("Cut")
+  expect kept_design(tab) == initials_as_kept("A&B")
+}
+
+test "initials that can't be cut are refused with the reason, and change nothing" {
+  set_time_limit(1800s)
+  tab = open_page()
+  choose(tab, "Engrave")
+  for (typed, reason) in [
+    ("", "Type one to three letters first."),
+    ("ABCD", "There's only room for three letters."),
+    ("A1", "Only A to Z and & can be cut."),
+    ("É", "Only A to Z and & can be cut."),
+  ] {
+    cut_initials(tab, typed)
+    expect tab.texts(css("[role=alert]")) == [reason]
+    expect tab.is_disabled("Undo") and tab.stored_keys(:local).is_empty()
+  }
+
+  tab.type("Initials", "E")
+  expect tab.count(css("[role=alert]")) == 0
+}
+
+test "in the field for initials, Space and the arrow keys only edit the text" {
+  set_time_limit(1800s)
+  tab = open_page()
+  choose(tab, "Engrave")
+  hand = tab.attribute(css(".crosshair"), "style")
+  tab.type("Initials", "AB")
+  for key in ["left", "&"] { tab.press(key) }
+  expect tab.value("Initials") == "A&B"
+  for key in ["right", "space", "up", "down"] { tab.press(key) }
+  wait(140ms)
+  expect tab.value("Initials") == "A&B " and tab.is_focused("Initials") and tab.is_disabled("Undo")
+  expect tab.attribute(css(".crosshair"), "style") == hand and hand is not none
 }

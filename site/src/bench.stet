@@ -46,9 +46,9 @@ pub fn Bench.end_stroke(edit self) {
 }
 
 // Choosing the design that's already there counts too, since someone else may have put it there.
-pub fn Bench.pick(edit self, design: Design) {
+pub fn Bench.replace_face(edit self, design: Engraving) {
   @end_stroke()
-  @history.change(edit @face, (edit face) => face = design.engraved())
+  @history.change(edit @face, (edit face) => face = design)
   @is_changed = true
 }
 

@@ -4,6 +4,7 @@ import ./colors { Color }
 import ./designs { Design }
 import ./engraver { Symmetry, Tip, Width }
 import ./hand { Tool }
+import ./initials { Initials }
 import ./world { Input, Status }
 
 pub view Toolbar(status: Status, on.input: Input) {
@@ -44,22 +45,53 @@ view ToolIcon(tool: Tool) {
 }
 
 pub view EngravingBar(status: Status, on.input: Input) {
+  var typed = ""
+  var refusal: initials.Refusal? = none
+
+  fn pass_on(input: Input) {
+    @refusal = none
+    on.input(input)
+  }
+
+  fn cut() {
+    letters = Initials.read(@typed) catch reason {
+      @refusal = reason
+      return
+    }
+
+    pass_on(:cut_initials(letters))
+  }
+
   <div class="toolbar bench">
+    if @refusal is some(refusal) { <p id="refusal" role="alert">{refusal.reason}</p> }
+    <form class="group" on.submit={cut()}>
+      <input
+        aria-label="Initials"
+        aria-invalid={@refusal is not none}
+        placeholder="Initials"
+        autocomplete="off"
+        autocapitalize="characters"
+        spellcheck="false"
+        value={edit @typed}
+        on.input={@refusal = none}
+      />
+      <button>"Cut"</button>
+    </form>
     <div class="group designs" role="group" aria-label="Design">
       for design in Design.all {
-        <button on.click={on.input(:pick_design(design))}>{design.label}</button>
+        <button on.click={pass_on(:pick_design(design))}>{design.label}</button>
       }
     </div>
     <div class="group choice" role="group" aria-label="Tip">
       for tip in Tip.all {
-        <button aria-pressed={status.cutter.tip == tip} on.click={on.input(:pick_tip(tip))}>
+        <button aria-pressed={status.cutter.tip == tip} on.click={pass_on(:pick_tip(tip))}>
           {tip.label}
         </button>
       }
     </div>
     <div class="group choice" role="group" aria-label="Width">
       for width in Width.all {
-        <button aria-pressed={status.cutter.width == width} on.click={on.input(:pick_width(width))}>
+        <button aria-pressed={status.cutter.width == width} on.click={pass_on(:pick_width(width))}>
           {width.label}
         </button>
       }
@@ -68,15 +100,15 @@ pub view EngravingBar(status: Status, on.input: Input) {
       for symmetry in Symmetry.all {
         <button
           aria-pressed={status.cutter.symmetry == symmetry}
-          on.click={on.input(:pick_symmetry(symmetry))}
+          on.click={pass_on(:pick_symmetry(symmetry))}
         >
           {symmetry.label}
         </button>
       }
     </div>
     <div class="group" role="group" aria-label="History">
-      <button disabled={not status.can_undo} on.click={on.input(:undo)}>"Undo"</button>
-      <button disabled={not status.can_redo} on.click={on.input(:redo)}>"Redo"</button>
+      <button disabled={not status.can_undo} on.click={pass_on(:undo)}>"Undo"</button>
+      <button disabled={not status.can_redo} on.click={pass_on(:redo)}>"Redo"</button>
     </div>
   </div>
 }

@@ -5,6 +5,7 @@ import ./colors { Color }
 import ./designs { Design }
 import ./engraver
 import ./envelope { center }
+import ./initials { Initials }
 import ./sticks
 import ./writer { Act }
 
@@ -23,6 +24,8 @@ const palettes: [[Color; 3]; _] = [
 
 const ready_made: [Design; _] = [:flower, :bee, :moon, :fern, :compass, :heart]
 
+const monograms: List<Initials> = ["JA", "R", "C&E", "EBB"].map(Initials.read)
+
 type Timing = right | early | late
 
 table timing_of(place_in_eight: Int) -> Timing {
@@ -39,13 +42,16 @@ pub fn for_letter(number: Int, lamp_at: Vec2, lamp_home: Vec2) -> List<Act> {
   acts + engrave(number) + pour(number) + press(timing_of(number % 8)) + admire()
 }
 
-// Every third signet gets a new rosette, and the others a ready-made design.
+// Every third signet gets a new rosette. Of the others, one in five gets initials, and the rest a
+// ready-made design.
 fn engrave(number: Int) -> List<Act> {
   var acts: List<Act> = [:give(:pick_tool(:graver)), :pause(25)]
   if number % 3 == 2 {
     acts.extend([:give(:pick_design(:blank)), :give(:pick_symmetry(:rosette))])
     acts.append(petal(number, 0, 6, 18 + random(number) * 4))
     acts.append(petal(number, 1, 20, 33))
+  } else if number % 5 == 4 {
+    acts.push(:give(:cut_initials(monograms[number / 5 % monograms.size])))
   } else {
     acts.push(:give(:pick_design(ready_made[(number - number / 3) % ready_made.size])))
   }

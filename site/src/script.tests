@@ -20,6 +20,13 @@ test "the writer engraves a rosette, and makes a crisp seal of it" {
   expect outcome_of(2) == :crisp
 }
 
+test "the writer cuts initials now and then, and makes a crisp seal of them" {
+  set_time_limit(300s)
+  numbers = List.filled_by(20, number => number)
+  lettered = numbers.filter(number => engrave(number).any(act => act is :give(:cut_initials(_))))
+  expect lettered == [4, 9, 19] and outcome_of(4) == :crisp
+}
+
 test "the writer lifts too early on one letter" {
   set_time_limit(300s)
   expect outcome_of(3) == :slumped

@@ -7,6 +7,7 @@ import ./engraver { Cutter, Symmetry, Tip, Width }
 import ./engraving
 import ./envelope
 import ./hand { Hand, Person, Tool }
+import ./initials { Initials }
 import ./layout { Layout }
 import ./letter { Letter }
 import ./light { Lamp }
@@ -28,6 +29,7 @@ pub type Input =
   | pick_color(Color)
   | pick_tool(Tool)
   | pick_design(Design)
+  | cut_initials(Initials)
   | pick_symmetry(Symmetry)
   | pick_tip(Tip)
   | pick_width(Width)
@@ -135,7 +137,8 @@ pub fn World.hear(edit self, input: Input) {
       @hand.color = color
     }
     :pick_tool(tool) => @take_up(tool)
-    :pick_design(design) => @bench.pick(design)
+    :pick_design(design) => @bench.replace_face(design.engraved())
+    :cut_initials(initials) => @bench.replace_face(initials.engraved())
     :pick_symmetry(symmetry) => @bench.cutter.symmetry = symmetry
     :pick_tip(tip) => @bench.cutter.tip = tip
     :pick_width(width) => @bench.cutter.width = width

@@ -353,3 +353,33 @@ test "burnishing the whole face leaves a Blank, and doing so again is no step" {
   world.hear(:undo)
   expect world.bench.face == Design.flower.engraved() and not world.status().can_undo
 }
+
+test "initials replace the design whatever the symmetry, seal crisply, and are one step of Undo" {
+  set_time_limit(600s)
+  letters = Initials.read(each("j r", "I", "A&B", "WWW"))
+  var world = sealed(at_bench([:pick_symmetry(:rosette), :cut_initials(letters)]))
+  expect world.bench.face == letters.engraved() and world.status().report.stage == :crisp
+
+  // The wax stands up in the letters' strokes, and is flat between them.
+  wax = world.letter.picture()
+  for y in -28..28 {
+    for x in -28..28 {
+      groove =
+        world.bench.face.grooves[(y + engraving.radius) * engraving.side + x + engraving.radius]
+      if groove > 500 { expect relief_at(wax, x, y) > 0.7 }
+      if groove == 0 { expect relief_at(wax, x, y) < 0.2 }
+    }
+  }
+
+  world.hear(:undo)
+  expect world.bench.face == Design.flower.engraved() and not world.status().can_undo
+}
+
+test "initials can be engraved further" {
+  letters = Initials.read("I")
+  var world = at_bench([:cut_initials(letters)])
+  draw(edit world, [vec2(-20, 0)])
+  plain = letters.engraved()
+  expect world.bench.face != plain
+  for k, groove in world.bench.face.grooves { expect groove >= plain.grooves[k] }
+}
