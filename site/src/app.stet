@@ -7,6 +7,7 @@ import site
 import storage
 import ./advice { Advice }
 import ./arrows { Crosshair }
+import ./bench { Bench }
 import ./controls { EngravingBar, Tally, Toolbar }
 import ./engraving { Engraving }
 import ./envelope
@@ -34,15 +35,8 @@ var camera: Camera2d? = none
 var inbox: List<Input> = []
 var wants_to_watch: Bool? = none
 
-// The visitor's design, as the browser has it. It's new at first, and when another tab changes it.
-live kept = storage.slot<Engraving?>(
-  "signet",
-  none,
-  shows_notice: false,
-  on.outside_change: @is_kept_new = true,
-)
-
-var is_kept_new = true
+// The visitor's design, as the browser has it.
+live kept = storage.slot<Engraving?>("signet", none, shows_notice: false)
 
 var pointers = Pointers.new()
 
@@ -111,7 +105,8 @@ task find_gpu {
 task play {
   run while @screen is some(canvas)
 
-  var session = Session.new(layout_of(canvas)), scene: Scene? = none
+  bench = @kept.value.map(face => Bench.of(face)) else Bench.new()
+  var session = Session.new(layout_of(canvas), bench: bench), scene: Scene? = none
   var last_frame = await Window.next_frame(), unspent = step_seconds / 4.0
   loop {
     now = await Window.next_frame()
@@ -119,7 +114,6 @@ task play {
     // Steps are all the same length. A hidden tab gets no frames, so the gap is limited.
     unspent = min(unspent + (now - last_frame) / 1000.0, 4.25 * step_seconds)
     last_frame = now
-    if replace(edit @is_kept_new, false) { session.offer_design(@kept.value) }
     for input in replace(edit @inbox, []) { session.hear(input) }
     if @wants_to_watch.take() is some(is_wanted) { session.watch(is_wanted) }
     if session.take_design_to_keep() is some(face) { @kept.set(face) }
@@ -185,7 +179,7 @@ view Page() {
         </div>
         <Advice tool={status.tool} tip={status.cutter.tip} report={status.report}/>
         if status.tool == :graver {
-          <EngravingBar status={status} on.input={@inbox.push(value)}/>
+          <EngravingBar status={status} is_watching={@is_watching} on.input={@inbox.push(value)}/>
         }
         <Toolbar status={status} on.input={@inbox.push(value)}/>
       </footer>

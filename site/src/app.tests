@@ -1,6 +1,8 @@
 import json
 import shading { Vec2, direction, vec2 }
-import test_tabs { BoundingBox, BrowserTab, TestColor, css, open_blank_tab, open_tab, wait }
+import test_tabs {
+  BoundingBox, BrowserTab, TestColor, becomes_true, css, open_blank_tab, open_tab, wait,
+}
 import ./initials { Initials }
 
 with test_tabs
@@ -682,9 +684,10 @@ test "the last change in either of two tabs is kept, and opening or watching cha
   second = open_page()
   expect kept_design(second) == heart
 
-  // The second tab is handed what's kept when the visitor takes over, and not when it opened.
+  // The second tab has what's kept once it's reloaded.
   first.click("Fern")
   fern = kept_design(first)
+  reload(second)
   choose(second, "Engrave")
   expect design_on_brass(second) == fern and fern != heart
 
@@ -776,4 +779,31 @@ test "in the field for initials, Space and the arrow keys only edit the text" {
   wait(140ms)
   expect tab.value("Initials") == "A&B " and tab.is_focused("Initials") and tab.is_disabled("Undo")
   expect tab.attribute(css(".crosshair"), "style") == hand and hand is not none
+}
+
+// The writer is engraving when this ends.
+fn watch_the_writer_engrave(tab: BrowserTab) {
+  choose(tab, "Watch the writer")
+  expect becomes_true(5s, () => tab.attribute("Engrave", "aria-pressed") == "true")
+}
+
+test "Cut, or a click or a key in the field for initials, only takes over from the writer" {
+  set_time_limit(1800s)
+  tab = open_desk()
+  for way in 0..3 {
+    watch_the_writer_engrave(tab)
+    match way {
+      0 => tab.click("Cut")
+      1 => tab.click("Initials")
+      else => tab.press_in("Initials", "r")
+    }
+
+    wait(140ms)
+    expect tab.is_visible("Watch the writer") and tab.attribute("Engrave", "aria-pressed") == "true"
+    expect tab.count(css("[role=alert]")) == 0 and tab.stored_keys(:local).is_empty()
+    expect way == 0 or tab.is_focused("Initials")
+  }
+
+  tab.press("enter")
+  expect kept_design(tab) == initials_as_kept("R")
 }

@@ -20,11 +20,6 @@ pub fn Bench.new() -> Bench { Bench.of(Design.flower.engraved()) }
 
 pub fn Bench.of(face: Engraving) -> Bench { Bench { face } }
 
-pub fn Bench.forget_history(edit self) {
-  @history.clear()
-  @is_changed = false
-}
-
 // Whether a step has been finished since this was last asked.
 pub fn Bench.take_change(edit self) -> Bool { replace(edit @is_changed, false) }
 
@@ -45,7 +40,8 @@ pub fn Bench.end_stroke(edit self) {
   }
 }
 
-// Choosing the design that's already there counts too, since someone else may have put it there.
+// Choosing the design that's already there counts too, since another tab may have kept a different
+// one.
 pub fn Bench.replace_face(edit self, design: Engraving) {
   @end_stroke()
   @history.change(edit @face, (edit face) => face = design)

@@ -44,7 +44,7 @@ view ToolIcon(tool: Tool) {
   }
 }
 
-pub view EngravingBar(status: Status, on.input: Input) {
+pub view EngravingBar(status: Status, is_watching: Bool, on.input: Input) {
   var typed = ""
   var refusal: initials.Refusal? = none
 
@@ -53,7 +53,13 @@ pub view EngravingBar(status: Status, on.input: Input) {
     on.input(input)
   }
 
+  // The field would go as soon as the writer put the graver down, so using it takes over.
+  fn take_over() {
+    if is_watching { pass_on(:pick_tool(:graver)) }
+  }
+
   fn cut() {
+    if is_watching { return take_over() }
     letters = Initials.read(@typed) catch reason {
       @refusal = reason
       return
@@ -73,7 +79,11 @@ pub view EngravingBar(status: Status, on.input: Input) {
         autocapitalize="characters"
         spellcheck="false"
         value={edit @typed}
-        on.input={@refusal = none}
+        on.pointerdown={take_over()}
+        on.input={
+          @refusal = none
+          take_over()
+        }
       />
       <button>"Cut"</button>
     </form>

@@ -7,38 +7,30 @@ import ./script
 import ./world { Aside, Input, World }
 import ./writer { Writer }
 
-// `pointer` is where the visitor's pointer is, which only matters once they take over. A letter or
-// a signet of their own waits here while the writer works, out of the world's reach. They have
-// their own design once they've changed the signet, or been handed the one that was kept.
+// `pointer` is where the visitor's pointer is, which only matters once they take over. A letter of
+// their own waits here while the writer works, out of the world's reach.
 pub type Session {
   pub readonly world: World,
   writer: Writer? = none,
   pointer: Vec2 = vec2(-1, -1),
   letter_aside: Aside? = none,
-  bench_aside: Bench? = none,
-  has_own_design: Bool = false,
   design_to_keep: Engraving? = none,
 }
-  // The writer never works on the visitor's letter, or on the only copy of their design.
-  claim if @writer is not none {
-    @world.worker == :writer
-      and @world.owner == :writer
-      and (@bench_aside is not none or not @has_own_design)
-  }
-  claim if @writer is none { @letter_aside is none }
-  // However long they watch, and whatever another tab keeps meanwhile, what's theirs is untouched.
+  // The writer never works on the visitor's letter, or at their bench.
+  claim if @writer is not none { @world.worker == :writer and @world.owner == :writer }
+  claim if @writer is none { @world.worker == :visitor and @letter_aside is none }
+  // However long they watch, what's theirs is untouched.
   claim every pub method {
     if old @writer is not none and @writer is not none {
       identical(@letter_aside, old @letter_aside)
         and identical(@world.post.visitors(), (old @world).post.visitors())
-        and @has_own_design == old @has_own_design
-        and (identical(@bench_aside, old @bench_aside) or not @has_own_design)
+        and identical(@world.visitors_bench, (old @world).visitors_bench)
         and (@design_to_keep is none or @design_to_keep == old @design_to_keep)
     }
   }
 
-pub fn Session.new(layout: Layout) -> Session {
-  var world = World.new(layout)
+pub fn Session.new(layout: Layout, take bench: Bench = Bench.new()) -> Session {
+  var world = World.new(layout, visitors_bench: bench)
   world.show_sample()
   world.hand_to(:writer)
   Session { world, writer: Writer.new([:pause(70)] + script.admire()) }
@@ -57,14 +49,12 @@ pub fn Session.watch(edit self, is_wanted: Bool) {
     @letter_aside is some(aside) and ((old @world).has_on_desk(aside) or (old @world).is_pressing())
   }
 
-  claim if is_wanted and old @writer is none and old @has_own_design {
-    @bench_aside?.face == (old @world).bench.face
-  }
+  claim @world.visitors_bench.face == (old @world).visitors_bench.face
 
   // It's handed back as it was put aside.
   claim if not is_wanted and old @letter_aside is some(aside) { @world.has_on_desk(aside) }
-  claim if not is_wanted and old @writer is not none and old @bench_aside is some(own) {
-    identical(@world.bench, own)
+  claim if not is_wanted and old @writer is not none {
+    identical(@world.bench(), (old @world).visitors_bench)
   }
 
   if is_wanted == @is_watching() { return }
@@ -72,18 +62,10 @@ pub fn Session.watch(edit self, is_wanted: Bool) {
   @world.hear(:point(@pointer))
   if is_wanted {
     @notice_design()
-    if @has_own_design { @bench_aside = @world.bench }
     @letter_aside = @world.put_aside()
     @writer = next_writer(@world)
   } else {
     if @letter_aside.take() is some(aside) { @world.bring_back(aside) }
-    if @bench_aside.take() is some(own) {
-      @world.bench = own
-      @has_own_design = true
-    } else {
-      @world.bench.forget_history()
-    }
-
     @writer = none
   }
 }
@@ -99,6 +81,13 @@ pub fn Session.hear(edit self, input: Input) {
     @world.has_on_desk(aside)
   }
 
+  // An engraving control that takes over wasn't meant for a signet that the visitor couldn't see.
+  if @is_watching() and input.is_for_bench() {
+    @watch(false)
+    @world.hear(:pick_tool(:graver))
+    return
+  }
+
   was_aside = @letter_aside is not none
   if input is :point(at) { @pointer = at } else { @watch(false) }
   if @is_watching() { return }
@@ -112,19 +101,11 @@ pub fn Session.hear(edit self, input: Input) {
 fn Session.notice_design(edit self) {
   proved require @writer is none
 
-  if not @world.bench.take_change() { return }
-  @has_own_design = true
-  @design_to_keep = @world.bench.face
+  if @world.take_change() { @design_to_keep = @world.visitors_bench.face }
 }
 
 // The visitor's design, if they've changed it since this was last asked.
 pub fn Session.take_design_to_keep(edit self) -> Engraving? { @design_to_keep.take() }
-
-// What the browser has kept is handed over when the visitor next takes over, unless they have a
-// design here by then.
-pub fn Session.offer_design(edit self, kept: Engraving?) {
-  if not @has_own_design { @bench_aside = kept.map(face => Bench.of(face)) }
-}
 
 pub fn Session.step(edit self) {
   if @writer?.is_done() == true { @writer = next_writer(@world) }

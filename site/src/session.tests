@@ -1,6 +1,7 @@
 import ./designs { Design }
 import ./engraving { Engraving }
 import ./envelope { center }
+import ./initials { Initials }
 import ./sticks
 
 fn run_for(edit session: Session, steps: Int) {
@@ -45,12 +46,12 @@ fn engrave(edit session: Session, from: Vec2, to: Vec2) {
 test "the visitor's engraving is still theirs after they've watched the writer" {
   var session = at_empty_desk()
   engrave(edit session, vec2(100, 60), vec2(170, 130))
-  own = copy session.world.bench.face
+  own = copy session.world.bench().face
   session.watch(true)
   run_for(edit session, 200)
-  expect session.world.bench.face != own
+  expect session.world.bench().face != own
   session.watch(false)
-  expect session.world.bench.face == own
+  expect session.world.bench().face == own
 }
 
 // A stroke that's `unfinished` is still being cut when the next thing is done.
@@ -61,7 +62,7 @@ test "every design that the visitor has had can be brought back, whatever came a
 ) {
   set_time_limit(240s)
   var session = at_empty_desk()
-  var designs: List<Engraving> = [session.world.bench.face], current = 0
+  var designs: List<Engraving> = [session.world.bench().face], current = 0
   for work in [Work.stroke(0)] + works[..] {
     match work {
       // Each begins off the brass, where it cuts nothing.
@@ -91,28 +92,52 @@ test "every design that the visitor has had can be brought back, whatever came a
     }
 
     if work is :stroke(_) | :unfinished(_) | :pick(_)
-        and session.world.bench.face != designs[current] {
+        and session.world.bench().face != designs[current] {
       current += 1
       designs.truncate(current)
-      designs.push(session.world.bench.face)
+      designs.push(session.world.bench().face)
     }
 
-    expect session.world.bench.face == designs[current]
+    expect session.world.bench().face == designs[current]
   }
 
   for earlier in reverse 0..current {
     session.hear(:undo)
-    expect session.world.bench.face == designs[earlier]
+    expect session.world.bench().face == designs[earlier]
   }
 }
 
-test "a visitor who hasn't changed the signet keeps the writer's, and can't undo the writer's work" {
+test "a first visitor is handed the Flower, whatever the writer chose, with nothing to undo" {
   var session = at_empty_desk()
-  session.watch(true)
-  session.writer = Writer.new([:give(:pick_design(:moon)), :pause(9)])
-  session.step()
-  session.hear(:undo)
-  expect not session.is_watching() and session.world.bench.face == Design.moon.engraved()
+  watch_the_moon_chosen(edit session)
+  expect session.world.bench().face == Design.moon.engraved()
+  session.watch(false)
+  expect session.world.bench().face == Design.flower.engraved()
+    and not session.world.status().can_undo
+}
+
+test "an engraving control that takes over does nothing else, and leaves Engrave in hand" {
+  input = each(
+    Input.pick_design(:moon),
+    :cut_initials(Initials.read("R")),
+    :undo,
+    :redo,
+    :pick_symmetry(:free),
+    :pick_tip(:burnisher),
+    :pick_width(:fine),
+  )
+
+  // There's something to undo, and something to redo.
+  var session = at_empty_desk()
+  for earlier in [Input.pick_design(:bee), :pick_design(:fern), :undo] { session.hear(earlier) }
+  _ = session.take_design_to_keep()
+  own = copy session.world.bench()
+  watch_the_moon_chosen(edit session)
+  session.hear(input)
+  expect not session.is_watching() and session.world.status().tool == :graver
+  expect session.world.bench() == own and session.take_design_to_keep() is none
+  session.hear(input)
+  expect session.world.bench() != own
 }
 
 fn hold(edit session: Session, at: Vec2, steps: Int) {
@@ -246,19 +271,21 @@ fn watch_the_moon_chosen(edit session: Session) {
 }
 
 test "a kept design is handed over after each watching, with nothing to undo, and isn't kept anew" {
-  var session = at_empty_desk()
-  watch_the_moon_chosen(edit session)
-  session.offer_design(Design.fern.engraved())
+  var session = Session {
+    world: World.new(Layout {}, visitors_bench: Bench.of(Design.fern.engraved())),
+  }
+
   for _ in 0..2 {
     watch_the_moon_chosen(edit session)
-    expect session.world.bench.face == Design.moon.engraved()
+    expect session.world.bench().face == Design.moon.engraved()
     session.hear(:undo)
-    expect session.world.bench.face == Design.fern.engraved() and not session.world.bench.can_undo()
+    expect session.world.bench().face == Design.fern.engraved()
+      and not session.world.bench().can_undo()
     expect session.take_design_to_keep() is none
   }
 }
 
-test "the writer's design is only kept once the visitor has changed it, or chosen it too" {
+test "a design is only kept once the visitor has changed it, or chosen it" {
   var session = at_empty_desk()
   watch_the_moon_chosen(edit session)
 
@@ -266,14 +293,14 @@ test "the writer's design is only kept once the visitor has changed it, or chose
   engrave(edit session, vec2(5, 5), vec2(15, 5))
   expect session.take_design_to_keep() is none
   if each(false, true) {
-    session.hear(:pick_design(:moon))
+    session.hear(:pick_design(:flower))
   } else {
     engrave(edit session, vec2(100, 60), vec2(170, 130))
-    expect session.take_design_to_keep() == session.world.bench.face
+    expect session.take_design_to_keep() == session.world.bench().face
     session.hear(:undo)
   }
 
-  expect session.take_design_to_keep() == Design.moon.engraved()
+  expect session.take_design_to_keep() == Design.flower.engraved()
 }
 
 test "a stroke that's cut short by a change of hands is kept only if it was the visitor's" {
@@ -281,7 +308,7 @@ test "a stroke that's cut short by a change of hands is kept only if it was the 
   begun = [Input.pick_tool(:graver), :point(vec2(100, 60)), :press, :point(vec2(170, 130))]
   for input in begun { session.hear(input) }
   expect session.take_design_to_keep() is none
-  own = copy session.world.bench.face
+  own = copy session.world.bench().face
   session.watch(true)
   expect session.take_design_to_keep() == own
 
@@ -289,12 +316,14 @@ test "a stroke that's cut short by a change of hands is kept only if it was the 
   other.watch(true)
   other.writer = Writer.new(begun.map(input => writer.Act.give(input)))
   other.step()
+  expect other.world.bench().face == own
   other.hear(:pick_tool(:graver))
-  expect other.world.bench.face == own and other.take_design_to_keep() is none
+  expect other.world.bench().face == Design.flower.engraved()
+    and other.take_design_to_keep() is none
 }
 
-// `own` is the design that the visitor should have in this tab, if they have one.
-type Tab { session: Session, own: Design? = none }
+// `own` is the design that the visitor should have in this tab.
+type Tab { session: Session, own: Design = :flower }
 type Visit = choose(Design) | watch | take_over | reload
 
 test "with two tabs, the last change is what's kept, and watching changes neither's signet" (
@@ -305,27 +334,24 @@ test "with two tabs, the last change is what's kept, and watching changes neithe
   var kept: Engraving? = none, last_chosen: Design? = none
   for (is_second, visit) in visits {
     edit tab = tabs[if is_second { 1 } else { 0 }]
-    tab.session.offer_design(kept)
     match visit {
       :choose(design) => {
+        tab.session.watch(false)
         tab.session.hear(:pick_design(design))
         (tab.own, last_chosen) = (design, design)
       }
       :watch => watch_the_moon_chosen(edit tab.session)
-      :take_over => {
-        if tab.own is none and tab.session.is_watching() { tab.own = last_chosen }
-        tab.session.hear(:pick_tool(:graver))
-      }
+      :take_over => tab.session.hear(:pick_tool(:graver))
       :reload => {
-        tab = Tab { session: at_empty_desk() }
+        bench = kept.map(face => Bench.of(face)) else Bench.new()
+        session = Session { world: World.new(Layout {}, visitors_bench: bench) }
+        tab = Tab { session, own: last_chosen else :flower }
         tab.session.watch(true)
       }
     }
 
     if tab.session.take_design_to_keep() is some(face) { kept = face }
     expect kept == last_chosen?.engraved()
-    if tab.own is some(own) and not tab.session.is_watching() {
-      expect tab.session.world.bench.face == own.engraved()
-    }
+    if not tab.session.is_watching() { expect tab.session.world.bench().face == tab.own.engraved() }
   }
 }

@@ -37,6 +37,13 @@ pub type Input =
   | redo
   | send
 
+// Whether this comes from one of the engraving controls.
+pub table Input.is_for_bench(self) -> Bool {
+  :pick_design(_) or :cut_initials(_) or :undo or :redo                       => true
+  :pick_symmetry(_) or :pick_tip(_) or :pick_width(_)                         => true
+  :point(_) or :press or :release or :pick_color(_) or :pick_tool(_) or :send => false
+}
+
 // What the page shows in words. `counts` has the specks of each color on the envelope.
 pub data Status {
   tool: Tool,
@@ -55,7 +62,8 @@ pub type World {
   pub readonly letter: Letter,
   pub readonly lamp: Lamp,
   pub readonly props: Props,
-  pub bench: Bench = Bench.new(),
+  pub readonly visitors_bench: Bench,
+  writers_bench: Bench = Bench.new(),
   pub readonly post: Post = Post.new(),
   pub readonly time: F64 = 0.0,
   pub readonly worker: Person = :visitor,
@@ -73,6 +81,10 @@ pub type World {
         @owner == :writer and identical(@post.visitors(), (old @post).visitors())
       }
   }
+  // Nor does it touch the visitor's bench.
+  claim every method except [take_change] {
+    if old @worker == :writer { identical(@visitors_bench, old @visitors_bench) }
+  }
 
 // The visitor's letter, while it's off the desk. `color` is that of the stick that they last chose.
 pub type Aside { letter: Letter, number: Int, dripper: Dripper, color: Color }
@@ -86,16 +98,29 @@ pub spec fn World.has_on_desk(self, aside: Aside) -> Bool {
     and identical(@dripper, aside.dripper)
 }
 
-pub fn World.new(layout: Layout) -> World {
+pub fn World.new(layout: Layout, take visitors_bench: Bench = Bench.new()) -> World {
   World {
     layout,
+    visitors_bench,
     letter: letter.blank(0),
     lamp: Lamp { at: layout.lamp_home() },
     props: Props.new(layout),
   }
 }
 
-pub fn World.show_sample(edit self) { @letter = opening.sealed(@bench.face) }
+pub fn World.show_sample(edit self) { @letter = opening.sealed(@writers_bench.face) }
+
+// The bench of whoever is at the desk.
+pub fn World.bench(self) -> read Bench {
+  if @worker == :visitor { @visitors_bench } else { @writers_bench }
+}
+
+fn World.at_bench(edit self, work: fn(edit Bench)) {
+  if @worker == :visitor { work(edit @visitors_bench) } else { work(edit @writers_bench) }
+}
+
+// Whether the visitor has finished a step at the bench since this was last asked.
+pub fn World.take_change(edit self) -> Bool { @visitors_bench.take_change() }
 
 pub fn World.resize(edit self, layout: Layout) {
   if layout.lamp_home() != @layout.lamp_home() { @lamp.at = layout.lamp_home() }
@@ -112,9 +137,9 @@ pub fn World.status(self) -> Status {
   Status {
     tool: @hand.tool,
     color: @hand.color,
-    cutter: @bench.cutter,
-    can_undo: @bench.can_undo(),
-    can_redo: @bench.can_redo(),
+    cutter: @bench().cutter,
+    can_undo: @bench().can_undo(),
+    can_redo: @bench().can_redo(),
     counts: @counts(),
     report: @letter.report(),
   }
@@ -137,13 +162,13 @@ pub fn World.hear(edit self, input: Input) {
       @hand.color = color
     }
     :pick_tool(tool) => @take_up(tool)
-    :pick_design(design) => @bench.replace_face(design.engraved())
-    :cut_initials(initials) => @bench.replace_face(initials.engraved())
-    :pick_symmetry(symmetry) => @bench.cutter.symmetry = symmetry
-    :pick_tip(tip) => @bench.cutter.tip = tip
-    :pick_width(width) => @bench.cutter.width = width
-    :undo => @bench.undo()
-    :redo => @bench.redo()
+    :pick_design(design) => @at_bench(bench => bench.replace_face(design.engraved()))
+    :cut_initials(initials) => @at_bench(bench => bench.replace_face(initials.engraved()))
+    :pick_symmetry(symmetry) => @at_bench(bench => bench.cutter.symmetry = symmetry)
+    :pick_tip(tip) => @at_bench(bench => bench.cutter.tip = tip)
+    :pick_width(width) => @at_bench(bench => bench.cutter.width = width)
+    :undo => @at_bench(bench => bench.undo())
+    :redo => @at_bench(bench => bench.redo())
     :send => @send()
   }
 }
@@ -198,8 +223,8 @@ pub fn World.bring_back(edit self, take aside: Aside) {
 }
 
 fn World.point(edit self, at: Vec2) {
-  if @hand.tool == :graver and @hand.grip == :using_tool { @bench.cut(@hand.at, at) }
-  @hand.at = at
+  from = replace(edit @hand.at, at)
+  if @hand.tool == :graver and @hand.grip == :using_tool { @at_bench(bench => bench.cut(from, at)) }
 }
 
 fn World.is_at_lamp(self) -> Bool {
@@ -228,7 +253,7 @@ fn World.begin_using_tool(edit self) {
       @dripper.shake()
       @drip()
     }
-    :signet => @letter.set_signet(@bench.face, @hand.at)
+    :signet => @letter.set_signet(@bench().face, @hand.at)
     :needle => @needle_at = @hand.at
     :taper => @letter.warm(@hand.at)
     :graver => @point(@hand.at)
@@ -253,7 +278,7 @@ fn World.notice_touch(edit self) {
 
 fn World.release(edit self) {
   if @hand.grip is :pressing(_) { @letter.lift_signet() }
-  @bench.end_stroke()
+  @at_bench(bench => bench.end_stroke())
   @hand.grip = :open
 }
 
