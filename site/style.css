@@ -54,20 +54,29 @@ footer { inset: auto 8px 10px; display: grid; justify-items: center; gap: 6px; }
 .toolbar button:disabled { opacity: 0.35; }
 
 /* The engraving controls lie under the brass in a tall window, and the notes above it. */
-.toolbar.bench { justify-content: space-between; gap: 3px 6px; box-sizing: border-box; width: min(100%, 400px); padding: 6px; border-radius: 20px; }
+.toolbar.bench { justify-content: space-between; gap: 3px 6px; box-sizing: border-box; width: min(100%, 400px); padding: 6px; border-radius: 20px; background: #170d08f7; }
 .toolbar.bench .group { flex: auto; gap: 0; }
 .toolbar.bench button { flex: auto; min-width: 40px; min-height: 40px; padding: 0 4px; border-radius: 14px; font-size: 13px; }
 .bench .choice { border-radius: 14px; background: #f3e6cf12; }
+.toolbar.bench .drawer { flex: 1 1 240px; flex-wrap: nowrap; }
+.toolbar.bench .drawer button { position: relative; flex: 1; min-width: 0; padding: 3px; }
+.drawer svg { width: 100%; max-width: 40px; height: auto; border-radius: 50%; background: radial-gradient(circle at 35% 30%, #f0d089, #b8862f); fill: #3a2308; }
+.toolbar .drawer button[aria-pressed="true"] { background: #e3b96133; box-shadow: inset 0 0 0 2px #e3b961; color: inherit; }
+.drawer small { position: absolute; right: 0; bottom: 0; width: 13px; border-radius: 50%; background: #170d08; color: inherit; font-size: 10px; line-height: 13px; }
 .bench input { flex: auto; width: 64px; min-width: 0; height: 40px; padding: 0 8px; border: 1px solid #e3b96177; border-radius: 14px; background: #0006; color: inherit; font: inherit; text-align: center; user-select: text; }
 .bench input[aria-invalid="true"] { border-color: #ff9d80; }
 .toolbar.bench form button { flex: none; color: #e3b961; }
 #refusal { width: 100%; margin: 0; color: #ff9d80; font-size: 13px; text-align: center; }
 .engraving .notes { position: fixed; top: 96px; right: 8px; width: 270px; }
 
+/* There, a refusal takes the place of the advice, which it would push onto the brass. */
+footer:has(#refusal) .advice { display: none; }
+
 /* In a wide one, as layout.stet reckons it, they lie to each side. `--beside` is the room that the brass leaves there. */
 @media (min-aspect-ratio: 9/10) {
   main { --beside: calc(50vw - min(18.8vw, 29.4vh) - 16px); }
   .toolbar.bench { position: fixed; left: 8px; bottom: 66px; width: min(var(--beside), 288px); max-height: calc(100vh - 140px); overflow-y: auto; }
+  footer:has(#refusal) .advice { display: grid; }
   .bench .designs button { min-width: 25%; }
   .engraving .notes { top: auto; bottom: 66px; width: min(var(--beside), 288px); }
 }
@@ -79,6 +88,12 @@ footer { inset: auto 8px 10px; display: grid; justify-items: center; gap: 6px; }
   .tally { font-size: 10px; }
   .toolbar { gap: 0 8px; padding: 3px 6px; border-radius: 20px; }
   .toolbar .group { gap: 0; }
-  .toolbar button { padding: 0 7px; font-size: 13px; }
-  .toolbar svg { display: none; }
+  .toolbar button { min-height: 40px; padding: 0 7px; font-size: 13px; }
+  .toolbar button.swatch { width: 34px; height: 34px; }
+  .toolbar .group:not(.drawer) svg { display: none; }
+}
+
+@media (max-height: 520px) {
+  .toolbar.bench :is(button, input) { height: 33px; min-height: 0; }
+  .toolbar.bench .drawer button { height: auto; }
 }

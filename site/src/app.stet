@@ -38,6 +38,9 @@ var wants_to_watch: Bool? = none
 // The visitor's design, as the browser has it.
 live kept = storage.slot<Engraving?>("signet", none, shows_notice: false)
 
+// The designs in the drawer, as of each one's last finished step.
+var faces: List<Engraving> = []
+
 var pointers = Pointers.new()
 
 // Where the arrow keys have brought the hand, and whether they're in use.
@@ -105,7 +108,8 @@ task find_gpu {
 task play {
   run while @screen is some(canvas)
 
-  bench = @kept.value.map(face => Bench.of(face)) else Bench.new()
+  bench = Bench.of([@kept.value, none, none, none, none, none], 0)
+  @faces = bench.dies.map(die => die.face)
   var session = Session.new(layout_of(canvas), bench: bench), scene: Scene? = none
   var last_frame = await Window.next_frame(), unspent = step_seconds / 4.0
   loop {
@@ -116,7 +120,13 @@ task play {
     last_frame = now
     for input in replace(edit @inbox, []) { session.hear(input) }
     if @wants_to_watch.take() is some(is_wanted) { session.watch(is_wanted) }
-    if session.take_design_to_keep() is some(face) { @kept.set(face) }
+    for change in session.take_changes() {
+      if change is :design(place, face) {
+        @faces[place] = face
+        if place == 0 { @kept.set(face) }
+      }
+    }
+
     if replace(edit @is_gpu_new, false) { scene = none }
     if @has_gpu != true { continue }
 
@@ -179,7 +189,12 @@ view Page() {
         </div>
         <Advice tool={status.tool} tip={status.cutter.tip} report={status.report}/>
         if status.tool == :graver {
-          <EngravingBar status={status} is_watching={@is_watching} on.input={@inbox.push(value)}/>
+          <EngravingBar
+            status={status}
+            faces={@faces}
+            is_watching={@is_watching}
+            on.input={@inbox.push(value)}
+          />
         }
         <Toolbar status={status} on.input={@inbox.push(value)}/>
       </footer>

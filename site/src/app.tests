@@ -12,13 +12,17 @@ const corner = vec2(216, 92)
 
 fn open_page() -> BrowserTab {
   tab = open_blank_tab()
+  show_page(tab, 960, 600)
+  tab
+}
+
+fn show_page(tab: BrowserTab, width: Int, height: Int) {
   tab.add_gpu()
-  tab.resize(960, 600)
+  tab.resize(width, height)
   tab.set_frame_rate(15)
   tab.visit("/")
   tab.set_gpu_drawing(false)
   wait(140ms)
-  tab
 }
 
 // Takes over from the writer, with a fresh envelope.
@@ -544,36 +548,36 @@ fn distance_to(box: BoundingBox, x: F64, y: F64) -> F64 {
 
 test "nothing covers the brass or another control, even while all of the notes show" {
   set_time_limit(1800s)
-  tab = open_page()
-  tab.set_storage_full(true)
-  choose(tab, "Engrave")
-  choose(tab, "Bee")
-  choose(tab, "Cut")
-  tab.press("left")
-
-  expect tab.is_visible(css("#refusal"))
 
   // The brass has this center and radius, in pixels.
-  for (width, height, x, y, radius) in [
-    (960, 600, 480.0, 276.0, 176.3),
-    (390, 800, 195.0, 328.0, 122.8),
-  ] {
-    tab.resize(width, height)
-    wait(140ms)
+  (width, height, x, y, radius) =
+    each((960, 600, 480.0, 276.0, 176.3), (390, 800, 195.0, 328.0, 122.8))
+  is_phone = width < height
+  tab = open_blank_tab()
+  if is_phone { tab.add_touch_screen() }
+  show_page(tab, width, height)
+  tab.set_storage_full(true)
+  choose(tab, "Engrave")
+
+  // Cut is refused, since nothing has been typed.
+  for label in ["Bee", "Cut"] {
+    choose(tab, label)
+    tab.press("left")
+    expect tab.is_visible(css("#refusal")) == (label == "Cut") and tab.count(css(".notes p")) == 2
     boxes = tab.bounding_boxes(css("header, .tally, .notes p, .advice, .toolbar"))
-    expect boxes.size == 7
+    expect boxes.size == if is_phone and label == "Cut" { 6 } else { 7 }
     for k, box in boxes {
       expect distance_to(box, x, y) > radius + 4
-        and not boxes[..k].any(other => other.overlaps(box))
+      expect not boxes[..k].any(other => other.overlaps(box))
       expect 0 <= box.x <= F64(width) - box.width and 0 <= box.y <= F64(height) - box.height
     }
 
-    expect tab.bounding_boxes(css(".bench button, .bench input"))
-      .all(box => min(box.width, box.height) >= 40)
+    // On a phone, the controls keep clear of the envelope too.
+    expect not is_phone or tab.bounding_boxes(css(".advice, .toolbar")).all(box => box.y > 470)
   }
 
-  // On a phone, the controls keep clear of the envelope too.
-  expect tab.bounding_boxes(css(".advice, .toolbar")).all(box => box.y > 470)
+  expect tab.bounding_boxes(css(".bench button, .bench input"))
+    .all(box => min(box.width, box.height) >= 40)
 }
 
 fn kept_design(tab: BrowserTab) -> Text? {
@@ -806,4 +810,35 @@ test "Cut, or a click or a key in the field for initials, only takes over from t
 
   tab.press("enter")
   expect kept_design(tab) == initials_as_kept("R")
+}
+
+// The grooves that are drawn on each of the small signets.
+fn miniatures(tab: BrowserTab) -> List<Text?> {
+  List.filled_by(6, place => tab.attribute(css(".drawer button:nth-child({place + 1}) path"), "d"))
+}
+
+fn chosen_signet(tab: BrowserTab) -> List<Text> { tab.texts(css(".drawer [aria-pressed=true]")) }
+
+test "each signet is seen small, is chosen by pointer or keyboard, and has its own Undo" {
+  set_time_limit(1800s)
+  tab = open_page()
+  choose(tab, "Engrave")
+  first = miniatures(tab)
+  expect chosen_signet(tab) == ["1"]
+    and first[0] != first[1]
+    and first[1..].all(it => it == first[5])
+  cut_initials(tab, "R")
+  r = copy miniatures(tab)[0]
+  choose(tab, "Signet 2")
+  expect chosen_signet(tab) == ["2"] and tab.is_disabled("Undo")
+  choose(tab, "Bee")
+  bee = copy miniatures(tab)[1]
+  expect not first.has(r) and not first.has(bee) and r != bee
+
+  tab.press_in("Signet 1", "space")
+  wait(140ms)
+  choose(tab, "Undo")
+  expect chosen_signet(tab) == ["1"] and miniatures(tab) == [first[0], bee] + first[2..]
+  choose(tab, "Redo")
+  expect miniatures(tab) == [r, bee] + first[2..]
 }

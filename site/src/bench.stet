@@ -1,59 +1,65 @@
-// The signet's design, and those that it has had. The face only changes through these methods, each
-// of which leaves a way back.
+// A drawer of signets, and the tools that engrave them. Only the chosen one can be worked on.
 import shading { Vec2 }
-import extra/undo { History }
 import ./designs { Design }
+import ./die { Die }
 import ./engraver { Cutter }
 import ./engraving { Engraving }
 
-// `before_stroke` is the face as it was when the graver came down, so that a stroke is one step.
-// `is_changed` is set as each step is finished.
+pub const signet_count = 6
+
+// A signet's place in the drawer. The page numbers them from 1.
+pub type Place = Int where 0 <= it < signet_count
+
+// Something that's worth keeping.
+pub type Change = design(Place, Engraving) | choice(Place)
+
 pub type Bench {
-  pub readonly face: Engraving,
+  pub readonly dies: List<Die>,
+  pub readonly chosen: Place,
   pub cutter: Cutter = Cutter {},
-  history: History<Engraving> = History<Engraving>.new(),
-  before_stroke: Engraving? = none,
-  is_changed: Bool = false,
+  is_choice_new: Bool = false,
+}
+  claim @dies.size == signet_count
+
+pub fn Bench.new() -> Bench { Bench.of([none; signet_count], 0) }
+
+// A signet that has no design in `kept` starts afresh.
+pub fn Bench.of(kept: [Engraving?; signet_count], chosen: Place) -> Bench {
+  dies = List.filled_by(signet_count, place => {
+    Die.of(kept[place] else (if place == 0 { Design.flower } else { Design.blank }).engraved())
+  })
+
+  Bench { dies, chosen }
 }
 
-pub fn Bench.new() -> Bench { Bench.of(Design.flower.engraved()) }
+pub fn Bench.face(self) -> read Engraving { @dies[@chosen].face }
 
-pub fn Bench.of(face: Engraving) -> Bench { Bench { face } }
+pub fn Bench.can_undo(self) -> Bool { @dies[@chosen].can_undo() }
 
-// Whether a step has been finished since this was last asked.
-pub fn Bench.take_change(edit self) -> Bool { replace(edit @is_changed, false) }
+pub fn Bench.can_redo(self) -> Bool { @dies[@chosen].can_redo() }
 
-pub fn Bench.can_undo(self) -> Bool { @history.can_undo() }
-
-pub fn Bench.can_redo(self) -> Bool { @history.can_redo() }
-
-// Cuts or burnishes a piece of a stroke between two places on the desk.
-pub fn Bench.cut(edit self, from: Vec2, to: Vec2) {
-  if @before_stroke is none { @before_stroke = @face }
-  @cutter.stroke(edit @face, from, to)
+pub fn Bench.choose(edit self, place: Place) {
+  @end_stroke()
+  (@chosen, @is_choice_new) = (place, true)
 }
 
-pub fn Bench.end_stroke(edit self) {
-  if @before_stroke.take() is some(before) and before != @face {
-    @history.record(before)
-    @is_changed = true
+pub fn Bench.cut(edit self, from: Vec2, to: Vec2) { @dies[@chosen].cut(@cutter, from, to) }
+
+pub fn Bench.end_stroke(edit self) { @dies[@chosen].end_stroke() }
+
+pub fn Bench.replace_face(edit self, design: Engraving) { @dies[@chosen].replace_face(design) }
+
+pub fn Bench.undo(edit self) { @dies[@chosen].undo() }
+
+pub fn Bench.redo(edit self) { @dies[@chosen].redo() }
+
+// What has changed since this was last asked.
+pub fn Bench.take_changes(edit self) -> List<Change> {
+  var changes = List<Change>()
+  for place in 0..signet_count {
+    if @dies[place].take_change() { changes.push(:design(place, @dies[place].face)) }
   }
-}
 
-// Choosing the design that's already there counts too, since another tab may have kept a different
-// one.
-pub fn Bench.replace_face(edit self, design: Engraving) {
-  @end_stroke()
-  @history.change(edit @face, (edit face) => face = design)
-  @is_changed = true
-}
-
-pub fn Bench.undo(edit self) {
-  @end_stroke()
-  if @history.undo(edit @face) { @is_changed = true }
-}
-
-pub fn Bench.redo(edit self) {
-  @end_stroke()
-  if @history.redo(edit @face) { @is_changed = true }
+  if replace(edit @is_choice_new, false) { changes.push(:choice(@chosen)) }
+  changes
 }

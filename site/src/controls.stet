@@ -2,6 +2,8 @@
 import icons { Icon }
 import ./colors { Color }
 import ./designs { Design }
+import ./drawer { Drawer }
+import ./engraving { Engraving }
 import ./engraver { Symmetry, Tip, Width }
 import ./hand { Tool }
 import ./initials { Initials }
@@ -44,7 +46,7 @@ view ToolIcon(tool: Tool) {
   }
 }
 
-pub view EngravingBar(status: Status, is_watching: Bool, on.input: Input) {
+pub view EngravingBar(status: Status, faces: [Engraving], is_watching: Bool, on.input: Input) {
   var typed = ""
   var refusal: initials.Refusal? = none
 
@@ -70,6 +72,7 @@ pub view EngravingBar(status: Status, is_watching: Bool, on.input: Input) {
 
   <div class="toolbar bench">
     if @refusal is some(refusal) { <p id="refusal" role="alert">{refusal.reason}</p> }
+    <Drawer faces={faces} chosen={status.signet} on.choose={pass_on(:pick_signet(value))}/>
     <form class="group" on.submit={cut()}>
       <input
         aria-label="Initials"

@@ -39,7 +39,7 @@ pub fn Scene.draw(edit self, world: World, canvas: HTMLCanvasElement) {
 
 fn Scene.catch_up(edit self, world: World) {
   @wax.show(world.letter.picture())
-  stamp.show_face(@face, world.bench().face)
+  stamp.show_face(@face, world.bench().face())
   @kept.retain((number, _) => {
     world.post.leaving?.number == number
       or world.post.kept.any(keepsake => keepsake.letter.number == number)

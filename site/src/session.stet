@@ -1,7 +1,6 @@
 // Decides whose hand is at the desk: the letter writer's, or the visitor's.
 import shading { Vec2, vec2 }
-import ./bench { Bench }
-import ./engraving { Engraving }
+import ./bench { Bench, Change }
 import ./layout { Layout }
 import ./script
 import ./world { Aside, Input, World }
@@ -14,7 +13,7 @@ pub type Session {
   writer: Writer? = none,
   pointer: Vec2 = vec2(-1, -1),
   letter_aside: Aside? = none,
-  design_to_keep: Engraving? = none,
+  to_keep: List<Change> = [],
 }
   // The writer never works on the visitor's letter, or at their bench.
   claim if @writer is not none { @world.worker == :writer and @world.owner == :writer }
@@ -25,7 +24,7 @@ pub type Session {
       identical(@letter_aside, old @letter_aside)
         and identical(@world.post.visitors(), (old @world).post.visitors())
         and identical(@world.visitors_bench, (old @world).visitors_bench)
-        and (@design_to_keep is none or @design_to_keep == old @design_to_keep)
+        and (@to_keep.is_empty() or identical(@to_keep, old @to_keep))
     }
   }
 
@@ -49,7 +48,10 @@ pub fn Session.watch(edit self, is_wanted: Bool) {
     @letter_aside is some(aside) and ((old @world).has_on_desk(aside) or (old @world).is_pressing())
   }
 
-  claim @world.visitors_bench.face == (old @world).visitors_bench.face
+  claim @world.visitors_bench.chosen == (old @world).visitors_bench.chosen
+  claim every place, before in (old @world).visitors_bench.dies {
+    @world.visitors_bench.dies[place].face == before.face
+  }
 
   // It's handed back as it was put aside.
   claim if not is_wanted and old @letter_aside is some(aside) { @world.has_on_desk(aside) }
@@ -61,7 +63,7 @@ pub fn Session.watch(edit self, is_wanted: Bool) {
   @world.hand_to(if is_wanted { :writer } else { :visitor })
   @world.hear(:point(@pointer))
   if is_wanted {
-    @notice_design()
+    @notice_changes()
     @letter_aside = @world.put_aside()
     @writer = next_writer(@world)
   } else {
@@ -95,17 +97,17 @@ pub fn Session.hear(edit self, input: Input) {
   // What takes over wasn't meant for a letter that the visitor couldn't see.
   if was_aside and (input is :send or (input is :press and @world.is_at_letter())) { return }
   @world.hear(input)
-  @notice_design()
+  @notice_changes()
 }
 
-fn Session.notice_design(edit self) {
+fn Session.notice_changes(edit self) {
   proved require @writer is none
 
-  if @world.take_change() { @design_to_keep = @world.visitors_bench.face }
+  @to_keep.append(@world.take_changes())
 }
 
-// The visitor's design, if they've changed it since this was last asked.
-pub fn Session.take_design_to_keep(edit self) -> Engraving? { @design_to_keep.take() }
+// What the visitor has changed at the bench since this was last asked, from the oldest.
+pub fn Session.take_changes(edit self) -> List<Change> { replace(edit @to_keep, []) }
 
 pub fn Session.step(edit self) {
   if @writer?.is_done() == true { @writer = next_writer(@world) }

@@ -1,3 +1,4 @@
+import ./bench { Place, signet_count }
 import ./designs { Design }
 import ./engraving { Engraving }
 import ./envelope { center }
@@ -46,24 +47,40 @@ fn engrave(edit session: Session, from: Vec2, to: Vec2) {
 test "the visitor's engraving is still theirs after they've watched the writer" {
   var session = at_empty_desk()
   engrave(edit session, vec2(100, 60), vec2(170, 130))
-  own = copy session.world.bench().face
+  own = copy session.world.bench().face()
   session.watch(true)
   run_for(edit session, 200)
-  expect session.world.bench().face != own
+  expect session.world.bench().face() != own
   session.watch(false)
-  expect session.world.bench().face == own
+  expect session.world.bench().face() == own
 }
 
 // A stroke that's `unfinished` is still being cut when the next thing is done.
-type Work = stroke(i8) | unfinished(i8) | pick(Design) | undo | redo | watch
+type Work =
+  | stroke(i8)
+  | unfinished(i8)
+  | pick(Design)
+  | letter(Bool)
+  | burnish(Bool)
+  | choose(Some)
+  | undo
+  | redo
+  | watch
 
-test "every design that the visitor has had can be brought back, whatever came after" (
-  works: [Work; 6],
+// With few signets, the steps often come back to one.
+type Some = Int where 0 <= it < 3
+
+// The designs that one signet has had, and which of them it has now.
+type Versions { designs: List<Engraving>, current: Int = 0 }
+
+test "every design that each signet has had can be brought back, whatever came after" (
+  works: [Work; 12],
 ) {
-  set_time_limit(240s)
-  var session = at_empty_desk()
-  var designs: List<Engraving> = [session.world.bench().face], current = 0
+  set_time_limit(600s)
+  var session = at_empty_desk(), chosen = 0
+  var model = session.world.bench().dies.map(die => Versions { designs: [die.face] })
   for work in [Work.stroke(0)] + works[..] {
+    edit versions = model[chosen]
     match work {
       // Each begins off the brass, where it cuts nothing.
       :stroke(y) => engrave(edit session, vec2(10, 92), vec2(140, 92 + F32(y)))
@@ -75,44 +92,72 @@ test "every design that the visitor has had can be brought back, whatever came a
         session.hear(:point(vec2(120, 92 + F32(y))))
       }
       :pick(design) => session.hear(:pick_design(design))
+      :letter(is_long) =>
+        session.hear(:cut_initials(Initials.read(if is_long { "A&B" } else { "R" })))
+      :burnish(is_on) => session.hear(:pick_tip(if is_on { :burnisher } else { :graver }))
+      :choose(place) => {
+        session.hear(:pick_signet(place))
+        chosen = place
+      }
       :undo => {
         session.hear(:undo)
-        current = max(current - 1, 0)
+        versions.current = max(versions.current - 1, 0)
       }
       :redo => {
         session.hear(:redo)
-        current = min(current + 1, designs.size - 1)
+        versions.current = min(versions.current + 1, versions.designs.size - 1)
       }
       :watch => {
-        session.watch(true)
-        session.writer = Writer.new([:give(:pick_design(:moon)), :pause(9)])
-        session.step()
+        watch_the_moon_chosen(edit session)
         session.watch(false)
       }
     }
 
-    if work is :stroke(_) | :unfinished(_) | :pick(_)
-        and session.world.bench().face != designs[current] {
-      current += 1
-      designs.truncate(current)
-      designs.push(session.world.bench().face)
+    if work is :stroke(_) | :unfinished(_) | :pick(_) | :letter(_)
+        and session.world.bench().face() != versions.designs[versions.current] {
+      versions.current += 1
+      versions.designs.truncate(versions.current)
+      versions.designs.push(session.world.bench().face())
     }
 
-    expect session.world.bench().face == designs[current]
+    expect session.world.bench().chosen == chosen
+    for place, die in session.world.bench().dies {
+      expect die.face == model[place].designs[model[place].current]
+    }
   }
 
-  for earlier in reverse 0..current {
-    session.hear(:undo)
-    expect session.world.bench().face == designs[earlier]
+  for place, versions in model {
+    session.hear(:pick_signet(place))
+    for earlier in reverse 0..versions.current {
+      session.hear(:undo)
+      expect session.world.bench().face() == versions.designs[earlier]
+    }
+
+    expect not session.world.status().can_undo
   }
+}
+
+test "a stroke that's under way ends on the signet where it began, and is kept there" {
+  var session = at_empty_desk()
+  for input in [Input.pick_tool(:graver), :point(vec2(100, 60)), :press, :point(vec2(170, 130))] {
+    session.hear(input)
+  }
+
+  begun = copy session.world.bench().face()
+  for input in [Input.pick_signet(1), :point(center), :release] { session.hear(input) }
+  expect session.world.bench().face() == Engraving.blank() and not session.world.status().can_undo
+  expect session.take_changes() == [:design(0, begun), :choice(1)]
+  session.hear(:pick_signet(0))
+  session.hear(:undo)
+  expect session.world.bench().face() == Design.flower.engraved()
 }
 
 test "a first visitor is handed the Flower, whatever the writer chose, with nothing to undo" {
   var session = at_empty_desk()
   watch_the_moon_chosen(edit session)
-  expect session.world.bench().face == Design.moon.engraved()
+  expect session.world.bench().face() == Design.moon.engraved()
   session.watch(false)
-  expect session.world.bench().face == Design.flower.engraved()
+  expect session.world.bench().face() == Design.flower.engraved()
     and not session.world.status().can_undo
 }
 
@@ -124,18 +169,19 @@ test "an engraving control that takes over does nothing else, and leaves Engrave
     :redo,
     :pick_symmetry(:free),
     :pick_tip(:burnisher),
+    :pick_signet(3),
     :pick_width(:fine),
   )
 
   // There's something to undo, and something to redo.
   var session = at_empty_desk()
   for earlier in [Input.pick_design(:bee), :pick_design(:fern), :undo] { session.hear(earlier) }
-  _ = session.take_design_to_keep()
+  _ = session.take_changes()
   own = copy session.world.bench()
   watch_the_moon_chosen(edit session)
   session.hear(input)
   expect not session.is_watching() and session.world.status().tool == :graver
-  expect session.world.bench() == own and session.take_design_to_keep() is none
+  expect session.world.bench() == own and session.take_changes().is_empty()
   session.hear(input)
   expect session.world.bench() != own
 }
@@ -271,17 +317,16 @@ fn watch_the_moon_chosen(edit session: Session) {
 }
 
 test "a kept design is handed over after each watching, with nothing to undo, and isn't kept anew" {
-  var session = Session {
-    world: World.new(Layout {}, visitors_bench: Bench.of(Design.fern.engraved())),
-  }
+  bench = Bench.of([none, none, Design.fern.engraved(), none, none, none], 2)
+  var session = Session { world: World.new(Layout {}, visitors_bench: bench) }
 
   for _ in 0..2 {
     watch_the_moon_chosen(edit session)
-    expect session.world.bench().face == Design.moon.engraved()
+    expect session.world.bench().face() == Design.moon.engraved()
     session.hear(:undo)
-    expect session.world.bench().face == Design.fern.engraved()
+    expect session.world.bench().face() == Design.fern.engraved()
       and not session.world.bench().can_undo()
-    expect session.take_design_to_keep() is none
+    expect session.take_changes().is_empty()
   }
 }
 
@@ -291,67 +336,91 @@ test "a design is only kept once the visitor has changed it, or chosen it" {
 
   // This stroke misses the brass.
   engrave(edit session, vec2(5, 5), vec2(15, 5))
-  expect session.take_design_to_keep() is none
+  expect session.take_changes().is_empty()
   if each(false, true) {
     session.hear(:pick_design(:flower))
   } else {
     engrave(edit session, vec2(100, 60), vec2(170, 130))
-    expect session.take_design_to_keep() == session.world.bench().face
+    expect session.take_changes() == [:design(0, session.world.bench().face())]
     session.hear(:undo)
   }
 
-  expect session.take_design_to_keep() == Design.flower.engraved()
+  expect session.take_changes() == [:design(0, Design.flower.engraved())]
 }
 
 test "a stroke that's cut short by a change of hands is kept only if it was the visitor's" {
   var session = at_empty_desk()
   begun = [Input.pick_tool(:graver), :point(vec2(100, 60)), :press, :point(vec2(170, 130))]
   for input in begun { session.hear(input) }
-  expect session.take_design_to_keep() is none
-  own = copy session.world.bench().face
+  expect session.take_changes().is_empty()
+  own = copy session.world.bench().face()
   session.watch(true)
-  expect session.take_design_to_keep() == own
+  expect session.take_changes() == [:design(0, own)]
 
   var other = at_empty_desk()
   other.watch(true)
   other.writer = Writer.new(begun.map(input => writer.Act.give(input)))
   other.step()
-  expect other.world.bench().face == own
+  expect other.world.bench().face() == own
   other.hear(:pick_tool(:graver))
-  expect other.world.bench().face == Design.flower.engraved()
-    and other.take_design_to_keep() is none
+  expect other.world.bench().face() == Design.flower.engraved() and other.take_changes().is_empty()
 }
 
-// `own` is the design that the visitor should have in this tab.
-type Tab { session: Session, own: Design = :flower }
-type Visit = choose(Design) | watch | take_over | reload
+// `own` has the designs that the visitor should have in this tab.
+type Tab { session: Session, own: List<Design>, chosen: Place }
+type Visit = change(Design) | choose(Some) | watch | take_over | reload
 
-test "with two tabs, the last change is what's kept, and watching changes neither's signet" (
+const first_designs: List<Design> = [:flower, :blank, :blank, :blank, :blank, :blank]
+
+test "with two tabs, each signet's last change is what's kept, and watching changes none" (
   visits: [(Bool, Visit); 10],
 ) {
-  set_time_limit(240s)
-  var tabs = List.filled_by(2, _ => Tab { session: at_empty_desk() })
-  var kept: Engraving? = none, last_chosen: Design? = none
+  set_time_limit(600s)
+  var tabs = List.filled_by(2, _ => Tab { session: at_empty_desk(), own: first_designs, chosen: 0 })
+  var kept: [Engraving?; signet_count] = [none; signet_count], kept_choice: Place = 0
+  var last_designs: [Design?; signet_count] = [none; signet_count], last_choice: Place = 0
   for (is_second, visit) in visits {
     edit tab = tabs[if is_second { 1 } else { 0 }]
+    if visit is :change(_) | :choose(_) { tab.session.watch(false) }
     match visit {
-      :choose(design) => {
-        tab.session.watch(false)
+      :change(design) => {
         tab.session.hear(:pick_design(design))
-        (tab.own, last_chosen) = (design, design)
+        (tab.own[tab.chosen], last_designs[tab.chosen]) = (design, design)
+      }
+      :choose(place) => {
+        tab.session.hear(:pick_signet(place))
+        (tab.chosen, last_choice) = (place, place)
       }
       :watch => watch_the_moon_chosen(edit tab.session)
       :take_over => tab.session.hear(:pick_tool(:graver))
       :reload => {
-        bench = kept.map(face => Bench.of(face)) else Bench.new()
-        session = Session { world: World.new(Layout {}, visitors_bench: bench) }
-        tab = Tab { session, own: last_chosen else :flower }
+        tab = Tab {
+          session: Session {
+            world: World.new(Layout {}, visitors_bench: Bench.of(kept, kept_choice)),
+          },
+          own: List.filled_by(signet_count, place => last_designs[place] else first_designs[place]),
+          chosen: last_choice,
+        }
+
         tab.session.watch(true)
       }
     }
 
-    if tab.session.take_design_to_keep() is some(face) { kept = face }
-    expect kept == last_chosen?.engraved()
-    if not tab.session.is_watching() { expect tab.session.world.bench().face == tab.own.engraved() }
+    for change in tab.session.take_changes() {
+      match change {
+        :design(place, face) => kept[place] = face
+        :choice(place) => kept_choice = place
+      }
+    }
+
+    expect kept_choice == last_choice and tab.session.world.status().signet == tab.chosen
+    for place, die in tab.session.world.visitors_bench.dies {
+      expect kept[place] == last_designs[place]?.engraved()
+        and die.face == tab.own[place].engraved()
+    }
+
+    if not tab.session.is_watching() {
+      expect tab.session.world.bench().face() == tab.own[tab.chosen].engraved()
+    }
   }
 }

@@ -1,6 +1,6 @@
 // The desk and what's on it, and what the hand does to them.
 import shading { Camera2d, Vec2, mix }
-import ./bench { Bench }
+import ./bench { Bench, Change, Place }
 import ./colors { Color }
 import ./designs { Design }
 import ./engraver { Cutter, Symmetry, Tip, Width }
@@ -28,6 +28,7 @@ pub type Input =
   | release
   | pick_color(Color)
   | pick_tool(Tool)
+  | pick_signet(Place)
   | pick_design(Design)
   | cut_initials(Initials)
   | pick_symmetry(Symmetry)
@@ -40,15 +41,17 @@ pub type Input =
 // Whether this comes from one of the engraving controls.
 pub table Input.is_for_bench(self) -> Bool {
   :pick_design(_) or :cut_initials(_) or :undo or :redo                       => true
-  :pick_symmetry(_) or :pick_tip(_) or :pick_width(_)                         => true
+  :pick_signet(_) or :pick_symmetry(_) or :pick_tip(_) or :pick_width(_)      => true
   :point(_) or :press or :release or :pick_color(_) or :pick_tool(_) or :send => false
 }
 
-// What the page shows in words. `counts` has the specks of each color on the envelope.
+// What the page shows in words. `counts` has the specks of each color on the envelope, and `signet`
+// is the one that the visitor has chosen, even while the writer works.
 pub data Status {
   tool: Tool,
   color: Color,
   cutter: Cutter,
+  signet: Place,
   can_undo: Bool,
   can_redo: Bool,
   counts: List<Int>,
@@ -82,7 +85,7 @@ pub type World {
       }
   }
   // Nor does it touch the visitor's bench.
-  claim every method except [take_change] {
+  claim every method except [take_changes] {
     if old @worker == :writer { identical(@visitors_bench, old @visitors_bench) }
   }
 
@@ -108,7 +111,7 @@ pub fn World.new(layout: Layout, take visitors_bench: Bench = Bench.new()) -> Wo
   }
 }
 
-pub fn World.show_sample(edit self) { @letter = opening.sealed(@writers_bench.face) }
+pub fn World.show_sample(edit self) { @letter = opening.sealed(@writers_bench.face()) }
 
 // The bench of whoever is at the desk.
 pub fn World.bench(self) -> read Bench {
@@ -119,8 +122,8 @@ fn World.at_bench(edit self, work: fn(edit Bench)) {
   if @worker == :visitor { work(edit @visitors_bench) } else { work(edit @writers_bench) }
 }
 
-// Whether the visitor has finished a step at the bench since this was last asked.
-pub fn World.take_change(edit self) -> Bool { @visitors_bench.take_change() }
+// What the visitor has changed at the bench since this was last asked.
+pub fn World.take_changes(edit self) -> List<Change> { @visitors_bench.take_changes() }
 
 pub fn World.resize(edit self, layout: Layout) {
   if layout.lamp_home() != @layout.lamp_home() { @lamp.at = layout.lamp_home() }
@@ -138,6 +141,7 @@ pub fn World.status(self) -> Status {
     tool: @hand.tool,
     color: @hand.color,
     cutter: @bench().cutter,
+    signet: @visitors_bench.chosen,
     can_undo: @bench().can_undo(),
     can_redo: @bench().can_redo(),
     counts: @counts(),
@@ -162,6 +166,7 @@ pub fn World.hear(edit self, input: Input) {
       @hand.color = color
     }
     :pick_tool(tool) => @take_up(tool)
+    :pick_signet(place) => @pick_signet(place)
     :pick_design(design) => @at_bench(bench => bench.replace_face(design.engraved()))
     :cut_initials(initials) => @at_bench(bench => bench.replace_face(initials.engraved()))
     :pick_symmetry(symmetry) => @at_bench(bench => bench.cutter.symmetry = symmetry)
@@ -183,6 +188,14 @@ fn World.take_up(edit self, tool: Tool) {
   @release()
   @hand.tool = tool
 }
+
+// The rest of a stroke wasn't meant for the next signet, so the graver is lifted.
+fn World.pick_signet(edit self, place: Place) {
+  if @is_engraving() { @release() }
+  @at_bench(bench => bench.choose(place))
+}
+
+fn World.is_engraving(self) -> Bool { @hand.tool == :graver and @hand.grip == :using_tool }
 
 // An envelope with no wax on it stays where it is.
 fn World.send(edit self) {
@@ -224,7 +237,7 @@ pub fn World.bring_back(edit self, take aside: Aside) {
 
 fn World.point(edit self, at: Vec2) {
   from = replace(edit @hand.at, at)
-  if @hand.tool == :graver and @hand.grip == :using_tool { @at_bench(bench => bench.cut(from, at)) }
+  if @is_engraving() { @at_bench(bench => bench.cut(from, at)) }
 }
 
 fn World.is_at_lamp(self) -> Bool {
@@ -253,7 +266,7 @@ fn World.begin_using_tool(edit self) {
       @dripper.shake()
       @drip()
     }
-    :signet => @letter.set_signet(@bench().face, @hand.at)
+    :signet => @letter.set_signet(@bench().face(), @hand.at)
     :needle => @needle_at = @hand.at
     :taper => @letter.warm(@hand.at)
     :graver => @point(@hand.at)

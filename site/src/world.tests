@@ -314,7 +314,7 @@ test "each graver cuts wider than the last, and all three lines show in a crisp 
     world.hear(:pick_width(width))
     draw(edit world, [vec2(F32(x), -20), vec2(F32(x), 20)])
     middle = engraving.radius * engraving.side + engraving.radius + x
-    grooves = world.bench().face.grooves[middle - 7..middle + 7]
+    grooves = world.bench().face().grooves[middle - 7..middle + 7]
     widths.push(grooves.count(groove => groove > 0))
 
     // These are the depths that the only graver cut, before there were three.
@@ -333,13 +333,13 @@ test "each graver cuts wider than the last, and all three lines show in a crisp 
 test "one pass of the burnisher rubs out a line and its mirror image, and Undo brings both back" {
   var world = at_bench([:pick_design(:blank)])
   draw(edit world, [vec2(-15, -15), vec2(-18, 15)])
-  lines = copy world.bench().face
+  lines = copy world.bench().face()
   world.hear(:pick_tip(:burnisher))
   world.hear(:pick_width(:broad))
   draw(edit world, [vec2(-14, -16), vec2(-17, 0), vec2(-19, 14)])
-  expect world.bench().face == Engraving.blank() and lines != Engraving.blank()
+  expect world.bench().face() == Engraving.blank() and lines != Engraving.blank()
   world.hear(:undo)
-  expect world.bench().face == lines
+  expect world.bench().face() == lines
 }
 
 test "burnishing the whole face leaves a Blank, and doing so again is no step" {
@@ -347,32 +347,32 @@ test "burnishing the whole face leaves a Blank, and doing so again is no step" {
   zigzag = List.filled_by(45, k => vec2(if k % 2 == 0 { -43 } else { 43 }, F32(k * 2 - 44)))
   for _ in 0..2 {
     draw(edit world, zigzag)
-    expect world.bench().face == Engraving.blank()
+    expect world.bench().face() == Engraving.blank()
   }
 
   world.hear(:undo)
-  expect world.bench().face == Design.flower.engraved() and not world.status().can_undo
+  expect world.bench().face() == Design.flower.engraved() and not world.status().can_undo
 }
 
 test "initials replace the design whatever the symmetry, seal crisply, and are one step of Undo" {
   set_time_limit(600s)
   letters = Initials.read(each("j r", "I", "A&B", "WWW"))
   var world = sealed(at_bench([:pick_symmetry(:rosette), :cut_initials(letters)]))
-  expect world.bench().face == letters.engraved() and world.status().report.stage == :crisp
+  expect world.bench().face() == letters.engraved() and world.status().report.stage == :crisp
 
   // The wax stands up in the letters' strokes, and is flat between them.
   wax = world.letter.picture()
   for y in -28..28 {
     for x in -28..28 {
       groove =
-        world.bench().face.grooves[(y + engraving.radius) * engraving.side + x + engraving.radius]
+        world.bench().face().grooves[(y + engraving.radius) * engraving.side + x + engraving.radius]
       if groove > 500 { expect relief_at(wax, x, y) > 0.7 }
       if groove == 0 { expect relief_at(wax, x, y) < 0.2 }
     }
   }
 
   world.hear(:undo)
-  expect world.bench().face == Design.flower.engraved() and not world.status().can_undo
+  expect world.bench().face() == Design.flower.engraved() and not world.status().can_undo
 }
 
 test "initials can be engraved further" {
@@ -380,6 +380,26 @@ test "initials can be engraved further" {
   var world = at_bench([:cut_initials(letters)])
   draw(edit world, [vec2(-20, 0)])
   plain = letters.engraved()
-  expect world.bench().face != plain
-  for k, groove in world.bench().face.grooves { expect groove >= plain.grooves[k] }
+  expect world.bench().face() != plain
+  for k, groove in world.bench().face().grooves { expect groove >= plain.grooves[k] }
+}
+
+fn with_a_hard_i() -> World {
+  var world = sealed(at_bench([:pick_signet(2), :cut_initials(Initials.read("I"))]))
+  while world.status().report.softness > 0 { world.step() }
+  world
+}
+
+test "the chosen signet is the one that's pressed, and its seal is unchanged by choosing another" {
+  set_time_limit(240s)
+  var world = with_a_hard_i(), left_alone = with_a_hard_i()
+  (before, wax) = (world.status(), world.letter.picture())
+
+  // The Flower, which is on signet 1, has a petal where the I is flat.
+  expect before.report.stage == :crisp and relief_at(wax, 0, 7) > 1 and relief_at(wax, 20, 0) < 0.2
+  for input in [Input.pick_tool(:graver), :pick_signet(1)] { world.hear(input) }
+  run_for(edit world, 30)
+  run_for(edit left_alone, 30)
+  expect world.status().report == before.report and world.status().counts == before.counts
+  expect world.letter.picture() == left_alone.letter.picture()
 }
