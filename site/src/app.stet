@@ -4,13 +4,12 @@ import gpu
 import graphics
 import shading { Camera2d, Vec2, saturate, vec2 }
 import site
-import storage
 import ./advice { Advice }
 import ./arrows { Crosshair }
-import ./bench { Bench }
 import ./controls { EngravingBar, Tally, Toolbar }
 import ./engraving { Engraving }
 import ./envelope
+import ./keeping { Unkept }
 import ./layout { Layout }
 import ./pointers { Gesture, Pointer, Pointers }
 import ./scene { Scene }
@@ -34,9 +33,6 @@ var camera: Camera2d? = none
 // Input waits here for the next frame.
 var inbox: List<Input> = []
 var wants_to_watch: Bool? = none
-
-// The visitor's design, as the browser has it.
-live kept = storage.slot<Engraving?>("signet", none, shows_notice: false)
 
 // The designs in the drawer, as of each one's last finished step.
 var faces: List<Engraving> = []
@@ -108,7 +104,7 @@ task find_gpu {
 task play {
   run while @screen is some(canvas)
 
-  bench = Bench.of([@kept.value, none, none, none, none, none], 0)
+  bench = keeping.kept_bench()
   @faces = bench.dies.map(die => die.face)
   var session = Session.new(layout_of(canvas), bench: bench), scene: Scene? = none
   var last_frame = await Window.next_frame(), unspent = step_seconds / 4.0
@@ -121,10 +117,8 @@ task play {
     for input in replace(edit @inbox, []) { session.hear(input) }
     if @wants_to_watch.take() is some(is_wanted) { session.watch(is_wanted) }
     for change in session.take_changes() {
-      if change is :design(place, face) {
-        @faces[place] = face
-        if place == 0 { @kept.set(face) }
-      }
+      if change is :design(place, face) { @faces[place] = face }
+      keeping.keep(change)
     }
 
     if replace(edit @is_gpu_new, false) { scene = none }
@@ -181,11 +175,7 @@ view Page() {
       <footer>
         <div class="notes">
           <p id="keys">"Arrow keys move your hand, finely with Shift. Hold Space to press."</p>
-          if status.tool == :graver and @kept.has_failed and not @is_watching {
-            <p id="unkept" role="status">
-              "This design won't be kept after a reload, since the browser couldn't save it."
-            </p>
-          }
+          if status.tool == :graver and not @is_watching { <Unkept place={status.signet}/> }
         </div>
         <Advice tool={status.tool} tip={status.cutter.tip} report={status.report}/>
         if status.tool == :graver {

@@ -3,6 +3,7 @@ import shading { Vec2, direction, vec2 }
 import test_tabs {
   BoundingBox, BrowserTab, TestColor, becomes_true, css, open_blank_tab, open_tab, wait,
 }
+import ./designs { Design }
 import ./initials { Initials }
 
 with test_tabs
@@ -677,6 +678,16 @@ test "a design that can't be kept is still cut and pressed, and the page says th
   tab.set_storage_full(false)
   tab.click("Bee")
   expect kept_design(tab) is not none and not tab.is_visible(warning)
+
+  // The warning is about the chosen signet, or else about the choice.
+  tab.set_storage_full(true)
+  choose(tab, "Signet 2")
+  expect tab.is_visible(warning.replace("design", "choice of signet"))
+  choose(tab, "Moon")
+  expect tab.is_visible(warning)
+  tab.set_storage_full(false)
+  choose(tab, "Signet 1")
+  expect tab.count(css("#unkept")) == 0
 }
 
 test "the last change in either of two tabs is kept, and opening or watching changes nothing" {
@@ -841,4 +852,90 @@ test "each signet is seen small, is chosen by pointer or keyboard, and has its o
   expect chosen_signet(tab) == ["1"] and miniatures(tab) == [first[0], bee] + first[2..]
   choose(tab, "Redo")
   expect miniatures(tab) == [r, bee] + first[2..]
+}
+
+test "all six signets and the choice outlast a reload, with nothing to undo" {
+  set_time_limit(3600s)
+  tab = open_page()
+  choose(tab, "Engrave")
+  blank = copy miniatures(tab)[5]
+  cut_initials(tab, "R")
+  for label in ["Signet 2", "Bee", "Signet 1", "Undo", "Redo", "Signet 2"] { choose(tab, label) }
+  before = miniatures(tab)
+  reload(tab)
+  choose(tab, "Engrave")
+  expect chosen_signet(tab) == ["2"]
+    and miniatures(tab) == before
+    and before[2..].all(it => it == blank)
+  expect tab.stored(:local, "signet") == initials_as_kept("R")
+  expect tab.stored(:local, "signet-2") == json.encode(Design.bee.engraved())
+
+  // Each is given a design of its own, to show that none is kept in another's place.
+  for number in 1..=6 {
+    choose(tab, "Signet {number}")
+    expect tab.is_disabled("Undo") and tab.is_disabled("Redo")
+    cut_initials(tab, "ABCDEF"[number - 1..number])
+  }
+
+  lettered = miniatures(tab)
+  reload(tab)
+  choose(tab, "Engrave")
+  expect chosen_signet(tab) == ["6"] and miniatures(tab) == lettered
+}
+
+test "a Heart that was kept before there was a drawer is on signet 1" {
+  set_time_limit(1800s)
+  heart = json.encode(Design.heart.engraved())
+  tab = open_page()
+  tab.store(:local, "signet", heart)
+  reload(tab)
+  choose(tab, "Engrave")
+  expect chosen_signet(tab) == ["1"] and design_on_brass(tab) == heart
+}
+
+test "two tabs keep each other's signets, and one that can't be read harms no other" {
+  set_time_limit(3600s)
+  (first, second) = (open_page(), open_page())
+  for label in ["Engrave", "Signet 2", "Heart"] { choose(first, label) }
+  for label in ["Engrave", "Signet 3", "Fern"] { choose(second, label) }
+  [flower, heart, blank, ..] = miniatures(first) else panic("there are six")
+  fern = copy miniatures(second)[2]
+  expect heart != blank and fern != blank and heart != fern
+  for tab in [first, second] {
+    reload(tab)
+    choose(tab, "Engrave")
+    expect miniatures(tab) == [flower, heart, fern, blank, blank, blank]
+      and chosen_signet(tab) == ["3"]
+  }
+
+  second.close()
+  for (key, nonsense, chosen) in [("signet-3", "nonsense", "3"), ("chosen-signet", "6", "1")] {
+    first.store(:local, key, nonsense)
+    reload(first)
+    choose(first, "Engrave")
+    expect miniatures(first) == [flower, heart, blank, blank, blank, blank]
+      and chosen_signet(first) == [chosen]
+  }
+}
+
+fn all_that_is_kept(tab: BrowserTab) -> List<(Text, Text?)> {
+  tab.stored_keys(:local).map(key => (key, tab.stored(:local, key)))
+}
+
+test "a click on Moon while the writer engraves changes no signet, and a second click does" {
+  set_time_limit(3600s)
+  tab = open_desk()
+  for label in ["Engrave", "Signet 4"] { choose(tab, label) }
+  cut_initials(tab, "R")
+  (before, kept) = (miniatures(tab), all_that_is_kept(tab))
+  watch_the_writer_engrave(tab)
+  expect becomes_true(1s, () => tab.is_enabled("Undo"))
+  choose(tab, "Moon")
+  expect tab.is_visible("Watch the writer") and tab.attribute("Engrave", "aria-pressed") == "true"
+  expect chosen_signet(tab) == ["4"] and miniatures(tab) == before and all_that_is_kept(tab) == kept
+
+  choose(tab, "Moon")
+  expect tab.stored(:local, "signet-4") == json.encode(Design.moon.engraved())
+  choose(tab, "Undo")
+  expect tab.stored(:local, "signet-4") == initials_as_kept("R") and miniatures(tab) == before
 }

@@ -14,7 +14,8 @@ pub type Die {
   pub readonly is_changed: Bool = false,
 }
 
-pub fn Die.of(face: Engraving) -> Die { Die { face } }
+// What's kept may have been changed by hand, and have lost some of its ring.
+pub fn Die.of(face: Engraving) -> Die { Die { face: face.with_ring() } }
 
 // Whether a step has been finished since this was last asked.
 pub fn Die.take_change(edit self) -> Bool { replace(edit @is_changed, false) }

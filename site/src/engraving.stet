@@ -33,6 +33,12 @@ fn cut_ring() -> Engraving {
 // Every signet has a ring around its field.
 pub fn Engraving.blank() -> Engraving { ring }
 
+pub fn Engraving.with_ring(self) -> Engraving {
+  Engraving {
+    grooves: List.filled_by(side * side, index => max(@grooves[index], ring.grooves[index])),
+  }
+}
+
 // Cuts a round-bottomed groove that reaches `width` to each side of a line. A wider one is deeper.
 pub fn Engraving.cut(edit self, from: Vec2, to: Vec2, width: F32) {
   each_under(from, to, width, (index, inward) => {
