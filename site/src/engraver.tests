@@ -51,3 +51,11 @@ test "a burnisher leaves what's beyond its width" {
   Cutter { tip: :burnisher, width }.stroke(edit face, on_desk((0, -30)), on_desk((0, 30)))
   expect List.filled_by(30, x => is_cut(face, x - 15, 0)).count(it => not it) == expected
 }
+
+test "a groove slopes up to where it was burnished, within a cell" {
+  var face = Engraving.blank()
+  face.cut(vec2(-20, 0.5), vec2(20, 0.5), 5)
+  Cutter { tip: :burnisher }.stroke(edit face, on_desk((0, -30)), on_desk((0, 30)))
+  middle = engraving.radius * engraving.side + engraving.radius
+  expect face.grooves[middle..middle + 4] is [0, 0, 410..=430, 1400]
+}

@@ -41,28 +41,31 @@ pub fn Engraving.with_ring(self) -> Engraving {
 
 // Cuts a round-bottomed groove that reaches `width` to each side of a line. A wider one is deeper.
 pub fn Engraving.cut(edit self, from: Vec2, to: Vec2, width: F32) {
-  each_under(from, to, width, (index, inward) => {
+  each_under(from, to, width, (index, distance) => {
+    inward = 1 - (distance / width).powi(2)
     depth = inward * (1.25 - inward * 0.25) * min(width * 0.13 + 0.38, 1) * F32(deepest)
     @grooves[index] = max(@grooves[index], Groove(i32(depth.to_int_clamped(0, deepest))))
   })
 }
 
-// Rubs out all that the same cut would reach, apart from the ring.
+// Rubs out all that the same cut would reach, apart from the ring. What's left of a groove slopes
+// down over the next cell, since a sheer edge would look like stairs.
 pub fn Engraving.burnish(edit self, from: Vec2, to: Vec2, width: F32) {
-  each_under(from, to, width, (index, _) => {
-    @grooves[index] = min(@grooves[index], ring.grooves[index])
+  each_under(from, to, width + 1, (index, distance) => {
+    slope = Groove(i32(((distance - width) * F32(deepest)).to_int_clamped(0, deepest)))
+    @grooves[index] = min(@grooves[index], max(ring.grooves[index], slope))
   })
 }
 
-// Visits the places that a tool passes over, with a number that rises from 0 at its edge to 1.
+// Visits the places that a tool passes over, with their distances from its line.
 fn each_under(from: Vec2, to: Vec2, width: F32, visit: fn(Int, F32)) {
   (low, high) = (from.min(to) - width, from.max(to) + width)
   for y in row_at(low.y)..=row_at(high.y) {
     for x in row_at(low.x)..=row_at(high.x) {
       at = place_of(y * side + x)
-      inward = 1 - (shapes.to_line(at, from, to) / width).powi(2)
-      if inward <= 0 or at.length() > field_radius + 1.5 { continue }
-      visit(y * side + x, inward)
+      distance = shapes.to_line(at, from, to)
+      if distance >= width or at.length() > field_radius + 1.5 { continue }
+      visit(y * side + x, distance)
     }
   }
 }
