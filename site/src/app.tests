@@ -939,3 +939,38 @@ test "a click on Moon while the writer engraves changes no signet, and a second 
   choose(tab, "Undo")
   expect tab.stored(:local, "signet-4") == initials_as_kept("R") and miniatures(tab) == before
 }
+
+// How much brighter each pixel in a square is than the mean of those to its left and right. The
+// square's corner is in pixels.
+fn grain_at(tab: BrowserTab, left: Int, top: Int, size: Int) -> List<Int> {
+  var grain = List<Int>()
+  for y in top..top + size {
+    row = List.filled_by(
+      size + 2,
+      k => brightness(tab.color_at(css("canvas"), F64(left + k - 1), F64(y))),
+    )
+    for k in 0..size { grain.push(row[k + 1] - (row[k] + row[k + 2]) / 2) }
+  }
+
+  grain
+}
+
+test "gold glitters finely in the close view, and its keepsake is smooth" {
+  set_time_limit(3600s)
+  tab = open_desk()
+  tab.click("Gold")
+  hold_at(tab, 132, 92, 2s)
+  tab.click("Admire")
+  wait(2s)
+  look(tab)
+  close = grain_at(tab, 474, 264, 12)
+  tab.click("Send")
+  wait(2s)
+  look(tab)
+  small = grain_at(tab, 347, 39, 10)
+  expect color_at(tab, 68, -24).r > color_at(tab, 68, -24).b + 80
+  expect small.all(grain => grain.abs() <= 2)
+
+  // A few pixels glint, each by itself.
+  expect 3 <= close.count(grain => grain > 20) <= 20
+}

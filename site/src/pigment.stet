@@ -8,7 +8,8 @@ pub const materials: List<Material> =
 
 // `first` has the amounts of the first four colors, and `last` of the other two. `origin` is where
 // the wax came from. Colors that share a cell are drawn as veins, each about as wide as its share.
-pub fn material_of(first: Rgba, last: Vec2, origin: Vec2) -> Material {
+// Soft veins fade into each other.
+pub fn material_of(first: Rgba, last: Vec2, origin: Vec2, is_soft: Bool) -> Material {
   amounts = [first.r, first.g, first.b, first.a, last.x, last.y]
   depth = first.r + first.g + first.b + first.a + last.x + last.y + 1e-4
 
@@ -20,7 +21,13 @@ pub fn material_of(first: Rgba, last: Vec2, origin: Vec2) -> Material {
 
   var color = black, metallic: F32 = 0, total: F32 = 1e-9
   for k in 0..color_count {
-    weight = (amounts[k] / depth * exp(veins(place + vec2(17.3, 5.9) * F32(k)) * 8.5)).powi(3)
+    (share, vein) = (amounts[k] / depth, veins(place + vec2(17.3, 5.9) * F32(k)))
+    weight = if is_soft {
+      (share * exp(vein * 4)).powi(2)
+    } else {
+      (share * exp(vein * 8.5)).powi(3)
+    }
+
     color += materials[k].color.map(sqrt) * weight
     metallic += materials[k].metallic * weight
     total += weight

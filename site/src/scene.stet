@@ -2,7 +2,7 @@
 import browser
 import gpu
 import graphics { Frame, RenderPass, Texture, create_writable_texture }
-import shading { Quad, Rgb, Rgba, Vec2, black, mix, transparent }
+import shading { Quad, Rgb, Rgba, Vec2, black, direction, mix, transparent }
 import ./desk
 import ./engraving
 import ./envelope
@@ -111,10 +111,22 @@ fn draw_keepsake(
     (pixel, _) => {
       at = middle + (pixel.position_2d() - place) / scale
       exposure = wax.exposure(at, nearby)
-      seal = wax.color_at(at, nearby, exposure, pixel_size / scale)
-      (seal.rgb() * seal.a).with_alpha(mix((1 - exposure) * 0.7, 1, seal.a)) * opacity
+      seal = small_copy(wax, at, nearby, exposure, pixel_size / scale)
+      seal.rgb().with_alpha(mix((1 - exposure) * 0.7, 1, seal.a)) * opacity
     },
   )
+}
+
+// A pixel covers more than a cell, so it's the mean of four places. The color is premultiplied.
+fn small_copy(wax: Surface, at: Vec2, lamp: Lamp, exposure: F32, pixel_size: F32) -> Rgba {
+  var sum = transparent
+  for k in 0..4 {
+    near = at + direction(F32(k) * 1.571 + 0.46) * (pixel_size * 0.5)
+    seal = wax.color_at(near, lamp, exposure, pixel_size, is_small: true)
+    sum += (seal.rgb() * seal.a).with_alpha(seal.a)
+  }
+
+  sum / 4
 }
 
 fn Scene.draw_props(self, edit pass: RenderPass, world: World, pixel_size: F32) {

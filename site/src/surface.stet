@@ -15,6 +15,9 @@ import ./texels { smooth_sample }
 // A pool ends in a film too thin to see, so its outline is drawn at this height.
 const outline_height: F32 = 1.3
 
+// There are about four flakes to a cell each way, in rows that are askew to the pixels'.
+const flake_lattice = vec2(3.3, 1.9)
+
 // `relief` has each cell's height, its slopes across and down, and its softness. The other two have
 // the amounts of each color, and then the way back to where the wax came from.
 pub type Surface { relief: Texture, first_colors: Texture, last_colors: Texture }
@@ -77,8 +80,16 @@ pub fn Surface.openness(self, at: Vec2) -> F32 {
   1 / (1 + max(around - @height_at(at), 0) * 0.8)
 }
 
-// The alpha says how much of the pixel the wax covers.
-pub fn Surface.color_at(self, at: Vec2, lamp: Lamp, exposure: F32, pixel_size: F32) -> Rgba {
+// The alpha says how much of the pixel the wax covers. A small copy has soft highlights and veins,
+// and no glitter, since what's finer than its pixels would look like grain.
+pub fn Surface.color_at(
+  self,
+  at: Vec2,
+  lamp: Lamp,
+  exposure: F32,
+  pixel_size: F32,
+  is_small: Bool = false,
+) -> Rgba {
   relief = smooth_sample(@relief, at, envelope.size)
   (height, slope, softness) = (relief.r, relief.gb(), relief.a)
   covered = coverage((outline_height - height) / max(slope.length(), 0.01), pixel_size)
@@ -86,16 +97,25 @@ pub fn Surface.color_at(self, at: Vec2, lamp: Lamp, exposure: F32, pixel_size: F
 
   last = smooth_sample(@last_colors, at, envelope.size)
   origin = at + last.ba()
-  var wax = pigment.material_of(smooth_sample(@first_colors, at, envelope.size), last.rg(), origin)
+  var wax = pigment.material_of(
+    smooth_sample(@first_colors, at, envelope.size),
+    last.rg(),
+    origin,
+    is_small,
+  )
   wax.color *= @openness(at)
 
   // Molten wax is wet and mirror-like, and dulls to satin as it sets.
-  wax.gloss = 0.86 + saturate(softness * 1.6) * 0.14
+  wax.gloss = if is_small { 0.62 } else { 0.86 + saturate(softness * 1.6) * 0.14 }
 
-  // Flakes of mica lie every which way, so each glints at its own angle.
-  flakes = vec2(noise(origin * 1.7 + at * 0.9), noise(origin * 1.7 + at * 0.9 + 40)) - 0.5
-  normal = normal_of(slope * 1.1 + flakes * (0.025 + wax.metallic * 0.22))
-  lit = lamp.shade(wax, Vec3.of(at, height), normal, exposure)
+  // Flakes of mica lie every which way, so each glints at its own angle. They don't follow the
+  // flow, which would stretch them into blocks.
+  among_flakes = at.rotate(flake_lattice)
+  tilt = vec2(noise(among_flakes), noise(among_flakes + 40)) - 0.5
+  mica = if is_small { 0 } else { wax.metallic * smoothstep(1, 0.3, pixel_size) }
+  flake = smoothstep(0.72, 0.95, noise(among_flakes.rotate(vec2(0.8, 0.6)))) * mica
+  normal = normal_of(slope * 1.1 + tilt * (0.02 + mica * 0.075 + flake * 0.9))
+  lit = lamp.shade(wax, Vec3.of(at, height), normal, exposure) * (1 + flake * 0.9)
 
   // Light that has wandered through the wax comes out deeper in color, and warms its shadows.
   inner_glow = wax.color * (wax.color + 0.12) * rgb(1.3, 0.9, 0.6) * (0.12 + softness * 0.5)
