@@ -31,6 +31,13 @@ pub data Cutter { tip: Tip = :graver, width: Width = :medium, symmetry: Symmetry
 
 // Makes a stroke between two places on the desk.
 pub fn Cutter.stroke(self, edit face: Engraving, from: Vec2, to: Vec2) {
+  claim if (old face).has_ring() { face.has_ring() }
+  claim if @tip == :burnisher {
+    (old face).is_as_deep_as(face)
+  } else {
+    face.is_as_deep_as(old face)
+  }
+
   (start, end) = ((from - envelope.center) / magnification, (to - envelope.center) / magnification)
   mirror = vec2(-1, 1)
   for k in 0..@symmetry.turns {

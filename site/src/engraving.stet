@@ -33,7 +33,17 @@ fn cut_ring() -> Engraving {
 // Every signet has a ring around its field.
 pub fn Engraving.blank() -> Engraving { ring }
 
+// No place is shallower than on a Blank.
+pub spec fn Engraving.has_ring(self) -> Bool { @is_as_deep_as(Engraving.blank()) }
+
+pub spec fn Engraving.is_as_deep_as(self, other: Engraving) -> Bool {
+  every index in 0..side * side { @grooves[index] >= other.grooves[index] }
+}
+
 pub fn Engraving.with_ring(self) -> Engraving {
+  claim result.has_ring()
+  claim if @has_ring() { result == self }
+
   Engraving {
     grooves: List.filled_by(side * side, index => max(@grooves[index], ring.grooves[index])),
   }
@@ -41,6 +51,8 @@ pub fn Engraving.with_ring(self) -> Engraving {
 
 // Cuts a round-bottomed groove that reaches `width` to each side of a line. A wider one is deeper.
 pub fn Engraving.cut(edit self, from: Vec2, to: Vec2, width: F32) {
+  claim @is_as_deep_as(old self)
+
   each_under(from, to, width, (index, distance) => {
     inward = 1 - (distance / width).powi(2)
     depth = inward * (1.25 - inward * 0.25) * min(width * 0.13 + 0.38, 1) * F32(deepest)
@@ -51,6 +63,9 @@ pub fn Engraving.cut(edit self, from: Vec2, to: Vec2, width: F32) {
 // Rubs out all that the same cut would reach, apart from the ring. What's left of a groove slopes
 // down over the next cell, since a sheer edge would look like stairs.
 pub fn Engraving.burnish(edit self, from: Vec2, to: Vec2, width: F32) {
+  claim (old self).is_as_deep_as(self)
+  claim if (old self).has_ring() { @has_ring() }
+
   each_under(from, to, width + 1, (index, distance) => {
     slope = Groove(i32(((distance - width) * F32(deepest)).to_int_clamped(0, deepest)))
     @grooves[index] = min(@grooves[index], max(ring.grooves[index], slope))

@@ -16,3 +16,10 @@ test "a cut that runs off the face stops at the ring" {
   face.cut(Vec2.zero(), vec2(900, 0), 2.2)
   expect groove_at(face, 30, 0) > 0 and groove_at(face, 41, 0) == 0
 }
+
+test "a Blank has an unbroken ring, and is flat inside and outside it" {
+  for index, groove in Engraving.blank().grooves {
+    distance = place_of(index).length()
+    expect if 36.8 < distance < 38.2 { groove > 700 } else { 35.3 < distance < 39.7 or groove == 0 }
+  }
+}

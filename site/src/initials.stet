@@ -15,6 +15,15 @@ pub table Refusal | reason: Str {
 }
 
 pub fn Initials.read(typed: Str) -> Initials {
+  spec meant = typed.bytes.filter(byte => byte != ' ')
+  claim succeeds
+    == (1 <= meant.size <= 3 and every byte in meant { byte is 'A'..='Z' | 'a'..='z' | '&' })
+  claim if succeeds {
+    result.letters.size == meant.size and every k, byte in meant {
+      result.letters[k] == if byte >= 'a' { byte - 32 } else { byte }
+    }
+  }
+
   letters = typed.bytes.filter(byte => byte != ' ').map(capital_of)
   if letters.is_empty() { fail Refusal.empty }
   if not letters.all(is_capital) { fail Refusal.foreign }

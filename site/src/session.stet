@@ -1,6 +1,7 @@
 // Decides whose hand is at the desk: the letter writer's, or the visitor's.
 import shading { Vec2, vec2 }
 import ./bench { Bench, Change }
+import ./hand { Tool }
 import ./layout { Layout }
 import ./script
 import ./world { Aside, Input, World }
@@ -39,8 +40,8 @@ pub fn Session.resize(edit self, layout: Layout) { @world.resize(layout) }
 
 pub fn Session.is_watching(self) -> Bool { @writer is not none }
 
-// Hands the desk to the writer, or takes it back.
-pub fn Session.watch(edit self, is_wanted: Bool) {
+// Hands the desk to the writer, or takes it back. Whoever comes has `tool` in hand.
+pub fn Session.watch(edit self, is_wanted: Bool, tool: Tool = :stick) {
   claim @is_watching() == is_wanted and identical(@world.post.kept, (old @world).post.kept)
 
   // What's the visitor's is put aside as it was, unless they first have to lift the signet from it.
@@ -48,22 +49,21 @@ pub fn Session.watch(edit self, is_wanted: Bool) {
     @letter_aside is some(aside) and ((old @world).has_on_desk(aside) or (old @world).is_pressing())
   }
 
-  claim @world.visitors_bench.chosen == (old @world).visitors_bench.chosen
-  claim every place, before in (old @world).visitors_bench.dies {
-    @world.visitors_bench.dies[place].face == before.face
-  }
+  claim @world.visitors_bench.has_designs_of((old @world).visitors_bench)
 
   // It's handed back as it was put aside.
   claim if not is_wanted and old @letter_aside is some(aside) { @world.has_on_desk(aside) }
   claim if not is_wanted and old @writer is not none {
     identical(@world.bench(), (old @world).visitors_bench)
+      and identical(@to_keep, old @to_keep)
+      and @world.has_in_hand(tool)
   }
 
   if is_wanted == @is_watching() { return }
-  @world.hand_to(if is_wanted { :writer } else { :visitor })
+  @world.hand_to(if is_wanted { :writer } else { :visitor }, tool: tool)
   @world.hear(:point(@pointer))
   if is_wanted {
-    @notice_changes()
+    @to_keep.append(@world.take_changes())
     @letter_aside = @world.put_aside()
     @writer = next_writer(@world)
   } else {
@@ -83,12 +83,15 @@ pub fn Session.hear(edit self, input: Input) {
     @world.has_on_desk(aside)
   }
 
-  // An engraving control that takes over wasn't meant for a signet that the visitor couldn't see.
-  if @is_watching() and input.is_for_bench() {
-    @watch(false)
-    @world.hear(:pick_tool(:graver))
-    return
+  claim if old @is_watching() and input.is_for_bench() {
+    not @is_watching()
+      and @world.has_in_hand(:graver)
+      and identical(@world.visitors_bench, (old @world).visitors_bench)
+      and identical(@to_keep, old @to_keep)
   }
+
+  // An engraving control that takes over wasn't meant for a signet that the visitor couldn't see.
+  if @is_watching() and input.is_for_bench() { return @watch(false, tool: :graver) }
 
   was_aside = @letter_aside is not none
   if input is :point(at) { @pointer = at } else { @watch(false) }
@@ -97,12 +100,6 @@ pub fn Session.hear(edit self, input: Input) {
   // What takes over wasn't meant for a letter that the visitor couldn't see.
   if was_aside and (input is :send or (input is :press and @world.is_at_letter())) { return }
   @world.hear(input)
-  @notice_changes()
-}
-
-fn Session.notice_changes(edit self) {
-  proved require @writer is none
-
   @to_keep.append(@world.take_changes())
 }
 

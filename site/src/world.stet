@@ -94,6 +94,8 @@ pub type Aside { letter: Letter, number: Int, dripper: Dripper, color: Color }
 
 pub spec fn World.is_pressing(self) -> Bool { @hand.grip is :pressing(_) }
 
+pub spec fn World.has_in_hand(self, tool: Tool) -> Bool { @hand.tool == tool }
+
 pub spec fn World.has_on_desk(self, aside: Aside) -> Bool {
   @owner == :visitor
     and @post.number == aside.number
@@ -179,8 +181,14 @@ pub fn World.hear(edit self, input: Input) {
 }
 
 // Whoever was at the desk lets go before the other's hand comes.
-pub fn World.hand_to(edit self, worker: Person) {
-  @take_up(:stick)
+pub fn World.hand_to(edit self, worker: Person, tool: Tool = :stick) {
+  claim @has_in_hand(tool)
+  claim @worker == worker and @owner == old @owner and identical(@post, old @post)
+  claim identical(@dripper, old @dripper)
+    and (identical(@letter, old @letter) or (old self).is_pressing())
+  claim @visitors_bench.has_designs_of(old @visitors_bench)
+
+  @take_up(tool)
   @worker = worker
 }
 
