@@ -11,8 +11,8 @@ with test_tabs
 // The window is 960 by 600, so a cell is two pixels wide, and the envelope's corner is here.
 const corner = vec2(216, 92)
 
-fn open_page() -> BrowserTab {
-  tab = open_blank_tab()
+fn open_page(browser: Str = "tab") -> BrowserTab {
+  tab = open_blank_tab(browser: browser)
   show_page(tab, 960, 600)
   tab
 }
@@ -27,8 +27,8 @@ fn show_page(tab: BrowserTab, width: Int, height: Int) {
 }
 
 // Takes over from the writer, with a fresh envelope.
-fn open_desk() -> BrowserTab {
-  tab = open_page()
+fn open_desk(browser: Str = "tab") -> BrowserTab {
+  tab = open_page(browser: browser)
   tab.click("Send")
   wait(1s)
   tab
@@ -458,7 +458,8 @@ fn stroke(tab: BrowserTab, is_keyed: Bool, from: Vec2, right: Int, down: Int) {
 // Uses each tool in turn, and then drags the lamp. Returns what the page says after each, and the
 // brightness across the wax, the signet and the lamp at the end.
 fn use_everything(is_keyed: Bool) -> (List<Text>, List<Int>) {
-  tab = open_desk()
+  // In one browser, the second run would press the design that the first had engraved.
+  tab = open_desk(browser: if is_keyed { "keys" } else { "mouse" })
   var screens = List<Text>()
   for label in ["Crimson", "Ivory", "Swirl", "Reheat", "Press", "Engrave"] {
     if is_keyed { tab.press_in(label, "enter") } else { tab.click(label) }
