@@ -1,10 +1,16 @@
 // Measures how much of a signet's design the wax has taken.
 import shading { Vec2 }
-import ./engraving { Engraving, side }
+import ./engraving { Engraving, Groove, side }
 import ./sheet { Cell, cell_count }
 import ./wax { Pool }
 
 pub type Percent = Int where 0 <= it <= 100
+
+// A design that's pressed again within this many cells of its place is still the same seal.
+const same_place: F32 = 5
+
+// Wax that the signet shaped is within this many specks of where the brass was.
+const slack = 400
 
 // A design that's been set down. `depths` has the depth that each cell's wax had at that moment,
 // and `first_depths` has it from before the first of the presses in a row that had this design.
@@ -82,7 +88,58 @@ fn Impression.rise_taken(self, index: Int, next: Int, pool: Pool) -> Int {
   if low == @first_depths[from] and high == @first_depths[to] { 0 } else { high - low }
 }
 
-fn Impression.cell_under(self, index: Int) -> Cell? {
+// The same, but counting no wax that its design had shaped somewhere else. `earlier` is the seal
+// that was made before it.
+pub fn Impression.apart_from_others(self, earlier: read Impression?) -> Impression {
+  if earlier is some(last)
+      and last.face == @face
+      and (last.center - @center).length() < same_place {
+    return Impression { ..self, first_depths: last.first_depths }
+  }
+
+  Impression { ..self, first_depths: @depths }
+}
+
+// How much of the groove at a place on the face can be seen in the wax. That's none if it's a
+// quarter full, and all of it if it's half full. `level` is how high the face was, since a pool's
+// slope below that, or a drop that has landed since, could pass for a ridge.
+pub fn Impression.groove_shown(self, index: Int, level: Int, pool: Pool) -> Groove {
+  cell = @cell_under(index) else return 0
+  (groove, depth) = (Int(@face.grooves[index]), pool.columns[cell].depth())
+  if groove == 0 or @is_untouched(cell, pool) or depth > level + groove + slack { return 0 }
+  rise = depth - max(@ground_beside(index, pool), level - slack)
+  Groove(i32((4 * rise - groove).clamp(0, groove)))
+}
+
+// Whether the wax at a cell is as it was before this design came. One cell may end up at its old
+// depth by chance, so it takes a neighbor too.
+fn Impression.is_untouched(self, cell: Cell, pool: Pool) -> Bool {
+  pool.columns[cell].depth() == @first_depths[cell]
+    and [cell - 1, cell + 1, cell - sheet.width, cell + sheet.width]
+      .any(next => pool.columns[next].depth() == @first_depths[next])
+}
+
+// The depth of the wax on the higher side of the groove at a place, taking the shorter way across.
+fn Impression.ground_beside(self, index: Int, pool: Pool) -> Int {
+  (left, right) = (@flat_toward(index, -1), @flat_toward(index, 1))
+  (above, below) = (@flat_toward(index, -side), @flat_toward(index, side))
+  sides = if right - left <= (below - above) / side { [left, right] } else { [above, below] }
+  var highest = 0
+  for flat in sides {
+    if @cell_under(flat) is some(cell) { highest = max(highest, pool.columns[cell].depth()) }
+  }
+
+  highest
+}
+
+// The first place in one direction that has no groove, or else the last on the face.
+fn Impression.flat_toward(self, index: Int, stride: Int) -> Int {
+  var place = index
+  while @face.grooves[place] > 0 and 0 <= place + stride < side * side { place += stride }
+  place
+}
+
+pub fn Impression.cell_under(self, index: Int) -> Cell? {
   place = engraving.place_of(index)
   if place.length() > F32(engraving.radius) { return none }
   sheet.usable_cell(@center + place)

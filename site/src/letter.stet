@@ -5,6 +5,7 @@ import ./cooling
 import ./drop { Drop, drop_specks }
 import ./engraving { Engraving }
 import ./flow { Flow }
+import ./gilding { Gilding }
 import ./impression { Percent }
 import ./marbling { Grain }
 import ./picture { Picture }
@@ -25,6 +26,7 @@ pub unique type Letter {
   pool: Pool,
   flow: Flow,
   grain: Grain = Grain.new(),
+  gilding: Gilding = Gilding.new(),
   landing: List<Drop> = [],
   press: Press? = none,
   begun: Seal? = none,
@@ -112,6 +114,8 @@ export fn Letter.stir(edit self, from: Vec2, to: Vec2) {
     @grain.follow(@pool, moves)
     @pool.spread(moves)
   }
+
+  @gilding.wear(@pool)
 }
 
 // Holds a flame over the wax for one step.
@@ -127,6 +131,7 @@ export fn Letter.warm(edit self, at: Vec2) {
     @pool.warm(cell, Heat(i32((weight * weight * flame_heat).to_int_clamped(0, wax.molten_heat))))
   })
 
+  @gilding.wear(@pool)
   if @pool.has_wax_near(at, flame_radius) { @work_at(at) }
 }
 
@@ -146,13 +151,20 @@ export fn Letter.lift_signet(edit self) {
   claim identical(@pool, old @pool) and @press is none
   claim identical(@seal, old @seal) or identical(@seal?.impression, (old @begun)?.impression)
 
-  @press = none
+  lifted = @press.take() else return
   var seal = @begun.take() else return
   if not @pool.has_wax_near(seal.impression.center, F32(engraving.radius)) { return }
   seal.finish(@pool)
+  if seal.is_dented { @gilding.note_seal(seal.impression, lifted.signet.level) }
   (@focus, @is_reworked) = (seal.impression.center, false)
   (@settled, @seal_age) = (seal.share_if_settled(@pool), 0)
   @seal = seal
+}
+
+export fn Letter.can_gild(self) -> Bool { @press is none and @gilding.is_ready(@pool) }
+
+export fn Letter.gild(edit self) {
+  if @can_gild() { @gilding.lay(@pool) }
 }
 
 // Moves the wax on by a sixtieth of a second.
@@ -193,6 +205,7 @@ export fn Letter.step(edit self) {
   @pool.spread(moves)
   @pool.cool(cooling.losses(@pool, @press?.chill()))
   if edit @press is some(press) { press.signet.rest_on(@pool) }
+  @gilding.wear(@pool)
   @seal_age += 1
   if @settled is none and @seal is some(seal) { @settled = seal.share_if_settled(@pool) }
 }

@@ -1,6 +1,7 @@
 import shading { direction, vec2 }
 import ./designs { Design }
 import ./impression { Impression }
+import ./initials { Initials }
 import ./report { Stage, ready_from, ready_until }
 
 const middle = vec2(132, 92)
@@ -646,4 +647,222 @@ test "any handling keeps the specks, and only the sticks add to them" (
   var specks_inside = 0
   sheet.usable.each(cell => specks_inside += letter.pool.columns[cell].depth())
   expect specks_inside == counted(letter).sum()
+}
+
+// ## Gilding
+
+fn gold_on(letter: Letter) -> List<Int> {
+  List.filled_by(cell_count, cell => Int(letter.gilding.at(cell)))
+}
+
+// The groove that a signet at this place has over each cell.
+fn grooves_over(face: Engraving, at: Vec2) -> List<Int> {
+  var grooves = List.filled(cell_count, 0)
+  for index, groove in face.grooves {
+    if sheet.usable_cell(at + engraving.place_of(index)) is some(cell) { grooves[cell] = groove }
+  }
+
+  grooves
+}
+
+// Whether the gold has the outline of this design, to within a tenth of the deepest groove.
+fn is_gilded_as(letter: Letter, face: Engraving, at: Vec2 = middle) -> Bool {
+  gold = gold_on(letter)
+  for cell, groove in grooves_over(face, at) {
+    if not min(groove, 500) - 140 <= gold[cell] <= groove { return false }
+  }
+
+  true
+}
+
+fn ready_pool() -> Letter { cooled_unevenly(molten_pool(), 70_000, :spot, 70_000) }
+
+fn run_until_hard(edit letter: Letter) {
+  letter.step()
+  while not letter.pool.columns.all(column => column.is_hard()) { letter.step() }
+}
+
+fn gilded_flower() -> Letter {
+  var letter = ready_pool()
+  press_until_set(edit letter, middle)
+  letter.gild()
+  letter
+}
+
+test "a crisp seal is gilded groove for groove, once, and its wax and its report are as they were" {
+  set_time_limit(240s)
+  face = each(lopsided(), Design.moon.engraved(), Initials.read("WWW").engraved())
+  var letter = ready_pool()
+  expect not letter.can_gild()
+  letter.set_signet(face, middle)
+  while letter.report().stage == :chilling { letter.step() }
+  letter.gild()
+  expect not letter.can_gild() and not letter.gilding.has_gold()
+
+  letter.lift_signet()
+  (pool, report) = (copy letter.pool, letter.report())
+  expect letter.can_gild() and not letter.gilding.has_gold()
+  letter.gild()
+  expect is_gilded_as(letter, face) and not letter.can_gild()
+  expect letter.pool == pool and letter.report() == report
+}
+
+test "a seal can be gilded from when it's called crisp, and keeps all of that gold" {
+  set_time_limit(240s)
+  var letter = ready_pool()
+  seal_with(edit letter, :flower, each(160, 168, 240))
+  is_at_once = each(true, false)
+  for _ in 0..if is_at_once { 0 } else { 10 * 60 } {
+    expect letter.can_gild() == (letter.report().stage == :crisp)
+    letter.step()
+  }
+
+  while not letter.can_gild() { letter.step() }
+  letter.gild()
+  gold = gold_on(letter)
+  run_until_hard(edit letter)
+  expect gold_on(letter) == gold and is_gilded_as(letter, Design.flower.engraved())
+}
+
+// How many cells have enough gold to be seen, between two distances from a place.
+fn gold_between(letter: Letter, at: Vec2, inner: F32, outer: F32) -> Int {
+  var count = 0
+  for cell, groove in gold_on(letter) {
+    if groove > 250 and inner <= (sheet.center_of(cell) - at).length() < outer { count += 1 }
+  }
+
+  count
+}
+
+test "gold doesn't draw a design that has slumped, or been melted away" {
+  set_time_limit(240s)
+  var letter = ready_pool()
+  if each(true, false) {
+    seal_with(edit letter, :flower, 80)
+  } else {
+    press_until_set(edit letter, middle)
+    for k in 0..400 { letter.warm(middle + direction(F32(k)) * F32(k % 3) * 18) }
+  }
+
+  expect not letter.can_gild()
+  run_until_hard(edit letter)
+  expect letter.can_gild()
+    and letter.seal is some(seal)
+    and seal.impression.likeness(letter.pool) < 10
+  letter.gild()
+  expect gold_between(letter, middle, 0, 300) == 0 and not letter.can_gild()
+}
+
+test "a seal with gaps is gilded in its middle, and has no gold where the wax fell short" {
+  set_time_limit(240s)
+  var letter = poured()
+  run_for(edit letter, 18 * 60)
+  press_until_set(edit letter, middle)
+  expect letter.report().stage == :gapped
+  letter.gild()
+  expect gold_between(letter, middle, 0, 15) > 200 and gold_between(letter, middle, 33, 300) == 0
+}
+
+test "a press that leaves no mark is no seal, so the one before it is gilded, or stays so" {
+  set_time_limit(240s)
+  var letter = ready_pool()
+  harden(edit letter)
+  seal_with(edit letter, :heart, 30)
+  expect not letter.can_gild()
+
+  letter = ready_pool()
+  press_until_set(edit letter, middle)
+  harden(edit letter)
+  for is_gilded in [false, true] {
+    seal_with(edit letter, :heart, 30)
+    expect letter.can_gild() == not is_gilded and letter.gilding.has_gold() == is_gilded
+    letter.gild()
+    expect is_gilded_as(letter, Design.flower.engraved())
+  }
+}
+
+test "gold is lost where its wax is melted or covered, and nowhere else" {
+  set_time_limit(240s)
+  var letter = gilded_flower()
+  harden(edit letter)
+  (at, gold) = (middle + vec2(24, 0), gold_on(letter))
+  expect gold_between(letter, at, 0, 7) > 50
+  if each(true, false) {
+    for _ in 0..40 { letter.warm(at) }
+  } else {
+    letter.drip(:ivory, at)
+  }
+
+  run_until_hard(edit letter)
+  expect gold_between(letter, at, 0, 7) == 0 and not letter.can_gild()
+  for cell, left in gold_on(letter) {
+    expect left == gold[cell] or (left == 0 and (sheet.center_of(cell) - at).length() < 30)
+  }
+}
+
+test "a drop that has landed on a seal gets no gold" {
+  set_time_limit(240s)
+  var letter = ready_pool()
+  press_until_set(edit letter, middle)
+  at = middle + vec2(24, 0)
+  letter.drip(:ivory, at)
+  run_for(edit letter, 30)
+  expect not letter.can_gild()
+  run_until_hard(edit letter)
+  letter.gild()
+  expect gold_between(letter, at, 0, 9) == 0
+    and gold_between(letter, middle - vec2(24, 0), 0, 7) > 50
+}
+
+test "a gilded seal that's melted and pressed anew can be gilded anew" {
+  set_time_limit(240s)
+  var letter = gilded_flower()
+  for k in 0..600 { letter.warm(middle + direction(F32(k)) * F32(k % 3) * 22) }
+  run_for(edit letter, 5 * 60)
+  seal_with(edit letter, :heart, 5 * 60)
+  expect letter.report().stage == :crisp and not letter.gilding.has_gold()
+  letter.gild()
+  expect is_gilded_as(letter, Design.heart.engraved())
+}
+
+test "a seal that's half melted and pressed again in its place is gilded whole" {
+  set_time_limit(240s)
+  var letter = ready_pool()
+  press_until_set(edit letter, middle)
+  harden(edit letter)
+  for _ in 0..30 { letter.warm(middle + vec2(20, 0)) }
+  run_for(edit letter, 20)
+  press_until_set(edit letter, middle)
+  letter.gild()
+  for side in [F32(-24), 24] {
+    expect gold_between(letter, middle + vec2(side, 0), 0, 7) > 50
+  }
+}
+
+test "a seal that overlaps a hard one with the same design puts no gold on that one's wax" {
+  set_time_limit(240s)
+  var letter = ready_pool()
+  press_until_set(edit letter, middle)
+  harden(edit letter)
+  pour_at(edit letter, 19, middle + vec2(80, 0))
+  run_for(edit letter, 4 * 60)
+  before = copy letter.pool
+  press_until_set(edit letter, middle + vec2(60, 0))
+  letter.gild()
+  expect letter.gilding.has_gold()
+  for cell, groove in gold_on(letter) {
+    was = before.columns[cell]
+    if was.is_hard() and letter.pool.columns[cell].specks == was.specks { expect groove == 0 }
+  }
+}
+
+test "a seal that hangs over the envelope's corner is gilded as far as it has wax" {
+  set_time_limit(240s)
+  at = each(vec2(15, 15), vec2(249, 169))
+  var letter = blank(1)
+  pour_at(edit letter, 12, at)
+  run_for(edit letter, 4 * 60)
+  press_until_set(edit letter, at)
+  letter.gild()
+  expect gold_between(letter, at, 0, 20) > 300 and gold_between(letter, at, 41, 400) == 0
 }

@@ -195,9 +195,14 @@ pub fn Seal.finish(edit self, pool: Pool) {
   @is_dented = @impression.dent(pool) >= faintest_dent
 }
 
+// Whether none of the wax that a signet would cover is soft enough to slump.
+pub fn has_settled(pool: Pool, center: Vec2) -> Bool {
+  sample(pool, center).softest <= slumping_softness
+}
+
 // The share of the design that shows, or none while any of its wax is soft enough to slump.
 pub fn Seal.share_if_settled(self, pool: Pool) -> Percent? {
-  if sample(pool, @impression.center).softest > slumping_softness { return none }
+  if not has_settled(pool, @impression.center) { return none }
   @impression.likeness(pool)
 }
 

@@ -1,0 +1,61 @@
+// The gold on a letter's seals. It can look at the wax but can't change it.
+import ./engraving { Groove, side }
+import ./impression { Impression }
+import ./report
+import ./sheet { Cell, cell_count }
+import ./wax { Column, Pool }
+
+// Gold sinks into wax that's warmer than this, which is soft enough to lose its design.
+const sinking_heat = 44_000
+
+// It's also lost once the wax under it has risen or sunk by more than this many specks.
+const most_shift = 200
+
+// The gold on one cell. `groove` is the depth of the design there, from which a smooth outline can
+// be drawn, and is 0 if there's no gold. `depth` is that of the wax that it was laid on.
+data Leaf { groove: Groove = 0, depth: Size = 0 }
+
+fn Leaf.holds_on(self, column: Column) -> Bool {
+  column.heat <= sinking_heat and (column.depth() - @depth).abs() <= most_shift
+}
+
+// A press that dented the wax. `level` is how high the signet's face was when it was lifted.
+data Mark { impression: Impression, level: Int, is_gilded: Bool = false }
+
+pub type Gilding { leaves: List<Leaf>, last: Mark? = none } where leaves.size == cell_count
+
+pub fn Gilding.new() -> Gilding { Gilding { leaves: List.filled(cell_count, Leaf {}) } }
+
+pub fn Gilding.at(self, cell: Cell) -> Groove { @leaves[cell].groove }
+
+pub fn Gilding.has_gold(self) -> Bool { @leaves.any(leaf => leaf.groove > 0) }
+
+// A new seal takes the place of the last, as the one to be gilded.
+pub fn Gilding.note_seal(edit self, impression: Impression, level: Int) {
+  @last = Mark { impression: impression.apart_from_others(@last?.impression), level }
+}
+
+pub fn Gilding.is_ready(self, pool: Pool) -> Bool {
+  @last is some(mark) and not mark.is_gilded and report.has_settled(pool, mark.impression.center)
+}
+
+// Gilds the last seal's design, as far as the wax shows it.
+pub fn Gilding.lay(edit self, pool: Pool) {
+  if edit @last is some(mark) {
+    mark.is_gilded = true
+    for index in 0..side * side {
+      cell = mark.impression.cell_under(index) else continue
+      groove = mark.impression.groove_shown(index, mark.level, pool)
+      if groove > @leaves[cell].groove {
+        @leaves[cell] = Leaf { groove, depth: pool.columns[cell].depth() }
+      }
+    }
+  }
+}
+
+// Takes the gold from wax that has melted or moved.
+pub fn Gilding.wear(edit self, pool: Pool) {
+  for cell, edit leaf in @leaves {
+    if leaf.groove > 0 and not leaf.holds_on(pool.columns[cell]) { leaf = Leaf {} }
+  }
+}
