@@ -28,6 +28,9 @@ pub view Toolbar(status: Status, on.input: Input) {
           <ToolIcon tool={tool}/>{tool.label}
         </button>
       }
+      <button disabled={not status.can_gild} on.click={on.input(:gild)}>
+        <Icon name={icons.sparkles}/>"Gild"
+      </button>
       <button disabled={status.counts.sum() == 0} on.click={on.input(:send)}>
         <Icon name={icons.send}/>"Send"
       </button>

@@ -217,7 +217,7 @@ export fn Letter.has_wax_near(self, at: Vec2, reach: F32) -> Bool { @pool.has_wa
 export fn Letter.picture(self) -> Picture {
   claim result.shows(@pool)
 
-  Picture.of(@pool, @grain)
+  Picture.of(@pool, @grain, @gilding)
 }
 
 export fn Letter.count(self, color: Color) -> Int {

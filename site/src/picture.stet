@@ -1,6 +1,7 @@
 // All that the GPU is told about a letter's wax. Its shape and its colors come from the specks
 // alone.
 import ./colors { color_count }
+import ./gilding { Gilding }
 import ./marbling { Grain }
 import ./sheet { Patch }
 import ./wax { Column, Pool }
@@ -13,7 +14,8 @@ pub const first_color_slot = 2
 pub const slot_count = first_color_slot + color_count + 2
 
 // The numbers are for the patch's cells, in rows. A flat list is the quickest to copy out of Wasm.
-pub data Picture { patch: Patch, numbers: List<F32> }
+// `gold` has the depth of the gilded groove at each of those cells, and is empty if there are none.
+pub data Picture { patch: Patch, numbers: List<F32>, gold: List<F32> = [] }
 
 // Each cell is drawn at the height of its own specks, in their colors, and one that's left out is
 // bare. Nothing is said of the envelope's border, which wax keeps off.
@@ -39,7 +41,7 @@ spec fn shows_column(numbers: [F32], index: Int, column: Column) -> Bool {
 
 spec fn units(specks: Int) -> F32 { F32(specks) / F32(wax.specks_per_unit) }
 
-pub fn Picture.of(pool: Pool, grain: Grain) -> Picture {
+pub fn Picture.of(pool: Pool, grain: Grain, gilding: Gilding) -> Picture {
   claim result.shows(pool)
 
   patch = sheet.patch_where(cell => pool.columns[cell].depth() > 0).grown(2)
@@ -67,5 +69,13 @@ pub fn Picture.of(pool: Pool, grain: Grain) -> Picture {
     sheet.finds_cell(patch, cell % sheet.width, cell / sheet.width)
   }
 
-  Picture { patch, numbers }
+  Picture { patch, numbers, gold: gold_in(patch, gilding) }
+}
+
+fn gold_in(patch: Patch, gilding: Gilding) -> List<F32> {
+  if not gilding.has_gold() { return [] }
+  List.filled_by(
+    patch.area(),
+    index => F32(gilding.at(patch.cell(index))) / F32(wax.specks_per_unit),
+  )
 }

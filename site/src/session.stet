@@ -92,6 +92,7 @@ pub fn Session.hear(edit self, input: Input) {
 
   // An engraving control that takes over wasn't meant for a signet that the visitor couldn't see.
   if @is_watching() and input.is_for_bench() { return @watch(false, tool: :graver) }
+  if @is_watching() and input is :gild { return @watch(false) }
 
   was_aside = @letter_aside is not none
   if input is :point(at) { @pointer = at } else { @watch(false) }

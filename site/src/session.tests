@@ -3,7 +3,9 @@ import ./designs { Design }
 import ./engraving { Engraving }
 import ./envelope { center }
 import ./initials { Initials }
+import ./picture { Picture }
 import ./sticks
+import ./sheet
 
 fn run_for(edit session: Session, steps: Int) {
   for _ in 0..steps { session.step() }
@@ -423,4 +425,129 @@ test "with two tabs, each signet's last change is what's kept, and watching chan
       expect tab.session.world.bench().face() == tab.own[tab.chosen].engraved()
     }
   }
+}
+
+// ## Gilding
+
+// Drips twenty drops on one spot, waits five seconds, and holds the signet on them until they've
+// set.
+fn seal_at(edit session: Session, at: Vec2) {
+  session.hear(:pick_color(:indigo))
+  hold(edit session, at, 19 * sticks.steps_between_drops + 1)
+  run_for(edit session, 5 * 60)
+  session.hear(:pick_tool(:signet))
+  session.hear(:press)
+  while session.world.status().report.stage != :chilled { session.step() }
+  expect not session.world.status().can_gild
+  session.hear(:release)
+  expect session.world.status().report.stage == :crisp and session.world.status().can_gild
+}
+
+// The middle of each cell that's sent to be drawn with gold on it, from the top left.
+fn gilded_places(wax: Picture) -> List<Vec2> {
+  var places = List<Vec2>()
+  for index, groove in wax.gold {
+    if groove > 0.6 { places.push(sheet.center_of(wax.patch.cell(index))) }
+  }
+
+  places
+}
+
+// The same for the grooves of a signet that's set down at a place.
+fn grooved_places(face: Engraving, at: Vec2) -> List<Vec2> {
+  var places = List<Vec2>()
+  for index, groove in face.grooves {
+    if groove > 300 { places.push(at + engraving.place_of(index)) }
+  }
+
+  places
+}
+
+fn gold_on_desk(session: Session) -> List<Vec2> { gilded_places(session.world.letter.picture()) }
+
+test "the gold is the R that was pressed, whatever has become of the signets, and nothing else changes" {
+  set_time_limit(240s)
+  var session = at_empty_desk()
+  r = Initials.read("R")
+  session.hear(:cut_initials(r))
+  seal_at(edit session, center)
+  for input in [Input.pick_design(:moon), :pick_signet(1)] { session.hear(input) }
+  _ = session.take_changes()
+  (status, wax) = (session.world.status(), session.world.letter.picture())
+  (bench, rods) = (copy session.world.bench(), session.world.rods())
+  expect wax.gold.is_empty()
+
+  session.hear(:gild)
+  expect gold_on_desk(session) == grooved_places(r.engraved(), center)
+  expect session.world.status() == world.Status { ..status, can_gild: false }
+  expect Picture { ..session.world.letter.picture(), gold: [] } == wax
+  expect session.world.bench() == bench and session.take_changes().is_empty()
+  expect session.world.rods() == rods
+}
+
+test "only the last seal is gilded, and each can be in its turn" {
+  set_time_limit(480s)
+  (left, right, flower) = (vec2(62, 92), vec2(202, 92), Design.flower.engraved())
+  is_left_gilded = each(false, true)
+  var session = at_empty_desk()
+  seal_at(edit session, left)
+  if is_left_gilded { session.hear(:gild) }
+  seal_at(edit session, right)
+  for _ in 0..2 { session.hear(:gild) }
+  gold = gold_on_desk(session)
+  expect gold.filter(at => at.x > 132) == grooved_places(flower, right)
+  expect gold.filter(at => at.x < 132)
+    == if is_left_gilded { grooved_places(flower, left) } else { [] }
+}
+
+test "the visitor's gold outlasts a whole letter of the writer's, and goes on its keepsake" {
+  set_time_limit(900s)
+  var session = at_empty_desk()
+  seal_at(edit session, center)
+  session.hear(:gild)
+  gold = gold_on_desk(session)
+  session.watch(true)
+  while session.world.post.kept.is_empty() { session.step() }
+  expect session.world.post.kept[0].letter.wax.gold.is_empty()
+  session.watch(false)
+  expect gold_on_desk(session) == gold and not gold.is_empty()
+  expect not session.world.status().can_gild
+
+  session.hear(:send)
+  expect gilded_places(session.world.post.kept[1].letter.wax) == gold
+  expect gold_on_desk(session).is_empty() and not session.world.status().can_gild
+}
+
+test "a Gild that takes over only takes over, and the next makes the opening letter the visitor's" {
+  set_time_limit(240s)
+  var session = Session.new(Layout {})
+  run_for(edit session, 100)
+  expect session.world.status().tool == :lamp and session.world.status().can_gild
+  session.hear(:gild)
+  expect not session.is_watching() and gold_on_desk(session).is_empty()
+  expect session.world.owner == :writer
+
+  session.hear(:gild)
+  flower = grooved_places(Design.flower.engraved(), center)
+  expect gold_on_desk(session) == flower and session.world.owner == :visitor
+  watch_a_hasty_writer(edit session, 1)
+  session.watch(false)
+  expect gold_on_desk(session) == flower and session.world.post.number == 0
+}
+
+test "a Gild that brings the visitor's letter back doesn't gild it" {
+  set_time_limit(240s)
+  var session = at_empty_desk()
+  seal_at(edit session, center)
+  watch_a_hasty_writer(edit session, 0)
+  session.hear(:gild)
+  expect not session.is_watching() and session.world.status().can_gild
+  expect gold_on_desk(session).is_empty()
+}
+
+test "a Gild that finds no seal doesn't make a letter the visitor's" {
+  var session = at_empty_desk()
+  watch_a_hasty_writer(edit session, 0)
+  for _ in 0..2 { session.hear(:gild) }
+  expect session.world.owner == :writer and not session.world.status().can_gild
 }

@@ -36,13 +36,15 @@ pub type Input =
   | pick_width(Width)
   | undo
   | redo
+  | gild
   | send
 
 // Whether this comes from one of the engraving controls.
 pub table Input.is_for_bench(self) -> Bool {
   :pick_design(_) or :cut_initials(_) or :undo or :redo                       => true
   :pick_signet(_) or :pick_symmetry(_) or :pick_tip(_) or :pick_width(_)      => true
-  :point(_) or :press or :release or :pick_color(_) or :pick_tool(_) or :send => false
+  :point(_) or :press or :release or :pick_color(_) or :pick_tool(_) => false
+  :gild or :send => false
 }
 
 // What the page shows in words. `counts` has the specks of each color on the envelope, and `signet`
@@ -54,6 +56,7 @@ pub data Status {
   signet: Place,
   can_undo: Bool,
   can_redo: Bool,
+  can_gild: Bool,
   counts: List<Int>,
   report: Report,
 }
@@ -146,6 +149,7 @@ pub fn World.status(self) -> Status {
     signet: @visitors_bench.chosen,
     can_undo: @bench().can_undo(),
     can_redo: @bench().can_redo(),
+    can_gild: @letter.can_gild(),
     counts: @counts(),
     report: @letter.report(),
   }
@@ -176,6 +180,7 @@ pub fn World.hear(edit self, input: Input) {
     :pick_width(width) => @at_bench(bench => bench.cutter.width = width)
     :undo => @at_bench(bench => bench.undo())
     :redo => @at_bench(bench => bench.redo())
+    :gild => @gild()
     :send => @send()
   }
 }
@@ -204,6 +209,12 @@ fn World.pick_signet(edit self, place: Place) {
 }
 
 fn World.is_engraving(self) -> Bool { @hand.tool == :graver and @hand.grip == :using_tool }
+
+fn World.gild(edit self) {
+  if @worker == :writer or not @letter.can_gild() { return }
+  @letter.gild()
+  @owner = :visitor
+}
 
 // An envelope with no wax on it stays where it is.
 fn World.send(edit self) {
