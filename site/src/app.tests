@@ -4,6 +4,7 @@ import test_tabs {
   BoundingBox, BrowserTab, TestColor, becomes_true, css, open_blank_tab, open_tab, wait,
 }
 import ./designs { Design }
+import ./engraving
 import ./initials { Initials }
 
 with test_tabs
@@ -974,4 +975,143 @@ test "gold glitters finely in the close view, and its keepsake is smooth" {
 
   // A few pixels glint, each by itself.
   expect 3 <= close.count(grain => grain > 20) <= 20
+}
+
+// ## Gilding
+
+fn is_gold(color: TestColor) -> Bool {
+  color.r > 170 and color.g > 130 and color.r > color.b + 25 and color.g > color.b
+}
+
+// Drips twenty drops on the middle, waits five seconds, and holds the signet there until it has
+// set.
+fn pour_and_hold(tab: BrowserTab, color: Str) {
+  tab.click(color)
+  hold_at(tab, 132, 92, 4300ms)
+  tab.click("Press")
+  wait(5s)
+  expect tab.is_disabled("Gild")
+  move_to(tab, 132, 92)
+  tab.pointer_down()
+  wait(4s)
+  expect advice(tab) == "It has set. Lift the signet."
+}
+
+fn lift_and_put_back(tab: BrowserTab) {
+  tab.pointer_up()
+  move_to(tab, 132, -20)
+  wait(2s)
+}
+
+fn colors_at(tab: BrowserTab, places: [Vec2]) -> List<TestColor> {
+  places.map(at => color_at(tab, 132 + at.x, 92 + at.y))
+}
+
+fn circle(radius: F32) -> List<Vec2> { List.filled_by(12, k => direction(F32(k) * 0.52) * radius) }
+
+test "Gild turns WWW and its ring gold, on the desk and the keepsake, and changes nothing else" {
+  set_time_limit(3600s)
+  tab = open_desk()
+  choose(tab, "Engrave")
+  cut_initials(tab, "WWW")
+  pour_and_hold(tab, "Indigo")
+  expect tab.is_disabled("Gild")
+  lift_and_put_back(tab)
+  look(tab)
+
+  // These are the deepest places along two rows through the letters, and the ring.
+  face = Initials.read("WWW").engraved()
+  var design = circle(37.5)
+  for index, groove in face.grooves {
+    at = engraving.place_of(index)
+    if groove > 680 and at.y.abs() == 3.5 and at.length() < 34 { design.push(at) }
+  }
+
+  for third in [F32(-22), 0, 22] { expect design.any(at => (at - vec2(third, 0)).length() < 9) }
+  ground = [vec2(-11, 5), vec2(11, 5), vec2(0, -20), vec2(0, 20), vec2(0, 33)]
+  others = ground + circle(42) + circle(47) + circle(70)
+  (words, before, kept) =
+    (tab.texts(css(".tally, .advice")), colors_at(tab, others), all_that_is_kept(tab))
+  expect colors_at(tab, design).count(is_gold) == 0 and colors_at(tab, ground).all(is_blue)
+
+  choose(tab, "Gild")
+  look(tab)
+  expect colors_at(tab, design).all(is_gold) and colors_at(tab, others) == before
+  expect tab.texts(css(".tally, .advice")) == words and all_that_is_kept(tab) == kept
+  expect tab.attribute("Press", "aria-pressed") == "true" and tab.is_disabled("Gild")
+
+  tab.click("Send")
+  wait(1s)
+  look(tab)
+  expect tab.is_disabled("Gild")
+  across_keepsake = List.filled_by(40, k => color_at(tab, 66, -24 - F32(k) / 2))
+  expect across_keepsake[20..].any(is_gold) and across_keepsake[10..20].all(is_blue)
+
+  // A pool that's poured in the same place on the fresh envelope has no gold.
+  tab.click("Indigo")
+  hold_at(tab, 132, 92, 2s)
+  move_to(tab, 132, -20)
+  wait(1s)
+  look(tab)
+  expect colors_at(tab, design.filter(at => at.length() < 15)).count(is_gold) == 0
+}
+
+fn difference(a: TestColor, b: TestColor) -> Int {
+  (a.r - b.r).abs() + (a.g - b.g).abs() + (a.b - b.b).abs()
+}
+
+// In the close view of the envelope's middle, a cell is 3.33 pixels wide.
+fn close_color_at(tab: BrowserTab, at: Vec2) -> TestColor {
+  tab.color_at(css("canvas"), 480 + at.x * 3.333, 270 + at.y * 3.333)
+}
+
+test "a gilded Bee stands out from gold or pale wax, and is smooth, and its gleam follows the lamp" {
+  set_time_limit(3600s)
+  tab = open_desk()
+  for label in ["Engrave", "Bee"] { choose(tab, label) }
+  pour_and_hold(tab, each("Gold", "Ivory"))
+  lift_and_put_back(tab)
+  for label in ["Gild", "Admire"] { choose(tab, label) }
+  wait(2s)
+
+  // The Bee's chest is a dome, which gleams on the side that's toward the lamp.
+  for side in [F32(-1), 1] {
+    hold_at(tab, 132 + side * 170, 80, 1s)
+    look(tab)
+    (near, far) =
+      (close_color_at(tab, vec2(side * 3, -5)), close_color_at(tab, vec2(side * -3, -5)))
+    expect brightness(near) > brightness(far) + 30
+    for wing in [vec2(-19, -10), vec2(19, -10)] {
+      gold = close_color_at(tab, wing)
+      ground = close_color_at(tab, wing - vec2(0, 11))
+      expect is_gold(gold) and difference(gold, ground) > 60
+
+      // A dark line runs between them.
+      between = List.filled_by(12, k => close_color_at(tab, wing - vec2(0, 3.6 + F32(k) * 0.3)))
+      expect between.any(color => brightness(color) < brightness(ground) - 50)
+    }
+
+    expect grain_at(tab, 538, 234, 6).all(grain => grain.abs() <= 3)
+  }
+}
+
+test "a click on Gild takes over from the writer, and the next gilds a Flower that's the visitor's" {
+  set_time_limit(3600s)
+  tab = open_page()
+  wait(2s)
+  expect tab.attribute("Admire", "aria-pressed") == "true"
+  choose(tab, "Gild")
+  expect tab.is_visible("Watch the writer") and tab.is_enabled("Gild")
+  wait(2s)
+  look(tab)
+  petals = [vec2(-20, 0), vec2(20, 0), vec2(0, -20), vec2(0, 20)]
+  expect colors_at(tab, petals).count(is_gold) == 0
+
+  choose(tab, "Gild")
+  choose(tab, "Watch the writer")
+  wait(1s)
+  expect tally(tab).is_empty() and tab.is_disabled("Gild")
+  choose(tab, "Take over from the writer")
+  look(tab)
+  expect colors_at(tab, petals).all(is_gold) and tab.is_disabled("Gild")
 }

@@ -101,35 +101,37 @@ pub fn Impression.apart_from_others(self, earlier: read Impression?) -> Impressi
 }
 
 // How much of the groove at a place on the face can be seen in the wax. That's none if it's a
-// quarter full, and all of it if it's half full. `level` is how high the face was, since a pool's
+// third full, and all of it if it's half full. `level` is how high the face was, since a pool's
 // slope below that, or a drop that has landed since, could pass for a ridge.
 pub fn Impression.groove_shown(self, index: Int, level: Int, pool: Pool) -> Groove {
   cell = @cell_under(index) else return 0
   (groove, depth) = (Int(@face.grooves[index]), pool.columns[cell].depth())
   if groove == 0 or @is_untouched(cell, pool) or depth > level + groove + slack { return 0 }
-  rise = depth - max(@ground_beside(index, pool), level - slack)
-  Groove(i32((4 * rise - groove).clamp(0, groove)))
+  rise = depth - max(@ground_under(index, pool), level - slack)
+  Groove(i32((6 * rise - 2 * groove).clamp(0, groove)))
 }
 
 // Whether the wax at a cell is as it was before this design came. One cell may end up at its old
 // depth by chance, so it takes a neighbor too.
 fn Impression.is_untouched(self, cell: Cell, pool: Pool) -> Bool {
   pool.columns[cell].depth() == @first_depths[cell]
-    and [cell - 1, cell + 1, cell - sheet.width, cell + sheet.width]
-      .any(next => pool.columns[next].depth() == @first_depths[next])
+    and [cell - 1, cell + 1, cell - sheet.width, cell + sheet.width].any(
+      next => pool.columns[next].depth() == @first_depths[next]
+    )
 }
 
-// The depth of the wax on the higher side of the groove at a place, taking the shorter way across.
-fn Impression.ground_beside(self, index: Int, pool: Pool) -> Int {
-  (left, right) = (@flat_toward(index, -1), @flat_toward(index, 1))
-  (above, below) = (@flat_toward(index, -side), @flat_toward(index, side))
-  sides = if right - left <= (below - above) / side { [left, right] } else { [above, below] }
-  var highest = 0
-  for flat in sides {
-    if @cell_under(flat) is some(cell) { highest = max(highest, pool.columns[cell].depth()) }
+// The depth that the wax would have at a place in a groove, if it ran evenly from side to side.
+fn Impression.ground_under(self, index: Int, pool: Pool) -> Int {
+  var sum = 0, weights = 0
+  for stride in [-1, 1, -side, side] {
+    flat = @flat_toward(index, stride)
+    cell = @cell_under(flat) else continue
+    weight = side * side / max((flat - index) / stride, 1)
+    sum += pool.columns[cell].depth() * weight
+    weights += weight
   }
 
-  highest
+  sum / max(weights, 1)
 }
 
 // The first place in one direction that has no groove, or else the last on the face.

@@ -5,6 +5,7 @@ import shading {
   Rgba, Vec2, Vec3, direction, noise, rgb, rgba, saturate, smoothstep, transparent, vec2,
 }
 import ./envelope
+import ./gold_leaf
 import ./light { Lamp, normal_of }
 import ./picture { Picture, first_color_slot, height_slot, softness_slot }
 import ./pigment
@@ -18,17 +19,24 @@ const outline_height: F32 = 1.3
 // There are about four flakes to a cell each way, in rows that are askew to the pixels'.
 const flake_lattice = vec2(3.3, 1.9)
 
-// `relief` has each cell's height, its slopes across and down, and its softness. The other two have
-// the amounts of each color, and then the way back to where the wax came from.
-pub type Surface { relief: Texture, first_colors: Texture, last_colors: Texture }
+// `relief` has each cell's height, its slopes across and down, and its softness. The next two have
+// the amounts of each color, and then the way back to where the wax came from. If it `has_gold`,
+// `gold` has the depth of each gilded groove, and its slopes.
+pub type Surface {
+  relief: Texture,
+  first_colors: Texture,
+  last_colors: Texture,
+  gold: Texture,
+  has_gold: Bool = false,
+}
 
-// A Picture, once its numbers are on the GPU.
-data Cells { patch: Patch, numbers: gpu.Buffer<F32> }
+// One of a Picture's lists, once it's on the GPU. Each cell has `slot_count` numbers.
+data Cells { patch: Patch, numbers: gpu.Buffer<F32>, slot_count: Int }
 
 fn Cells.at(self, x: Int, y: Int, slot: Int) -> F32 {
   Patch { left, top, right, bottom } = @patch
   if not (left <= x < right and top <= y < bottom) { return 0 }
-  @numbers.items()[((y - top) * (right - left) + x - left) * picture.slot_count + slot]
+  @numbers.items()[((y - top) * (right - left) + x - left) * @slot_count + slot]
 }
 
 fn Cells.four(self, x: Int, y: Int, slot: Int) -> Rgba {
@@ -40,19 +48,43 @@ fn Cells.relief(self, x: Int, y: Int) -> Rgba {
   rgba(@at(x, y, height_slot), slope.x, slope.y, @at(x, y, softness_slot))
 }
 
+// The depth is blurred a little, or the gold's outline would waver from cell to cell.
+fn Cells.groove(self, x: Int, y: Int) -> Rgba {
+  var depth: F32 = 0
+  for down in -1..=1 {
+    for across in -1..=1 {
+      depth += @at(x + across, y + down, 0) * F32((5 - 4 * across.abs()) * (5 - 4 * down.abs()))
+        / 49
+    }
+  }
+
+  slope = texels.slope_at(x, y, (column, row) => @at(column, row, 0))
+  rgba(depth, slope.x, slope.y, 0)
+}
+
 pub fn Surface.new() -> Surface {
   Surface {
     relief: create_writable_texture(sheet.width, sheet.height),
     first_colors: create_writable_texture(sheet.width, sheet.height),
     last_colors: create_writable_texture(sheet.width, sheet.height),
+    gold: create_writable_texture(sheet.width, sheet.height),
   }
 }
 
-pub fn Surface.show(self, wax: Picture) {
-  cells = Cells { patch: wax.patch, numbers: gpu.Buffer.of(wax.numbers) }
+pub fn Surface.show(edit self, wax: Picture) {
+  cells = Cells {
+    patch: wax.patch,
+    numbers: gpu.Buffer.of(wax.numbers),
+    slot_count: picture.slot_count,
+  }
+
   @relief.fill((x, y) => cells.relief(x, y))
   @first_colors.fill((x, y) => cells.four(x, y, first_color_slot))
   @last_colors.fill((x, y) => cells.four(x, y, first_color_slot + 4))
+  @has_gold = not wax.gold.is_empty()
+  if not @has_gold { return }
+  gilded = Cells { patch: wax.patch, numbers: gpu.Buffer.of(wax.gold), slot_count: 1 }
+  @gold.fill((x, y) => gilded.groove(x, y))
 }
 
 fn Surface.height_at(self, at: Vec2) -> F32 { @relief.sample(at / envelope.size).r }
@@ -119,5 +151,9 @@ pub fn Surface.color_at(
 
   // Light that has wandered through the wax comes out deeper in color, and warms its shadows.
   inner_glow = wax.color * (wax.color + 0.12) * rgb(1.3, 0.9, 0.6) * (0.12 + softness * 0.5)
-  (lit + inner_glow * (1 - wax.metallic * 0.7)).with_alpha(covered)
+  bare = lit + inner_glow * (1 - wax.metallic * 0.7)
+  if not @has_gold { return bare.with_alpha(covered) }
+  groove = smooth_sample(@gold, at, envelope.size)
+  gold = gold_leaf.color_at(Vec3.of(at, height), slope, lamp, exposure)
+  gold_leaf.laid_over(bare, gold, groove, pixel_size).with_alpha(covered)
 }

@@ -41,10 +41,10 @@ pub type Input =
 
 // Whether this comes from one of the engraving controls.
 pub table Input.is_for_bench(self) -> Bool {
-  :pick_design(_) or :cut_initials(_) or :undo or :redo                       => true
-  :pick_signet(_) or :pick_symmetry(_) or :pick_tip(_) or :pick_width(_)      => true
+  :pick_design(_) or :cut_initials(_) or :undo or :redo => true
+  :pick_signet(_) or :pick_symmetry(_) or :pick_tip(_) or :pick_width(_) => true
   :point(_) or :press or :release or :pick_color(_) or :pick_tool(_) => false
-  :gild or :send => false
+  :gild or :send                                        => false
 }
 
 // What the page shows in words. `counts` has the specks of each color on the envelope, and `signet`
