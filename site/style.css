@@ -75,14 +75,14 @@ footer:has(#refusal) .advice { display: none; }
 /* In a wide one, as layout.stet reckons it, they lie to each side. `--beside` is the room that the brass leaves there. */
 @media (min-aspect-ratio: 9/10) {
   main { --beside: calc(50vw - min(18.8vw, 29.4vh) - 16px); }
-  .toolbar.bench { position: fixed; left: 8px; bottom: 66px; width: min(var(--beside), 288px); max-height: calc(100vh - 140px); overflow-y: auto; }
+  .toolbar.bench { position: fixed; left: 8px; bottom: 72px; width: min(var(--beside), 288px); max-height: calc(100vh - 146px); overflow-y: auto; }
   footer:has(#refusal) .advice { display: grid; }
   .bench .designs button { min-width: 25%; }
-  .engraving .notes { top: auto; bottom: 66px; width: min(var(--beside), 288px); }
+  .engraving .notes { top: auto; bottom: 72px; width: min(var(--beside), 288px); }
 }
 
 /* A small window keeps its room for the desk. */
-@media (max-width: 780px), (max-height: 520px) {
+@media (max-width: 850px), (max-height: 520px) {
   h1 { font-size: 20px; }
   .advice p { font-size: 14px; }
   .tally { font-size: 10px; }
@@ -91,6 +91,16 @@ footer:has(#refusal) .advice { display: none; }
   .toolbar button { min-height: 40px; padding: 0 7px; font-size: 13px; }
   .toolbar button.swatch { width: 34px; height: 34px; }
   .toolbar .group:not(.drawer) svg { display: none; }
+}
+
+/* A phone's browser may leave only enough room under the brass for the controls, so the advice goes above it. The brass's top is at 25.5vh. */
+@media (aspect-ratio < 9/10) and (max-height: 760px) {
+  footer { bottom: 4px; gap: 3px; }
+  .engraving .advice { position: fixed; bottom: calc(74.5vh + 6px); }
+  .engraving .notes { top: 94px; width: calc(100% - 16px); gap: 2px; }
+  .engraving .notes p { padding: 1px 8px; font-size: 12px; }
+  .toolbar.bench { row-gap: 1px; padding: 2px 6px; }
+  .bench input { min-height: 0; }
 }
 
 @media (max-height: 520px) {

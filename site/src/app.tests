@@ -553,12 +553,28 @@ test "nothing covers the brass or another control, even while all of the notes s
   set_time_limit(1800s)
 
   // The brass has this center and radius, in pixels.
-  (width, height, x, y, radius) =
-    each((960, 600, 480.0, 276.0, 176.3), (390, 800, 195.0, 328.0, 122.8))
+  (width, height, x, y, radius) = each(
+    (960, 600, 480.0, 276.0, 176.3),
+    (390, 800, 195.0, 328.0, 122.8),
+    (390, 664, 195.0, 272.2, 102.7),
+  )
+
+  // Buttons are taller on a touch screen.
   is_phone = width < height
   tab = open_blank_tab()
-  if is_phone { tab.add_touch_screen() }
+  if is_phone or each(false, true) { tab.add_touch_screen() }
   show_page(tab, width, height)
+
+  // The tally is at its tallest.
+  for color in ["Forest", "Indigo", "Plum"] {
+    choose(tab, color)
+    tab.point_at(css("canvas"), x, y)
+    tab.pointer_down()
+    tab.pointer_up()
+  }
+
+  wait(400ms)
+  expect tally(tab).size == 6
   tab.set_storage_full(true)
   choose(tab, "Engrave")
 
@@ -576,7 +592,13 @@ test "nothing covers the brass or another control, even while all of the notes s
     }
 
     // On a phone, the controls keep clear of the envelope too.
-    expect not is_phone or tab.bounding_boxes(css(".advice, .toolbar")).all(box => box.y > 470)
+    if height == 800 {
+      expect tab.bounding_boxes(css(".advice, .toolbar")).all(box => box.y > 470)
+    }
+
+    if height == 664 {
+      expect tab.bounding_boxes(css(".toolbar")).all(box => box.y > 380)
+    }
   }
 
   expect tab.bounding_boxes(css(".bench button, .bench input"))
@@ -1114,4 +1136,29 @@ test "a click on Gild takes over from the writer, and the next gilds a Flower th
   choose(tab, "Take over from the writer")
   look(tab)
   expect colors_at(tab, petals).all(is_gold) and tab.is_disabled("Gild")
+}
+
+test "Gild lies beside Admire, and can be reached by pointer and by keyboard in each window" {
+  set_time_limit(1800s)
+  (width, height) = each((960, 600), (390, 800), (390, 664))
+  tab = open_blank_tab()
+  if width < height { tab.add_touch_screen() }
+  show_page(tab, width, height)
+  (gild, admire) = (tab.bounding_box("Gild"), tab.bounding_box("Admire"))
+  expect gild.y == admire.y and 0 <= gild.x - admire.x - admire.width <= 2
+  expect gild.x + gild.width <= F64(width) and gild.y + gild.height <= F64(height)
+
+  // The pointer takes over, and the keyboard gilds.
+  choose(tab, "Gild")
+  expect tab.is_visible("Watch the writer")
+  tab.focus("Admire")
+  tab.press("tab")
+  expect tab.is_focused("Gild")
+  tab.press("enter")
+  wait(140ms)
+  expect tab.is_disabled("Gild")
+
+  // The arrow keys still move the hand.
+  tab.press("left")
+  expect tab.is_focused(css("canvas"))
 }
