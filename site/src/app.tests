@@ -1162,3 +1162,19 @@ test "Gild lies beside Admire, and can be reached by pointer and by keyboard in 
   tab.press("left")
   expect tab.is_focused(css("canvas"))
 }
+
+test "the burnisher in the hand has a round tip, where the graver has a point" {
+  set_time_limit(1800s)
+  tab = open_page()
+  for label in ["Engrave", "Blank"] { choose(tab, label) }
+  move_to(tab, 132, 92)
+  wait(1s)
+
+  // Steel is gray, and brass isn't. These are ahead of the tip, and to each side.
+  around_tip = [vec2(-1.8, -1.2), vec2(-1.2, 1.8), vec2(1.2, -1.8)]
+  for (label, on_steel) in [("Graver", 0), ("Burnisher", 3)] {
+    choose(tab, label)
+    look(tab)
+    expect colors_at(tab, around_tip).count(color => color.b * 3 > color.r * 2) == on_steel
+  }
+}

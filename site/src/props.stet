@@ -1,7 +1,7 @@
 // The things that the hand picks up. Each glides between the hand and its place on the desk.
 import shading { rgb }
 import ./colors { Color, color_count }
-import ./engraver
+import ./engraver { Tip }
 import ./envelope
 import ./hand { Hand, Tool }
 import ./layout { Layout }
@@ -75,13 +75,16 @@ fn instrument_in(hand: Hand, resting: Rod) -> Rod {
   Rod { ..resting, tip: hand.at, angle: 0.6, lift: if is_in_use { 6 } else { 14 }, heat }
 }
 
-// An instrument is drawn as two rods, its point and its handle.
-pub fn Props.rods(self) -> List<Rod> {
+// An instrument is drawn as two rods, its point and its handle. A burnisher's point is stout, and ends
+// in a knob.
+pub fn Props.rods(self, tip: Tip) -> List<Rod> {
   var rods = @sticks
   for k, rod in @instruments {
     is_taper = instruments[k] == :taper
     (length, material) = if is_taper { (wick_length, ebony) } else { (steel_length, steel) }
-    rods.push(Rod { ..rod, length, radius: 0.8, material })
+    is_blunt = instruments[k] == :graver and tip == :burnisher
+    rods.push(Rod { ..rod, length, radius: if is_blunt { 1.6 } else { 0.8 }, material })
+    if is_blunt { rods.push(Rod { ..rod, length: 2, radius: 3.4, material }) }
     rods.push(Rod { ..rod.without_tip(length), heat: 0 })
   }
 

@@ -157,7 +157,7 @@ pub fn World.status(self) -> Status {
 
 // The rods from the lowest to the highest, which is the order to draw them in.
 pub fn World.rods(self) -> List<Rod> {
-  (@props.rods() + @dripper.falling.map(drop => drop.rod())).sorted_by(rod => rod.lift)
+  (@props.rods(@bench().cutter.tip) + @dripper.falling.map(drop => drop.rod())).sorted_by(rod => rod.lift)
 }
 
 // ## Input
