@@ -24,6 +24,23 @@ data Mark { impression: Impression, level: Int, is_gilded: Bool = false }
 
 pub type Gilding { leaves: List<Leaf>, last: Mark? = none } where leaves.size == cell_count
 
+// All of the gold is on wax that's still as it was gilded.
+pub spec fn Gilding.lies_on(self, pool: Pool) -> Bool {
+  every cell, leaf in @leaves { leaf.groove == 0 or leaf.holds_on(pool.columns[cell]) }
+}
+
+pub spec fn Gilding.has_gold_of(self, other: Gilding) -> Bool { identical(@leaves, other.leaves) }
+
+pub spec fn Gilding.has_last_of(self, other: Gilding) -> Bool { identical(@last, other.last) }
+
+pub spec fn Gilding.awaits(self, pressed: Impression) -> Bool {
+  @last is some(mark) and not mark.is_gilded and mark.impression.has_design_of(pressed)
+}
+
+pub spec fn Gilding.is_in_last_design(self, cell: Cell) -> Bool {
+  @last is some(mark) and mark.impression.has_groove_over(cell)
+}
+
 pub fn Gilding.new() -> Gilding { Gilding { leaves: List.filled(cell_count, Leaf {}) } }
 
 pub fn Gilding.at(self, cell: Cell) -> Groove { @leaves[cell].groove }
@@ -41,13 +58,23 @@ pub fn Gilding.is_ready(self, pool: Pool) -> Bool {
 
 // Gilds the last seal's design, as far as the wax shows it.
 pub fn Gilding.lay(edit self, pool: Pool) {
+  claim if (old self).lies_on(pool) { @lies_on(pool) }
+  claim not @is_ready(pool)
+  claim every cell in 0..cell_count {
+    @at(cell) == (old self).at(cell)
+      or (@at(cell) > (old self).at(cell)
+        and (old self).is_in_last_design(cell)
+        and pool.columns[cell].depth() > 0)
+  }
+
   if edit @last is some(mark) {
     mark.is_gilded = true
     for index in 0..side * side {
       cell = mark.impression.cell_under(index) else continue
       groove = mark.impression.groove_shown(index, mark.level, pool)
-      if groove > @leaves[cell].groove {
-        @leaves[cell] = Leaf { groove, depth: pool.columns[cell].depth() }
+      leaf = Leaf { groove, depth: pool.columns[cell].depth() }
+      if groove > @leaves[cell].groove and leaf.holds_on(pool.columns[cell]) {
+        @leaves[cell] = leaf
       }
     }
   }
@@ -55,6 +82,11 @@ pub fn Gilding.lay(edit self, pool: Pool) {
 
 // Takes the gold from wax that has melted or moved.
 pub fn Gilding.wear(edit self, pool: Pool) {
+  claim @lies_on(pool) and @has_last_of(old self)
+  claim every cell, before in old @leaves {
+    if before.holds_on(pool.columns[cell]) { @leaves[cell] == before } else { @at(cell) == 0 }
+  }
+
   for cell, edit leaf in @leaves {
     if leaf.groove > 0 and not leaf.holds_on(pool.columns[cell]) { leaf = Leaf {} }
   }

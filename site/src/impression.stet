@@ -28,6 +28,18 @@ pub spec fn Impression.is_unmoved(self, pool: Pool) -> Bool {
   }
 }
 
+pub spec fn Impression.is_of(self, face: Engraving, center: Vec2) -> Bool {
+  identical(@face, face) and identical(@center, center)
+}
+
+pub spec fn Impression.has_design_of(self, other: Impression) -> Bool {
+  @is_of(other.face, other.center)
+}
+
+pub spec fn Impression.has_groove_over(self, cell: Cell) -> Bool {
+  any index in 0..side * side { @cell_under(index) == cell and @face.grooves[index] > 0 }
+}
+
 // `earlier` is the last one that was pressed on this pool.
 pub fn Impression.begin(
   face: Engraving,
@@ -104,6 +116,12 @@ pub fn Impression.apart_from_others(self, earlier: read Impression?) -> Impressi
 // third full, and all of it if it's half full. `level` is how high the face was, since a pool's
 // slope below that, or a drop that has landed since, could pass for a ridge.
 pub fn Impression.groove_shown(self, index: Int, level: Int, pool: Pool) -> Groove {
+  claim if result > 0 {
+    @cell_under(index) is some(cell)
+      and pool.columns[cell].depth() > 0
+      and result <= @face.grooves[index]
+  }
+
   cell = @cell_under(index) else return 0
   (groove, depth) = (Int(@face.grooves[index]), pool.columns[cell].depth())
   if groove == 0 or @is_untouched(cell, pool) or depth > level + groove + slack { return 0 }
@@ -122,6 +140,8 @@ fn Impression.is_untouched(self, cell: Cell, pool: Pool) -> Bool {
 
 // The depth that the wax would have at a place in a groove, if it ran evenly from side to side.
 fn Impression.ground_under(self, index: Int, pool: Pool) -> Int {
+  claim result >= 0
+
   var sum = 0, weights = 0
   for stride in [-1, 1, -side, side] {
     flat = @flat_toward(index, stride)

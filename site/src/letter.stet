@@ -70,6 +70,28 @@ pub unique type Letter {
       if before.is_hard() { @pool.columns[cell] == before }
     }
   }
+  // Gold is only on wax that hasn't melted or moved since, and only gilding adds any.
+  claim @gilding.lies_on(@pool)
+  claim every method except [gild] {
+    every cell in 0..cell_count { @gilding.at(cell) <= (old @gilding).at(cell) }
+  }
+  // Hard wax that stays as it was keeps its gold.
+  claim every method {
+    every cell, before in old @pool.columns {
+      if @pool.columns[cell].is_hard() and @pool.columns[cell].specks == before.specks {
+        @gilding.at(cell) >= (old @gilding).at(cell)
+      }
+    }
+  }
+  // Which seal is the last, and whether it's gilded, only change as the signet is lifted or by
+  // gilding.
+  claim every method except [lift_signet, gild] { @gilding.has_last_of(old @gilding) }
+
+pub spec fn Letter.has_gold_of(self, other: Letter) -> Bool { @gilding.has_gold_of(other.gilding) }
+
+pub spec fn Letter.differs_only_in_gold(self, other: Letter) -> Bool {
+  identical(self, Letter { ..other, gilding: @gilding })
+}
 
 // Whether a cell is hard or bare, and no drop is landing on it.
 spec fn Letter.is_resting(self, cell: Cell) -> Bool {
@@ -140,6 +162,7 @@ export fn Letter.set_signet(edit self, face: Engraving, at: Vec2) {
   claim identical(@pool, old @pool)
   claim @press?.signet.face == face and @press?.signet.center == Corner.nearest(at)
   claim @begun is some(seal) and seal.impression.is_unmoved(@pool)
+  claim @begun is some(seal) and seal.impression.is_of(face, Corner.nearest(at).place())
   claim identical(@seal, old @seal)
 
   center = Corner.nearest(at)
@@ -150,6 +173,15 @@ export fn Letter.set_signet(edit self, face: Engraving, at: Vec2) {
 export fn Letter.lift_signet(edit self) {
   claim identical(@pool, old @pool) and @press is none
   claim identical(@seal, old @seal) or identical(@seal?.impression, (old @begun)?.impression)
+  claim @has_gold_of(old self)
+
+  // A press that has moved no wax makes no seal, and one that does is gilded as it came down.
+  claim if old @begun is some(seal) and seal.impression.is_unmoved(@pool) {
+    identical(@gilding, old @gilding)
+  }
+
+  claim identical(@gilding, old @gilding)
+    or (old @begun is some(seal) and @gilding.awaits(seal.impression))
 
   lifted = @press.take() else return
   var seal = @begun.take() else return
@@ -164,6 +196,16 @@ export fn Letter.lift_signet(edit self) {
 export fn Letter.can_gild(self) -> Bool { @press is none and @gilding.is_ready(@pool) }
 
 export fn Letter.gild(edit self) {
+  claim @differs_only_in_gold(old self) and not @can_gild()
+  claim if old @press is not none or not (old self).can_gild() { identical(self, old self) }
+
+  // It takes no gold away, and adds none to the paper, or outside the last seal's grooves.
+  claim every cell, column in @pool.columns {
+    (gold, before) = (@gilding.at(cell), (old @gilding).at(cell))
+    gold == before
+      or (gold > before and column.depth() > 0 and (old @gilding).is_in_last_design(cell))
+  }
+
   if @can_gild() { @gilding.lay(@pool) }
 }
 
@@ -215,7 +257,7 @@ export fn Letter.focus(self) -> Vec2 { @focus }
 export fn Letter.has_wax_near(self, at: Vec2, reach: F32) -> Bool { @pool.has_wax_near(at, reach) }
 
 export fn Letter.picture(self) -> Picture {
-  claim result.shows(@pool)
+  claim result.shows(@pool) and result.shows_gold(@gilding)
 
   Picture.of(@pool, @grain, @gilding)
 }

@@ -30,6 +30,16 @@ pub spec fn Picture.shows(self, pool: Pool) -> Bool {
   }
 }
 
+// Each cell that's drawn has its own gold.
+pub spec fn Picture.shows_gold(self, gilding: Gilding) -> Bool {
+  if @gold.is_empty() {
+    return @patch.is_empty() or every cell in 0..sheet.cell_count { gilding.at(cell) == 0 }
+  }
+
+  @gold.size == @patch.area()
+    and every index, groove in @gold { identical(groove, units(gilding.at(@patch.cell(index)))) }
+}
+
 spec fn shows_column(numbers: [F32], index: Int, column: Column) -> Bool {
   start = index * slot_count
   0 <= start <= numbers.size - slot_count
@@ -42,7 +52,7 @@ spec fn shows_column(numbers: [F32], index: Int, column: Column) -> Bool {
 spec fn units(specks: Int) -> F32 { F32(specks) / F32(wax.specks_per_unit) }
 
 pub fn Picture.of(pool: Pool, grain: Grain, gilding: Gilding) -> Picture {
-  claim result.shows(pool)
+  claim result.shows(pool) and result.shows_gold(gilding)
 
   patch = sheet.patch_where(cell => pool.columns[cell].depth() > 0).grown(2)
   var numbers = List<F32>()

@@ -75,8 +75,8 @@ fn instrument_in(hand: Hand, resting: Rod) -> Rod {
   Rod { ..resting, tip: hand.at, angle: 0.6, lift: if is_in_use { 6 } else { 14 }, heat }
 }
 
-// An instrument is drawn as two rods, its point and its handle. A burnisher's point is stout, and ends
-// in a knob.
+// An instrument is drawn as two rods, its point and its handle. A burnisher's point is stout, and
+// ends in a knob.
 pub fn Props.rods(self, tip: Tip) -> List<Rod> {
   var rods = @sticks
   for k, rod in @instruments {

@@ -79,8 +79,14 @@ fn next_writer(world: World) -> Writer {
 
 // Moving the pointer doesn't disturb the writer, but anything else takes over.
 pub fn Session.hear(edit self, input: Input) {
-  claim if input is :press | :send and old @letter_aside is some(aside) {
+  claim if input is :press | :send | :gild and old @letter_aside is some(aside) {
     @world.has_on_desk(aside)
+  }
+
+  claim if old @is_watching() and input is :gild {
+    not @is_watching()
+      and (old @letter_aside is not none
+        or (@world.owner == :writer and @world.letter.has_gold_of((old @world).letter)))
   }
 
   claim if old @is_watching() and input.is_for_bench() {

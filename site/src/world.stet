@@ -157,7 +157,9 @@ pub fn World.status(self) -> Status {
 
 // The rods from the lowest to the highest, which is the order to draw them in.
 pub fn World.rods(self) -> List<Rod> {
-  (@props.rods(@bench().cutter.tip) + @dripper.falling.map(drop => drop.rod())).sorted_by(rod => rod.lift)
+  (@props.rods(@bench().cutter.tip) + @dripper.falling.map(drop => drop.rod())).sorted_by(
+    rod => rod.lift
+  )
 }
 
 // ## Input
@@ -187,7 +189,7 @@ pub fn World.hear(edit self, input: Input) {
 
 // Whoever was at the desk lets go before the other's hand comes.
 pub fn World.hand_to(edit self, worker: Person, tool: Tool = :stick) {
-  claim @has_in_hand(tool)
+  claim @has_in_hand(tool) and @letter.has_gold_of(old @letter)
   claim @worker == worker and @owner == old @owner and identical(@post, old @post)
   claim identical(@dripper, old @dripper)
     and (identical(@letter, old @letter) or (old self).is_pressing())
@@ -211,6 +213,14 @@ fn World.pick_signet(edit self, place: Place) {
 fn World.is_engraving(self) -> Bool { @hand.tool == :graver and @hand.grip == :using_tool }
 
 fn World.gild(edit self) {
+  claim identical(self, World { ..old self, letter: @letter, owner: @owner })
+  claim @letter.differs_only_in_gold(old @letter)
+  claim if @worker == :visitor and (old @letter).can_gild() {
+    @owner == :visitor
+  } else {
+    identical(self, old self)
+  }
+
   if @worker == :writer or not @letter.can_gild() { return }
   @letter.gild()
   @owner = :visitor
