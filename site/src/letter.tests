@@ -866,3 +866,17 @@ test "a seal that hangs over the envelope's corner is gilded as far as it has wa
   letter.gild()
   expect gold_between(letter, at, 0, 20) > 300 and gold_between(letter, at, 41, 400) == 0
 }
+
+test "a face that's cut away all over is gilded all over" {
+  set_time_limit(240s)
+  var face = Engraving.blank(), letter = ready_pool()
+  for row in -20..=20 {
+    face.cut(vec2(-40, F32(row) * 2), vec2(40, F32(row) * 2), 4.4)
+  }
+
+  letter.set_signet(face, middle)
+  run_for(edit letter, 5 * 60)
+  letter.lift_signet()
+  letter.gild()
+  expect is_gilded_as(letter, face)
+}
