@@ -103,6 +103,7 @@ pub fn Session.hear(edit self, input: Input) {
   was_aside = @letter_aside is not none
   if input is :point(at) { @pointer = at } else { @watch(false) }
   if @is_watching() { return }
+  prove if old @letter_aside is some(aside) { @world.has_on_desk(aside) }
 
   // What takes over wasn't meant for a letter that the visitor couldn't see.
   if was_aside and (input is :send or (input is :press and @world.is_at_letter())) { return }
