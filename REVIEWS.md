@@ -26,3 +26,34 @@ Both were seen in the page at 960 by 600, on a fresh envelope. For each, hold In
 
 - **Should Engrave fit narrower phones?** README.md promises only three sizes, and 390 by 664 is fine. At 375 or 360 wide, the controls take another row and lie over the foot of the brass, which can't be engraved there. They cover 21 pixels of it at 375 by 667, 32 at 360 by 640, and 70 of its 171 at 375 by 553. At 360 by 780, the advice covers 26.
 - **Should letting go count as taking over?** Hold the signet down with the mouse, and choose "Watch the writer" by keyboard. The writer starts, and stops as soon as the mouse's button is let go. Nothing is lost.
+
+## 2027-01-09, a second look
+
+This looked mostly at designs of the visitor's own, at reheating, and at the built page in a real browser. The bugs above weren't tried again.
+
+**Tried in the built page, in Chromium, with pictures:** strokes that cross the ring or follow it, hatching, and a letter that's burnished out of a cut face. Also two fingers, a canceled touch, turning a phone during a press, two mouse buttons at once, the keys after the focused button is disabled, two tabs, storage that's really full, and watching while the signet is down. After 1,010 strokes, Undo went back 1,000, each to the right design. The page went on working through 300 sent letters, 200 changes of hands, and 34 minutes of the writer. Its Wasm memory leveled off at 102 MB in the first two, and at 20 MB in the last.
+
+**Tried on the rules alone:** the seven ready-made designs, twelve sets of initials, eight drawn designs and nine borders. Also pools at the envelope's edges, of up to six whole sticks, of slow single drops, and on top of the opening seal, and melting a crisp, slumped or gapped seal to press it again. All 177 random topped-up pools that were called ready sealed crisply.
+
+### Bugs
+
+Both were seen in the page at 960 by 600, on a fresh envelope. For each, engrave as it says, and hold Crimson on the middle for 4.3 seconds. Choose Press, wait 5 seconds for "Now!", and hold the signet on the middle until a second after "It has set".
+
+1. **Some designs are never called crisp, and the advice blames the wax.**
+   - Input: choose Blank. With the Medium graver and Mirror, as they are at first, draw a half circle along the ring's outer edge, from top to bottom. That's 164 pixels from the middle of the brass, which is at (480, 276).
+   - Right: "A crisp seal", since it was pressed just as the advice said, and the whole ring shows. The wax fills 81% of these grooves' depth, and 80% of a plain Blank's, which is called crisp at 94%.
+   - Seen: "The wax didn't reach all of the grooves" and "87% of the design shows", though there's no gap, and Gild makes the ring gold all the way round.
+   - Nothing that I tried mends it. On the rules alone, 17, 20, 30 and 40 drops all gave 87%, whether they were pressed early, midway or late in the gauge's band. With initials inside that border, it's only just crisp, at 88% or 89%.
+   - A Blank that's shaded from side to side with Fine upright lines, 8 pixels apart, gets the same advice and share in the page. On the rules alone, so does a face that's cut away all over, at 81% to 87%.
+
+2. **A stroke that reaches the ring's outer edge gets a stepped edge, which the gold shows plainly.**
+   - Input: on the Flower, with the Broad graver and Mirror, draw the same half circle 158 pixels from the middle. Press it, and click Gild and Admire.
+   - Right: a round ring. The stroke is a smooth curve, and the ticket says that the gold is "smooth, with clean edges".
+   - Seen: "A crisp seal", but the gold ring's outer edge is notched all the way round, like a bottle cap's, with flats at the top, foot and sides. Its inner edge and the petals are smooth. The first bug's ring has the same notches, on the brass too.
+
+### For the owner to decide
+
+- **Should a stroke in an old tab replace a newer design?** README.md says that the last change is what's kept. Open two tabs, and draw a new design on signet 1 in the first. One stroke in the second, which still shows the Flower, replaces what's kept with no warning, and Undo there keeps the Flower. The new design is then only in the first tab, until that's reloaded.
+- **Should a double click on Send send a letter that was put aside?** While the writer works, the first click brings the visitor's letter back, and the second, a tenth of a second later, sends it. Only its keepsake is left, even if it was never pressed.
+- **Should the advice say when the taper has done its work?** Drip for 3.7 seconds, which is called ready, lift the signet too early, and move the flame over the whole seal. After 30 seconds the bead is at the hot end, and it still says "Hold the flame over the wax to melt it". With Press in hand, it then says to keep dripping, though a press makes a crisp seal. With 20 drops, it says that the wax is runny after 7 seconds.
+- **Should the visitor keep their color when no letter was put aside?** Choose Plum on a fresh envelope, watch for five seconds, and take over. The hand has the writer's Indigo. README.md's "the stick that the visitor last chose" can be read either way.
