@@ -3,6 +3,7 @@ import ./designs { Design }
 import ./impression { Impression }
 import ./initials { Initials }
 import ./report { Stage, ready_from, ready_until }
+import ./sticks { Dripper }
 
 const middle = vec2(132, 92)
 
@@ -879,4 +880,64 @@ test "a face that's cut away all over is gilded all over" {
   letter.lift_signet()
   letter.gild()
   expect is_gilded_as(letter, face)
+}
+
+// ## Judging a seal as it looks
+
+// Holds a stick on the middle for this many drops, and then waits.
+fn dripped(drops: Int, wait: Int) -> Letter {
+  var letter = blank(1), dripper = Dripper.new()
+  for _ in 0..drops * sticks.steps_between_drops {
+    dripper.drip(:indigo, middle)
+    for drop in dripper.step() { letter.drip(drop.color, drop.target) }
+    letter.step()
+  }
+
+  run_for(edit letter, wait)
+  letter
+}
+
+// Another letter with the same wax, which saves pouring it again.
+fn with_wax_of(other: Letter) -> Letter {
+  var letter = blank(1)
+  letter.pool = other.pool
+  letter
+}
+
+fn hold(edit letter: Letter, face: Engraving, steps: Int, at: Vec2 = middle) {
+  letter.set_signet(face, at)
+  run_for(edit letter, steps)
+  letter.lift_signet()
+}
+
+// The places in a design's deeper grooves that have too little gold to be seen.
+fn bare_places(letter: Letter, face: Engraving, at: Vec2 = middle) -> List<Vec2> {
+  var places = List<Vec2>()
+  for cell, groove in grooves_over(face, at) {
+    if groove > 500 and letter.gilding.at(cell) < 240 { places.push(sheet.center_of(cell) - at) }
+  }
+
+  places
+}
+
+// Whether no gold can be seen all the way across the ring, due left of its center.
+fn is_broken_on_the_left(letter: Letter) -> Bool {
+  List.filled_by(6, k => letter.gilding.at(sheet.cell_at(132 - 40 + k, 92))).all(gold => gold < 240)
+}
+
+test "a late press that breaks the ring is said to have gaps, and has less of a share" {
+  set_time_limit(240s)
+  (face, drops, wait) =
+    each((Initials.read("WWW").engraved(), 20, 804), (Engraving.blank(), 17, 780))
+  var late = dripped(drops, 5 * 60)
+  var on_time = with_wax_of(late)
+  hold(edit on_time, face, 4 * 60)
+  on_time.gild()
+  expect on_time.report().stage == :crisp and is_gilded_as(on_time, face)
+
+  run_for(edit late, wait - 5 * 60)
+  hold(edit late, face, 4 * 60)
+  late.gild()
+  expect is_broken_on_the_left(late)
+  expect late.report().stage == :gapped and share_of(late) < share_of(on_time)
 }
