@@ -941,3 +941,36 @@ test "a late press that breaks the ring is said to have gaps, and has less of a 
   expect is_broken_on_the_left(late)
   expect late.report().stage == :gapped and share_of(late) < share_of(on_time)
 }
+
+test "a seal that's called crisp is gilded whole, and any that isn't whole has less of a share" {
+  set_time_limit(600s)
+  (face, drops) = each((Design.bee.engraved(), 17), (Initials.read("WWW").engraved(), 20))
+  var pool = dripped(drops, 0), whole = List<Int>(), broken = List<Int>()
+
+  // These are pressed off center, lifted early, and pressed later and later.
+  for (wait, shift, steps) in [
+    (300, F32(0), 240),
+    (0, -18, 240),
+    (0, 0, 160),
+    (180, -14, 240),
+    (150, 0, 180),
+    (100, 0, 180),
+    (50, 0, 180),
+    (50, 0, 180),
+  ] {
+    run_for(edit pool, wait)
+    var letter = with_wax_of(pool)
+    at = middle + vec2(shift, 0)
+    hold(edit letter, face, steps, at: at)
+    while not letter.can_gild() { letter.step() }
+    letter.gild()
+    is_crisp = letter.report().stage == :crisp
+    if is_crisp { whole.push(share_of(letter)) }
+    if bare_places(letter, face, at: at).is_empty() { continue }
+    expect not is_crisp
+    broken.push(share_of(letter))
+  }
+
+  expect whole.size >= 2 and broken.size >= 3
+  expect broken.all(share => whole.all(other => share < other))
+}
