@@ -47,9 +47,11 @@ pub fn Gilding.at(self, cell: Cell) -> Groove { @leaves[cell].groove }
 
 pub fn Gilding.has_gold(self) -> Bool { @leaves.any(leaf => leaf.groove > 0) }
 
+pub fn Gilding.last_impression(self) -> read Impression? { @last?.impression }
+
 // A new seal takes the place of the last, as the one to be gilded.
 pub fn Gilding.note_seal(edit self, impression: Impression, level: Int) {
-  @last = Mark { impression: impression.apart_from_others(@last?.impression), level }
+  @last = Mark { impression, level }
 }
 
 pub fn Gilding.is_ready(self, pool: Pool) -> Bool {

@@ -6,14 +6,21 @@ import ./wax { Pool }
 
 pub type Percent = Int where 0 <= it <= 100
 
+// A seal is crisp if this much of its design shows.
+pub const crisp_share = 88
+
 // A design that's pressed again within this many cells of its place is still the same seal.
 const same_place: F32 = 5
 
 // Wax that the signet shaped is within this many specks of where the brass was.
 const slack = 400
 
+// There's a gap wherever a groove is this deep, and too little of it shows for gold to be seen.
+const plain_groove = 400
+const faintest_shown = 250
+
 // A design that's been set down. `depths` has the depth that each cell's wax had at that moment,
-// and `first_depths` has it from before the first of the presses in a row that had this design.
+// and `first_depths` has it from before the first of the presses that made this seal.
 pub type Impression {
   face: Engraving,
   pub readonly center: Vec2,
@@ -40,7 +47,13 @@ pub spec fn Impression.has_groove_over(self, cell: Cell) -> Bool {
   any index in 0..side * side { @cell_under(index) == cell and @face.grooves[index] > 0 }
 }
 
-// `earlier` is the last one that was pressed on this pool.
+pub spec fn Impression.is_whole(self, level: Int, pool: Pool) -> Bool {
+  every index, groove in @face.grooves {
+    groove < plain_groove or @groove_shown(index, level, pool) >= faintest_shown
+  }
+}
+
+// `earlier` made the last seal on this pool.
 pub fn Impression.begin(
   face: Engraving,
   center: Vec2,
@@ -50,7 +63,9 @@ pub fn Impression.begin(
   claim result.is_unmoved(pool)
 
   depths = pool.columns.map(column => column.depth())
-  first_depths = if earlier is some(last) and last.face == face {
+  first_depths = if earlier is some(last)
+      and last.face == face
+      and (last.center - center).length() < same_place {
     last.first_depths
   } else {
     depths
@@ -74,9 +89,11 @@ pub fn Impression.dent(self, pool: Pool) -> Int {
 
 // This is 100 if the wax rises and falls just as the grooves do, and 0 if it's smooth. It compares
 // slopes, since heights would also count the dome of the pool. A slope only counts if wax has moved
-// there since this design came, or else an old seal's ridges would pass for this design's.
-pub fn Impression.likeness(self, pool: Pool) -> Percent {
+// there since this design came, or else an old seal's ridges would pass for this design's. A gap
+// spoils a seal however small it is, so one that has any falls short of a crisp one's share.
+pub fn Impression.likeness(self, level: Int, pool: Pool) -> Percent {
   claim if @is_unmoved(pool) { result == 0 }
+  claim if result >= crisp_share { @is_whole(level, pool) }
 
   if @dent(pool) == 0 { return 0 }
   var matched = 0, wanted = 1
@@ -89,7 +106,18 @@ pub fn Impression.likeness(self, pool: Pool) -> Percent {
     }
   }
 
-  (matched * 100 / wanted).clamp(0, 100)
+  share = (matched * 100 / wanted).clamp(0, 100)
+  if share >= crisp_share and @has_gap(level, pool) { crisp_share - 1 } else { share }
+}
+
+fn Impression.has_gap(self, level: Int, pool: Pool) -> Bool {
+  claim result or @is_whole(level, pool)
+
+  for index, groove in @face.grooves {
+    if groove >= plain_groove and @groove_shown(index, level, pool) < faintest_shown { return true }
+  }
+
+  false
 }
 
 // How far the wax rises from under one place on the face to under another.
@@ -98,18 +126,6 @@ fn Impression.rise_taken(self, index: Int, next: Int, pool: Pool) -> Int {
   to = @cell_under(next) else return 0
   (low, high) = (pool.columns[from].depth(), pool.columns[to].depth())
   if low == @first_depths[from] and high == @first_depths[to] { 0 } else { high - low }
-}
-
-// The same, but counting no wax that its design had shaped somewhere else. `earlier` is the seal
-// that was made before it.
-pub fn Impression.apart_from_others(self, earlier: read Impression?) -> Impression {
-  if earlier is some(last)
-      and last.face == @face
-      and (last.center - @center).length() < same_place {
-    return Impression { ..self, first_depths: last.first_depths }
-  }
-
-  Impression { ..self, first_depths: @depths }
 }
 
 // How much of the groove at a place on the face can be seen in the wax. That's none if it's a

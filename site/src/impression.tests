@@ -15,7 +15,7 @@ test "the likeness is the share of the grooves' depth that wax has filled" {
     var pool = Pool.new()
     impression = Impression.begin(face, vec2(100, 90), pool)
     fill(edit pool, face, percent)
-    expect percent - 1 <= impression.likeness(pool) <= percent
+    expect percent - 1 <= impression.likeness(2000, pool) <= percent
   }
 }
 
@@ -24,5 +24,5 @@ test "an old seal's ridges don't count, even once a little of its wax has moved"
   fill(edit pool, Design.flower.engraved(), 100)
   impression = Impression.begin(Design.heart.engraved(), vec2(100, 90), pool)
   pool.melt(:gold, sheet.cell_at(137, 90), 10)
-  expect impression.likeness(pool) == 0
+  expect impression.likeness(2000, pool) == 0
 }

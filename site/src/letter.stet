@@ -167,7 +167,7 @@ export fn Letter.set_signet(edit self, face: Engraving, at: Vec2) {
 
   center = Corner.nearest(at)
   @press = Press.begin(face, center, @pool)
-  @begun = Seal.begin(face, center.place(), @pool, @seal)
+  @begun = Seal.begin(face, center.place(), @pool, @gilding.last_impression())
 }
 
 export fn Letter.lift_signet(edit self) {
@@ -186,8 +186,8 @@ export fn Letter.lift_signet(edit self) {
   lifted = @press.take() else return
   var seal = @begun.take() else return
   if not @pool.has_wax_near(seal.impression.center, F32(engraving.radius)) { return }
-  seal.finish(@pool)
-  if seal.is_dented { @gilding.note_seal(seal.impression, lifted.signet.level) }
+  seal.finish(lifted.signet.level, @pool)
+  if seal.is_dented { @gilding.note_seal(seal.impression, seal.level) }
   (@focus, @is_reworked) = (seal.impression.center, false)
   (@settled, @seal_age) = (seal.share_if_settled(@pool), 0)
   @seal = seal
@@ -275,6 +275,11 @@ export fn Letter.report(self) -> Report {
 
   // Only a seal that has settled crisp is called so, and that's never called slumped.
   claim if report.was_crisp(@settled) { result.stage != :slumped } else { result.stage != :crisp }
+
+  // A seal is only called crisp while its wax shows every groove, by the measure that gold goes by.
+  claim if result.stage == :crisp {
+    @seal is some(seal) and seal.impression.is_whole(seal.level, @pool)
+  }
 
   if @press is some(press) { return report.of_press(@pool, press.signet.center.place()) }
   if @seal is some(seal) and not @is_reworked {

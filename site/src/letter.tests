@@ -299,9 +299,17 @@ test "a seal isn't said to have set while the wax that was dripped last could st
   run_for(edit letter, 8 * 60)
   pour_at(edit letter, 5, middle)
   expect letter.report().stage == :ready
-  press_until_set(edit letter, middle - vec2(30, 0))
+  at = middle - vec2(30, 0)
+  press_until_set(edit letter, at)
+  lifted = copy letter.pool
   run_for(edit letter, 5 * 60)
-  expect letter.report().stage == :crisp
+  expect dent(lifted, letter.pool, at) < 10
+
+  // The pool has a waist, where it falls short of the ring.
+  letter.gild()
+  bare = bare_places(letter, Design.flower.engraved(), at: at)
+  expect letter.report().stage == :short and bare.size > 50
+  expect bare.all(place => place.y.abs() > 30)
 }
 
 // A part of a pool that was poured earlier or later than the rest.
@@ -544,7 +552,8 @@ test "what's said of a second press is what someone who looked at the wax would 
 
   // All of a Flower that's there counts, whichever press made it, and none of it counts as another
   // design.
-  there = Impression.begin(design.engraved(), at, Pool.new()).likeness(letter.pool)
+  there = Impression.begin(design.engraved(), at, Pool.new())
+    .likeness(letter.seal?.level else 0, letter.pool)
   if likeness is some(share) {
     expect if design == :flower { share == there } else { share < there }
   }
@@ -747,9 +756,7 @@ test "gold doesn't draw a design that has slumped, or been melted away" {
 
   expect not letter.can_gild()
   run_until_hard(edit letter)
-  expect letter.can_gild()
-    and letter.seal is some(seal)
-    and seal.impression.likeness(letter.pool) < 10
+  expect letter.can_gild() and letter.seal is some(seal) and seal.share(letter.pool) < 10
   letter.gild()
   expect gold_between(letter, middle, 0, 300) == 0 and not letter.can_gild()
 }

@@ -1,7 +1,7 @@
 // How the wax is coming along, as someone watching it would judge.
 import shading { Vec2 }
 import ./engraving { Engraving }
-import ./impression { Impression, Percent }
+import ./impression { Impression, Percent, crisp_share }
 import ./press
 import ./sheet
 import ./wax { Pool }
@@ -10,8 +10,8 @@ import ./wax { Pool }
 pub const ready_from: F32 = 0.75
 pub const ready_until: F32 = 0.45
 
-// Stiffer wax still takes the design down to about this softness, if the signet is held.
-const too_late: F32 = 0.3
+// Stiffer wax still takes the whole design down to about this softness, if the signet is held.
+const too_late: F32 = 0.35
 
 // A signet sinks no faster than the stiffest wax under its design gives way. That spoils the seal
 // if it's below this softness, and below this share of the mean, so that the rest runs out first.
@@ -24,9 +24,6 @@ const stubborn_reach: F32 = 35
 // A seal has set once its mean softness is this low, and no part of it is soft enough to slump.
 const set_softness: F32 = 0.08
 const slumping_softness: F32 = 0.15
-
-// A seal is crisp if this much of its design shows.
-const crisp_share = 88
 
 // A design that was whole at the lift is given this long to sag before it's called slumped.
 const sagging_steps = 60
@@ -171,27 +168,32 @@ pub fn of_press(pool: Pool, center: Vec2) -> Report {
 
 // A design that has been pressed. `met` and `met_softness` are how the wax was when the signet came
 // down. `left` is its stage when the signet was lifted, and the rest are as of that moment.
+// `level` is how high the signet's face was.
 pub data Seal {
   impression: Impression,
   met: Stage,
   met_softness: F32,
   left: Stage = :chilling,
+  level: Int = 0,
   filled: Percent = 0,
   is_dented: Bool = false,
 }
 
-pub fn Seal.begin(face: Engraving, center: Vec2, pool: Pool, earlier: read Seal?) -> Seal {
+pub fn Seal.begin(face: Engraving, center: Vec2, pool: Pool, earlier: read Impression?) -> Seal {
   found = sample(pool, center)
   Seal {
-    impression: Impression.begin(face, center, pool, earlier: earlier?.impression),
+    impression: Impression.begin(face, center, pool, earlier: earlier),
     met: found.stage(),
     met_softness: found.softness,
   }
 }
 
-pub fn Seal.finish(edit self, pool: Pool) {
+pub fn Seal.share(self, pool: Pool) -> Percent { @impression.likeness(@level, pool) }
+
+pub fn Seal.finish(edit self, level: Int, pool: Pool) {
+  @level = level
   @left = of_press(pool, @impression.center).stage
-  @filled = @impression.likeness(pool)
+  @filled = @share(pool)
   @is_dented = @impression.dent(pool) >= faintest_dent
 }
 
@@ -203,7 +205,7 @@ pub fn has_settled(pool: Pool, center: Vec2) -> Bool {
 // The share of the design that shows, or none while any of its wax is soft enough to slump.
 pub fn Seal.share_if_settled(self, pool: Pool) -> Percent? {
   if not has_settled(pool, @impression.center) { return none }
-  @impression.likeness(pool)
+  @share(pool)
 }
 
 // `settled` is the share that showed when the seal settled, if it has.
@@ -213,10 +215,11 @@ pub fn was_crisp(settled: Percent?) -> Bool { settled is some(share) and share >
 pub fn of_seal(pool: Pool, seal: Seal, settled: Percent?, age: Int) -> Report {
   claim if seal.impression.is_unmoved(pool) { result.shows_no_design() }
   claim if was_crisp(settled) { result.stage != :slumped } else { result.stage != :crisp }
+  claim if result.stage == :crisp { seal.impression.is_whole(seal.level, pool) }
 
   Sample { specks, softness, .. } = sample(pool, seal.impression.center)
   if specks == 0 { return Report { stage: :bare, softness } }
-  kept = seal.impression.likeness(pool)
+  kept = seal.share(pool)
   stage = seal.verdict(kept, settled, age)
   Report { stage, softness, likeness: if stage == :unmarked { none } else { kept } }
 }
