@@ -1,5 +1,6 @@
 import shading { direction, vec2 }
 import ./designs { Design }
+import ./engraver { Cutter, Width }
 import ./impression { Impression }
 import ./initials { Initials }
 import ./report { Stage, ready_from, ready_until }
@@ -980,4 +981,58 @@ test "a seal that's called crisp is gilded whole, and any that isn't whole has l
 
   expect whole.size >= 2 and broken.size >= 3
   expect broken.all(share => whole.all(other => share < other))
+}
+
+// Draws a mirrored half circle, this many pixels from the middle of the brass at 960 by 600.
+fn bordered(design: Engraving, width: Width, pixels: F32) -> Engraving {
+  var face = copy design
+  places = List.filled_by(37, k => middle + direction(F32(k - 18) * 3.1416 / 36) * (pixels / 2))
+  for k in 0..36 { Cutter { width }.stroke(edit face, places[k], places[k + 1]) }
+  face
+}
+
+fn bordered_blank() -> Engraving { bordered(Engraving.blank(), :medium, 164) }
+
+// A Blank with upright lines from side to side, this many cells apart.
+fn shaded(width: Width, spacing: F32, first: F32 = -42) -> Engraving {
+  var face = Engraving.blank(), x = first
+  while x < 43 {
+    face.cut(vec2(x, -43), vec2(x, 43), width.reach)
+    x += spacing
+  }
+
+  face
+}
+
+fn hold_until_set(edit letter: Letter, face: Engraving) {
+  letter.set_signet(face, middle)
+  while letter.report().stage == :chilling { letter.step() }
+  letter.lift_signet()
+}
+
+test "a border or shading seals crisply early, midway and late in the gauge's band" {
+  set_time_limit(600s)
+  softness = each(ready_from, (ready_from + ready_until) / 2, ready_until + 0.005)
+  var pool = dripped(20, 0)
+  while pool.report().softness > softness { pool.step() }
+  expect pool.report().stage == :ready
+  for face in [
+    bordered_blank(),
+    bordered(Initials.read("JR").engraved(), :medium, 164),
+    shaded(:fine, 1.95),
+  ] {
+    var letter = with_wax_of(pool)
+    hold_until_set(edit letter, face)
+    letter.gild()
+    expect letter.report().stage == :crisp and bare_places(letter, face).is_empty()
+  }
+}
+
+test "a bordered Blank slumps if it's held for a second, and has gaps if it's pressed after 17" {
+  set_time_limit(240s)
+  (wait, steps, stage) = each((5 * 60, 60, Stage.slumped), (17 * 60, 4 * 60, Stage.gapped))
+  var letter = dripped(20, wait)
+  hold(edit letter, bordered_blank(), steps)
+  run_for(edit letter, 2 * 60)
+  expect letter.report().stage == stage and share_of(letter) < 5
 }
