@@ -1036,3 +1036,29 @@ test "a bordered Blank slumps if it's held for a second, and has gaps if it's pr
   run_for(edit letter, 2 * 60)
   expect letter.report().stage == stage and share_of(letter) < 5
 }
+
+// The percentage of the grooves' room that wax has filled, above where the signet's face was.
+fn fullness(letter: Letter, face: Engraving) -> Int {
+  (level, grooves) = (letter.seal?.level else 0, grooves_over(face, middle))
+  var filled = 0
+  for cell, groove in grooves {
+    filled += (letter.pool.columns[cell].depth() - level).clamp(0, groove)
+  }
+
+  filled * 100 / grooves.sum()
+}
+
+// A Blank's are 87% full.
+test "any design whose grooves are about as full as a Blank's is called crisp" {
+  set_time_limit(600s)
+  var faces = Design.all.map(design => design.engraved())
+  faces.extend([shaded(:fine, 2, first: -41.5), shaded(:fine, 3.1), shaded(:broad, 2)])
+  faces.push(bordered(Engraving.blank(), :broad, 170))
+
+  pool = dripped(20, 5 * 60)
+  for face in faces {
+    var letter = with_wax_of(pool)
+    hold_until_set(edit letter, face)
+    expect fullness(letter, face) >= 80 and letter.report().stage == :crisp
+  }
+}
