@@ -7,7 +7,11 @@ import ./wax { Pool }
 pub type Percent = Int where 0 <= it <= 100
 
 // A seal is crisp if this much of its design shows.
-pub const crisp_share = 88
+pub const crisp_share = 93
+
+// Wax rounds off a groove's walls, the more so if they're steep or close together. So a wall shows
+// in full if the wax has this percentage of its slope.
+const full_slope = 85
 
 // A design that's pressed again within this many cells of its place is still the same seal.
 const same_place: F32 = 5
@@ -87,27 +91,34 @@ pub fn Impression.dent(self, pool: Pool) -> Int {
   most
 }
 
-// This is 100 if the wax rises and falls just as the grooves do, and 0 if it's smooth. It compares
-// slopes, since heights would also count the dome of the pool. A slope only counts if wax has moved
-// there since this design came, or else an old seal's ridges would pass for this design's. A gap
-// spoils a seal however small it is, so one that has any falls short of a crisp one's share.
+// This is 100 if the wax rises and falls as the grooves do, and 0 if it's smooth. It compares
+// slopes, since heights would also count the dome of the pool. A gap spoils a seal however small it
+// is, so one that has any falls short of a crisp one's share.
 pub fn Impression.likeness(self, level: Int, pool: Pool) -> Percent {
   claim if @is_unmoved(pool) { result == 0 }
   claim if result >= crisp_share { @is_whole(level, pool) }
 
   if @dent(pool) == 0 { return 0 }
-  var matched = 0, wanted = 1
+  share = @slopes_matched((from, to) => @rise_taken(from, to, level, pool))
+  if share >= crisp_share and @has_gap(level, pool) { crisp_share - 1 } else { share }
+}
+
+// How well some rises from cell to cell match the grooves' walls. One that's too steep doesn't make
+// up for one that's missing.
+fn Impression.slopes_matched(self, rise_between: fn(Cell, Cell) -> Int) -> Percent {
+  var matched = 0, wanted = 0
   for index in 0..side * (side - 1) {
     for next in [index + 1, index + side] {
-      rise = Int(@face.grooves[next] - @face.grooves[index])
+      rise = Int(@face.grooves[next] - @face.grooves[index]) * full_slope / 100
       if rise == 0 { continue }
       wanted += rise * rise
-      matched += rise * @rise_taken(index, next, pool)
+      from = @cell_under(index) else continue
+      to = @cell_under(next) else continue
+      matched += (rise * rise_between(from, to)).clamp(-rise * rise, rise * rise)
     }
   }
 
-  share = (matched * 100 / wanted).clamp(0, 100)
-  if share >= crisp_share and @has_gap(level, pool) { crisp_share - 1 } else { share }
+  ((matched * 100 + wanted / 2) / max(wanted, 1)).clamp(0, 100)
 }
 
 fn Impression.has_gap(self, level: Int, pool: Pool) -> Bool {
@@ -120,11 +131,12 @@ fn Impression.has_gap(self, level: Int, pool: Pool) -> Bool {
   false
 }
 
-// How far the wax rises from under one place on the face to under another.
-fn Impression.rise_taken(self, index: Int, next: Int, pool: Pool) -> Int {
-  from = @cell_under(index) else return 0
-  to = @cell_under(next) else return 0
+// How far the wax rises from one cell to the next. It only counts where wax was up against the
+// brass, and has moved since this design came. Otherwise the pool's edge, or an old seal's ridges,
+// would pass for this design's.
+fn Impression.rise_taken(self, from: Cell, to: Cell, level: Int, pool: Pool) -> Int {
   (low, high) = (pool.columns[from].depth(), pool.columns[to].depth())
+  if min(low, high) < level - slack { return 0 }
   if low == @first_depths[from] and high == @first_depths[to] { 0 } else { high - low }
 }
 

@@ -9,13 +9,13 @@ fn fill(edit pool: Pool, face: Engraving, percent: i32) {
   }
 }
 
-test "the likeness is the share of the grooves' depth that wax has filled" {
+test "the likeness grows with the depth that wax has filled, and is whole from 85% of it" {
   face = Design.fern.engraved()
-  for percent in [i32(0), 25, 60, 100] {
+  for (percent, share) in [(i32(0), 0), (25, 29), (60, 71), (85, 100), (100, 100)] {
     var pool = Pool.new()
     impression = Impression.begin(face, vec2(100, 90), pool)
     fill(edit pool, face, percent)
-    expect percent - 1 <= impression.likeness(2000, pool) <= percent
+    expect impression.likeness(2000, pool) == share
   }
 }
 

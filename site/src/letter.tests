@@ -551,12 +551,14 @@ test "what's said of a second press is what someone who looked at the wax would 
   if moved > 250 { expect stage != :unmarked }
   if moved < 50 { expect stage is :unmarked | :crisp }
 
-  // All of a Flower that's there counts, whichever press made it, and none of it counts as another
-  // design.
+  // All of a Flower that reaches the brass counts, whichever press made it, and none of it counts
+  // as another design.
+  share = likeness else return
   there = Impression.begin(design.engraved(), at, Pool.new())
-    .likeness(letter.seal?.level else 0, letter.pool)
-  if likeness is some(share) {
-    expect if design == :flower { share == there } else { share < there }
+  if design == :flower {
+    expect share == there.likeness(letter.seal?.level else 0, letter.pool)
+  } else {
+    expect share < there.likeness(0, letter.pool)
   }
 }
 

@@ -236,5 +236,5 @@ fn Seal.verdict(self, kept: Percent, settled: Percent?, age: Int) -> Stage {
   was_in_time = @met is :runny | :ready or (@met == :stiff and @met_softness > too_late)
   if was_in_time and @left == :chilling { return :slumped }
   if @met is not :stiff | :hard { return :short }
-  if @is_dented { :gapped } else { :unmarked }
+  if @is_dented or @met_softness > slumping_softness { :gapped } else { :unmarked }
 }
