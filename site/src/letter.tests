@@ -1064,3 +1064,41 @@ test "any design whose grooves are about as full as a Blank's is called crisp" {
     expect fullness(letter, face) >= 80 and letter.report().stage == :crisp
   }
 }
+
+// The cells that have gold, though this design has no groove over them.
+fn stray_gold(letter: Letter, face: Engraving, at: Vec2 = middle) -> Int {
+  var count = 0
+  for cell, groove in grooves_over(face, at) {
+    if groove == 0 and letter.gilding.at(cell) > 0 { count += 1 }
+  }
+
+  count
+}
+
+test "a fresh Flower that's touched again is still the seal, and is gilded whole" {
+  set_time_limit(600s)
+  (pool, flower) = (dripped(20, 5 * 60), Design.flower.engraved())
+  for (design, shift) in [(Design.flower, F32(3)), (:flower, 7), (:flower, 15), (:moon, 0)] {
+    var letter = with_wax_of(pool)
+    hold(edit letter, flower, 186)
+    run_for(edit letter, 30)
+    hold(edit letter, design.engraved(), 60, at: middle + vec2(shift, 0))
+    run_for(edit letter, 2 * 60)
+    expect letter.report().stage == :unmarked and letter.report().likeness is none
+    letter.gild()
+    expect stray_gold(letter, flower) == 0
+
+    // The Moon's star nicks the petal that it comes down on.
+    bare = bare_places(letter, flower)
+    expect if design == :moon { bare.size <= 6 } else { is_gilded_as(letter, flower) }
+  }
+}
+
+test "a Moon that's pressed at once over a soft Flower is a crisp seal, and only it is gilded" {
+  set_time_limit(240s)
+  var letter = dripped(20, 4 * 60)
+  hold(edit letter, Design.flower.engraved(), 24)
+  hold_until_set(edit letter, Design.moon.engraved())
+  letter.gild()
+  expect letter.report().stage == :crisp and is_gilded_as(letter, Design.moon.engraved())
+}
