@@ -1102,3 +1102,48 @@ test "a Moon that's pressed at once over a soft Flower is a crisp seal, and only
   letter.gild()
   expect letter.report().stage == :crisp and is_gilded_as(letter, Design.moon.engraved())
 }
+
+// The percentage of a design's grooves whose wax has risen or sunk by enough to be seen.
+fn disturbed(before: Pool, after: Pool, face: Engraving, at: Vec2) -> Int {
+  var moved = 0
+  grooves = grooves_over(face, at)
+  for cell, groove in grooves {
+    shift = after.columns[cell].depth() - before.columns[cell].depth()
+    if groove > 0 and shift.abs() > 200 { moved += 1 }
+  }
+
+  moved * 100 / grooves.count(groove => groove > 0)
+}
+
+test "a press that leaves a seal looking as it did never takes its gold, or blames it for gaps" {
+  set_time_limit(600s)
+
+  // The first seal is whole, or has sagged a little, or hangs off its pool.
+  (first, steps, place) = each(
+    (Design.bee, 180, middle),
+    (Design.flower, 155, middle),
+    (Design.heart, 190, middle - vec2(26, 0)),
+  )
+
+  pool = dripped(20, 5 * 60)
+  for (second, shift) in [
+    (first, vec2(0, -6)),
+    (Design.fern, vec2(20, 9)),
+    (Design.blank, vec2(62, 0)),
+  ] {
+    var letter = with_wax_of(pool)
+    hold(edit letter, first.engraved(), steps, at: place)
+    run_for(edit letter, 60)
+    (before, gilding) = (copy letter.pool, copy letter.gilding)
+    hold(edit letter, second.engraved(), 90, at: place + shift)
+    expect dent(before, letter.pool, place + shift) > 0
+    expect disturbed(before, letter.pool, first.engraved(), place) < 5
+
+    while not letter.can_gild() { letter.step() }
+    expect letter.report().stage == :unmarked
+    var spared = copy gilding
+    spared.lay(letter.pool)
+    letter.gild()
+    expect letter.gilding == spared and gold_between(letter, place, 0, 41) > 900
+  }
+}
