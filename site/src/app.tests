@@ -1078,6 +1078,30 @@ test "Gild turns WWW and its ring gold, on the desk and the keepsake, and change
   expect colors_at(tab, design.filter(at => at.length() < 15)).count(is_gold) == 0
 }
 
+test "a Flower that's touched again just after the lift is gilded whole, and nothing beside it" {
+  set_time_limit(3600s)
+  tab = open_desk()
+  tab.click("Indigo")
+  hold_at(tab, 132, 92, 4300ms)
+  tab.click("Press")
+  wait(5s)
+  hold_at(tab, 132, 92, 3100ms)
+  wait(500ms)
+  hold_at(tab, 135, 92, 1s)
+  move_to(tab, 132, -20)
+  wait(2s)
+  expect advice(tab) == "The wax was too hard to take a mark. The taper will melt it."
+
+  choose(tab, "Gild")
+  look(tab)
+  spokes = List.filled_by(16, k => direction(F32(k) * 6.283 / 16))
+  for k, spoke in spokes {
+    (design, ground) = if k % 2 == 0 { (spoke * 20, spoke * 34) } else { (spoke * 29.5, spoke * 24) }
+    expect colors_at(tab, [design, spoke * 37.5]).all(is_gold)
+    expect colors_at(tab, [ground, spoke * 42, spoke * 47]).count(is_gold) == 0
+  }
+}
+
 fn difference(a: TestColor, b: TestColor) -> Int {
   (a.r - b.r).abs() + (a.g - b.g).abs() + (a.b - b.b).abs()
 }

@@ -1,6 +1,7 @@
 // The gold on a letter's seals. It can look at the wax but can't change it.
+import shading { Vec2 }
 import ./engraving { Groove, side }
-import ./impression { Impression }
+import ./impression { Impression, Percent }
 import ./report
 import ./sheet { Cell, cell_count }
 import ./wax { Column, Pool }
@@ -11,6 +12,9 @@ const sinking_heat = 44_000
 // It's also lost once the wax under it has risen or sunk by more than this many specks.
 const most_shift = 200
 
+// A signet that's within this many cells of a seal's center comes down on its face or its rim.
+const touching_distance: F32 = 108
+
 // The gold on one cell. `groove` is the depth of the design there, from which a smooth outline can
 // be drawn, and is 0 if there's no gold. `depth` is that of the wax that it was laid on.
 data Leaf { groove: Groove = 0, depth: Size = 0 }
@@ -19,7 +23,7 @@ fn Leaf.holds_on(self, column: Column) -> Bool {
   column.heat <= sinking_heat and (column.depth() - @depth).abs() <= most_shift
 }
 
-// A press that dented the wax. `level` is how high the signet's face was when it was lifted.
+// A press that made a seal. `level` is how high the signet's face was when it was lifted.
 data Mark { impression: Impression, level: Int, is_gilded: Bool = false }
 
 pub type Gilding { leaves: List<Leaf>, last: Mark? = none } where leaves.size == cell_count
@@ -48,6 +52,13 @@ pub fn Gilding.at(self, cell: Cell) -> Groove { @leaves[cell].groove }
 pub fn Gilding.has_gold(self) -> Bool { @leaves.any(leaf => leaf.groove > 0) }
 
 pub fn Gilding.last_impression(self) -> read Impression? { @last?.impression }
+
+// The share of the last seal that shows, or 0 if a signet at this place would miss it.
+pub fn Gilding.share_under(self, center: Vec2, pool: Pool) -> Percent {
+  mark = @last else return 0
+  if (mark.impression.center - center).length() > touching_distance { return 0 }
+  mark.impression.likeness(mark.level, pool)
+}
 
 // A new seal takes the place of the last, as the one to be gilded.
 pub fn Gilding.note_seal(edit self, impression: Impression, level: Int) {

@@ -103,6 +103,13 @@ pub fn Impression.likeness(self, level: Int, pool: Pool) -> Percent {
   if share >= crisp_share and @has_gap(level, pool) { crisp_share - 1 } else { share }
 }
 
+// The share of the design that this press has added, to whatever shape the wax had before.
+pub fn Impression.gain(self, pool: Pool) -> Percent {
+  @slopes_matched((from, to) => {
+    (pool.columns[to].depth() - @depths[to]) - (pool.columns[from].depth() - @depths[from])
+  })
+}
+
 // How well some rises from cell to cell match the grooves' walls. One that's too steep doesn't make
 // up for one that's missing.
 fn Impression.slopes_matched(self, rise_between: fn(Cell, Cell) -> Int) -> Percent {

@@ -167,7 +167,8 @@ export fn Letter.set_signet(edit self, face: Engraving, at: Vec2) {
 
   center = Corner.nearest(at)
   @press = Press.begin(face, center, @pool)
-  @begun = Seal.begin(face, center.place(), @pool, @gilding.last_impression())
+  met_share = @gilding.share_under(center.place(), @pool)
+  @begun = Seal.begin(face, center.place(), @pool, @gilding.last_impression(), met_share)
 }
 
 export fn Letter.lift_signet(edit self) {
@@ -186,8 +187,8 @@ export fn Letter.lift_signet(edit self) {
   lifted = @press.take() else return
   var seal = @begun.take() else return
   if not @pool.has_wax_near(seal.impression.center, F32(engraving.radius)) { return }
-  seal.finish(lifted.signet.level, @pool)
-  if seal.is_dented { @gilding.note_seal(seal.impression, seal.level) }
+  seal.finish(lifted.signet.level, @pool, @gilding.share_under(seal.impression.center, @pool))
+  if seal.is_new() { @gilding.note_seal(seal.impression, seal.level) }
   (@focus, @is_reworked) = (seal.impression.center, false)
   (@settled, @seal_age) = (seal.share_if_settled(@pool), 0)
   @seal = seal

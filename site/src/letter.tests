@@ -529,8 +529,10 @@ test "what's said of a second press is what someone who looked at the wax would 
     (Design.flower, 1, 170, false),
     (Design.flower, 4, 185, false),
     (Design.flower, 0, 280, true),
+    (Design.heart, 0, 155, false),
     (Design.heart, 0, 170, false),
     (Design.heart, 0, 215, false),
+    (Design.blank, 0, 155, false),
     (Design.blank, 0, 170, false),
   )
 
@@ -548,7 +550,8 @@ test "what's said of a second press is what someone who looked at the wax would 
 
   Report { stage, likeness, .. } = letter.report()
   moved = dent(before, letter.pool, at)
-  if moved > 250 { expect stage != :unmarked }
+  flower = Impression.begin(Design.flower.engraved(), middle, Pool.new()).likeness(0, letter.pool)
+  if moved > 250 and flower < 80 { expect stage != :unmarked }
   if moved < 50 { expect stage is :unmarked | :crisp }
 
   // All of a Flower that reaches the brass counts, whichever press made it, and none of it counts
@@ -1133,7 +1136,7 @@ test "a press that leaves a seal looking as it did never takes its gold, or blam
   ] {
     var letter = with_wax_of(pool)
     hold(edit letter, first.engraved(), steps, at: place)
-    run_for(edit letter, 60)
+    while not letter.can_gild() { letter.step() }
     (before, gilding) = (copy letter.pool, copy letter.gilding)
     hold(edit letter, second.engraved(), 90, at: place + shift)
     expect dent(before, letter.pool, place + shift) > 0

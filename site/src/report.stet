@@ -34,6 +34,9 @@ const enough_specks = 20_000_000
 // A dent that's shallower than this many specks can't be seen.
 const faintest_dent = 100
 
+// A change in a design's share that's less than this is next to nothing.
+const slight_share = 20
+
 // Each move toward the middle of a pool goes about half of the way.
 const most_moves = 10
 
@@ -167,35 +170,52 @@ pub fn of_press(pool: Pool, center: Vec2) -> Report {
 }
 
 // A design that has been pressed. `met` and `met_softness` are how the wax was when the signet came
-// down. `left` is its stage when the signet was lifted, and the rest are as of that moment.
-// `level` is how high the signet's face was.
+// down, and `met_share` is how much showed of the last seal, if that was under it. `left` is the
+// wax's stage when the signet was lifted, and the rest are as of that moment. `level` is how high
+// the signet's face was.
 pub data Seal {
   impression: Impression,
   met: Stage,
   met_softness: F32,
+  met_share: Percent,
   left: Stage = :chilling,
   level: Int = 0,
   filled: Percent = 0,
   is_dented: Bool = false,
+  is_touch: Bool = false,
 }
 
-pub fn Seal.begin(face: Engraving, center: Vec2, pool: Pool, earlier: read Impression?) -> Seal {
+pub fn Seal.begin(face: Engraving, center: Vec2, pool: Pool, earlier: read Impression?, met_share: Percent) -> Seal {
   found = sample(pool, center)
   Seal {
     impression: Impression.begin(face, center, pool, earlier: earlier),
     met: found.stage(),
     met_softness: found.softness,
+    met_share,
   }
 }
 
 pub fn Seal.share(self, pool: Pool) -> Percent { @impression.likeness(@level, pool) }
 
-pub fn Seal.finish(edit self, level: Int, pool: Pool) {
+// `left_share` is how much still shows of the last seal, if that's under this press.
+pub fn Seal.finish(edit self, level: Int, pool: Pool, left_share: Percent) {
   @level = level
   @left = of_press(pool, @impression.center).stage
   @filled = @share(pool)
   @is_dented = @impression.dent(pool) >= faintest_dent
+  @is_touch = @only_touched(left_share, pool)
 }
+
+// Whether this added next to nothing of its own design, and left the last seal as the one to be
+// seen. That may have been flawed already, unless fresh wax has come since, which may be the flaw.
+fn Seal.only_touched(self, left_share: Percent, pool: Pool) -> Bool {
+  owed = if @met is :stiff | :hard { @met_share } else { 100 }
+  @filled < min(left_share, crisp_share)
+    and owed - left_share < slight_share
+    and @impression.gain(pool) < slight_share
+}
+
+pub fn Seal.is_new(self) -> Bool { @is_dented and not @is_touch }
 
 // Whether none of the wax that a signet would cover is soft enough to slump.
 pub fn has_settled(pool: Pool, center: Vec2) -> Bool {
@@ -235,6 +255,7 @@ fn Seal.verdict(self, kept: Percent, settled: Percent?, age: Int) -> Stage {
   if kept < @filled - 8 { return :slumped }
   was_in_time = @met is :runny | :ready or (@met == :stiff and @met_softness > too_late)
   if was_in_time and @left == :chilling { return :slumped }
+  if @is_touch { return :unmarked }
   if @met is not :stiff | :hard { return :short }
   if @is_dented or @met_softness > slumping_softness { :gapped } else { :unmarked }
 }
