@@ -1150,3 +1150,36 @@ test "a press that leaves a seal looking as it did never takes its gold, or blam
     expect letter.gilding == spared and gold_between(letter, place, 0, 41) > 900
   }
 }
+
+// The gold at a place between the cells.
+fn gold_near(letter: Letter, at: Vec2) -> F32 {
+  var gold: F32 = 0
+  sheet.each_near(at, 1.5, (cell, _) => {
+    away = (sheet.center_of(cell) - at).abs()
+    gold += F32(letter.gilding.at(cell)) * max(1 - away.x, 0) * max(1 - away.y, 0)
+  })
+
+  gold
+}
+
+// How far one edge of a gilded ring strays from a circle, in cells. `step` leads toward that edge.
+fn wobble(letter: Letter, step: F32) -> F32 {
+  var least: F32 = 50, most: F32 = 0
+  for k in 0..180 {
+    var radius: F32 = 37.5
+    while gold_near(letter, middle + direction(F32(k) * 0.0349) * radius) > 240 { radius += step }
+    (least, most) = (min(least, radius), max(most, radius))
+  }
+
+  most - least
+}
+
+test "a thickened ring's gold is as round outside as it is inside" {
+  set_time_limit(240s)
+  face = each(bordered(Design.flower.engraved(), :broad, 158), bordered_blank())
+  var letter = dripped(20, 5 * 60)
+  hold_until_set(edit letter, face)
+  letter.gild()
+  expect letter.report().stage == :crisp
+  expect wobble(letter, 0.01) < wobble(letter, -0.01) + 0.1
+}
