@@ -1096,7 +1096,12 @@ test "a Flower that's touched again just after the lift is gilded whole, and not
   look(tab)
   spokes = List.filled_by(16, k => direction(F32(k) * 6.283 / 16))
   for k, spoke in spokes {
-    (design, ground) = if k % 2 == 0 { (spoke * 20, spoke * 34) } else { (spoke * 29.5, spoke * 24) }
+    (design, ground) = if k % 2 == 0 {
+      (spoke * 20, spoke * 34)
+    } else {
+      (spoke * 29.5, spoke * 24)
+    }
+
     expect colors_at(tab, [design, spoke * 37.5]).all(is_gold)
     expect colors_at(tab, [ground, spoke * 42, spoke * 47]).count(is_gold) == 0
   }

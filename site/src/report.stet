@@ -185,7 +185,13 @@ pub data Seal {
   is_touch: Bool = false,
 }
 
-pub fn Seal.begin(face: Engraving, center: Vec2, pool: Pool, earlier: read Impression?, met_share: Percent) -> Seal {
+pub fn Seal.begin(
+  face: Engraving,
+  center: Vec2,
+  pool: Pool,
+  earlier: read Impression?,
+  met_share: Percent,
+) -> Seal {
   found = sample(pool, center)
   Seal {
     impression: Impression.begin(face, center, pool, earlier: earlier),
