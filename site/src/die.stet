@@ -7,7 +7,7 @@ import ./engraving { Engraving }
 
 // A design that the signet has had.
 type Version { face: Engraving }
-  claim @face.has_ring()
+  claim @face.has_ring() and @face.has_round_edge()
 
 // `before_stroke` is the face as it was when the graver came down, so that a stroke is one step.
 // `is_changed` is set as each step is finished.
@@ -17,7 +17,8 @@ pub type Die {
   before_stroke: Version? = none,
   pub readonly is_changed: Bool = false,
 }
-  claim @face.has_ring() and @history.max_steps > 0
+  claim @face.has_ring() and @face.has_round_edge()
+  claim @history.max_steps > 0
 
 // What's kept may have been changed by hand, and have lost some of its ring.
 pub fn Die.of(face: Engraving) -> Die { Die { face: face.with_ring() } }

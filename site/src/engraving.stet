@@ -8,8 +8,10 @@ import ./shapes
 pub const radius = 43
 pub const side = 2 * radius
 
-// A graver can't go nearer to the edge than this.
-pub const field_radius: F32 = 38.5
+const ring_radius: F32 = 37.5
+
+// No tool reaches farther from the center than this.
+const field_radius: F32 = 40
 
 // A groove's depth is the number of specks that it has room for above each cell.
 pub const deepest = 1400
@@ -22,11 +24,20 @@ pub fn place_of(index: Int) -> Vec2 {
   vec2(F32(index % side - radius), F32(index / side - radius)) + 0.5
 }
 
+// The deepest that each place may be. It slopes up to the field's edge over two cells, since a
+// sheer wall there would follow the cells, and not the circle.
+const hollowed = Engraving {
+  grooves: List.filled_by(side * side, index => {
+    depth = (field_radius - place_of(index).length()) / 2 * F32(deepest)
+    Groove(i32(depth.to_int_clamped(0, deepest)))
+  }),
+}
+
 const ring = cut_ring()
 
 fn cut_ring() -> Engraving {
   var engraving = Engraving { grooves: List.filled(side * side, 0) }
-  engraving.cut_curve(72, t => (direction(t * F32(tau)) * (field_radius - 1), 2.1))
+  engraving.cut_curve(72, t => (direction(t * F32(tau)) * ring_radius, 2.1))
   engraving
 }
 
@@ -35,6 +46,8 @@ pub fn Engraving.blank() -> Engraving { ring }
 
 // No place is shallower than on a Blank.
 pub spec fn Engraving.has_ring(self) -> Bool { @is_as_deep_as(Engraving.blank()) }
+
+pub spec fn Engraving.has_round_edge(self) -> Bool { hollowed.is_as_deep_as(self) }
 
 pub spec fn Engraving.is_as_deep_as(self, other: Engraving) -> Bool {
   every index in 0..side * side { @grooves[index] >= other.grooves[index] }
@@ -79,7 +92,7 @@ fn each_under(from: Vec2, to: Vec2, width: F32, visit: fn(Int, F32)) {
     for x in row_at(low.x)..=row_at(high.x) {
       at = place_of(y * side + x)
       distance = shapes.to_line(at, from, to)
-      if distance >= width or at.length() > field_radius + 1.5 { continue }
+      if distance >= width or at.length() > field_radius { continue }
       visit(y * side + x, distance)
     }
   }
