@@ -1146,6 +1146,50 @@ test "a gilded Bee stands out from gold or pale wax, and is smooth, and its glea
   }
 }
 
+// How much the picture changes around a circle in the close view. That's little along a smooth
+// edge, since the light changes slowly.
+fn roughness(tab: BrowserTab, radius: F32) -> Int {
+  levels = List.filled_by(180, k => {
+    at = direction(F32(k) * 0.0349) * radius
+    [F32(-0.6), -0.3, 0, 0.3, 0.6].sum(out => close_color_at(tab, at * (1 + out / radius)).g) / 5
+  })
+
+  List.filled_by(180, k => (levels[k] - levels[(k + 1) % 180]).abs()).sum() / 180
+}
+
+test "a thickened ring is gilded as round outside as inside, and can be undone but not rubbed out" {
+  set_time_limit(3600s)
+  tab = open_desk()
+  for label in ["Engrave", "Broad"] { choose(tab, label) }
+  draw_half_circle(tab)
+  pour_and_hold(tab, "Indigo")
+  lift_and_put_back(tab)
+  expect advice(tab).starts_with("A crisp seal.")
+  for label in ["Gild", "Admire"] { choose(tab, label) }
+  wait(3s)
+  look(tab)
+  (inner, outer) = (roughness(tab, 34.3), roughness(tab, 39.9))
+  expect 0 < outer <= inner + 3
+
+  for label in ["Engrave", "Undo"] { choose(tab, label) }
+  expect kept_design(tab) == json.encode(Design.flower.engraved())
+  for label in ["Blank", "Burnisher"] { choose(tab, label) }
+  wait(2s)
+  draw_half_circle(tab)
+  expect kept_design(tab) == json.encode(Design.blank.engraved())
+}
+
+// This runs from the top of the brass to its foot, 158 pixels from the middle.
+fn draw_half_circle(tab: BrowserTab) {
+  for k in 0..=36 {
+    at = vec2(132, 92) + direction(F32(k - 18) * 3.1416 / 36) * 79
+    move_to(tab, at.x, at.y)
+    if k == 0 { tab.pointer_down() }
+  }
+
+  tab.pointer_up()
+}
+
 test "a click on Gild takes over from the writer, and the next gilds a Flower that's the visitor's" {
   set_time_limit(3600s)
   tab = open_page()

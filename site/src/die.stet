@@ -20,8 +20,9 @@ pub type Die {
   claim @face.has_ring() and @face.has_round_edge()
   claim @history.max_steps > 0
 
-// What's kept may have been changed by hand, and have lost some of its ring.
-pub fn Die.of(face: Engraving) -> Die { Die { face: face.with_ring() } }
+// What's kept may have a sheer edge from an older graver, or have been changed by hand and lost
+// some of its ring.
+pub fn Die.of(face: Engraving) -> Die { Die { face: face.mended() } }
 
 // Whether a step has been finished since this was last asked.
 pub fn Die.take_change(edit self) -> Bool { replace(edit @is_changed, false) }
@@ -50,7 +51,7 @@ pub fn Die.end_stroke(edit self) {
 // one.
 pub fn Die.replace_face(edit self, design: Engraving) {
   @end_stroke()
-  before = replace(edit @face, design.with_ring())
+  before = replace(edit @face, design.mended())
   if before != @face { @history.record(Version { face: before }) }
   @is_changed = true
 }

@@ -32,6 +32,7 @@ pub data Cutter { tip: Tip = :graver, width: Width = :medium, symmetry: Symmetry
 // Makes a stroke between two places on the desk.
 pub fn Cutter.stroke(self, edit face: Engraving, from: Vec2, to: Vec2) {
   claim if (old face).has_ring() { face.has_ring() }
+  claim if (old face).has_round_edge() { face.has_round_edge() }
   claim if @tip == :burnisher {
     (old face).is_as_deep_as(face)
   } else {

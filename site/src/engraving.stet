@@ -47,29 +47,38 @@ pub fn Engraving.blank() -> Engraving { ring }
 // No place is shallower than on a Blank.
 pub spec fn Engraving.has_ring(self) -> Bool { @is_as_deep_as(Engraving.blank()) }
 
-pub spec fn Engraving.has_round_edge(self) -> Bool { hollowed.is_as_deep_as(self) }
+// Nothing that's been cut into a Blank is deeper than the slope at the field's edge allows.
+pub spec fn Engraving.has_round_edge(self) -> Bool {
+  every index in 0..side * side {
+    @grooves[index] <= max(hollowed.grooves[index], ring.grooves[index])
+  }
+}
 
 pub spec fn Engraving.is_as_deep_as(self, other: Engraving) -> Bool {
   every index in 0..side * side { @grooves[index] >= other.grooves[index] }
 }
 
-pub fn Engraving.with_ring(self) -> Engraving {
-  claim result.has_ring()
-  claim if @has_ring() { result == self }
+pub fn Engraving.mended(self) -> Engraving {
+  claim result.has_ring() and result.has_round_edge()
+  claim if @has_ring() and @has_round_edge() { result == self }
 
   Engraving {
-    grooves: List.filled_by(side * side, index => max(@grooves[index], ring.grooves[index])),
+    grooves: List.filled_by(side * side, index => {
+      max(min(@grooves[index], hollowed.grooves[index]), ring.grooves[index])
+    }),
   }
 }
 
 // Cuts a round-bottomed groove that reaches `width` to each side of a line. A wider one is deeper.
 pub fn Engraving.cut(edit self, from: Vec2, to: Vec2, width: F32) {
   claim @is_as_deep_as(old self)
+  claim if (old self).has_round_edge() { @has_round_edge() }
 
   each_under(from, to, width, (index, distance) => {
     inward = 1 - (distance / width).powi(2)
     depth = inward * (1.25 - inward * 0.25) * min(width * 0.13 + 0.38, 1) * F32(deepest)
-    @grooves[index] = max(@grooves[index], Groove(i32(depth.to_int_clamped(0, deepest))))
+    groove = min(Groove(i32(depth.to_int_clamped(0, deepest))), hollowed.grooves[index])
+    @grooves[index] = max(@grooves[index], groove)
   })
 }
 

@@ -21,5 +21,6 @@ test "a Blank has an unbroken ring, and is flat inside and outside it" {
   for index, groove in Engraving.blank().grooves {
     distance = place_of(index).length()
     expect if 36.8 < distance < 38.2 { groove > 700 } else { 35.3 < distance < 39.7 or groove == 0 }
+    expect groove <= hollowed.grooves[index]
   }
 }
