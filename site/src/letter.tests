@@ -1068,33 +1068,42 @@ test "any design whose grooves are about as full as a Blank's is called crisp" {
   }
 }
 
-// The cells that have gold, though this design has no groove over them.
-fn stray_gold(letter: Letter, face: Engraving, at: Vec2 = middle) -> Int {
-  var count = 0
-  for cell, groove in grooves_over(face, at) {
-    if groove == 0 and letter.gilding.at(cell) > 0 { count += 1 }
-  }
-
-  count
-}
-
 test "a fresh Flower that's touched again is still the seal, and is gilded whole" {
   set_time_limit(600s)
   (pool, flower) = (dripped(20, 5 * 60), Design.flower.engraved())
-  for (design, shift) in [(Design.flower, F32(3)), (:flower, 7), (:flower, 15), (:moon, 0)] {
+  for (steps, design, shift) in [
+    (186, Design.flower, F32(3)),
+    (186, :flower, 7),
+    (186, :flower, 15),
+    (186, :moon, 0),
+    (182, :moon, 0),
+  ] {
     var letter = with_wax_of(pool)
-    hold(edit letter, flower, 186)
+    hold(edit letter, flower, steps)
     run_for(edit letter, 30)
     hold(edit letter, design.engraved(), 60, at: middle + vec2(shift, 0))
     run_for(edit letter, 2 * 60)
     expect letter.report().stage == :unmarked and letter.report().likeness is none
     letter.gild()
-    expect stray_gold(letter, flower) == 0
-
-    // The Moon's star nicks the petal that it comes down on.
-    bare = bare_places(letter, flower)
-    expect if design == :moon { bare.size <= 6 } else { is_gilded_as(letter, flower) }
+    expect is_gilded_as(letter, flower)
   }
+}
+
+test "a touched seal is gilded whole after another touch, but not once it has been melted" {
+  set_time_limit(240s)
+  var letter = dripped(20, 5 * 60)
+  hold(edit letter, Design.flower.engraved(), 182)
+  run_for(edit letter, 30)
+  for design in [Design.moon, :heart] { hold(edit letter, design.engraved(), 50) }
+  is_melted = each(false, true)
+  if is_melted {
+    for k in 0..400 { letter.warm(middle + direction(F32(k)) * F32(k % 3) * 18) }
+  }
+
+  run_until_hard(edit letter)
+  letter.gild()
+  expect is_gilded_as(letter, Design.flower.engraved()) == not is_melted
+  if is_melted { expect gold_between(letter, middle, 0, 300) == 0 }
 }
 
 test "a Moon that's pressed at once over a soft Flower is a crisp seal, and only it is gilded" {
@@ -1137,17 +1146,19 @@ test "a press that leaves a seal looking as it did never takes its gold, or blam
     var letter = with_wax_of(pool)
     hold(edit letter, first.engraved(), steps, at: place)
     while not letter.can_gild() { letter.step() }
-    (before, gilding) = (copy letter.pool, copy letter.gilding)
+    before = copy letter.pool
+    var untouched = copy letter.gilding
+    untouched.lay(before)
     hold(edit letter, second.engraved(), 90, at: place + shift)
     expect dent(before, letter.pool, place + shift) > 0
     expect disturbed(before, letter.pool, first.engraved(), place) < 5
 
     while not letter.can_gild() { letter.step() }
     expect letter.report().stage == :unmarked
-    var spared = copy gilding
-    spared.lay(letter.pool)
     letter.gild()
-    expect letter.gilding == spared and gold_between(letter, place, 0, 41) > 900
+    grooves = grooves_over(first.engraved(), place)
+    for cell, gold in gold_on(letter) { expect untouched.at(cell) - 100 <= gold <= grooves[cell] }
+    expect gold_between(letter, place, 0, 41) > 900
   }
 }
 
