@@ -1,7 +1,7 @@
 // The gold on a letter's seals. It can look at the wax but can't change it.
 import shading { Vec2 }
 import ./engraving { Groove, side }
-import ./impression { Impression, Percent }
+import ./impression { Impression, Sight }
 import ./report
 import ./sheet { Cell, cell_count }
 import ./wax { Column, Pool }
@@ -26,7 +26,32 @@ fn Leaf.holds_on(self, column: Column) -> Bool {
 // A press that made a seal. `level` is how high the signet's face was when it was lifted.
 data Mark { impression: Impression, level: Int, is_gilded: Bool = false }
 
-pub type Gilding { leaves: List<Leaf>, last: Mark? = none } where leaves.size == cell_count
+// The gold for each place on the face. What a touch spared only counts if none of it has moved
+// since.
+fn Mark.gold_due(self, spared: [Leaf], pool: Pool) -> List<Groove> {
+  claim result.size == side * side
+  claim every index, groove in result { groove <= @impression.face.grooves[index] }
+
+  var due = List.filled_by(side * side, index => @impression.groove_shown(index, @level, pool))
+  for index, leaf in spared {
+    if leaf.groove > 0
+        and @impression.cell_under(index) is some(cell)
+        and not leaf.holds_on(pool.columns[cell]) {
+      return due
+    }
+  }
+
+  for index, leaf in spared {
+    due[index] = max(due[index], min(leaf.groove, @impression.face.grooves[index]))
+  }
+
+  due
+}
+
+// If a later press has touched the last seal, `spared` has the gold that was due to each place on
+// its face until then, at the depth that the touch left.
+pub type Gilding { leaves: List<Leaf>, last: Mark? = none, spared: List<Leaf> = [] }
+  where leaves.size == cell_count
 
 // All of the gold is on wax that's still as it was gilded.
 pub spec fn Gilding.lies_on(self, pool: Pool) -> Bool {
@@ -53,16 +78,27 @@ pub fn Gilding.has_gold(self) -> Bool { @leaves.any(leaf => leaf.groove > 0) }
 
 pub fn Gilding.last_impression(self) -> read Impression? { @last?.impression }
 
-// The share of the last seal that shows, or 0 if a signet at this place would miss it.
-pub fn Gilding.share_under(self, center: Vec2, pool: Pool) -> Percent {
-  mark = @last else return 0
-  if (mark.impression.center - center).length() > touching_distance { return 0 }
-  mark.impression.likeness(mark.level, pool)
+// What shows of the last seal, which is nothing if a signet at this place would miss it.
+pub fn Gilding.sight_under(self, center: Vec2, pool: Pool) -> Sight {
+  mark = @last else return Sight {}
+  if (mark.impression.center - center).length() > touching_distance { return Sight {} }
+  Sight { share: mark.impression.likeness(mark.level, pool), grooves: mark.gold_due(@spared, pool) }
 }
 
 // A new seal takes the place of the last, as the one to be gilded.
 pub fn Gilding.note_seal(edit self, impression: Impression, level: Int) {
-  @last = Mark { impression, level }
+  (@last, @spared) = (Mark { impression, level }, [])
+}
+
+// A touch may squeeze wax in beside a ridge, but costs the seal none of its gold.
+pub fn Gilding.note_touch(edit self, before: Sight, pool: Pool) {
+  claim @has_gold_of(old self) and @has_last_of(old self)
+
+  mark = @last else return
+  @spared = List.filled_by(before.grooves.size, index => {
+    cell = mark.impression.cell_under(index) else return Leaf {}
+    Leaf { groove: before.grooves[index], depth: pool.columns[cell].depth() }
+  })
 }
 
 pub fn Gilding.is_ready(self, pool: Pool) -> Bool {
@@ -82,11 +118,10 @@ pub fn Gilding.lay(edit self, pool: Pool) {
 
   if edit @last is some(mark) {
     mark.is_gilded = true
-    for index in 0..side * side {
+    for index, groove in mark.gold_due(@spared, pool) {
       cell = mark.impression.cell_under(index) else continue
-      groove = mark.impression.groove_shown(index, mark.level, pool)
       leaf = Leaf { groove, depth: pool.columns[cell].depth() }
-      if groove > @leaves[cell].groove and leaf.holds_on(pool.columns[cell]) {
+      if groove > @leaves[cell].groove and leaf.depth > 0 and leaf.holds_on(pool.columns[cell]) {
         @leaves[cell] = leaf
       }
     }

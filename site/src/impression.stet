@@ -26,11 +26,14 @@ const faintest_shown = 250
 // A design that's been set down. `depths` has the depth that each cell's wax had at that moment,
 // and `first_depths` has it from before the first of the presses that made this seal.
 pub type Impression {
-  face: Engraving,
+  pub readonly face: Engraving,
   pub readonly center: Vec2,
   depths: List<Int>,
   first_depths: List<Int>,
 } where depths.size == cell_count and first_depths.size == cell_count
+
+// What shows of a seal: its share, and how much of the groove at each place on its face.
+pub data Sight { share: Percent = 0, grooves: List<Groove> = [] }
 
 // Whether the wax under the face is as it was, whatever has flowed elsewhere.
 pub spec fn Impression.is_unmoved(self, pool: Pool) -> Bool {

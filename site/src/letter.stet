@@ -167,8 +167,8 @@ export fn Letter.set_signet(edit self, face: Engraving, at: Vec2) {
 
   center = Corner.nearest(at)
   @press = Press.begin(face, center, @pool)
-  met_share = @gilding.share_under(center.place(), @pool)
-  @begun = Seal.begin(face, center.place(), @pool, @gilding.last_impression(), met_share)
+  met_seal = @gilding.sight_under(center.place(), @pool)
+  @begun = Seal.begin(face, center.place(), @pool, @gilding.last_impression(), met_seal)
 }
 
 export fn Letter.lift_signet(edit self) {
@@ -176,19 +176,26 @@ export fn Letter.lift_signet(edit self) {
   claim identical(@seal, old @seal) or identical(@seal?.impression, (old @begun)?.impression)
   claim @has_gold_of(old self)
 
-  // A press that has moved no wax makes no seal, and one that does is gilded as it came down.
+  // A press that has moved no wax makes no seal, and one that makes a seal is gilded as it came
+  // down.
   claim if old @begun is some(seal) and seal.impression.is_unmoved(@pool) {
     identical(@gilding, old @gilding)
   }
 
-  claim identical(@gilding, old @gilding)
+  claim @gilding.has_last_of(old @gilding)
     or (old @begun is some(seal) and @gilding.awaits(seal.impression))
 
   lifted = @press.take() else return
   var seal = @begun.take() else return
   if not @pool.has_wax_near(seal.impression.center, F32(engraving.radius)) { return }
-  seal.finish(lifted.signet.level, @pool, @gilding.share_under(seal.impression.center, @pool))
-  if seal.is_new() { @gilding.note_seal(seal.impression, seal.level) }
+  left_seal = @gilding.sight_under(seal.impression.center, @pool)
+  seal.finish(lifted.signet.level, @pool, left_seal.share)
+  if seal.is_dented and seal.is_touch {
+    @gilding.note_touch(seal.met_seal, @pool)
+  } else if seal.is_dented {
+    @gilding.note_seal(seal.impression, seal.level)
+  }
+
   (@focus, @is_reworked) = (seal.impression.center, false)
   (@settled, @seal_age) = (seal.share_if_settled(@pool), 0)
   @seal = seal

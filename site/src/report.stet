@@ -1,7 +1,7 @@
 // How the wax is coming along, as someone watching it would judge.
 import shading { Vec2 }
 import ./engraving { Engraving }
-import ./impression { Impression, Percent, crisp_share }
+import ./impression { Impression, Percent, Sight, crisp_share }
 import ./press
 import ./sheet
 import ./wax { Pool }
@@ -170,14 +170,14 @@ pub fn of_press(pool: Pool, center: Vec2) -> Report {
 }
 
 // A design that has been pressed. `met` and `met_softness` are how the wax was when the signet came
-// down, and `met_share` is how much showed of the last seal, if that was under it. `left` is the
+// down, and `met_seal` is what showed of the last seal, if that was under it. `left` is the
 // wax's stage when the signet was lifted, and the rest are as of that moment. `level` is how high
 // the signet's face was.
 pub data Seal {
   impression: Impression,
   met: Stage,
   met_softness: F32,
-  met_share: Percent,
+  met_seal: Sight,
   left: Stage = :chilling,
   level: Int = 0,
   filled: Percent = 0,
@@ -190,14 +190,14 @@ pub fn Seal.begin(
   center: Vec2,
   pool: Pool,
   earlier: read Impression?,
-  met_share: Percent,
+  met_seal: Sight,
 ) -> Seal {
   found = sample(pool, center)
   Seal {
     impression: Impression.begin(face, center, pool, earlier: earlier),
     met: found.stage(),
     met_softness: found.softness,
-    met_share,
+    met_seal,
   }
 }
 
@@ -215,13 +215,11 @@ pub fn Seal.finish(edit self, level: Int, pool: Pool, left_share: Percent) {
 // Whether this added next to nothing of its own design, and left the last seal as the one to be
 // seen. That may have been flawed already, unless fresh wax has come since, which may be the flaw.
 fn Seal.only_touched(self, left_share: Percent, pool: Pool) -> Bool {
-  owed = if @met is :stiff | :hard { @met_share } else { 100 }
+  owed = if @met is :stiff | :hard { @met_seal.share } else { 100 }
   @filled < min(left_share, crisp_share)
     and owed - left_share < slight_share
     and @impression.gain(pool) < slight_share
 }
-
-pub fn Seal.is_new(self) -> Bool { @is_dented and not @is_touch }
 
 // Whether none of the wax that a signet would cover is soft enough to slump.
 pub fn has_settled(pool: Pool, center: Vec2) -> Bool {
