@@ -4,7 +4,7 @@ import test_tabs {
   BoundingBox, BrowserTab, TestColor, becomes_true, css, open_blank_tab, open_tab, wait,
 }
 import ./designs { Design }
-import ./engraving
+import ./engraving { Engraving }
 import ./initials { Initials }
 
 with test_tabs
@@ -603,6 +603,70 @@ test "nothing covers the brass or another control, even while all of the notes s
 
   expect tab.bounding_boxes(css(".bench button, .bench input"))
     .all(box => min(box.width, box.height) >= 40)
+}
+
+// A circle in the window, in pixels.
+data Brass { x: F64, y: F64, radius: F64 }
+
+// The keys' hand starts on the middle of the brass and moves by four cells, which gives its place
+// and its size. The brass's radius is 88.15 cells.
+fn find_brass(tab: BrowserTab) -> Brass {
+  tab.press("down")
+  below = tab.bounding_box(css(".crosshair"))
+  tab.press("up")
+  box = tab.bounding_box(css(".crosshair"))
+  Brass {
+    x: box.x + box.width / 2,
+    y: box.y + box.height / 2,
+    radius: (below.y - box.y) / 4 * 88.15,
+  }
+}
+
+fn expect_all_clear(tab: BrowserTab, brass: Brass, width: Int, height: Int) {
+  expect brass.radius >= 70 and brass.radius < brass.y
+  for target in [
+    "header, .tally, .notes p, .advice, .toolbar",
+    "button, input, .tally, .notes p, #refusal",
+  ] {
+    boxes = tab.bounding_boxes(css(target))
+    for k, box in boxes {
+      expect distance_to(box, brass.x, brass.y) > brass.radius + 2
+      expect not boxes[..k].any(other => other.overlaps(box))
+      expect 0 <= box.x <= F64(width) - box.width and 0 <= box.y <= F64(height) - box.height
+    }
+  }
+
+  // There are 25 engraving controls, and 13 below them. Each is big enough for a finger.
+  controls = tab.bounding_boxes(css(".toolbar :is(button, input)"))
+  expect controls.size == 38 and controls.all(box => min(box.width, box.height) >= 34)
+}
+
+fn open_phone(width: Int, height: Int) -> BrowserTab {
+  tab = open_blank_tab()
+  tab.add_touch_screen()
+  show_page(tab, width, height)
+  choose(tab, "Engrave")
+  wait(1500ms)
+  tab
+}
+
+test "on a small phone the whole brass is clear, and a finger cuts just inside the ring's foot" {
+  set_time_limit(1800s)
+  (width, height) = each((375, 667), (360, 640), (375, 553), (360, 553), (360, 780), (430, 739))
+  tab = open_phone(width, height)
+  brass = find_brass(tab)
+  for label in ["Blank", "Freehand"] { choose(tab, label) }
+  expect_all_clear(tab, brass, width, height)
+  expect tab.is_visible(css(".advice")) and tally(tab).size == 3
+
+  // This is 32.5 cells below the middle of the face, and 2.5 to the right.
+  cell = brass.radius / 43
+  tab.finger_down(css("canvas"), brass.x + 2.5 * cell, brass.y + 32.5 * cell)
+  tab.finger_up()
+  face = json.decode<Engraving>(kept_design(tab) else "")
+  row = (engraving.radius + 32) * engraving.side + engraving.radius
+  expect face.grooves[row - 1..row + 6]
+    is [0, 150..=300, 700..=850, 920..=940, 700..=850, 150..=300, 0]
 }
 
 fn kept_design(tab: BrowserTab) -> Text? {
