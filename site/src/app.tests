@@ -669,6 +669,44 @@ test "on a small phone the whole brass is clear, and a finger cuts just inside t
     is [0, 150..=300, 700..=850, 920..=940, 700..=850, 150..=300, 0]
 }
 
+test "the brass is clear in every phone's window, whichever notes show" {
+  set_time_limit(3600s)
+  tab = open_blank_tab()
+  tab.add_touch_screen()
+  show_page(tab, 390, 800)
+
+  // The tally is at its tallest.
+  for color in ["Forest", "Indigo", "Plum"] {
+    choose(tab, color)
+    tab.finger_down(css("canvas"), 195.0, 328.0)
+    tab.finger_up()
+  }
+
+  for label in ["Engrave", "Burnisher"] { choose(tab, label) }
+  wait(1500ms)
+  expect tally(tab).size == 6
+
+  // Cut is refused, since nothing has been typed.
+  is_storage_full = each(false, true)
+  tab.set_storage_full(is_storage_full)
+  for width in [360, 375, 389, 390, 430] {
+    for height in [553, 585, 615, 640, 663, 664, 720, 760, 761, 800, 932] {
+      tab.resize(width, height)
+      wait(140ms)
+      for label in ["Bee", "Cut"] {
+        choose(tab, label)
+        brass = find_brass(tab)
+        expect tab.is_visible(css("#keys")) and tab.is_visible(css("#refusal")) == (label == "Cut")
+        expect_all_clear(tab, brass, width, height)
+        tab.focus(label)
+        expect_all_clear(tab, brass, width, height)
+      }
+
+      expect tab.is_visible(css("#unkept")) == is_storage_full
+    }
+  }
+}
+
 fn kept_design(tab: BrowserTab) -> Text? {
   wait(140ms)
   tab.stored(:local, "signet")
