@@ -93,14 +93,36 @@ footer:has(#refusal) .advice { display: none; }
   .toolbar .group:not(.drawer) svg { display: none; }
 }
 
-/* A phone's browser may leave only enough room under the brass for the controls, so the advice goes above it. The brass's top is at 25.5vh. */
+/* On a phone, the engraving controls keep to four rows and the rest to two, which is the room that layout.stet leaves for them. */
+@media (aspect-ratio < 9/10) and (max-width: 430px) {
+  .toolbar .group { flex-wrap: nowrap; }
+  .toolbar.bench form.group { flex-basis: 104px; min-width: 0; }
+  .toolbar.bench .designs { flex-basis: 100%; }
+}
+
+@media (aspect-ratio < 9/10) and (max-width: 389px) {
+  footer { inset-inline: 2px; }
+  .toolbar button { padding: 0 5px; min-width: 40px; }
+  .toolbar button.swatch { min-width: 0; }
+  .toolbar.bench { column-gap: 2px; padding-inline: 3px; }
+}
+
+/* A phone's browser may leave only enough room under the brass for the controls, so the advice or a refusal goes above it. The brass's top is 25.5% of the way down, or higher if layout.stet has shrunk it. */
 @media (aspect-ratio < 9/10) and (max-height: 760px) {
   footer { bottom: 4px; gap: 3px; }
-  .engraving .advice { position: fixed; bottom: calc(74.5vh + 6px); }
+  .engraving .advice, #refusal { position: fixed; bottom: calc(100% + 5px - min(25.5%, 0.452 * max(100% - 276px, 256px))); }
+  #refusal { left: 50%; width: max-content; padding: 4px 14px; translate: -50%; border-radius: 14px; background: #170d08d0; pointer-events: none; }
   .engraving .notes { top: 94px; width: calc(100% - 16px); gap: 2px; }
   .engraving .notes p { padding: 1px 8px; font-size: 12px; }
-  .toolbar.bench { row-gap: 1px; padding: 2px 6px; }
+  .toolbar.bench { row-gap: 1px; padding-block: 2px; }
   .bench input { min-height: 0; }
+}
+
+/* In the smallest, the title and the tally make way for a note while it shows. */
+@media (aspect-ratio < 9/10) and (max-height: 663px), (aspect-ratio < 9/10) and (max-width: 389px) and (max-height: 760px) {
+  .engraving:is(.keying, :has(#unkept, canvas:focus-visible)) :is(h1, .tally) { display: none; }
+  .engraving .notes { top: 40px; gap: 1px; }
+  .engraving .notes p { padding-block: 0; }
 }
 
 @media (max-height: 520px) {

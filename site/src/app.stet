@@ -83,7 +83,8 @@ fn leave_desk() {
 }
 
 fn layout_of(canvas: HTMLCanvasElement) -> Layout {
-  Layout { aspect: F32(max(canvas.client_width, 1)) / F32(max(canvas.client_height, 1)) }
+  height = F32(max(canvas.client_height, 1))
+  Layout { aspect: F32(max(canvas.client_width, 1)) / height, height }
 }
 
 // A browser may take its GPU away, as after a long sleep, and then have none for a while.

@@ -641,39 +641,40 @@ fn expect_all_clear(tab: BrowserTab, brass: Brass, width: Int, height: Int) {
   expect controls.size == 38 and controls.all(box => min(box.width, box.height) >= 34)
 }
 
-fn open_phone(width: Int, height: Int) -> BrowserTab {
+fn open_phone() -> BrowserTab {
   tab = open_blank_tab()
   tab.add_touch_screen()
-  show_page(tab, width, height)
-  choose(tab, "Engrave")
-  wait(1500ms)
+  show_page(tab, 390, 800)
   tab
 }
 
 test "on a small phone the whole brass is clear, and a finger cuts just inside the ring's foot" {
   set_time_limit(1800s)
-  (width, height) = each((375, 667), (360, 640), (375, 553), (360, 553), (360, 780), (430, 739))
-  tab = open_phone(width, height)
-  brass = find_brass(tab)
-  for label in ["Blank", "Freehand"] { choose(tab, label) }
-  expect_all_clear(tab, brass, width, height)
-  expect tab.is_visible(css(".advice")) and tally(tab).size == 3
+  tab = open_phone()
+  for label in ["Engrave", "Freehand"] { choose(tab, label) }
+  wait(700ms)
+  for (width, height) in [(375, 667), (360, 640), (375, 553), (360, 553), (360, 780), (430, 739)] {
+    tab.resize(width, height)
+    wait(140ms)
+    brass = find_brass(tab)
+    choose(tab, "Blank")
+    expect_all_clear(tab, brass, width, height)
+    expect tab.is_visible(css(".advice")) and tally(tab).size == 3
 
-  // This is 32.5 cells below the middle of the face, and 2.5 to the right.
-  cell = brass.radius / 43
-  tab.finger_down(css("canvas"), brass.x + 2.5 * cell, brass.y + 32.5 * cell)
-  tab.finger_up()
-  face = json.decode<Engraving>(kept_design(tab) else "")
-  row = (engraving.radius + 32) * engraving.side + engraving.radius
-  expect face.grooves[row - 1..row + 6]
-    is [0, 150..=300, 700..=850, 920..=940, 700..=850, 150..=300, 0]
+    // This is 32.5 cells below the middle of the face, and 2.5 to the right.
+    cell = brass.radius / 43
+    tab.finger_down(css("canvas"), brass.x + 2.5 * cell, brass.y + 32.5 * cell)
+    tab.finger_up()
+    face = json.decode<Engraving>(kept_design(tab) else "")
+    row = (engraving.radius + 32) * engraving.side + engraving.radius
+    expect face.grooves[row - 1..row + 6]
+      is [0, 150..=300, 700..=850, 920..=940, 700..=850, 150..=300, 0]
+  }
 }
 
 test "the brass is clear in every phone's window, whichever notes show" {
   set_time_limit(3600s)
-  tab = open_blank_tab()
-  tab.add_touch_screen()
-  show_page(tab, 390, 800)
+  tab = open_phone()
 
   // The tally is at its tallest.
   for color in ["Forest", "Indigo", "Plum"] {
@@ -683,26 +684,25 @@ test "the brass is clear in every phone's window, whichever notes show" {
   }
 
   for label in ["Engrave", "Burnisher"] { choose(tab, label) }
-  wait(1500ms)
+  wait(700ms)
   expect tally(tab).size == 6
 
   // Cut is refused, since nothing has been typed.
-  is_storage_full = each(false, true)
-  tab.set_storage_full(is_storage_full)
-  for width in [360, 375, 389, 390, 430] {
-    for height in [553, 585, 615, 640, 663, 664, 720, 760, 761, 800, 932] {
-      tab.resize(width, height)
-      wait(140ms)
-      for label in ["Bee", "Cut"] {
-        choose(tab, label)
+  for (is_storage_full, label) in [(false, "Bee"), (false, "Cut"), (true, "Fern"), (true, "Cut")] {
+    tab.set_storage_full(is_storage_full)
+    choose(tab, label)
+    expect tab.is_visible(css("#unkept")) == is_storage_full
+    expect tab.is_visible(css("#refusal")) == (label == "Cut")
+    for width in [360, 375, 389, 390, 430] {
+      for height in [553, 585, 615, 640, 663, 664, 720, 760, 761, 800, 932] {
+        tab.resize(width, height)
+        wait(70ms)
         brass = find_brass(tab)
-        expect tab.is_visible(css("#keys")) and tab.is_visible(css("#refusal")) == (label == "Cut")
+        expect tab.is_visible(css("#keys"))
         expect_all_clear(tab, brass, width, height)
         tab.focus(label)
         expect_all_clear(tab, brass, width, height)
       }
-
-      expect tab.is_visible(css("#unkept")) == is_storage_full
     }
   }
 }

@@ -61,8 +61,9 @@ pub data Status {
   report: Report,
 }
 
-// `closeness` goes from 0 to 1 as the view closes in on the place that's `admired`. `worker` is
-// whose hand is at the desk, and `owner` is whose letter is on it.
+// `closeness` goes from 0 to 1 as the view closes in on the place that's `admired`, and
+// `bench_room` as it makes way for engraving. `worker` is whose hand is at the desk, and `owner` is
+// whose letter is on it.
 pub type World {
   pub readonly layout: Layout,
   pub readonly letter: Letter,
@@ -79,6 +80,7 @@ pub type World {
   needle_at: Vec2 = Vec2.zero(),
   admired: Vec2 = envelope.center,
   pub readonly closeness: F32 = 0,
+  bench_room: F32 = 0,
 }
   // Nothing that the writer does makes a letter the visitor's, or touches the visitor's keepsakes.
   claim every method except [hand_to, bring_back] {
@@ -135,7 +137,7 @@ pub fn World.resize(edit self, layout: Layout) {
   @layout = layout
 }
 
-pub fn World.camera(self) -> Camera2d { @layout.camera_near(@admired, @closeness) }
+pub fn World.camera(self) -> Camera2d { @layout.camera_near(@admired, @closeness, @bench_room) }
 
 fn World.counts(self) -> List<Int> { Color.all.map(color => @letter.count(color)) }
 
@@ -344,6 +346,7 @@ fn World.move_view(edit self) {
   lamp_in_window = (@lamp.at - @camera().top_left) / @camera().size
   @admired = @admired.mix(@letter.focus(), 0.06)
   @closeness = mix(@closeness, if @hand.tool == :lamp { 1 } else { 0 }, 0.06)
+  @bench_room = mix(@bench_room, if @hand.tool == :graver { 1 } else { 0 }, 0.25)
   @lamp.at = @camera().top_left + lamp_in_window * @camera().size
 }
 
