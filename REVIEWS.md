@@ -1,5 +1,7 @@
 # Reviews
 
+The four bugs below, and Engrave on narrower phones, have since been mended. The owner has left the other five questions as they are, and README.md says what happens in each.
+
 ## 2027-01-09, after gilding
 
 **Tried in the page, with pictures:** gilding initials and Fine strokes, late and repeated presses, Engrave in 18 window sizes, letting go over the toolbar, losing the GPU, nonsense in storage, and random clicks.
