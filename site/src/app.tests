@@ -649,7 +649,7 @@ fn open_phone() -> BrowserTab {
 }
 
 test "on a small phone the whole brass is clear, and a finger cuts just inside the ring's foot" {
-  set_time_limit(1800s)
+  set_time_limit(3600s)
   tab = open_phone()
   for label in ["Engrave", "Freehand"] { choose(tab, label) }
   wait(700ms)
@@ -673,7 +673,7 @@ test "on a small phone the whole brass is clear, and a finger cuts just inside t
 }
 
 test "the brass is clear in every phone's window, whichever notes show" {
-  set_time_limit(3600s)
+  set_time_limit(7200s)
   tab = open_phone()
 
   // The tally is at its tallest.

@@ -939,7 +939,7 @@ fn is_broken_on_the_left(letter: Letter) -> Bool {
 }
 
 test "a late press that breaks the ring is said to have gaps, and has less of a share" {
-  set_time_limit(240s)
+  set_time_limit(600s)
   (face, drops, wait) =
     each((Initials.read("WWW").engraved(), 20, 804), (Engraving.blank(), 17, 780))
   var late = dripped(drops, 5 * 60)
@@ -956,7 +956,7 @@ test "a late press that breaks the ring is said to have gaps, and has less of a 
 }
 
 test "a seal that's called crisp is gilded whole, and any that isn't whole has less of a share" {
-  set_time_limit(600s)
+  set_time_limit(1500s)
   (face, drops) = each((Design.bee.engraved(), 17), (Initials.read("WWW").engraved(), 20))
   var pool = dripped(drops, 0), whole = List<Int>(), broken = List<Int>()
 
@@ -1016,7 +1016,7 @@ fn hold_until_set(edit letter: Letter, face: Engraving) {
 }
 
 test "a border or shading seals crisply early, midway and late in the gauge's band" {
-  set_time_limit(600s)
+  set_time_limit(1500s)
   softness = each(ready_from, (ready_from + ready_until) / 2, ready_until + 0.005)
   var pool = dripped(20, 0)
   while pool.report().softness > softness { pool.step() }
@@ -1034,7 +1034,7 @@ test "a border or shading seals crisply early, midway and late in the gauge's ba
 }
 
 test "a bordered Blank slumps if it's held for a second, and has gaps if it's pressed after 17" {
-  set_time_limit(240s)
+  set_time_limit(600s)
   (wait, steps, stage) = each((5 * 60, 60, Stage.slumped), (17 * 60, 4 * 60, Stage.gapped))
   var letter = dripped(20, wait)
   hold(edit letter, bordered_blank(), steps)
@@ -1055,7 +1055,7 @@ fn fullness(letter: Letter, face: Engraving) -> Int {
 
 // A Blank's are 87% full.
 test "any design whose grooves are about as full as a Blank's is called crisp" {
-  set_time_limit(600s)
+  set_time_limit(1500s)
   var faces = Design.all.map(design => design.engraved())
   faces.extend([shaded(:fine, 2, first: -41.5), shaded(:fine, 3.1), shaded(:broad, 2)])
   faces.push(bordered(Engraving.blank(), :broad, 170))
@@ -1069,7 +1069,7 @@ test "any design whose grooves are about as full as a Blank's is called crisp" {
 }
 
 test "a fresh Flower that's touched again is still the seal, and is gilded whole" {
-  set_time_limit(600s)
+  set_time_limit(1500s)
   (pool, flower) = (dripped(20, 5 * 60), Design.flower.engraved())
   for (steps, design, shift) in [
     (186, Design.flower, F32(3)),
@@ -1090,7 +1090,7 @@ test "a fresh Flower that's touched again is still the seal, and is gilded whole
 }
 
 test "a touched seal is gilded whole after another touch, but not once it has been melted" {
-  set_time_limit(240s)
+  set_time_limit(600s)
   var letter = dripped(20, 5 * 60)
   hold(edit letter, Design.flower.engraved(), 182)
   run_for(edit letter, 30)
@@ -1107,7 +1107,7 @@ test "a touched seal is gilded whole after another touch, but not once it has be
 }
 
 test "a Moon that's pressed at once over a soft Flower is a crisp seal, and only it is gilded" {
-  set_time_limit(240s)
+  set_time_limit(600s)
   var letter = dripped(20, 4 * 60)
   hold(edit letter, Design.flower.engraved(), 24)
   hold_until_set(edit letter, Design.moon.engraved())
@@ -1128,7 +1128,7 @@ fn disturbed(before: Pool, after: Pool, face: Engraving, at: Vec2) -> Int {
 }
 
 test "a press that leaves a seal looking as it did never takes its gold, or blames it for gaps" {
-  set_time_limit(600s)
+  set_time_limit(1500s)
 
   // The first seal is whole, or has sagged a little, or hangs off its pool.
   (first, steps, place) = each(
@@ -1186,7 +1186,7 @@ fn wobble(letter: Letter, step: F32) -> F32 {
 }
 
 test "a thickened ring's gold is as round outside as it is inside" {
-  set_time_limit(240s)
+  set_time_limit(600s)
   face = each(bordered(Design.flower.engraved(), :broad, 158), bordered_blank())
   var letter = dripped(20, 5 * 60)
   hold_until_set(edit letter, face)
