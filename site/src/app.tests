@@ -6,6 +6,7 @@ import test_tabs {
 import ./designs { Design }
 import ./engraving { Engraving }
 import ./initials { Initials }
+import ./engraver
 
 with test_tabs
 
@@ -1352,4 +1353,119 @@ test "the burnisher in the hand has a round tip, where the graver has a point" {
     look(tab)
     expect colors_at(tab, around_tip).count(color => color.b * 3 > color.r * 2) == on_steel
   }
+}
+
+test "a stick runs out at 48,000,000 specks, and a fresh envelope comes with a fresh one" {
+  set_time_limit(3600s)
+  tab = open_desk()
+  tab.click("Crimson")
+  hold_at(tab, 132, 92, 10s)
+  wait(1s)
+  expect tally(tab) == ["48,000,000 crimson specks"]
+  hold_at(tab, 132, 92, 1s)
+  wait(500ms)
+  expect tally(tab) == ["48,000,000 crimson specks"]
+
+  tab.click("Send")
+  wait(1s)
+  expect tally(tab).is_empty()
+  hold_at(tab, 132, 92, 0s)
+  wait(1s)
+  expect tally(tab) is [count] and count.starts_with("1,") and count.ends_with(" crimson specks")
+}
+
+test "the advice suits the tool in hand, on bare paper and after one drop" {
+  set_time_limit(1800s)
+  tab = open_desk()
+  for (label, words) in [
+    ("Press", "There's no wax here yet. Choose a color, and drip some."),
+    ("Admire", "Drag the lamp around, and watch the light move."),
+    ("Crimson", "Hold on the envelope to drip wax. Change colors as you go."),
+  ] {
+    choose(tab, label)
+    expect advice(tab) == words
+  }
+
+  hold_at(tab, 132, 92, 0s)
+  wait(1s)
+  for (label, words) in [
+    ("Crimson", "Keep dripping, until the pool is as wide as the signet."),
+    ("Swirl", "Drag through the soft wax to marble it."),
+    ("Reheat", "Hold the flame over the wax to melt it."),
+  ] {
+    choose(tab, label)
+    expect advice(tab) == words
+  }
+}
+
+test "a pool that's left alone is called runny, ready, stiff and then hard" {
+  set_time_limit(3600s)
+  tab = open_desk()
+  tab.click("Crimson")
+  hold_at(tab, 132, 92, 4300ms)
+  for (time, words) in [
+    (1s, "That's enough wax, but it's runny. Wait a moment."),
+    (4s, "The wax is ready. Take up the signet."),
+    (7s, "It's getting stiff. Press now, or never."),
+    (23s, "The wax has hardened, but the taper will melt it again."),
+  ] {
+    wait(time)
+    expect advice(tab) == words
+  }
+}
+
+test "with nothing put aside, taking over leaves the writer's color in hand, and their wax" {
+  set_time_limit(1800s)
+  tab = open_desk()
+  choose(tab, "Plum")
+  tab.click("Watch the writer")
+  wait(5s)
+  choose(tab, "Take over from the writer")
+  expect tab.attribute("Indigo", "aria-pressed") == "true" and tab.is_visible("Watch the writer")
+  expect tally(tab) is [count] and count.ends_with(" indigo specks")
+}
+
+test "a double click on Send brings the visitor's letter back, and then sends it" {
+  set_time_limit(3600s)
+  tab = open_desk()
+  tab.click("Plum")
+  hold_at(tab, 132, 92, 4s)
+  tab.click("Watch the writer")
+
+  wait(3s)
+  tab.click("Send")
+  wait(100ms)
+  expect tally(tab) is [count] and count.ends_with(" plum specks")
+  choose(tab, "Send")
+  expect tally(tab).is_empty() and tab.is_disabled("Send")
+  expect tab.attribute("Plum", "aria-pressed") == "true" and tab.is_visible("Watch the writer")
+}
+
+test "letting go of a button that was held when the writer started takes over" {
+  set_time_limit(1800s)
+  tab = open_desk()
+  choose(tab, "Press")
+  move_to(tab, 132, 92)
+  tab.pointer_down()
+  tab.press_in("Watch the writer", "enter")
+  wait(1s)
+  expect tab.is_visible("Take over from the writer")
+  tab.pointer_up()
+  wait(140ms)
+  expect tab.is_visible("Watch the writer")
+}
+
+test "one stroke in an old tab replaces the newer design that another tab has kept" {
+  set_time_limit(1800s)
+  (first, second) = (open_page(), open_page())
+  choose(second, "Engrave")
+  flower = copy miniatures(second)[0]
+  for label in ["Engrave", "Heart"] { choose(first, label) }
+  expect kept_design(first) == json.encode(Design.heart.engraved())
+  expect miniatures(second)[0] == flower and miniatures(first)[0] != flower
+
+  hold_at(second, 100, 80, 0s)
+  var stroked = Design.flower.engraved()
+  engraver.Cutter {}.stroke(edit stroked, vec2(100, 80), vec2(100, 80))
+  expect kept_design(second) == json.encode(stroked) and stroked != Design.flower.engraved()
 }

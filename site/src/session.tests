@@ -551,3 +551,24 @@ test "a Gild that finds no seal doesn't make a letter the visitor's" {
   for _ in 0..2 { session.hear(:gild) }
   expect session.world.owner == :writer and not session.world.status().can_gild
 }
+
+test "a Flower that the Moon only touched is still the seal after watching, and only it is gilded" {
+  set_time_limit(600s)
+  var session = at_empty_desk()
+  session.hear(:pick_color(:indigo))
+  hold(edit session, center, 258)
+  session.hear(:pick_tool(:signet))
+  run_for(edit session, 5 * 60)
+  hold(edit session, center, 186)
+  session.hear(:pick_design(:moon))
+  run_for(edit session, 30)
+  hold(edit session, center, 60)
+  run_for(edit session, 2 * 60)
+  session.watch(true)
+  run_for(edit session, 3 * 60)
+  session.watch(false)
+  expect session.world.status().report.stage == :unmarked and session.world.status().can_gild
+
+  session.hear(:gild)
+  expect gold_on_desk(session) == grooved_places(Design.flower.engraved(), center)
+}
