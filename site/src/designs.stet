@@ -7,9 +7,6 @@ const half_turn = F32(pi)
 const turn = 2 * half_turn
 const upward = -half_turn / 2
 
-// The width of an ordinary line.
-pub const fine: F32 = 2.2
-
 pub table Design | label: Str {
   flower         | "Flower"
   bee            | "Bee"
@@ -36,14 +33,14 @@ pub fn Design.engraved(self) -> Engraving {
 }
 
 // A leaf is pointed at both ends.
-fn cut_leaf(edit face: Engraving, from: Vec2, angle: F32, length: F32, width: F32) {
+fn cut_leaf(edit face: Engraving, from: Vec2, angle: F32, length: F32, reach: F32) {
   face.cut_curve(
     14,
-    t => (from + direction(angle) * (length * t), 1.2 + sin(t * half_turn) * (width - 1.2)),
+    t => (from + direction(angle) * (length * t), 1.2 + sin(t * half_turn) * (reach - 1.2)),
   )
 }
 
-fn cut_dot(edit face: Engraving, at: Vec2, width: F32) { face.cut(at, at, width) }
+fn cut_dot(edit face: Engraving, at: Vec2, reach: F32) { face.cut(at, at, reach) }
 
 fn cut_flower(edit face: Engraving) {
   cut_dot(edit face, Vec2.zero(), 5.5)

@@ -1,7 +1,6 @@
 // Engraving by hand. The signet is held up close, over the middle of the envelope.
 import math { tau }
 import shading { Vec2, direction, vec2 }
-import ./designs
 import ./engraving { Engraving }
 import ./envelope
 
@@ -21,9 +20,9 @@ pub table Tip | label: Str {
 
 // `reach` is how far a stroke goes to each side of its line, in cells.
 pub table Width | label: Str | reach: F32 {
-  fine          | "Fine"     | designs.fine / 2
-  medium        | "Medium"   | designs.fine
-  broad         | "Broad"    | designs.fine * 2
+  fine          | "Fine"     | 1.1
+  medium        | "Medium"   | 2.2
+  broad         | "Broad"    | 4.4
 }
 
 // What a stroke is made with.

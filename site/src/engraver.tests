@@ -1,3 +1,5 @@
+import ./designs
+
 fn is_cut(face: Engraving, x: Int, y: Int) -> Bool {
   face.grooves[(y + engraving.radius) * engraving.side + x + engraving.radius] > 0
 }

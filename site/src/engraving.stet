@@ -69,14 +69,14 @@ pub fn Engraving.mended(self) -> Engraving {
   }
 }
 
-// Cuts a round-bottomed groove that reaches `width` to each side of a line. A wider one is deeper.
-pub fn Engraving.cut(edit self, from: Vec2, to: Vec2, width: F32) {
+// Cuts a round-bottomed groove that goes `reach` to each side of a line. A wider one is deeper.
+pub fn Engraving.cut(edit self, from: Vec2, to: Vec2, reach: F32) {
   claim @is_as_deep_as(old self)
   claim if (old self).has_round_edge() { @has_round_edge() }
 
-  each_under(from, to, width, (index, distance) => {
-    inward = 1 - (distance / width).powi(2)
-    depth = inward * (1.25 - inward * 0.25) * min(width * 0.13 + 0.38, 1) * F32(deepest)
+  each_under(from, to, reach, (index, distance) => {
+    inward = 1 - (distance / reach).powi(2)
+    depth = inward * (1.25 - inward * 0.25) * min(reach * 0.13 + 0.38, 1) * F32(deepest)
     groove = min(Groove(i32(depth.to_int_clamped(0, deepest))), hollowed.grooves[index])
     @grooves[index] = max(@grooves[index], groove)
   })
@@ -84,24 +84,24 @@ pub fn Engraving.cut(edit self, from: Vec2, to: Vec2, width: F32) {
 
 // Rubs out all that the same cut would reach, apart from the ring. What's left of a groove slopes
 // down over the next cell, since a sheer edge would look like stairs.
-pub fn Engraving.burnish(edit self, from: Vec2, to: Vec2, width: F32) {
+pub fn Engraving.burnish(edit self, from: Vec2, to: Vec2, reach: F32) {
   claim (old self).is_as_deep_as(self)
   claim if (old self).has_ring() { @has_ring() }
 
-  each_under(from, to, width + 1, (index, distance) => {
-    slope = Groove(i32(((distance - width) * F32(deepest)).to_int_clamped(0, deepest)))
+  each_under(from, to, reach + 1, (index, distance) => {
+    slope = Groove(i32(((distance - reach) * F32(deepest)).to_int_clamped(0, deepest)))
     @grooves[index] = min(@grooves[index], max(ring.grooves[index], slope))
   })
 }
 
 // Visits the places that a tool passes over, with their distances from its line.
-fn each_under(from: Vec2, to: Vec2, width: F32, visit: fn(Int, F32)) {
-  (low, high) = (from.min(to) - width, from.max(to) + width)
+fn each_under(from: Vec2, to: Vec2, reach: F32, visit: fn(Int, F32)) {
+  (low, high) = (from.min(to) - reach, from.max(to) + reach)
   for y in row_at(low.y)..=row_at(high.y) {
     for x in row_at(low.x)..=row_at(high.x) {
       at = place_of(y * side + x)
       distance = shapes.to_line(at, from, to)
-      if distance >= width or at.length() > field_radius { continue }
+      if distance >= reach or at.length() > field_radius { continue }
       visit(y * side + x, distance)
     }
   }
@@ -109,11 +109,11 @@ fn each_under(from: Vec2, to: Vec2, width: F32, visit: fn(Int, F32)) {
 
 fn row_at(place: F32) -> Int { (place + F32(radius)).to_int_clamped(0, side - 1) }
 
-// `curve` gives a place and a width for each number from 0 to 1.
+// `curve` gives a place and a reach for each number from 0 to 1.
 pub fn Engraving.cut_curve(edit self, pieces: Int, curve: fn(F32) -> (Vec2, F32)) {
   for k in 0..pieces {
-    ((from, first_width), (to, last_width)) =
+    ((from, first_reach), (to, last_reach)) =
       (curve(F32(k) / F32(pieces)), curve(F32(k + 1) / F32(pieces)))
-    @cut(from, to, mix(first_width, last_width, 0.5))
+    @cut(from, to, mix(first_reach, last_reach, 0.5))
   }
 }

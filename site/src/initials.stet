@@ -44,8 +44,8 @@ const gap: F32 = 2
 // A hairline reaches this far to each side, since a thinner one would break up between the cells.
 const thinnest: F32 = 0.95
 
-// A line on the face, which reaches `width` to each side.
-data Cut { from: Vec2, to: Vec2, width: F32 }
+// A line on the face, which goes `reach` to each side.
+data Cut { from: Vec2, to: Vec2, reach: F32 }
 
 pub fn Initials.engraved(self) -> Engraving {
   shapes = @letters.map(capitals.lines_of)
@@ -60,11 +60,11 @@ pub fn Initials.engraved(self) -> Engraving {
   }
 
   var face = Engraving.blank()
-  for cut in set_in_row(shapes, fitting) { face.cut(cut.from, cut.to, cut.width) }
+  for cut in set_in_row(shapes, fitting) { face.cut(cut.from, cut.to, cut.reach) }
   face
 }
 
-fn Cut.fits(self) -> Bool { max(@from.length(), @to.length()) + @width <= room }
+fn Cut.fits(self) -> Bool { max(@from.length(), @to.length()) + @reach <= room }
 
 // Sets letters side by side around the center. The more there are, the narrower each one is drawn.
 fn set_in_row(shapes: [List<capitals.Line>], height: F32) -> List<Cut> {
@@ -85,12 +85,12 @@ fn set_in_row(shapes: [List<capitals.Line>], height: F32) -> List<Cut> {
 // serif.
 fn cut_for(line: capitals.Line, scale: Vec2, height: F32) -> Cut {
   hairline = max(height * 0.026, thinnest)
-  width = mix(hairline, hairline + height * 0.046, line.weight)
-  bulge = width - hairline
+  reach = mix(hairline, hairline + height * 0.046, line.weight)
+  bulge = reach - hairline
   Cut {
     from: kept_level(line.from * scale, bulge, height),
     to: kept_level(line.to * scale, bulge, height),
-    width,
+    reach,
   }
 }
 
@@ -102,8 +102,8 @@ fn kept_level(at: Vec2, bulge: F32, height: F32) -> Vec2 {
 fn bounds(cuts: [Cut]) -> (Vec2, Vec2) {
   var low = cuts[0].from, high = cuts[0].from
   for cut in cuts {
-    low = low.min(cut.from.min(cut.to) - cut.width)
-    high = high.max(cut.from.max(cut.to) + cut.width)
+    low = low.min(cut.from.min(cut.to) - cut.reach)
+    high = high.max(cut.from.max(cut.to) + cut.reach)
   }
 
   (low, high)

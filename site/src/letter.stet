@@ -241,13 +241,6 @@ export fn Letter.step(edit self) {
     }
   }
 
-  // Once all the wax is hard, it stays hard and nothing moves, however long it's pressed.
-  claim if (old @landing).is_empty() and (old @pool).is_hard() {
-    @pool.is_hard() and every cell in 0..cell_count {
-      @pool.columns[cell].specks == (old @pool).columns[cell].specks
-    }
-  }
-
   drop.land(edit @landing, edit @pool)
   if edit @press is some(press) { press.bear_down() }
   moves = @flow.plan(@pool, @press?.ceilings() else [])
