@@ -35,7 +35,7 @@ pub view Advice(tool: Tool, tip: Tip, report: Report) {
   <div class="advice">
     <p role="status">{advice(tool, tip, report.stage)}</p>
     if tool == :graver { return }
-    if report.likeness is some(percent) {
+    if report.share is some(percent) {
       <small>"{percent}% of the design shows"</small>
     } else {
       <Gauge softness={report.softness}/>

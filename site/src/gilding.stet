@@ -2,7 +2,7 @@
 import shading { Vec2 }
 import ./engraving { Groove, side }
 import ./impression { Impression, Sight }
-import ./report
+import ./sample { Sample }
 import ./sheet { Cell, cell_count }
 import ./wax { Column, Pool }
 
@@ -82,7 +82,7 @@ pub fn Gilding.last_impression(self) -> read Impression? { @last?.impression }
 pub fn Gilding.sight_under(self, center: Vec2, pool: Pool) -> Sight {
   mark = @last else return Sight {}
   if (mark.impression.center - center).length() > touching_distance { return Sight {} }
-  Sight { share: mark.impression.likeness(mark.level, pool), grooves: mark.gold_due(@spared, pool) }
+  Sight { share: mark.impression.share(mark.level, pool), grooves: mark.gold_due(@spared, pool) }
 }
 
 // A new seal takes the place of the last, as the one to be gilded.
@@ -102,7 +102,9 @@ pub fn Gilding.note_touch(edit self, before: Sight, pool: Pool) {
 }
 
 pub fn Gilding.is_ready(self, pool: Pool) -> Bool {
-  @last is some(mark) and not mark.is_gilded and report.has_settled(pool, mark.impression.center)
+  @last is some(mark)
+    and not mark.is_gilded
+    and Sample.of(pool, mark.impression.center).has_settled()
 }
 
 // Gilds the last seal's design, as far as the wax shows it.

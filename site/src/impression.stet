@@ -1,4 +1,12 @@
-// Measures how much of a signet's design the wax has taken.
+// Measures how much of a signet's design the wax has taken. It takes two measures to tell.
+//
+// The share goes by slopes. Light shows a groove by its walls, and heights would also count the
+// dome of the pool. But it's a sum over the whole face, which can't say where a design is missing,
+// and hardly notices a short gap.
+//
+// How much of each groove shows goes by heights, since a groove's floor has no slope to measure.
+// That says where gold goes, and finds the gaps. The two meet in `share`: a seal that has a gap
+// falls short of crisp, however well its slopes match.
 import shading { Vec2 }
 import ./engraving { Engraving, Groove, side }
 import ./sheet { Cell, cell_count }
@@ -81,6 +89,12 @@ pub fn Impression.begin(
   Impression { face, center, depths, first_depths }
 }
 
+pub fn Impression.cell_under(self, index: Int) -> Cell? {
+  place = engraving.place_of(index)
+  if place.length() > F32(engraving.radius) { return none }
+  sheet.usable_cell(@center + place)
+}
+
 // The most specks that any cell under the face has gained or lost since it was set down.
 pub fn Impression.dent(self, pool: Pool) -> Int {
   claim (result == 0) == @is_unmoved(pool)
@@ -94,10 +108,11 @@ pub fn Impression.dent(self, pool: Pool) -> Int {
   most
 }
 
-// This is 100 if the wax rises and falls as the grooves do, and 0 if it's smooth. It compares
-// slopes, since heights would also count the dome of the pool. A gap spoils a seal however small it
-// is, so one that has any falls short of a crisp one's share.
-pub fn Impression.likeness(self, level: Int, pool: Pool) -> Percent {
+// ## The share, by slopes
+
+// This is 100 if the wax rises and falls as the grooves do, and 0 if it's smooth. `level` is how
+// high the signet's face was.
+pub fn Impression.share(self, level: Int, pool: Pool) -> Percent {
   claim if @is_unmoved(pool) { result == 0 }
   claim if result >= crisp_share { @is_whole(level, pool) }
 
@@ -107,7 +122,7 @@ pub fn Impression.likeness(self, level: Int, pool: Pool) -> Percent {
 }
 
 // The share of the design that this press has added, to whatever shape the wax had before.
-pub fn Impression.gain(self, pool: Pool) -> Percent {
+pub fn Impression.share_added(self, pool: Pool) -> Percent {
   @slopes_matched((from, to) => {
     (pool.columns[to].depth() - @depths[to]) - (pool.columns[from].depth() - @depths[from])
   })
@@ -131,6 +146,17 @@ fn Impression.slopes_matched(self, rise_between: fn(Cell, Cell) -> Int) -> Perce
   ((matched * 100 + wanted / 2) / max(wanted, 1)).clamp(0, 100)
 }
 
+// How far the wax rises from one cell to the next. It only counts where wax was up against the
+// brass, and has moved since this design came. Otherwise the pool's edge, or an old seal's ridges,
+// would pass for this design's.
+fn Impression.rise_taken(self, from: Cell, to: Cell, level: Int, pool: Pool) -> Int {
+  (low, high) = (pool.columns[from].depth(), pool.columns[to].depth())
+  if min(low, high) < level - slack { return 0 }
+  if low == @first_depths[from] and high == @first_depths[to] { 0 } else { high - low }
+}
+
+// ## Each groove, by heights
+
 fn Impression.has_gap(self, level: Int, pool: Pool) -> Bool {
   claim result or @is_whole(level, pool)
 
@@ -139,15 +165,6 @@ fn Impression.has_gap(self, level: Int, pool: Pool) -> Bool {
   }
 
   false
-}
-
-// How far the wax rises from one cell to the next. It only counts where wax was up against the
-// brass, and has moved since this design came. Otherwise the pool's edge, or an old seal's ridges,
-// would pass for this design's.
-fn Impression.rise_taken(self, from: Cell, to: Cell, level: Int, pool: Pool) -> Int {
-  (low, high) = (pool.columns[from].depth(), pool.columns[to].depth())
-  if min(low, high) < level - slack { return 0 }
-  if low == @first_depths[from] and high == @first_depths[to] { 0 } else { high - low }
 }
 
 // How much of the groove at a place on the face can be seen in the wax. That's none if it's a
@@ -197,10 +214,4 @@ fn Impression.flat_toward(self, index: Int, stride: Int) -> Int {
   var place = index
   while @face.grooves[place] > 0 and 0 <= place + stride < side * side { place += stride }
   place
-}
-
-pub fn Impression.cell_under(self, index: Int) -> Cell? {
-  place = engraving.place_of(index)
-  if place.length() > F32(engraving.radius) { return none }
-  sheet.usable_cell(@center + place)
 }

@@ -9,13 +9,13 @@ fn fill(edit pool: Pool, face: Engraving, percent: i32) {
   }
 }
 
-test "the likeness grows with the depth that wax has filled, and is whole from 85% of it" {
+test "the share grows with the depth that wax has filled, and is whole from 85% of it" {
   face = Design.fern.engraved()
   for (percent, share) in [(i32(0), 0), (25, 29), (60, 71), (85, 100), (100, 100)] {
     var pool = Pool.new()
     impression = Impression.begin(face, vec2(100, 90), pool)
     fill(edit pool, face, percent)
-    expect impression.likeness(2000, pool) == share
+    expect impression.share(2000, pool) == share
   }
 }
 
@@ -24,5 +24,5 @@ test "an old seal's ridges don't count, even once a little of its wax has moved"
   fill(edit pool, Design.flower.engraved(), 100)
   impression = Impression.begin(Design.heart.engraved(), vec2(100, 90), pool)
   pool.melt(:gold, sheet.cell_at(137, 90), 10)
-  expect impression.likeness(2000, pool) == 0
+  expect impression.share(2000, pool) == 0
 }

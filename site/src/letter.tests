@@ -374,13 +374,13 @@ test "once a seal is said to have set, it keeps its design, however unevenly it 
   for heat in [i32(50_000), 62_000] {
     var letter = cooled_unevenly(pool, heat, part, 90_000)
     press_until_set(edit letter, middle)
-    lifted = letter.report().likeness else 0
+    lifted = letter.report().share else 0
     run_for(edit letter, 3 * 60)
-    expect lifted > 0 and (letter.report().likeness else 0) >= lifted - 1
+    expect lifted > 0 and (letter.report().share else 0) >= lifted - 1
   }
 }
 
-fn share_of(letter: Letter) -> Int { letter.report().likeness else panic("there's no seal") }
+fn share_of(letter: Letter) -> Int { letter.report().share else panic("there's no seal") }
 
 // Each `last_share` is what was left when a slump was over in a few steps.
 test "a design sags gradually, and ends up as spoiled as if it had slumped at once" {
@@ -475,7 +475,7 @@ test "pressing a hard seal leaves no mark, however much its design is like the s
   harden(edit letter)
   for design in [Design.heart, :blank, :flower] {
     seal_with(edit letter, design, 30)
-    expect letter.report() == Report { stage: :unmarked, softness: 0, likeness: none }
+    expect letter.report() == Report { stage: :unmarked, softness: 0, share: none }
   }
 }
 
@@ -487,7 +487,7 @@ test "a good seal that's pressed again as it hardens is called crisp" {
   run_for(edit letter, 30)
   expect letter.report().stage == :settling and share_of(letter) > 90
   seal_with(edit letter, :flower, 3 * 60)
-  expect letter.report().stage == :crisp and (letter.report().likeness else 0) > 90
+  expect letter.report().stage == :crisp and (letter.report().share else 0) > 90
 }
 
 test "a press that squashes an earlier design isn't said to have left no mark" {
@@ -507,7 +507,7 @@ test "a design that's pressed again before it slumps is judged as a whole" {
   var letter = poured()
   run_for(edit letter, 4 * 60)
   seal_with(edit letter, :flower, 100)
-  expect (letter.report().likeness else 0) > 80
+  expect (letter.report().share else 0) > 80
   seal_with(edit letter, :flower, 4 * 60)
   expect letter.report().stage == :crisp
 }
@@ -548,20 +548,20 @@ test "what's said of a second press is what someone who looked at the wax would 
   run_for(edit letter, 2 * 60)
   letter.lift_signet()
 
-  Report { stage, likeness, .. } = letter.report()
+  Report { stage, share, .. } = letter.report()
   moved = dent(before, letter.pool, at)
-  flower = Impression.begin(Design.flower.engraved(), middle, Pool.new()).likeness(0, letter.pool)
+  flower = Impression.begin(Design.flower.engraved(), middle, Pool.new()).share(0, letter.pool)
   if moved > 250 and flower < 80 { expect stage != :unmarked }
   if moved < 50 { expect stage is :unmarked | :crisp }
 
   // All of a Flower that reaches the brass counts, whichever press made it, and none of it counts
   // as another design.
-  share = likeness else return
+  shown = share else return
   there = Impression.begin(design.engraved(), at, Pool.new())
   if design == :flower {
-    expect share == there.likeness(letter.seal?.level else 0, letter.pool)
+    expect shown == there.share(letter.seal?.level else 0, letter.pool)
   } else {
-    expect share < there.likeness(0, letter.pool)
+    expect shown < there.share(0, letter.pool)
   }
 }
 
@@ -1083,7 +1083,7 @@ test "a fresh Flower that's touched again is still the seal, and is gilded whole
     run_for(edit letter, 30)
     hold(edit letter, design.engraved(), 60, at: middle + vec2(shift, 0))
     run_for(edit letter, 2 * 60)
-    expect letter.report().stage == :unmarked and letter.report().likeness is none
+    expect letter.report().stage == :unmarked and letter.report().share is none
     letter.gild()
     expect is_gilded_as(letter, flower)
   }

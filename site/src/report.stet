@@ -3,6 +3,7 @@ import shading { Vec2 }
 import ./engraving { Engraving }
 import ./impression { Impression, Percent, Sight, crisp_share }
 import ./press
+import ./sample { Sample, slumping_softness }
 import ./sheet
 import ./wax { Pool }
 
@@ -17,13 +18,6 @@ const too_late: F32 = 0.35
 // if it's below this softness, and below this share of the mean, so that the rest runs out first.
 const stubborn_softness: F32 = 0.36
 const stubborn_share: F32 = 0.6
-
-// Farther than this from the signet's center, stiff wax is pushed aside into the rim.
-const stubborn_reach: F32 = 35
-
-// A seal has set once its mean softness is this low, and no part of it is soft enough to slump.
-const set_softness: F32 = 0.08
-const slumping_softness: F32 = 0.15
 
 // A design that was whole at the lift is given this long to sag before it's called slumped.
 const sagging_steps = 60
@@ -58,58 +52,10 @@ pub type Stage =
   | short
   | unmarked
 
-// `likeness` is the percentage of the design that shows, once the signet has left a mark.
-pub data Report { stage: Stage, softness: F32, likeness: Percent? = none }
+// `share` is the percentage of the design that shows, once the signet has left a mark.
+pub data Report { stage: Stage, softness: F32, share: Percent? = none }
 
-pub spec fn Report.shows_no_design(self) -> Bool { @stage != :crisp and (@likeness else 0) == 0 }
-
-// The wax in the signet's reach. `softness` and `middle` are means over its soft specks alone, so
-// that an old seal nearby isn't taken for part of a fresh pool. `hard_height` is that of the
-// highest hard wax. `stiffest` is the least softness of any that the design would meet, and
-// `softest` is the greatest of all.
-data Sample {
-  specks: Int,
-  soft_specks: Int,
-  softness: F32,
-  middle: Vec2,
-  hard_height: F32,
-  stiffest: F32,
-  softest: F32,
-}
-
-fn sample(pool: Pool, center: Vec2) -> Sample {
-  var specks = 0, soft_specks = 0, softness: F32 = 0, offset = Vec2.zero(), hard_height: F32 = 0
-  var stiffest: F32 = 1, softest: F32 = 0
-  sheet.each_near(center, F32(engraving.radius), (cell, _) => {
-    column = pool.columns[cell]
-    specks += column.depth()
-    from_center = sheet.center_of(cell) - center
-    if from_center.length() < stubborn_reach and column.height() > press.lowest {
-      stiffest = min(stiffest, column.softness())
-    }
-
-    if column.is_hard() {
-      hard_height = max(hard_height, column.height())
-      return
-    }
-
-    if column.depth() > 0 { softest = max(softest, column.softness()) }
-    soft_specks += column.depth()
-    softness += column.softness() * F32(column.depth())
-    offset += from_center * F32(column.depth())
-  })
-
-  weight = F32(max(soft_specks, 1))
-  Sample {
-    specks,
-    soft_specks,
-    softness: softness / weight,
-    middle: center + offset / weight,
-    hard_height,
-    stiffest,
-    softest,
-  }
-}
+pub spec fn Report.shows_no_design(self) -> Bool { @stage != :crisp and (@share else 0) == 0 }
 
 // Judges the pool that's at or near a place. If there's too little there to press, it may be a
 // stray drop, so a full pool that's waiting elsewhere comes first.
@@ -117,20 +63,20 @@ pub fn of_pool(pool: Pool, near: Vec2) -> Report {
   var found = sample_middle(pool, near)
   if found.soft_specks < enough_specks and soft_wax_beyond(pool, found.middle) is some(elsewhere) {
     other = sample_middle(pool, elsewhere)
-    if other.stage() is :runny | :ready { found = other }
+    if stage_of(other) is :runny | :ready { found = other }
   }
 
-  Report { stage: found.stage(), softness: found.softness }
+  Report { stage: stage_of(found), softness: found.softness }
 }
 
 // `near` may be the pool's edge, where the last drop fell, so this goes toward the soft wax until
 // it's at the middle, where one would press.
 fn sample_middle(pool: Pool, near: Vec2) -> Sample {
-  var center = near, found = sample(pool, near)
+  var center = near, found = Sample.of(pool, near)
   for _ in 0..most_moves {
     if (found.middle - center).length() < 1 { break }
     center = found.middle
-    found = sample(pool, center)
+    found = Sample.of(pool, center)
   }
 
   found
@@ -150,22 +96,23 @@ fn soft_wax_beyond(pool: Pool, center: Vec2) -> Vec2? {
   if weight > 0 { sum / weight } else { none }
 }
 
-fn Sample.stage(self) -> Stage {
-  if @specks == 0 { return :bare }
-  if @soft_specks == 0 { return :hard }
-  if @softness < ready_until { return :stiff }
-  if @hard_height > press.lowest { return :obstructed }
-  if @stiffest < min(stubborn_softness, @softness * stubborn_share) { return :obstructed }
-  if @soft_specks < enough_specks { return :scant }
-  if @softness > ready_from { :runny } else { :ready }
+// The first of these that's true of a pool is what's said of it.
+fn stage_of(wax: Sample) -> Stage {
+  if wax.specks == 0 { return :bare }
+  if wax.soft_specks == 0 { return :hard }
+  if wax.softness < ready_until { return :stiff }
+  if wax.hard_height > press.lowest { return :obstructed }
+  if wax.stiffest < min(stubborn_softness, wax.softness * stubborn_share) { return :obstructed }
+  if wax.soft_specks < enough_specks { return :scant }
+  if wax.softness > ready_from { :runny } else { :ready }
 }
 
+// Judges the wax under a signet that's down.
 pub fn of_press(pool: Pool, center: Vec2) -> Report {
-  Sample { specks, softness, softest, .. } = sample(pool, center)
-  has_set = softness <= set_softness and softest <= slumping_softness
+  found = Sample.of(pool, center)
   Report {
-    stage: if specks == 0 { :bare } else if has_set { :chilled } else { :chilling },
-    softness,
+    stage: if found.specks == 0 { :bare } else if found.has_set() { :chilled } else { :chilling },
+    softness: found.softness,
   }
 }
 
@@ -180,7 +127,7 @@ pub data Seal {
   met_seal: Sight,
   left: Stage = :chilling,
   level: Int = 0,
-  filled: Percent = 0,
+  share_at_lift: Percent = 0,
   is_dented: Bool = false,
   is_touch: Bool = false,
 }
@@ -192,22 +139,22 @@ pub fn Seal.begin(
   earlier: read Impression?,
   met_seal: Sight,
 ) -> Seal {
-  found = sample(pool, center)
+  found = Sample.of(pool, center)
   Seal {
     impression: Impression.begin(face, center, pool, earlier: earlier),
-    met: found.stage(),
+    met: stage_of(found),
     met_softness: found.softness,
     met_seal,
   }
 }
 
-pub fn Seal.share(self, pool: Pool) -> Percent { @impression.likeness(@level, pool) }
+pub fn Seal.share(self, pool: Pool) -> Percent { @impression.share(@level, pool) }
 
 // `left_share` is how much still shows of the last seal, if that's under this press.
 pub fn Seal.finish(edit self, level: Int, pool: Pool, left_share: Percent) {
   @level = level
   @left = of_press(pool, @impression.center).stage
-  @filled = @share(pool)
+  @share_at_lift = @share(pool)
   @is_dented = @impression.dent(pool) >= faintest_dent
   @is_touch = @only_touched(left_share, pool)
 }
@@ -216,19 +163,14 @@ pub fn Seal.finish(edit self, level: Int, pool: Pool, left_share: Percent) {
 // seen. That may have been flawed already, unless fresh wax has come since, which may be the flaw.
 fn Seal.only_touched(self, left_share: Percent, pool: Pool) -> Bool {
   owed = if @met is :stiff | :hard { @met_seal.share } else { 100 }
-  @filled < min(left_share, crisp_share)
+  @share_at_lift < min(left_share, crisp_share)
     and owed - left_share < slight_share
-    and @impression.gain(pool) < slight_share
-}
-
-// Whether none of the wax that a signet would cover is soft enough to slump.
-pub fn has_settled(pool: Pool, center: Vec2) -> Bool {
-  sample(pool, center).softest <= slumping_softness
+    and @impression.share_added(pool) < slight_share
 }
 
 // The share of the design that shows, or none while any of its wax is soft enough to slump.
 pub fn Seal.share_if_settled(self, pool: Pool) -> Percent? {
-  if not has_settled(pool, @impression.center) { return none }
+  if not Sample.of(pool, @impression.center).has_settled() { return none }
   @share(pool)
 }
 
@@ -241,22 +183,22 @@ pub fn of_seal(pool: Pool, seal: Seal, settled: Percent?, age: Int) -> Report {
   claim if was_crisp(settled) { result.stage != :slumped } else { result.stage != :crisp }
   claim if result.stage == :crisp { seal.impression.is_whole(seal.level, pool) }
 
-  Sample { specks, softness, .. } = sample(pool, seal.impression.center)
+  Sample { specks, softness, .. } = Sample.of(pool, seal.impression.center)
   if specks == 0 { return Report { stage: :bare, softness } }
-  kept = seal.share(pool)
-  stage = seal.verdict(kept, settled, age)
-  Report { stage, softness, likeness: if stage == :unmarked { none } else { kept } }
+  share = seal.share(pool)
+  stage = seal.verdict(share, settled, age)
+  Report { stage, softness, share: if stage == :unmarked { none } else { share } }
 }
 
-fn Seal.verdict(self, kept: Percent, settled: Percent?, age: Int) -> Stage {
+fn Seal.verdict(self, share: Percent, settled: Percent?, age: Int) -> Stage {
   // What spoils a seal after it has settled is other wax, and not the lifting.
   if was_crisp(settled) {
-    return if kept >= crisp_share { :crisp } else { :blurred }
+    return if share >= crisp_share { :crisp } else { :blurred }
   }
 
-  is_good = kept >= crisp_share or (@filled >= crisp_share and age < sagging_steps)
+  is_good = share >= crisp_share or (@share_at_lift >= crisp_share and age < sagging_steps)
   if is_good and settled is none { return :settling }
-  if kept < @filled - 8 { return :slumped }
+  if share < @share_at_lift - 8 { return :slumped }
   was_in_time = @met is :runny | :ready or (@met == :stiff and @met_softness > too_late)
   if was_in_time and @left == :chilling { return :slumped }
   if @is_touch { return :unmarked }

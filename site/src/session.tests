@@ -267,7 +267,7 @@ test "the press or the Send that takes over does nothing to the returned seal" {
     after = session.world.status()
     expect not session.is_watching() and session.world.post.kept.is_empty()
     expect after.counts == before.counts
-    expect after.report.stage == :crisp and after.report.likeness == before.report.likeness
+    expect after.report.stage == :crisp and after.report.share == before.report.share
   }
 
   hold(edit session, center, 12)

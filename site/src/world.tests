@@ -67,7 +67,7 @@ test "choosing another tool lifts the signet" {
   run_for(edit world, 10)
   expect world.status().report.stage == :chilling
   world.hear(:pick_tool(:needle))
-  expect world.status().report.likeness is not none
+  expect world.status().report.share is not none
 }
 
 // Drips twenty drops on one spot, waits five seconds, and sets the signet down on them.
@@ -88,14 +88,14 @@ test "a design that's lifted after a second is seen before it slumps, and is nev
   run_for(edit world, 60)
   world.hear(:release)
   for step in 0..=5 * 60 {
-    Report { stage, likeness, .. } = world.status().report
+    Report { stage, share, .. } = world.status().report
     expect stage is :settling | :slumped and world.counts() == counts
     if step == 15 {
-      expect stage == :settling and likeness is some(share) and share >= 50
+      expect stage == :settling and share is some(percent) and percent >= 50
     }
 
     if step == 5 * 60 {
-      expect stage == :slumped and likeness is some(share) and share < 25
+      expect stage == :slumped and share is some(percent) and percent < 25
     }
 
     world.step()
