@@ -40,8 +40,14 @@ pub type Impression {
   first_depths: List<Int>,
 } where depths.size == cell_count and first_depths.size == cell_count
 
-// What shows of a seal: its share, and how much of the groove at each place on its face.
-pub data Sight { share: Percent = 0, grooves: List<Groove> = [] }
+// An impression that the signet has been lifted from. `level` is how high its face was then.
+pub data Imprint { impression: Impression, level: Int }
+
+pub fn Imprint.center(self) -> Vec2 { @impression.center }
+
+pub fn Imprint.share(self, pool: Pool) -> Percent { @impression.share(@level, pool) }
+
+pub spec fn Imprint.is_whole(self, pool: Pool) -> Bool { @impression.is_whole(@level, pool) }
 
 // Whether the wax under the face is as it was, whatever has flowed elsewhere.
 pub spec fn Impression.is_unmoved(self, pool: Pool) -> Bool {

@@ -6,11 +6,11 @@ import ./drop { Drop, drop_specks }
 import ./engraving { Engraving }
 import ./flow { Flow }
 import ./gilding { Gilding }
-import ./impression { Percent }
 import ./marbling { Grain }
 import ./picture { Picture }
 import ./press { Press }
-import ./report { Report, Seal }
+import ./report { Report }
+import ./seals { Seals }
 import ./sheet { Cell, Corner, cell_count }
 import ./stirring
 import ./wax { Heat, Pool, count_of, stick_specks }
@@ -18,10 +18,7 @@ import ./wax { Heat, Pool, count_of, stick_specks }
 pub const flame_radius: F32 = 36
 const flame_heat: F32 = 1900
 
-// `focus` is where the wax was last worked on. `seal` is the last one that was pressed, and is
-// what's judged until the wax `is_reworked`. `begun` is the one that's being pressed, which only
-// takes its place if there's wax under the signet. `settled` is the share of the seal's design
-// that showed once it could no longer slump, and `seal_age` counts the steps since it was lifted.
+// `worked_at` is where the wax was last dripped on or reheated.
 pub unique type Letter {
   pool: Pool,
   flow: Flow,
@@ -29,12 +26,8 @@ pub unique type Letter {
   gilding: Gilding = Gilding.new(),
   landing: List<Drop> = [],
   press: Press? = none,
-  begun: Seal? = none,
-  seal: Seal? = none,
-  settled: Percent? = none,
-  seal_age: Int = 0,
-  is_reworked: Bool = false,
-  focus: Vec2 = vec2(F32(sheet.width), F32(sheet.height)) / 2,
+  seals: Seals = Seals.new(),
+  worked_at: Vec2 = vec2(F32(sheet.width), F32(sheet.height)) / 2,
 }
   // While the signet is down, it rests on the wax, and none stands higher than its grooves allow.
   claim if @press is some(press) { press.signet.clears(@pool) and press.signet.touches(@pool) }
@@ -44,13 +37,9 @@ pub unique type Letter {
       and @press?.signet.center == (old @press)?.signet.center
   }
   // A press is always judged against the wax as it was when the signet came down.
-  claim every method except [set_signet, lift_signet] {
-    identical(@begun, old @begun) and identical(@seal, old @seal)
-  }
-  // A seal that has settled stays so until the signet is next lifted.
-  claim every method except [lift_signet] {
-    if old @settled is not none { @settled == old @settled }
-  }
+  claim every method except [set_signet, lift_signet] { @seals.has_begun_as(old @seals) }
+  // Its verdict is reached as the signet is lifted, and once it has settled, it stays so.
+  claim every method except [lift_signet] { @seals.has_no_press_since(old @seals) }
   // Only dripping changes how many specks the envelope ends up with, and only a step lands them.
   claim every method except [drip] {
     every color in 0..color_count { @final_count(color) == (old self).final_count(color) }
@@ -85,12 +74,13 @@ pub unique type Letter {
   }
   // Which seal is the last, and whether it's gilded, only change as the signet is lifted or by
   // gilding.
-  claim every method except [lift_signet, gild] { @gilding.has_last_of(old @gilding) }
+  claim every method except [lift_signet, gild] { @seals.has_seal_of(old @seals) }
 
-pub spec fn Letter.has_gold_of(self, other: Letter) -> Bool { @gilding.has_gold_of(other.gilding) }
+pub spec fn Letter.has_gold_of(self, other: Letter) -> Bool { identical(@gilding, other.gilding) }
 
 pub spec fn Letter.differs_only_in_gold(self, other: Letter) -> Bool {
-  identical(self, Letter { ..other, gilding: @gilding })
+  identical(self, Letter { ..other, gilding: @gilding, seals: @seals })
+    and @seals.differs_only_in_gilding(other.seals)
 }
 
 // Whether a cell is hard or bare, and no drop is landing on it.
@@ -124,7 +114,11 @@ export fn Letter.drip(edit self, color: Color, at: Vec2) {
   @work_at(at)
 }
 
-fn Letter.work_at(edit self, at: Vec2) { (@focus, @is_reworked) = (at, true) }
+// The advice turns from the last press to the pool that's here.
+fn Letter.work_at(edit self, at: Vec2) {
+  @worked_at = at
+  @seals.forget_last_press()
+}
 
 // Draws a needle through the wax. A stroke that's very long is cut short.
 export fn Letter.stir(edit self, from: Vec2, to: Vec2) {
@@ -161,47 +155,34 @@ export fn Letter.warm(edit self, at: Vec2) {
 export fn Letter.set_signet(edit self, face: Engraving, at: Vec2) {
   claim identical(@pool, old @pool)
   claim @press?.signet.face == face and @press?.signet.center == Corner.nearest(at)
-  claim @begun is some(seal) and seal.impression.is_unmoved(@pool)
-  claim @begun is some(seal) and seal.impression.is_of(face, Corner.nearest(at).place())
-  claim identical(@seal, old @seal)
+  claim @seals.impression_begun() is some(begun)
+    and begun.is_unmoved(@pool)
+    and begun.is_of(face, Corner.nearest(at).place())
 
   center = Corner.nearest(at)
   @press = Press.begin(face, center, @pool)
-  met_seal = @gilding.sight_under(center.place(), @pool)
-  @begun = Seal.begin(face, center.place(), @pool, @gilding.last_impression(), met_seal)
+  @seals.begin_press(face, center.place(), @pool)
 }
 
 export fn Letter.lift_signet(edit self) {
-  claim identical(@pool, old @pool) and @press is none
-  claim identical(@seal, old @seal) or identical(@seal?.impression, (old @begun)?.impression)
-  claim @has_gold_of(old self)
+  spec begun = (old @seals).impression_begun()
+  claim identical(@pool, old @pool) and @press is none and @has_gold_of(old self)
+  claim @seals.has_no_press_since(old @seals) or identical(@seals.last_imprint()?.impression, begun)
 
   // A press that has moved no wax makes no seal, and one that makes a seal is gilded as it came
   // down.
-  claim if old @begun is some(seal) and seal.impression.is_unmoved(@pool) {
-    identical(@gilding, old @gilding)
+  claim if begun is some(pressed) and pressed.is_unmoved(@pool) {
+    @seals.has_gold_due_of(old @seals)
   }
 
-  claim @gilding.has_last_of(old @gilding)
-    or (old @begun is some(seal) and @gilding.awaits(seal.impression))
+  claim @seals.has_seal_of(old @seals)
+    or (begun is some(pressed) and @seals.awaits_gold_for(pressed))
 
   lifted = @press.take() else return
-  var seal = @begun.take() else return
-  if not @pool.has_wax_near(seal.impression.center, F32(engraving.radius)) { return }
-  left_seal = @gilding.sight_under(seal.impression.center, @pool)
-  seal.finish(lifted.signet.level, @pool, left_seal.share)
-  if seal.is_dented and seal.is_touch {
-    @gilding.note_touch(seal.met_seal, @pool)
-  } else if seal.is_dented {
-    @gilding.note_seal(seal.impression, seal.level)
-  }
-
-  (@focus, @is_reworked) = (seal.impression.center, false)
-  (@settled, @seal_age) = (seal.share_if_settled(@pool), 0)
-  @seal = seal
+  @seals.finish_press(lifted.signet.level, @pool)
 }
 
-export fn Letter.can_gild(self) -> Bool { @press is none and @gilding.is_ready(@pool) }
+export fn Letter.can_gild(self) -> Bool { @press is none and @seals.can_gild(@pool) }
 
 export fn Letter.gild(edit self) {
   claim @differs_only_in_gold(old self) and not @can_gild()
@@ -211,10 +192,10 @@ export fn Letter.gild(edit self) {
   claim every cell, column in @pool.columns {
     (gold, before) = (@gilding.at(cell), (old @gilding).at(cell))
     gold == before
-      or (gold > before and column.depth() > 0 and (old @gilding).is_in_last_design(cell))
+      or (gold > before and column.depth() > 0 and (old @seals).is_in_last_design(cell))
   }
 
-  if @can_gild() { @gilding.lay(@pool) }
+  if @can_gild() { @seals.gild(edit @gilding, @pool) }
 }
 
 // Moves the wax on by a sixtieth of a second.
@@ -249,11 +230,11 @@ export fn Letter.step(edit self) {
   @pool.cool(cooling.losses(@pool, @press?.chill()))
   if edit @press is some(press) { press.signet.rest_on(@pool) }
   @gilding.wear(@pool)
-  @seal_age += 1
-  if @settled is none and @seal is some(seal) { @settled = seal.share_if_settled(@pool) }
+  @seals.step(@pool)
 }
 
-export fn Letter.focus(self) -> Vec2 { @focus }
+// Where the wax that the advice is about lies.
+export fn Letter.focus(self) -> Vec2 { @seals.last_imprint()?.center() else @worked_at }
 
 export fn Letter.has_wax_near(self, at: Vec2, reach: F32) -> Bool { @pool.has_wax_near(at, reach) }
 
@@ -272,20 +253,18 @@ export fn Letter.count(self, color: Color) -> Int {
 export fn Letter.report(self) -> Report {
   // A press that has moved no wax under its face gets no credit for its design, whatever shape the
   // wax had before.
-  claim if @seal is some(seal) and seal.impression.is_unmoved(@pool) { result.shows_no_design() }
+  claim if @seals.last_imprint() is some(imprint) and imprint.impression.is_unmoved(@pool) {
+    result.shows_no_design()
+  }
 
   // Only a seal that has settled crisp is called so, and that's never called slumped.
-  claim if report.was_crisp(@settled) { result.stage != :slumped } else { result.stage != :crisp }
+  claim if @seals.has_settled_crisp() { result.stage != :slumped } else { result.stage != :crisp }
 
   // A seal is only called crisp while its wax shows every groove, by the measure that gold goes by.
   claim if result.stage == :crisp {
-    @seal is some(seal) and seal.impression.is_whole(seal.level, @pool)
+    @seals.last_imprint() is some(imprint) and imprint.is_whole(@pool)
   }
 
   if @press is some(press) { return report.of_press(@pool, press.signet.center.place()) }
-  if @seal is some(seal) and not @is_reworked {
-    return report.of_seal(@pool, seal, @settled, @seal_age)
-  }
-
-  report.of_pool(@pool, @focus)
+  @seals.report(@pool) else report.of_pool(@pool, @worked_at)
 }

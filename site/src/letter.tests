@@ -4,6 +4,7 @@ import ./engraver { Cutter, Width }
 import ./impression { Impression }
 import ./initials { Initials }
 import ./report { Stage, ready_from, ready_until }
+import ./seals { last_seal_share }
 import ./sticks { Dripper }
 
 const middle = vec2(132, 92)
@@ -559,7 +560,7 @@ test "what's said of a second press is what someone who looked at the wax would 
   shown = share else return
   there = Impression.begin(design.engraved(), at, Pool.new())
   if design == :flower {
-    expect shown == there.share(letter.seal?.level else 0, letter.pool)
+    expect shown == there.share(letter.seals.last_imprint()?.level else 0, letter.pool)
   } else {
     expect shown < there.share(0, letter.pool)
   }
@@ -762,7 +763,7 @@ test "gold doesn't draw a design that has slumped, or been melted away" {
 
   expect not letter.can_gild()
   run_until_hard(edit letter)
-  expect letter.can_gild() and letter.seal is some(seal) and seal.share(letter.pool) < 10
+  expect letter.can_gild() and last_seal_share(letter.seals, letter.pool) < 10
   letter.gild()
   expect gold_between(letter, middle, 0, 300) == 0 and not letter.can_gild()
 }
@@ -1044,7 +1045,7 @@ test "a bordered Blank slumps if it's held for a second, and has gaps if it's pr
 
 // The percentage of the grooves' room that wax has filled, above where the signet's face was.
 fn fullness(letter: Letter, face: Engraving) -> Int {
-  (level, grooves) = (letter.seal?.level else 0, grooves_over(face, middle))
+  (level, grooves) = (letter.seals.last_imprint()?.level else 0, grooves_over(face, middle))
   var filled = 0
   for cell, groove in grooves {
     filled += (letter.pool.columns[cell].depth() - level).clamp(0, groove)
@@ -1147,8 +1148,8 @@ test "a press that leaves a seal looking as it did never takes its gold, or blam
     hold(edit letter, first.engraved(), steps, at: place)
     while not letter.can_gild() { letter.step() }
     before = copy letter.pool
-    var untouched = copy letter.gilding
-    untouched.lay(before)
+    var untouched = copy letter.gilding, seals = copy letter.seals
+    seals.gild(edit untouched, before)
     hold(edit letter, second.engraved(), 90, at: place + shift)
     expect dent(before, letter.pool, place + shift) > 0
     expect disturbed(before, letter.pool, first.engraved(), place) < 5
