@@ -7,7 +7,6 @@ import site
 import ./advice { Advice }
 import ./arrows { Crosshair }
 import ./controls { EngravingBar, Tally, Toolbar }
-import ./engraving { Engraving }
 import ./envelope
 import ./keeping { Unkept }
 import ./layout { Layout }
@@ -33,9 +32,6 @@ var camera: Camera2d? = none
 // Input waits here for the next frame.
 var inbox: List<Input> = []
 var wants_to_watch: Bool? = none
-
-// The designs in the drawer, as of each one's last finished step.
-var faces: List<Engraving> = []
 
 var pointers = Pointers.new()
 
@@ -105,9 +101,7 @@ task find_gpu {
 task play {
   run while @screen is some(canvas)
 
-  bench = keeping.kept_bench()
-  @faces = bench.dies.map(die => die.face)
-  var session = Session.new(layout_of(canvas), bench: bench), scene: Scene? = none
+  var session = Session.new(layout_of(canvas), bench: keeping.load()), scene: Scene? = none
   var last_frame = await Window.next_frame(), unspent = step_seconds / 4.0
   loop {
     now = await Window.next_frame()
@@ -117,10 +111,7 @@ task play {
     last_frame = now
     for input in replace(edit @inbox, []) { session.hear(input) }
     if @wants_to_watch.take() is some(is_wanted) { session.watch(is_wanted) }
-    for change in session.take_changes() {
-      if change is :design(place, face) { @faces[place] = face }
-      keeping.keep(change)
-    }
+    keeping.save(session.world.visitors_bench)
 
     if replace(edit @is_gpu_new, false) { scene = none }
     if @has_gpu != true { continue }
@@ -179,10 +170,10 @@ view Page() {
           if status.tool == :graver and not @is_watching { <Unkept place={status.signet}/> }
         </div>
         <Advice tool={status.tool} tip={status.cutter.tip} report={status.report}/>
-        if status.tool == :graver {
+        if status.tool == :graver and keeping.drawer is some(drawer) {
           <EngravingBar
             status={status}
-            faces={@faces}
+            faces={drawer.faces}
             is_watching={@is_watching}
             on.input={@inbox.push(value)}
           />

@@ -10,19 +10,18 @@ pub const signet_count = 6
 // A signet's place in the drawer. The page numbers them from 1.
 pub type Place = Int where 0 <= it < signet_count
 
-// Something that's worth keeping.
-pub type Change = design(Place, Engraving) | choice(Place)
-
+// `choices` counts each time that a signet is chosen, even the same one again, since another tab
+// may have kept a different choice.
 pub type Bench {
   pub readonly dies: List<Die>,
   pub readonly chosen: Place,
   pub cutter: Cutter = Cutter {},
-  is_choice_new: Bool = false,
+  pub readonly choices: Int = 0,
 }
   claim @dies.size == signet_count
   // Nothing that's done to the chosen signet changes another's design or its Undo, or marks it to
   // be kept.
-  claim every method except [take_changes] {
+  claim every method {
     every place in 0..signet_count {
       place == old @chosen or identical(@dies[place], (old @dies)[place])
     }
@@ -57,7 +56,7 @@ pub fn Bench.choose(edit self, place: Place) {
   claim every other in 0..signet_count { @dies[other].face == (old @dies)[other].face }
 
   @end_stroke()
-  (@chosen, @is_choice_new) = (place, true)
+  (@chosen, @choices) = (place, @choices + 1)
 }
 
 pub fn Bench.cut(edit self, from: Vec2, to: Vec2) { @dies[@chosen].cut(@cutter, from, to) }
@@ -69,23 +68,3 @@ pub fn Bench.replace_face(edit self, design: Engraving) { @dies[@chosen].replace
 pub fn Bench.undo(edit self) { @dies[@chosen].undo() }
 
 pub fn Bench.redo(edit self) { @dies[@chosen].redo() }
-
-// What has changed since this was last asked.
-pub fn Bench.take_changes(edit self) -> List<Change> {
-  // A signet is only kept if it has changed, and then with its own design.
-  claim every change in result {
-    if change is :design(place, face) {
-      (old @dies)[place].is_changed and face == @dies[place].face
-    }
-  }
-
-  claim @has_designs_of(old self) and every die in @dies { not die.is_changed }
-
-  var changes = List<Change>()
-  for place in 0..signet_count {
-    if @dies[place].take_change() { changes.push(:design(place, @dies[place].face)) }
-  }
-
-  if replace(edit @is_choice_new, false) { changes.push(:choice(@chosen)) }
-  changes
-}

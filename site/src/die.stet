@@ -10,12 +10,12 @@ type Version { face: Engraving }
   claim @face.has_ring() and @face.has_round_edge()
 
 // `before_stroke` is the face as it was when the graver came down, so that a stroke is one step.
-// `is_changed` is set as each step is finished.
+// `edition` goes up as each step is finished, which shows that the design is due to be kept.
 pub type Die {
   pub readonly face: Engraving,
   history: History<Version> = History<Version>.new(),
   before_stroke: Version? = none,
-  pub readonly is_changed: Bool = false,
+  pub readonly edition: Int = 0,
 }
   claim @face.has_ring() and @face.has_round_edge()
   claim @history.max_steps > 0
@@ -24,8 +24,10 @@ pub type Die {
 // some of its ring.
 pub fn Die.of(face: Engraving) -> Die { Die { face: face.mended() } }
 
-// Whether a step has been finished since this was last asked.
-pub fn Die.take_change(edit self) -> Bool { replace(edit @is_changed, false) }
+// The face without any stroke that's under way.
+pub fn Die.finished_face(self) -> read Engraving {
+  if @before_stroke is some(before) { before.face } else { @face }
+}
 
 pub fn Die.can_undo(self) -> Bool { @history.can_undo() }
 
@@ -43,7 +45,7 @@ pub fn Die.cut(edit self, cutter: Cutter, from: Vec2, to: Vec2) {
 pub fn Die.end_stroke(edit self) {
   if @before_stroke.take() is some(before) and before.face != @face {
     @history.record(before)
-    @is_changed = true
+    @edition += 1
   }
 }
 
@@ -53,19 +55,19 @@ pub fn Die.replace_face(edit self, design: Engraving) {
   @end_stroke()
   before = replace(edit @face, design.mended())
   if before != @face { @history.record(Version { face: before }) }
-  @is_changed = true
+  @edition += 1
 }
 
 pub fn Die.undo(edit self) {
   @end_stroke()
   var version = Version { face: @face }
-  if @history.undo(edit version) { (@face, @is_changed) = (version.face, true) }
+  if @history.undo(edit version) { (@face, @edition) = (version.face, @edition + 1) }
 }
 
 pub fn Die.redo(edit self) {
   @end_stroke()
   var version = Version { face: @face }
-  if @history.redo(edit version) { (@face, @is_changed) = (version.face, true) }
+  if @history.redo(edit version) { (@face, @edition) = (version.face, @edition + 1) }
 }
 
 // ## Claims on several steps

@@ -1,8 +1,9 @@
 // The visitor's drawer, as the browser has it. Each signet has a slot of its own, so that neither
 // saving one nor failing to read one can harm another.
 import storage
-import ./bench { Bench, Change, Place }
+import ./bench { Bench, Place, signet_count }
 import ./engraving { Engraving }
+import ./kept { Kept }
 
 // The first has the key that the only signet had, before there was a drawer.
 live first = storage.slot<Engraving?>("signet", none, shows_notice: false)
@@ -13,21 +14,25 @@ live fifth = storage.slot<Engraving?>("signet-5", none, shows_notice: false)
 live sixth = storage.slot<Engraving?>("signet-6", none, shows_notice: false)
 live chosen = storage.slot<Place>("chosen-signet", 0, shows_notice: false)
 
-pub fn kept_bench() -> Bench {
-  Bench.of(
-    [@first.value, @second.value, @third.value, @fourth.value, @fifth.value, @sixth.value],
-    @chosen.value,
-  )
+// A slot can't be put in a list, so `read_slot` and `write_slot` find one by its place.
+data Stored { face: Engraving?, has_failed: Bool }
+
+fn stored_in(slot: storage.slot<Engraving?>) -> Stored {
+  Stored { face: slot.value, has_failed: slot.has_failed }
 }
 
-pub fn keep(take change: Change) {
-  match take change {
-    :design(place, face) => keep_design(place, face)
-    :choice(place) => @chosen.set(place)
+fn read_slot(place: Place) -> Stored {
+  match place {
+    0 => stored_in(@first)
+    1 => stored_in(@second)
+    2 => stored_in(@third)
+    3 => stored_in(@fourth)
+    4 => stored_in(@fifth)
+    else => stored_in(@sixth)
   }
 }
 
-fn keep_design(place: Place, take face: Engraving?) {
+fn write_slot(place: Place, take face: Engraving?) {
   match place {
     0 => @first.set(face)
     1 => @second.set(face)
@@ -38,19 +43,35 @@ fn keep_design(place: Place, take face: Engraving?) {
   }
 }
 
+// What this tab has loaded or sent to be saved. The slots may differ, if another tab has written to
+// them or a save has failed, so the small signets are drawn from this.
+pub var drawer: Kept? = none
+
+pub fn load() -> Bench {
+  var faces: [Engraving?; signet_count] = [none; signet_count]
+  for place in 0..signet_count { faces[place] = read_slot(place).face }
+  bench = Bench.of(faces, @chosen.value)
+  @drawer = Kept.of(bench)
+  bench
+}
+
+// This is called on every frame, and leaves the var alone unless there's something to draw anew.
+pub fn save(bench: Bench) {
+  if @drawer?.is_behind(bench) != true { return }
+  for change in @drawer?.catch_up(bench) else [] {
+    match change {
+      :design(place, face) => write_slot(place, face)
+      :choice(place) => @chosen.set(place)
+    }
+  }
+}
+
 // Says so if the chosen signet, or the choice of it, couldn't be saved.
 pub view Unkept(place: Place) {
-  failures = [
-    @first.has_failed,
-    @second.has_failed,
-    @third.has_failed,
-    @fourth.has_failed,
-    @fifth.has_failed,
-    @sixth.has_failed,
-  ]
+  is_design_unkept = read_slot(place).has_failed
 
-  if failures[place] or @chosen.has_failed {
-    what = if failures[place] { "design" } else { "choice of signet" }
+  if is_design_unkept or @chosen.has_failed {
+    what = if is_design_unkept { "design" } else { "choice of signet" }
     <p id="unkept" role="status">
       "This {what} won't be kept after a reload, since the browser couldn't save it."
     </p>

@@ -1,6 +1,6 @@
 // Decides whose hand is at the desk: the letter writer's, or the visitor's.
 import shading { Vec2, vec2 }
-import ./bench { Bench, Change }
+import ./bench { Bench }
 import ./hand { Tool }
 import ./layout { Layout }
 import ./script
@@ -14,7 +14,6 @@ pub type Session {
   writer: Writer? = none,
   pointer: Vec2 = vec2(-1, -1),
   letter_aside: Aside? = none,
-  to_keep: List<Change> = [],
 }
   // The writer never works on the visitor's letter, or at their bench.
   claim if @writer is not none { @world.worker == :writer and @world.owner == :writer }
@@ -25,7 +24,6 @@ pub type Session {
       identical(@letter_aside, old @letter_aside)
         and identical(@world.post.visitors(), (old @world).post.visitors())
         and identical(@world.visitors_bench, (old @world).visitors_bench)
-        and (@to_keep.is_empty() or identical(@to_keep, old @to_keep))
     }
   }
 
@@ -54,16 +52,13 @@ pub fn Session.watch(edit self, is_wanted: Bool, tool: Tool = :stick) {
   // It's handed back as it was put aside.
   claim if not is_wanted and old @letter_aside is some(aside) { @world.has_on_desk(aside) }
   claim if not is_wanted and old @writer is not none {
-    identical(@world.bench(), (old @world).visitors_bench)
-      and identical(@to_keep, old @to_keep)
-      and @world.has_in_hand(tool)
+    identical(@world.bench(), (old @world).visitors_bench) and @world.has_in_hand(tool)
   }
 
   if is_wanted == @is_watching() { return }
   @world.hand_to(if is_wanted { :writer } else { :visitor }, tool: tool)
   @world.hear(:point(@pointer))
   if is_wanted {
-    @to_keep.append(@world.take_changes())
     @letter_aside = @world.put_aside()
     @writer = next_writer(@world)
   } else {
@@ -93,7 +88,6 @@ pub fn Session.hear(edit self, input: Input) {
     not @is_watching()
       and @world.has_in_hand(:graver)
       and identical(@world.visitors_bench, (old @world).visitors_bench)
-      and identical(@to_keep, old @to_keep)
   }
 
   // An engraving control that takes over wasn't meant for a signet that the visitor couldn't see.
@@ -108,11 +102,7 @@ pub fn Session.hear(edit self, input: Input) {
   // What takes over wasn't meant for a letter that the visitor couldn't see.
   if was_aside and (input is :send or (input is :press and @world.is_at_letter())) { return }
   @world.hear(input)
-  @to_keep.append(@world.take_changes())
 }
-
-// What the visitor has changed at the bench since this was last asked, from the oldest.
-pub fn Session.take_changes(edit self) -> List<Change> { replace(edit @to_keep, []) }
 
 pub fn Session.step(edit self) {
   if @writer?.is_done() == true { @writer = next_writer(@world) }

@@ -3,6 +3,7 @@ import ./designs { Design }
 import ./engraving { Engraving }
 import ./envelope { center }
 import ./initials { Initials }
+import ./kept { Change, Kept }
 import ./picture { Picture }
 import ./sticks
 import ./sheet
@@ -40,6 +41,13 @@ test "the writer ignores a passing pointer, and stops for a press, which drips w
 
 // This saves making the opening letter.
 fn at_empty_desk() -> Session { Session { world: World.new(Layout {}) } }
+
+fn kept_now(session: Session) -> Kept { Kept.of(session.world.visitors_bench) }
+
+// What the page would now save.
+fn changes_since(edit kept: Kept, session: Session) -> List<Change> {
+  kept.catch_up(session.world.visitors_bench)
+}
 
 fn engrave(edit session: Session, from: Vec2, to: Vec2) {
   session.hear(:pick_tool(:graver))
@@ -140,7 +148,7 @@ test "every design that each signet has had can be brought back, whatever came a
 }
 
 test "a stroke that's under way ends on the signet where it began, and is kept there" {
-  var session = at_empty_desk()
+  var session = at_empty_desk(), kept = kept_now(session)
   for input in [Input.pick_tool(:graver), :point(vec2(100, 60)), :press, :point(vec2(170, 130))] {
     session.hear(input)
   }
@@ -148,7 +156,7 @@ test "a stroke that's under way ends on the signet where it began, and is kept t
   begun = copy session.world.bench().face()
   for input in [Input.pick_signet(1), :point(center), :release] { session.hear(input) }
   expect session.world.bench().face() == Engraving.blank() and not session.world.status().can_undo
-  expect session.take_changes() == [:design(0, begun), :choice(1)]
+  expect changes_since(edit kept, session) == [:design(0, begun), :choice(1)]
   session.hear(:pick_signet(0))
   session.hear(:undo)
   expect session.world.bench().face() == Design.flower.engraved()
@@ -178,12 +186,12 @@ test "an engraving control that takes over does nothing else, and leaves Engrave
   // There's something to undo, and something to redo.
   var session = at_empty_desk()
   for earlier in [Input.pick_design(:bee), :pick_design(:fern), :undo] { session.hear(earlier) }
-  _ = session.take_changes()
+  var kept = kept_now(session)
   own = copy session.world.bench()
   watch_the_moon_chosen(edit session)
   session.hear(input)
   expect not session.is_watching() and session.world.status().tool == :graver
-  expect session.world.bench() == own and session.take_changes().is_empty()
+  expect session.world.bench() == own and changes_since(edit kept, session).is_empty()
   session.hear(input)
   expect session.world.bench() != own
 }
@@ -321,64 +329,81 @@ fn watch_the_moon_chosen(edit session: Session) {
 test "a kept design is handed over after each watching, with nothing to undo, and isn't kept anew" {
   bench = Bench.of([none, none, Design.fern.engraved(), none, none, none], 2)
   var session = Session { world: World.new(Layout {}, visitors_bench: bench) }
-
+  var kept = kept_now(session)
   for _ in 0..2 {
     watch_the_moon_chosen(edit session)
     expect session.world.bench().face() == Design.moon.engraved()
     session.hear(:undo)
     expect session.world.bench().face() == Design.fern.engraved()
       and not session.world.bench().can_undo()
-    expect session.take_changes().is_empty()
+    expect changes_since(edit kept, session).is_empty()
   }
 }
 
 test "a design is only kept once the visitor has changed it, or chosen it" {
-  var session = at_empty_desk()
+  var session = at_empty_desk(), kept = kept_now(session)
   watch_the_moon_chosen(edit session)
 
   // This stroke misses the brass.
   engrave(edit session, vec2(5, 5), vec2(15, 5))
-  expect session.take_changes().is_empty()
+  expect changes_since(edit kept, session).is_empty()
   if each(false, true) {
     session.hear(:pick_design(:flower))
   } else {
     engrave(edit session, vec2(100, 60), vec2(170, 130))
-    expect session.take_changes() == [:design(0, session.world.bench().face())]
+    expect changes_since(edit kept, session) == [:design(0, session.world.bench().face())]
     session.hear(:undo)
   }
 
-  expect session.take_changes() == [:design(0, Design.flower.engraved())]
+  expect changes_since(edit kept, session) == [:design(0, Design.flower.engraved())]
+}
+
+test "a finished stroke is kept without the next, if that has begun before the page saves" {
+  var session = at_empty_desk(), kept = kept_now(session)
+  engrave(edit session, vec2(100, 60), vec2(170, 130))
+  finished = copy session.world.bench().face()
+  for input in [Input.point(vec2(100, 130)), :press, :point(vec2(170, 60))] { session.hear(input) }
+  expect changes_since(edit kept, session) == [:design(0, finished)] and kept.faces[0] == finished
+  session.hear(:release)
+  both = copy session.world.bench().face()
+  expect changes_since(edit kept, session) == [:design(0, both)] and both != finished
 }
 
 test "a stroke that's cut short by a change of hands is kept only if it was the visitor's" {
-  var session = at_empty_desk()
+  var session = at_empty_desk(), kept = kept_now(session)
   begun = [Input.pick_tool(:graver), :point(vec2(100, 60)), :press, :point(vec2(170, 130))]
   for input in begun { session.hear(input) }
-  expect session.take_changes().is_empty()
+  expect changes_since(edit kept, session).is_empty()
   own = copy session.world.bench().face()
   session.watch(true)
-  expect session.take_changes() == [:design(0, own)]
+  expect changes_since(edit kept, session) == [:design(0, own)]
 
-  var other = at_empty_desk()
+  var other = at_empty_desk(), others_kept = kept_now(other)
   other.watch(true)
   other.writer = Writer.new(begun.map(input => writer.Act.give(input)))
   other.step()
   expect other.world.bench().face() == own
   other.hear(:pick_tool(:graver))
-  expect other.world.bench().face() == Design.flower.engraved() and other.take_changes().is_empty()
+  expect other.world.bench().face() == Design.flower.engraved()
+    and changes_since(edit others_kept, other).is_empty()
 }
 
 // `own` has the designs that the visitor should have in this tab.
-type Tab { session: Session, own: List<Design>, chosen: Place }
+type Tab { session: Session, sent: Kept, own: List<Design>, chosen: Place }
 type Visit = change(Design) | choose(Some) | watch | take_over | reload
 
 const first_designs: List<Design> = [:flower, :blank, :blank, :blank, :blank, :blank]
+
+fn opened(bench: Bench, own: List<Design>, chosen: Place) -> Tab {
+  session = Session { world: World.new(Layout {}, visitors_bench: bench) }
+  Tab { session, sent: Kept.of(bench), own, chosen }
+}
 
 test "with two tabs, each signet's last change is what's kept, and watching changes none" (
   visits: [(Bool, Visit); 10],
 ) {
   set_time_limit(600s)
-  var tabs = List.filled_by(2, _ => Tab { session: at_empty_desk(), own: first_designs, chosen: 0 })
+  var tabs = List.filled_by(2, _ => opened(Bench.new(), first_designs, 0))
   var kept: [Engraving?; signet_count] = [none; signet_count], kept_choice: Place = 0
   var last_designs: [Design?; signet_count] = [none; signet_count], last_choice: Place = 0
   for (is_second, visit) in visits {
@@ -396,19 +421,13 @@ test "with two tabs, each signet's last change is what's kept, and watching chan
       :watch => watch_the_moon_chosen(edit tab.session)
       :take_over => tab.session.hear(:pick_tool(:graver))
       :reload => {
-        tab = Tab {
-          session: Session {
-            world: World.new(Layout {}, visitors_bench: Bench.of(kept, kept_choice)),
-          },
-          own: List.filled_by(signet_count, place => last_designs[place] else first_designs[place]),
-          chosen: last_choice,
-        }
-
+        own = List.filled_by(signet_count, place => last_designs[place] else first_designs[place])
+        tab = opened(Bench.of(kept, kept_choice), own, last_choice)
         tab.session.watch(true)
       }
     }
 
-    for change in tab.session.take_changes() {
+    for change in changes_since(edit tab.sent, tab.session) {
       match change {
         :design(place, face) => kept[place] = face
         :choice(place) => kept_choice = place
@@ -472,7 +491,7 @@ test "the gold is the R that was pressed, whatever has become of the signets, an
   session.hear(:cut_initials(r))
   seal_at(edit session, center)
   for input in [Input.pick_design(:moon), :pick_signet(1)] { session.hear(input) }
-  _ = session.take_changes()
+  var kept = kept_now(session)
   (status, wax) = (session.world.status(), session.world.letter.picture())
   (bench, rods) = (copy session.world.bench(), session.world.rods())
   expect wax.gold.is_empty()
@@ -481,7 +500,7 @@ test "the gold is the R that was pressed, whatever has become of the signets, an
   expect gold_on_desk(session) == grooved_places(r.engraved(), center)
   expect session.world.status() == world.Status { ..status, can_gild: false }
   expect Picture { ..session.world.letter.picture(), gold: [] } == wax
-  expect session.world.bench() == bench and session.take_changes().is_empty()
+  expect session.world.bench() == bench and changes_since(edit kept, session).is_empty()
   expect session.world.rods() == rods
 }
 

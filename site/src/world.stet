@@ -1,6 +1,6 @@
 // The desk and what's on it, and what the hand does to them.
 import shading { Camera2d, Vec2, mix }
-import ./bench { Bench, Change, Place }
+import ./bench { Bench, Place }
 import ./colors { Color }
 import ./designs { Design }
 import ./engraver { Cutter, Symmetry, Tip, Width }
@@ -90,7 +90,7 @@ pub type World {
       }
   }
   // Nor does it touch the visitor's bench.
-  claim every method except [take_changes] {
+  claim every method {
     if old @worker == :writer { identical(@visitors_bench, old @visitors_bench) }
   }
 
@@ -128,9 +128,6 @@ pub fn World.bench(self) -> read Bench {
 fn World.at_bench(edit self, work: fn(edit Bench)) {
   if @worker == :visitor { work(edit @visitors_bench) } else { work(edit @writers_bench) }
 }
-
-// What the visitor has changed at the bench since this was last asked.
-pub fn World.take_changes(edit self) -> List<Change> { @visitors_bench.take_changes() }
 
 pub fn World.resize(edit self, layout: Layout) {
   if layout.lamp_home() != @layout.lamp_home() { @lamp.at = layout.lamp_home() }
