@@ -90,18 +90,27 @@ pub fn Session.hear(edit self, input: Input) {
       and identical(@world.visitors_bench, (old @world).visitors_bench)
   }
 
-  // An engraving control that takes over wasn't meant for a signet that the visitor couldn't see.
-  if @is_watching() and input.is_for_bench() { return @watch(false, tool: :graver) }
-  if @is_watching() and input is :gild { return @watch(false) }
+  if input is :point(at) { @pointer = at }
+  if @is_watching() {
+    if input is :point(_) { return }
+    was_aside = @letter_aside is not none
+    @watch(false, tool: if input.is_for_bench() { :graver } else { :stick })
+    prove if old @letter_aside is some(aside) { @world.has_on_desk(aside) }
+    if @only_takes_over(input, was_aside) { return }
+  }
 
-  was_aside = @letter_aside is not none
-  if input is :point(at) { @pointer = at } else { @watch(false) }
-  if @is_watching() { return }
-  prove if old @letter_aside is some(aside) { @world.has_on_desk(aside) }
-
-  // What takes over wasn't meant for a letter that the visitor couldn't see.
-  if was_aside and (input is :send or (input is :press and @world.is_at_letter())) { return }
   @world.hear(input)
+}
+
+// An input that has just taken over does nothing more if it would act on something that the visitor
+// couldn't see or hadn't chosen: their own signet, their letter if it `was_aside`, or any seal.
+fn Session.only_takes_over(self, input: Input, was_aside: Bool) -> Bool {
+  match input {
+    :gild => true
+    :send => was_aside
+    :press => was_aside and @world.is_at_letter()
+    else => input.is_for_bench()
+  }
 }
 
 pub fn Session.step(edit self) {
