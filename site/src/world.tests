@@ -1,17 +1,9 @@
 import shading { vec2 }
 import ./engraving { Engraving }
+import ./helpers { begin_seal, hold, make_seal, run_for }
 import ./picture
 
-fn run_for(edit world: World, steps: Int) {
-  for _ in 0..steps { world.step() }
-}
-
-fn hold(edit world: World, at: Vec2, steps: Int) {
-  world.hear(:point(at))
-  world.hear(:press)
-  run_for(edit world, steps)
-  world.hear(:release)
-}
+// ## The hand and its tools
 
 test "each tool can be picked up from its place on the desk" {
   var world = World.new(Layout {})
@@ -27,6 +19,15 @@ test "each tool can be picked up from its place on the desk" {
   }
 
   expect world.status().color == :gold and world.counts().sum() == 0
+}
+
+fn number_at(wax: picture.Picture, x: Int, y: Int, slot: Int) -> F32 {
+  index = (y - wax.patch.top) * (wax.patch.right - wax.patch.left) + x - wax.patch.left
+  wax.numbers[index * picture.slot_count + slot]
+}
+
+fn ivory_at_center(wax: picture.Picture) -> F32 {
+  number_at(wax, 132, 92, picture.first_color_slot + Int(Color.ivory))
 }
 
 test "the taper warms wax that has cooled, and the needle then moves it" {
@@ -50,15 +51,6 @@ test "the taper warms wax that has cooled, and the needle then moves it" {
   expect ivory_at_center(world.letter.picture()) < ivory_at_center(before) / 2
 }
 
-fn number_at(wax: picture.Picture, x: Int, y: Int, slot: Int) -> F32 {
-  index = (y - wax.patch.top) * (wax.patch.right - wax.patch.left) + x - wax.patch.left
-  wax.numbers[index * picture.slot_count + slot]
-}
-
-fn ivory_at_center(wax: picture.Picture) -> F32 {
-  number_at(wax, 132, 92, picture.first_color_slot + Int(Color.ivory))
-}
-
 test "choosing another tool lifts the signet" {
   var world = World.new(Layout {})
   hold(edit world, envelope.center, 30)
@@ -70,48 +62,21 @@ test "choosing another tool lifts the signet" {
   expect world.status().report.share is not none
 }
 
-// Drips twenty drops on one spot, waits five seconds, and sets the signet down on them.
-fn pressing_a_pool(take world: World = World.new(Layout {})) -> World {
-  world.hear(:pick_tool(:stick))
-  hold(edit world, envelope.center, 19 * sticks.steps_between_drops + 1)
-  run_for(edit world, 5 * 60)
-  world.hear(:pick_tool(:signet))
-  world.hear(:press)
-  world
-}
-
-test "a design that's lifted after a second is seen before it slumps, and is never called crisp" {
-  set_time_limit(240s)
-  var world = pressing_a_pool()
-  counts = world.counts()
-  expect 23_900_000 < counts.sum() <= 24_000_000
-  run_for(edit world, 60)
-  world.hear(:release)
-  for step in 0..=5 * 60 {
-    Report { stage, share, .. } = world.status().report
-    expect stage is :settling | :slumped and world.counts() == counts
-    if step == 15 {
-      expect stage == :settling and share is some(percent) and percent >= 50
-    }
-
-    if step == 5 * 60 {
-      expect stage == :slumped and share is some(percent) and percent < 25
-    }
-
-    world.step()
+test "the last six seals are kept, and an envelope with no wax isn't sent" {
+  var world = World.new(Layout {})
+  world.hear(:send)
+  expect world.post.kept.is_empty()
+  for _ in 0..8 {
+    hold(edit world, envelope.center, 12)
+    world.hear(:send)
   }
+
+  expect world.post.kept.map(keepsake => keepsake.letter.number) == [2, 3, 4, 5, 6, 7]
+  run_for(edit world, 30)
+  expect world.counts().sum() == 0
 }
 
-test "a seal that's held until it has set is crisp at once, and for a minute after" {
-  set_time_limit(240s)
-  var world = pressing_a_pool()
-  while world.status().report.stage != :chilled { world.step() }
-  world.hear(:release)
-  for _ in 0..=4 * 60 {
-    expect world.status().report.stage == :crisp
-    run_for(edit world, 15)
-  }
-}
+// ## Only a stick changes the counts
 
 test "drops that were falling when the signet came down are all that land under it" {
   var pressed = World.new(Layout {}), left_alone = World.new(Layout {})
@@ -129,109 +94,9 @@ test "drops that were falling when the signet came down are all that land under 
   expect 2_390_000 < pressed.status().counts[Int(Color.crimson)] <= 2_400_000
 }
 
-test "the last six seals are kept, and an envelope with no wax isn't sent" {
-  var world = World.new(Layout {})
-  world.hear(:send)
-  expect world.post.kept.is_empty()
-  for _ in 0..8 {
-    hold(edit world, envelope.center, 12)
-    world.hear(:send)
-  }
-
-  expect world.post.kept.map(keepsake => keepsake.letter.number) == [2, 3, 4, 5, 6, 7]
-  run_for(edit world, 30)
-  expect world.counts().sum() == 0
-}
-
-// The writer has left one drop in the middle of the envelope.
-fn with_writers_drop() -> World {
-  var world = World.new(Layout {})
-  world.hand_to(:writer)
-  hold(edit world, envelope.center, 0)
-  run_for(edit world, 25)
-  world
-}
-
-test "a letter is the visitor's once they've dripped on it, or used a tool on its wax" {
-  set_time_limit(120s)
-  (worker, tool, is_on_wax) = (each(Person.all), each(Tool.all), each(false, true))
-  var world = with_writers_drop()
-  world.hand_to(worker)
-  world.hear(:pick_tool(tool))
-  hold(edit world, if is_on_wax { envelope.center } else { vec2(60, 150) }, 0)
-
-  // It makes no difference who sends it.
-  world.hand_to(:visitor)
-  world.hear(:send)
-  is_worked = tool == :stick or (is_on_wax and tool is :needle | :taper | :signet)
-  expect (world.post.kept[0].owner == :visitor) == (worker == :visitor and is_worked)
-  expect world.owner == :writer
-}
-
-test "a needle or a taper that's dragged onto the wax makes the letter the visitor's" {
-  var world = with_writers_drop()
-  world.hand_to(:visitor)
-  world.hear(:pick_tool(each(Tool.needle, :taper)))
-  world.hear(:point(vec2(60, 92)))
-  world.hear(:press)
-  run_for(edit world, 2)
-  expect world.owner == :writer
-  world.hear(:point(envelope.center))
-  run_for(edit world, 12)
-  expect world.owner == :visitor
-}
-
-test "admiring closes in on the wax, and keeps the lamp in sight" {
-  var world = World.new(Layout {})
-  hold(edit world, vec2(200, 120), 0)
-  world.hear(:pick_tool(:lamp))
-  run_for(edit world, 120)
-  Camera2d { top_left, size } = world.camera()
-  expect (size.y - 180).abs() < 1 and (top_left.x + size.x / 2 - 200).abs() < 4
-  expect world.lamp.at.x > top_left.x and world.lamp.at.y > top_left.y
-
-  hold(edit world, vec2(250, 90), 30)
-  expect (world.lamp.at - vec2(250, 90)).length() < 1
-}
-
-test "a touch of the taper on bare paper leaves the advice and the close view with the wax" {
-  var world = World.new(Layout {})
-  hold(edit world, vec2(200, 120), 30)
-  run_for(edit world, 30)
-  world.hear(:pick_tool(:taper))
-  hold(edit world, vec2(30, 30), 0)
-  expect world.status().report.stage == :scant
-
-  world.hear(:pick_tool(:lamp))
-  run_for(edit world, 120)
-  Camera2d { top_left, size } = world.camera()
-  expect (top_left.x + size.x / 2 - 200).abs() < 4
-}
-
-fn with_wax(is_sealed: Bool) -> World {
-  var world = World.new(Layout {})
-  hold(edit world, vec2(170, 120), 0)
-  run_for(edit world, 25)
-  world.hear(:pick_tool(:signet))
-  if is_sealed { hold(edit world, vec2(170, 120), 5) }
-  world
-}
-
-test "no tool that's used clear of the wax changes what's said of it, or where it's admired" {
-  set_time_limit(120s)
-  (tool, is_sealed) = (each(Tool.needle, :taper, :signet, :graver, :lamp), each(false, true))
-  var touched = with_wax(is_sealed), left_alone = with_wax(is_sealed)
-  touched.hear(:pick_tool(tool))
-  for at in [vec2(0, 0), vec2(60, 150), vec2(264, 10)] {
-    hold(edit touched, at, 3)
-    run_for(edit left_alone, 3)
-    expect touched.status().report == left_alone.status().report
-    expect touched.letter.focus() == left_alone.letter.focus()
-  }
-}
-
 // A touch is at one of nine places on and around the wax.
 type Handling = touch(Third, Third) | drag(Third, Third) | release | pick(Tool) | cut(Design)
+
 type Third = before | middle | after
 
 fn place_at(x: Third, y: Third) -> Vec2 {
@@ -273,6 +138,132 @@ test "no tool but a stick changes the counts, and the signet is only down while 
   }
 }
 
+// ## Lifting the signet
+
+test "a design that's lifted after a second is seen before it slumps, and is never called crisp" {
+  set_time_limit(240s)
+  var world = World.new(Layout {})
+  begin_seal(edit world, envelope.center)
+  counts = world.counts()
+  expect 23_900_000 < counts.sum() <= 24_000_000
+  run_for(edit world, 60)
+  world.hear(:release)
+  for step in 0..=5 * 60 {
+    Report { stage, share, .. } = world.status().report
+    expect stage is :settling | :slumped and world.counts() == counts
+    if step == 15 {
+      expect stage == :settling and share is some(percent) and percent >= 50
+    }
+
+    if step == 5 * 60 {
+      expect stage == :slumped and share is some(percent) and percent < 25
+    }
+
+    world.step()
+  }
+}
+
+test "a seal that's held until it has set is crisp at once, and for a minute after" {
+  set_time_limit(240s)
+  var world = World.new(Layout {})
+  make_seal(edit world, envelope.center)
+  for _ in 0..=4 * 60 {
+    expect world.status().report.stage == :crisp
+    run_for(edit world, 15)
+  }
+}
+
+// ## The advice and the close view stay with the wax
+
+test "admiring closes in on the wax, and keeps the lamp in sight" {
+  var world = World.new(Layout {})
+  hold(edit world, vec2(200, 120), 0)
+  world.hear(:pick_tool(:lamp))
+  run_for(edit world, 120)
+  Camera2d { top_left, size } = world.camera()
+  expect (size.y - 180).abs() < 1 and (top_left.x + size.x / 2 - 200).abs() < 4
+  expect world.lamp.at.x > top_left.x and world.lamp.at.y > top_left.y
+
+  hold(edit world, vec2(250, 90), 30)
+  expect (world.lamp.at - vec2(250, 90)).length() < 1
+}
+
+test "a touch of the taper on bare paper leaves the advice and the close view with the wax" {
+  var world = World.new(Layout {})
+  hold(edit world, vec2(200, 120), 30)
+  run_for(edit world, 30)
+  world.hear(:pick_tool(:taper))
+  hold(edit world, vec2(30, 30), 0)
+  expect world.status().report.stage == :scant
+
+  world.hear(:pick_tool(:lamp))
+  run_for(edit world, 120)
+  Camera2d { top_left, size } = world.camera()
+  expect (top_left.x + size.x / 2 - 200).abs() < 4
+}
+
+fn with_a_drop(is_sealed: Bool) -> World {
+  var world = World.new(Layout {})
+  hold(edit world, vec2(170, 120), 0)
+  run_for(edit world, 25)
+  world.hear(:pick_tool(:signet))
+  if is_sealed { hold(edit world, vec2(170, 120), 5) }
+  world
+}
+
+test "no tool that's used clear of the wax changes what's said of it, or where it's admired" {
+  set_time_limit(120s)
+  (tool, is_sealed) = (each(Tool.needle, :taper, :signet, :graver, :lamp), each(false, true))
+  var touched = with_a_drop(is_sealed), left_alone = with_a_drop(is_sealed)
+  touched.hear(:pick_tool(tool))
+  for at in [vec2(0, 0), vec2(60, 150), vec2(264, 10)] {
+    hold(edit touched, at, 3)
+    run_for(edit left_alone, 3)
+    expect touched.status().report == left_alone.status().report
+    expect touched.letter.focus() == left_alone.letter.focus()
+  }
+}
+
+// ## Whose letter it is
+
+// The writer has left one drop in the middle of the envelope.
+fn with_writers_drop() -> World {
+  var world = World.new(Layout {})
+  world.hand_to(:writer)
+  hold(edit world, envelope.center, 0)
+  run_for(edit world, 25)
+  world
+}
+
+test "a letter is the visitor's once they've dripped on it, or used a tool on its wax" {
+  set_time_limit(120s)
+  (worker, tool, is_on_wax) = (each(Person.all), each(Tool.all), each(false, true))
+  var world = with_writers_drop()
+  world.hand_to(worker)
+  world.hear(:pick_tool(tool))
+  hold(edit world, if is_on_wax { envelope.center } else { vec2(60, 150) }, 0)
+
+  // It makes no difference who sends it.
+  world.hand_to(:visitor)
+  world.hear(:send)
+  is_worked = tool == :stick or (is_on_wax and tool is :needle | :taper | :signet)
+  expect (world.post.kept[0].owner == :visitor) == (worker == :visitor and is_worked)
+  expect world.owner == :writer
+}
+
+test "a needle or a taper that's dragged onto the wax makes the letter the visitor's" {
+  var world = with_writers_drop()
+  world.hand_to(:visitor)
+  world.hear(:pick_tool(each(Tool.needle, :taper)))
+  world.hear(:point(vec2(60, 92)))
+  world.hear(:press)
+  run_for(edit world, 2)
+  expect world.owner == :writer
+  world.hear(:point(envelope.center))
+  run_for(edit world, 12)
+  expect world.owner == :visitor
+}
+
 // ## Engraving
 
 fn at_bench(inputs: [Input]) -> World {
@@ -292,14 +283,6 @@ fn draw(edit world: World, places: [Vec2]) {
   world.hear(:release)
 }
 
-// Pours a pool, and holds the signet on it until it has set.
-fn sealed(take before: World) -> World {
-  var world = pressing_a_pool(world: before)
-  while world.status().report.stage != :chilled { world.step() }
-  world.hear(:release)
-  world
-}
-
 // How far the wax under a place on the face stands above the flat of the seal, in cells.
 fn relief_at(wax: picture.Picture, x: Int, y: Int) -> F32 {
   number_at(wax, 132 + x, 92 + y, picture.height_slot)
@@ -317,14 +300,13 @@ test "each graver cuts wider than the last, and all three lines show in a crisp 
     grooves = world.bench().face().grooves[middle - 7..middle + 7]
     widths.push(grooves.count(groove => groove > 0))
 
-    // These are the depths that the only graver cut, before there were three.
+    // These are the depths across a Medium line.
     if width == :medium { expect grooves[5..9] == [556, 895, 895, 556] }
   }
 
   expect widths == [2, 4, 8]
-  seal = sealed(world)
-  expect seal.status().report.stage == :crisp
-  wax = seal.letter.picture()
+  make_seal(edit world, envelope.center)
+  wax = world.letter.picture()
   for x in [-16, 0, 16] {
     expect relief_at(wax, x, 0) > 0.7 and relief_at(wax, x + 8, 0).abs() < 0.2
   }
@@ -357,7 +339,8 @@ test "burnishing the whole face leaves a Blank, and doing so again is no step" {
 test "initials replace the design whatever the symmetry, seal crisply, and are one step of Undo" {
   set_time_limit(600s)
   letters = Initials.read(each("j r", "I", "A&B", "WWW"))
-  var world = sealed(at_bench([:pick_symmetry(:rosette), :cut_initials(letters)]))
+  var world = at_bench([:pick_symmetry(:rosette), :cut_initials(letters)])
+  make_seal(edit world, envelope.center)
   expect world.bench().face() == letters.engraved() and world.status().report.stage == :crisp
 
   // The wax stands up in the letters' strokes, and is flat between them.
@@ -385,7 +368,8 @@ test "initials can be engraved further" {
 }
 
 fn with_a_hard_i() -> World {
-  var world = sealed(at_bench([:pick_signet(2), :cut_initials(Initials.read("I"))]))
+  var world = at_bench([:pick_signet(2), :cut_initials(Initials.read("I"))])
+  make_seal(edit world, envelope.center)
   while world.status().report.softness > 0 { world.step() }
   world
 }
