@@ -137,7 +137,7 @@ footer { inset: auto 8px 10px; display: grid; justify-items: center; gap: 6px; }
      short        up to 760 high
        smallest   up to 663 high, or narrow
 
-   Each adds to the one that it's inside. 9/10 is also `tall_below` in src/layout.stet. The heights were found by trying, so check a change with the test of every phone's window in src/layout.tests, which tries both sides of each. */
+   Each adds to the one that it's inside. 9/10 is also `tall_below` in src/layout.stet. The heights were found by trying, so check a change with the test of every phone's window in src/page_tests/windows.tests, which tries both sides of each. */
 
 /* Wide: the controls lie to the left of the brass, and the notes to its right. */
 @media (min-aspect-ratio: 9/10) {
