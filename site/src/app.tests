@@ -1,7 +1,7 @@
-// What the page shows as it opens, and when it has no GPU.
+// What the page shows as it opens, and when it has no GPU. Its other tests are in page_tests.
 import shading { direction, vec2 }
 import test_tabs { BrowserTab, css, open_blank_tab, open_tab, wait }
-import ./steps {
+import ./page_tests/steps {
   advice, color_at, corner, hold_at, is_red, look, move_to, open_desk, open_page, pour,
   ripples_around, tally,
 }
