@@ -1,8 +1,27 @@
 // What the advice and the tally say.
 import test_tabs { wait }
-import ./steps { advice, choose, hold_at, open_desk, pour, tally }
+import ./steps { advice, choose, hold_at, move_to, open_desk, pour, share_shown, tally }
 
 with test_tabs
+
+test "the first seal in README.md goes as it says" {
+  set_time_limit(3600s)
+  tab = open_desk()
+  expect advice(tab) == "Hold on the envelope to drip wax. Change colors as you go."
+  pour(tab, "Indigo")
+  expect advice(tab) == "That's enough wax, but it's runny. Wait a moment."
+  tab.click("Press")
+  wait(5s)
+  expect advice(tab) == "Now! Press on the pool, and hold."
+  move_to(tab, 132, 92)
+  tab.pointer_down()
+  wait(4s)
+  expect advice(tab) == "It has set. Lift the signet."
+  tab.pointer_up()
+  wait(140ms)
+  expect advice(tab) == "A crisp seal. Admire it, or send it and make another."
+  expect share_shown(tab) == ["100% of the design shows"]
+}
 
 test "the advice suits the tool in hand, on bare paper and after one drop" {
   set_time_limit(1800s)
