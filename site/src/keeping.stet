@@ -5,7 +5,7 @@ import ./bench { Bench, Place, signet_count }
 import ./engraving { Engraving }
 import ./kept { Kept }
 
-// The first has the key that the only signet had, before there was a drawer.
+// Browsers already have designs under these keys, so the first stays without a number.
 live first = storage.slot<Engraving?>("signet", none, shows_notice: false)
 live second = storage.slot<Engraving?>("signet-2", none, shows_notice: false)
 live third = storage.slot<Engraving?>("signet-3", none, shows_notice: false)
